@@ -1,0 +1,131 @@
+// A server's memory nodes, CPUs and interrupt vectors, as they are before any planning.
+import maps
+
+// Nodes and CPUs go by the kernel's numbers, which may have gaps.
+pub type NodeId = Int where it >= 0
+pub type CpuId = Int where it >= 0
+
+// Interrupts per second.
+pub type Rate = Int where it >= 0
+
+// Firmware reports a distance in 8 bits (ACPI) or 32 (a device tree).
+pub type Distance = u32
+
+pub data Cpu { node: NodeId, capacity: Rate, is_housekeeping: Bool = false }
+
+// `cpu` is none for a vector that isn't on any CPU.
+pub data Vector { rate: Rate, home: NodeId, cpu: CpuId? = none }
+
+pub type TopologyError =
+  | wrong_distance_count(node: NodeId, expected: Size)
+  | unknown_node(NodeId)
+  | unknown_cpu(CpuId)
+  | repeated_cpu(CpuId)
+  | repeated_vector(Text)
+
+TopologyError is Shown {
+  fn text(self) -> Text {
+    match self {
+      :wrong_distance_count(node, expected) =>
+        "node {node} needs {expected.with_noun("distance", "distances")}, one for each node"
+      :unknown_node(node) => "there's no node {node}"
+      :unknown_cpu(cpu) => "there's no CPU {cpu}"
+      :repeated_cpu(cpu) => "CPU {cpu} is listed twice"
+      :repeated_vector(name) => "vector {name} is listed twice"
+    }
+  }
+}
+
+// A row of the distance matrix. `column` is where each row has its distance to this node.
+pub data Node { column: Size, distances: List<Distance> }
+
+pub type Topology {
+  pub readonly nodes: Map<NodeId, Node>,
+  pub readonly cpus: Map<CpuId, Cpu>,
+  pub readonly vectors: Map<Text, Vector>,
+}
+  // There's a distance between each pair of nodes.
+  claim every _, node in @nodes {
+    node.column < @nodes.size and node.distances.size == @nodes.size
+  }
+  // Each node and CPU that's referred to exists.
+  claim every _, cpu in @cpus { @nodes.has(cpu.node) }
+  claim every _, vector in @vectors { @nodes.has(vector.home) }
+  claim every _, vector in @vectors {
+    if vector.cpu is some(id) { @cpus.has(id) }
+  }
+
+// Makes a topology with no CPUs or vectors. Each node's row has its distance to every node, in
+// rising order of their numbers, as Linux reports them.
+pub fn Topology.new(rows: Map<NodeId, List<Distance>>) -> Topology {
+  var nodes = Map<NodeId, Node>()
+  for id, distances in rows {
+    invariant every _, node in nodes {
+      node.column < rows.size and node.distances.size == rows.size
+    }
+
+    invariant every other, _ in nodes { not _rest.has(other) }
+    invariant nodes.size + _rest.size() == rows.size
+
+    if distances.size != rows.size { fail TopologyError.wrong_distance_count(id, rows.size) }
+    nodes[id] = Node { column: rows.count((other, _) => other < id), distances }
+  }
+
+  Topology { nodes, cpus: Map(), vectors: Map() }
+}
+
+pub fn Topology.add_cpu(edit self, id: CpuId, cpu: Cpu) {
+  if @cpus.has(id) { fail TopologyError.repeated_cpu(id) }
+  if not @nodes.has(cpu.node) { fail TopologyError.unknown_node(cpu.node) }
+  @cpus[id] = cpu
+}
+
+pub fn Topology.keep_for_housekeeping(edit self, id: CpuId) {
+  edit cpu = @cpus.get(id) else fail TopologyError.unknown_cpu(id)
+  cpu.is_housekeeping = true
+}
+
+pub fn Topology.add_vector(edit self, name: Str, vector: Vector) {
+  if @vectors.has(name) { fail TopologyError.repeated_vector(name) }
+  if not @nodes.has(vector.home) { fail TopologyError.unknown_node(vector.home) }
+  if vector.cpu is some(id) and not @cpus.has(id) { fail TopologyError.unknown_cpu(id) }
+  @vectors[name] = vector
+}
+
+// The distance from a vector's home node to a CPU's node.
+pub fn Topology.distance(self, home: NodeId, cpu: CpuId) -> Distance {
+  require @nodes.has(home), @cpus.has(cpu)
+
+  @nodes[home].distances[@nodes[@cpus[cpu].node].column]
+}
+
+// Whether the CPU exists and may be given vectors.
+pub fn Topology.is_usable(self, id: CpuId) -> Bool {
+  @cpus.get(id) is some(cpu) and not cpu.is_housekeeping
+}
+
+// The sum of the rates of the vectors on a CPU. The program and its claims both use this one rule.
+pub fn load_on(vectors: Map<Text, Vector>, id: CpuId) -> i128 {
+  maps.sum(vectors, vector => if vector.cpu == id { vector.rate } else { 0 })
+}
+
+// The part of a CPU's current load that comes from vectors whose home is its node.
+pub fn Topology.home_load(self, id: CpuId) -> i128 {
+  require @cpus.has(id)
+
+  node = @cpus[id].node
+  maps.sum(@vectors, vector => if vector.cpu == id and vector.home == node {
+    vector.rate
+  } else {
+    0
+  })
+}
+
+// Whether a vector is already within capacity on a CPU at its home node, and so has to stay there.
+// Vectors from other nodes don't count against it, since they can be moved instead.
+pub spec fn Topology.is_settled(self, vector: Vector) -> Bool {
+  vector.cpu is some(id)
+    and @is_usable(id)
+    and @cpus[id].node == vector.home
+    and @home_load(id) <= @cpus[id].capacity
+}
