@@ -121,11 +121,13 @@ pub fn Topology.home_load(self, id: CpuId) -> i128 {
   })
 }
 
+// Whether the vectors that are at home on a CPU fit there together. Vectors from other nodes don't
+// count against them, since those can be moved instead.
+pub spec fn Topology.keeps_home_vectors(self, id: CpuId) -> Bool {
+  @is_usable(id) and @home_load(id) <= @cpus[id].capacity
+}
+
 // Whether a vector is already within capacity on a CPU at its home node, and so has to stay there.
-// Vectors from other nodes don't count against it, since they can be moved instead.
 pub spec fn Topology.is_settled(self, vector: Vector) -> Bool {
-  vector.cpu is some(id)
-    and @is_usable(id)
-    and @cpus[id].node == vector.home
-    and @home_load(id) <= @cpus[id].capacity
+  vector.cpu is some(id) and @keeps_home_vectors(id) and @cpus[id].node == vector.home
 }

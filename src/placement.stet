@@ -1,0 +1,151 @@
+// Where each vector is, while a plan is being made. The claims on Placement are the planner's
+// safety rules, so they hold whatever a search does with it.
+import ./topology { CpuId, Rate, Topology, Vector, load_on }
+
+pub type Placement {
+  pub readonly topology: Topology,
+  // The topology's vectors, each with its new CPU.
+  pub readonly vectors: Map<Text, Vector>,
+  // The capacity that's left on each usable CPU.
+  pub readonly room: Map<CpuId, Rate>,
+  // The CPUs whose own node's vectors are settled.
+  settled_cpus: Set<CpuId>,
+}
+  // No vector is lost, invented or altered.
+  claim every name, vector in @topology.vectors {
+    @vectors.get(name) is some(now) and now.rate == vector.rate and now.home == vector.home
+  }
+  claim every name, _ in @vectors { @topology.vectors.has(name) }
+  // A CPU's load and its room add up to its capacity, and room is never negative.
+  claim every id: CpuId { @room.has(id) == @topology.is_usable(id) }
+  claim every id, room in @room { load_on(@vectors, id) + room == @topology.cpus[id].capacity }
+  // No vector is on a housekeeping CPU.
+  claim every _, vector in @vectors {
+    if vector.cpu is some(id) { @room.has(id) }
+  }
+  // A settled vector is where it started.
+  claim every id: CpuId { @settled_cpus.has(id) == @topology.keeps_home_vectors(id) }
+  claim every name, vector in @topology.vectors {
+    if @topology.is_settled(vector) { @vectors[name].cpu == vector.cpu }
+  }
+
+// Starts with the settled vectors in their places, and every other vector on no CPU.
+pub fn Placement.new(topology: Topology) -> Placement {
+  claim identical(result.topology, topology)
+
+  var room = Map<CpuId, Rate>(), settled_cpus = Set<CpuId>()
+  for id, cpu in topology.cpus {
+    invariant every other: CpuId {
+      room.has(other) == (topology.is_usable(other) and not _rest.has(other))
+    }
+
+    invariant every other: CpuId {
+      settled_cpus.has(other) == (room.has(other) and topology.keeps_home_vectors(other))
+    }
+
+    invariant every other, left in room {
+      left + (if settled_cpus.has(other) { topology.home_load(other) } else { 0 })
+        == topology.cpus[other].capacity
+    }
+
+    if cpu.is_housekeeping { continue }
+    home_load = topology.home_load(id)
+    if home_load <= cpu.capacity {
+      settled_cpus.add(id)
+      room[id] = cpu.capacity - Int(home_load)
+    } else {
+      room[id] = cpu.capacity
+    }
+  }
+
+  vectors = settled_only(topology, settled_cpus)
+  Placement { topology, vectors, room, settled_cpus }
+}
+
+// The topology's vectors, with each taken off its CPU unless it's at home on one of `settled_cpus`.
+fn settled_only(topology: Topology, settled_cpus: Set<CpuId>) -> Map<Text, Vector> {
+  claim every name, _ in result { topology.vectors.has(name) }
+  claim every name, vector in topology.vectors {
+    result.has(name) and result[name] == starting_place(topology, settled_cpus, vector)
+  }
+
+  claim every id, _ in topology.cpus {
+    load_on(result, id) == if settled_cpus.has(id) { topology.home_load(id) } else { 0 }
+  }
+
+  var vectors = Map<Text, Vector>()
+  entries = topology.vectors.entry_list()
+  for at, entry in entries {
+    invariant every name, _ in vectors { topology.vectors.has(name) }
+    invariant every i in at..entries.size { not vectors.has(entries[i].key) }
+    invariant every i in 0..at {
+      vectors.has(entries[i].key)
+        and vectors[entries[i].key] == starting_place(topology, settled_cpus, entries[i].value)
+    }
+
+    invariant every id, cpu in topology.cpus {
+      load_on(vectors, id)
+        == if settled_cpus.has(id) {
+          entries[..at].sum(done => if done.value.cpu == id and done.value.home == cpu.node {
+            done.value.rate
+          } else {
+            0
+          })
+        } else {
+          0
+        }
+    }
+
+    vectors[entry.key] = starting_place(topology, settled_cpus, entry.value)
+  }
+
+  vectors
+}
+
+fn starting_place(topology: Topology, settled_cpus: Set<CpuId>, vector: Vector) -> Vector {
+  if is_at_settled_home(topology, settled_cpus, vector) {
+    vector
+  } else {
+    Vector { ..vector, cpu: none }
+  }
+}
+
+fn is_at_settled_home(topology: Topology, settled_cpus: Set<CpuId>, vector: Vector) -> Bool {
+  vector.cpu is some(id) and settled_cpus.has(id) and topology.cpus.get(id)?.node == vector.home
+}
+
+pub fn Placement.is_settled(self, name: Str) -> Bool {
+  require @vectors.has(name)
+  claim result == @topology.is_settled(@topology.vectors[name])
+
+  is_at_settled_home(@topology, @settled_cpus, @topology.vectors[name])
+}
+
+// Whether a CPU is usable, and has room for this much more load.
+pub fn Placement.has_room(self, id: CpuId, rate: Rate) -> Bool {
+  claim result
+    == (@topology.is_usable(id) and load_on(@vectors, id) + rate <= @topology.cpus[id].capacity)
+
+  @room.get(id) is some(room) and rate <= room
+}
+
+// Moves a vector to a CPU, or with none takes it off its CPU. Returns false, and changes nothing,
+// if the vector is settled or the CPU can't take it.
+pub fn Placement.move(edit self, name: Str, to: CpuId?) -> Bool {
+  require @vectors.has(name)
+  claim identical(@topology, old @topology)
+  claim if result { @vectors[name].cpu == to } else { identical(self, old self) }
+  claim every other, vector in old @vectors { other == name or @vectors[other] == vector }
+
+  vector = @vectors[name]
+  if vector.cpu == to { return true }
+  if @is_settled(name) { return false }
+  if to is some(id) {
+    if not @has_room(id, vector.rate) { return false }
+    @room[id] -= vector.rate
+  }
+
+  if vector.cpu is some(id) { @room[id] += vector.rate }
+  @vectors[name].cpu = to
+  true
+}

@@ -1,0 +1,28 @@
+import ./samples { server }
+
+test "a vector at home is settled, even if a visitor overloads its CPU" {
+  var placement = Placement.new(server([(0, 100), (1, 100)], [("a", 100, 0, 0), ("b", 1, 1, 0)]))
+  expect placement.is_settled("a") and not placement.is_settled("b")
+  expect placement.vectors["a"].cpu == 0 and placement.vectors["b"].cpu is none
+  expect not placement.move("a", 1) and not placement.move("a", none)
+}
+
+test "vectors that overload their home CPU together aren't settled" {
+  placement = Placement.new(server([(0, 100)], [("a", 60, 0, 0), ("b", 41, 0, 0)]))
+  expect not placement.is_settled("a") and not placement.is_settled("b")
+  expect placement.room[0] == 100
+}
+
+test "a housekeeping CPU neither keeps nor takes a vector, even an idle one" {
+  var placement = Placement.new(server([(0, 100)], [("idle", 0, 0, 0)], housekeeping: [0]))
+  expect placement.vectors["idle"].cpu is none
+  expect not placement.move("idle", 0) and not placement.move("idle", 7)
+}
+
+test "a CPU fills to its capacity exactly, and a move frees its room" {
+  vectors: List<(Str, Int, Int, Int?)> = [("a", 60, 0, none), ("b", 40, 0, none), ("c", 1, 0, none)]
+  var placement = Placement.new(server([(0, 100), (1, 100)], vectors))
+  expect placement.move("a", 0) and placement.move("b", 0) and not placement.move("c", 0)
+  expect placement.move("b", 1) and placement.move("c", 0)
+  expect placement.room == Map.of_pairs([(0, 39), (1, 60)])
+}
