@@ -1,0 +1,65 @@
+// Places vectors one at a time.
+import ./placement { Placement }
+import ./score { Score }
+import ./topology { CpuId }
+
+// Leaves as many vectors as fit on the CPUs that they're on now.
+pub fn keep_current(edit placement: Placement) {
+  claim identical(placement.topology, old placement.topology)
+
+  for entry in placement.topology.vectors.entry_list().sorted_by(entry => entry.value.rate) {
+    _ = placement.move(entry.key, entry.value.cpu)
+  }
+}
+
+// Moves single vectors to better CPUs, busiest first, until none can be.
+pub fn descend(edit placement: Placement) {
+  claim identical(placement.topology, old placement.topology)
+  claim every name, _ in placement.vectors { is_well_placed(placement, name) }
+
+  names = placement.vectors.keys().sorted_by(name => -placement.vectors[name].rate)
+  loop {
+    var has_moved = false
+    for at, name in names {
+      invariant has_moved or every done in names[..at] { is_well_placed(placement, done) }
+
+      id = better_cpu(placement, name) else continue
+      if not placement.move(name, id) { panic("a better CPU has room for the vector") }
+      has_moved = true
+    }
+
+    if not has_moved { return }
+  }
+}
+
+// Whether moving just this vector can't improve the plan.
+pub spec fn is_well_placed(placement: Placement, name: Str) -> Bool {
+  topology = placement.topology
+  vector = topology.vectors[name]
+  topology.is_settled(vector) or every id, room in placement.room {
+    room < vector.rate
+      or Score.of(topology, vector, placement.vectors[name].cpu) <= Score.of(topology, vector, id)
+  }
+}
+
+// Returns the best CPU that has room for a vector, if that beats where it is. Among equals it takes
+// the nearest, which only matters to an idle vector, and then the one with the most room.
+fn better_cpu(placement: Placement, name: Str) -> CpuId? {
+  require placement.vectors.has(name)
+  claim if result is none { is_well_placed(placement, name) }
+
+  if placement.is_settled(name) { return none }
+  topology = placement.topology
+  vector = topology.vectors[name]
+  now = Score.of(topology, vector, placement.vectors[name].cpu)
+  var best: CpuId? = none, best_rank = (now, u32(0), 0)
+  for id, room in placement.room {
+    if room < vector.rate { continue }
+    score = Score.of(topology, vector, id)
+    if score >= now { continue }
+    rank = (score, topology.distance(vector.home, id), -room)
+    if best is none or rank < best_rank { (best, best_rank) = (id, rank) }
+  }
+
+  best
+}

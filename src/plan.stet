@@ -1,0 +1,161 @@
+// The library's entry point: plans where a topology's vectors should go.
+import ./greedy
+import ./placement { Placement }
+import ./topology { CpuId, Rate, Topology, Vector, load_on }
+
+pub data Plan {
+  // Each of the topology's vectors, with its new CPU, or none if it's unplaced.
+  vectors: Map<Text, Vector>,
+  // The new CPU of each vector that has to be moved.
+  moves: Map<Text, CpuId>,
+  unplaced: Map<Text, Reason>,
+}
+
+// Why a vector is unplaced. Housekeeping CPUs don't count in any of these.
+pub type Reason = no_usable_cpu | too_large(largest_capacity: Rate) | no_room(most_room: Rate)
+
+pub fn make_plan(topology: Topology) -> Plan {
+  // No CPU is assigned more load than its capacity.
+  claim every id, cpu in topology.cpus { load_on(result.vectors, id) <= cpu.capacity }
+
+  // Each vector ends up, with its own rate, on exactly one CPU or in the unplaced list.
+  claim every name, vector in topology.vectors {
+    result.vectors.get(name) is some(planned)
+      and planned.rate == vector.rate
+      and planned.home == vector.home
+      and (planned.cpu is none) == result.unplaced.has(name)
+  }
+
+  claim every name, _ in result.vectors { topology.vectors.has(name) }
+  claim every name, _ in result.unplaced { topology.vectors.has(name) }
+
+  // A vector only goes to a CPU that exists and isn't kept for housekeeping.
+  claim every _, vector in result.vectors {
+    if vector.cpu is some(id) {
+      topology.cpus.get(id) is some(cpu) and not cpu.is_housekeeping
+    }
+  }
+
+  // A vector that's already within capacity on a CPU at its home node is never moved.
+  claim every name, vector in topology.vectors {
+    if topology.is_settled(vector) { result.vectors[name].cpu == vector.cpu }
+  }
+
+  // The moves are exactly the changes.
+  claim every name, vector in topology.vectors {
+    spec planned = result.vectors[name].cpu
+    result.moves.get(name) == if planned == vector.cpu { none } else { planned }
+  }
+
+  claim every name, _ in result.moves { topology.vectors.has(name) }
+
+  // No vector is left out, left far from home or moved without need.
+  claim every name, _ in topology.vectors { is_sensibly_placed(topology, result.vectors, name) }
+
+  // The reason that's given for an unplaced vector is true.
+  claim every name, reason in result.unplaced {
+    is_true(reason, topology, result.vectors, topology.vectors[name].rate)
+  }
+
+  var placement = Placement.new(topology)
+  greedy.keep_current(edit placement)
+  greedy.descend(edit placement)
+  prove every name, _ in topology.vectors {
+    is_sensibly_placed(topology, placement.vectors, name)
+  } by {
+    well_placed_is_sensible(placement, name)
+  }
+
+  Plan {
+    vectors: placement.vectors,
+    moves: list_moves(placement),
+    unplaced: list_unplaced(placement),
+  }
+}
+
+// Compares a vector's place in a plan with each CPU that still has room for it. This is worded in
+// distances, and not by Score, so that a mistake in the ranking can't hide here.
+spec fn is_sensibly_placed(topology: Topology, planned: Map<Text, Vector>, name: Str) -> Bool {
+  opaque
+
+  vector = topology.vectors.get(name) else return false
+  every id, cpu in topology.cpus {
+    if not cpu.is_housekeeping and load_on(planned, id) + vector.rate <= cpu.capacity {
+      // The vector isn't unplaced.
+      planned.get(name)?.cpu is some(chosen)
+        and topology.cpus.has(chosen)
+        // That CPU is no nearer, unless the vector is idle or has to stay.
+        and (vector.rate == 0
+          or topology.is_settled(vector)
+          or topology.distance(vector.home, chosen) <= topology.distance(vector.home, id))
+        // If the vector was moved from that CPU, it's now nearer.
+        and (vector.cpu != id
+          or chosen == id
+          or topology.distance(vector.home, chosen) < topology.distance(vector.home, id))
+    }
+  }
+}
+
+proof fn well_placed_is_sensible(placement: Placement, name: Str) {
+  require placement.vectors.has(name), greedy.is_well_placed(placement, name)
+  claim is_sensibly_placed(placement.topology, placement.vectors, name)
+}
+
+spec fn is_true(
+  reason: Reason,
+  topology: Topology,
+  vectors: Map<Text, Vector>,
+  rate: Rate,
+) -> Bool {
+  match reason {
+    :no_usable_cpu => every _, cpu in topology.cpus { cpu.is_housekeeping }
+    :too_large(largest) => rate > largest
+      and every _, cpu in topology.cpus { cpu.is_housekeeping or cpu.capacity <= largest }
+    :no_room(most) => (any _, cpu in topology.cpus {
+      not cpu.is_housekeeping and rate <= cpu.capacity
+    })
+      and every id, cpu in topology.cpus {
+        cpu.is_housekeeping or cpu.capacity - load_on(vectors, id) <= most
+      }
+  }
+}
+
+fn list_moves(placement: Placement) -> Map<Text, CpuId> {
+  claim every name, _ in result { placement.vectors.has(name) }
+  claim every name, planned in placement.vectors {
+    result.get(name)
+      == if planned.cpu == placement.topology.vectors[name].cpu { none } else { planned.cpu }
+  }
+
+  var moves = Map<Text, CpuId>()
+  for name, planned in placement.vectors {
+    if planned.cpu is some(id) and placement.topology.vectors[name].cpu != id { moves[name] = id }
+  }
+
+  moves
+}
+
+fn list_unplaced(placement: Placement) -> Map<Text, Reason> {
+  claim every name, _ in result { placement.vectors.has(name) }
+  claim every name, planned in placement.vectors { result.has(name) == (planned.cpu is none) }
+  claim every name, reason in result {
+    is_true(reason, placement.topology, placement.vectors, placement.vectors[name].rate)
+  }
+
+  var unplaced = Map<Text, Reason>()
+  for name, planned in placement.vectors {
+    if planned.cpu is none { unplaced[name] = reason_for(placement, planned.rate) }
+  }
+
+  unplaced
+}
+
+fn reason_for(placement: Placement, rate: Rate) -> Reason {
+  claim is_true(result, placement.topology, placement.vectors, rate)
+
+  cpus = placement.topology.cpus
+  usable = placement.room.keys()
+  largest = usable.max_by(id => cpus[id].capacity) else return :no_usable_cpu
+  if rate > cpus[largest].capacity { return :too_large(cpus[largest].capacity) }
+  :no_room(placement.room.values().max() else panic("a CPU is usable"))
+}

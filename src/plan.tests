@@ -1,0 +1,50 @@
+import ./samples { server }
+
+test "an empty server needs nothing" {
+  expect make_plan(server([], [])) == Plan { vectors: Map(), moves: Map(), unplaced: Map() }
+}
+
+test "a vector goes home if there's room, and otherwise to the nearest node with room" {
+  plan = make_plan(server([(0, 100), (1, 100), (2, 900)], [("a", 80, 0, 2), ("b", 70, 0, 2)]))
+  expect plan.moves == Map.of_pairs([("a", 0), ("b", 1)])
+}
+
+test "a vector isn't moved to a CPU that's no nearer" {
+  plan = make_plan(server([(0, 100), (2, 900)], [("a", 100, 1, 0), ("idle", 0, 2, 0)]))
+  expect plan.moves.is_empty()
+}
+
+test "a settled vector stays, even if a busier one would gain more from its place" {
+  plan = make_plan(server([(0, 100), (2, 100)], [("small", 10, 0, 0), ("busy", 95, 0, 1)]))
+  expect plan.moves.is_empty() and plan.unplaced.is_empty()
+}
+
+test "an overloaded CPU sheds only what it has to" {
+  plan =
+    make_plan(server([(0, 100), (0, 100)], [("a", 30, 0, 0), ("b", 90, 0, 0), ("c", 30, 0, 0)]))
+  expect plan.moves == Map.of_pairs([("b", 1)])
+}
+
+test "vectors leave a housekeeping CPU, and spread over the nearest others" {
+  cpus = [(0, 100), (1, 900), (0, 100), (0, 100)]
+  plan = make_plan(
+    server(cpus, [("a", 20, 0, 0), ("b", 10, 0, 0), ("idle", 0, 0, 0)], housekeeping: [0])
+  )
+  expect plan.moves == Map.of_pairs([("a", 2), ("b", 3), ("idle", 3)])
+}
+
+test "each unplaced vector has its reason" {
+  vectors: List<(Str, Int, Int, Int?)> = [("a", 60, 0, 1), ("b", 100, 0, 0), ("c", 101, 0, 0)]
+  expect make_plan(server([(0, 900), (0, 100)], vectors, housekeeping: [0])).unplaced
+    == Map.of_pairs([("b", Reason.no_room(40)), ("c", Reason.too_large(100))])
+  expect make_plan(server([(0, 900)], [("idle", 0, 0, 0)], housekeeping: [0])).unplaced
+    == Map.of_pairs([("idle", Reason.no_usable_cpu)])
+}
+
+test "the largest rates don't overflow" {
+  most = Int.max_value()
+  plan = make_plan(
+    server([(0, most), (2, most)], [("a", most, 0, 1), ("b", most, 2, 1), ("c", most, 1, 1)])
+  )
+  expect plan.moves == Map.of_pairs([("a", 0)]) and plan.unplaced.keys() == ["c"]
+}

@@ -1,0 +1,22 @@
+// How plans are ranked.
+import ./topology { CpuId, Topology, Vector }
+
+// Lower is better, and an earlier field outweighs all the later ones. A plan's score is the sum of
+// its vectors' scores.
+pub data Score {
+  unplaced: Int = 0,
+  unplaced_rate: i128 = 0,
+  cost: i128 = 0,  // rate times distance
+  moves: Int = 0,
+}
+
+pub Score is Ordered
+
+// The score for taking one of the topology's vectors to a CPU, or with none for leaving it out.
+pub fn Score.of(topology: Topology, vector: Vector, to: CpuId?) -> Score {
+  id = to else return Score { unplaced: 1, unplaced_rate: vector.rate }
+  Score {
+    cost: i128(vector.rate) * i128(topology.distance(vector.home, id)),
+    moves: if vector.cpu == id { 0 } else { 1 },
+  }
+}
