@@ -1,0 +1,68 @@
+import ./samples { server }
+
+const whole_file = """
+  # Lines may come in any order.
+  vector eth0#1 rate 70 home 2 cpu 1  # a comment
+  vector new rate 0 home 0 cpu none
+  housekeeping 0
+
+  cpu 0 node 0 capacity 50
+  cpu 1\tnode 1 capacity 100
+  node 2 distances 30 20 10
+  node 0 distances 10 20 30
+  node 1 distances 20 10 20
+  """
+
+test "a file gives the topology that it describes" {
+  expected =
+    server([(0, 50), (1, 100)], [("eth0#1", 70, 2, 1), ("new", 0, 0, none)], housekeeping: [0])
+  expect parse(whole_file) == expected
+  expect parse("\u{feff}" + whole_file.replace("\n", "\r\n")) == expected
+}
+
+// The message for a file whose third line is this one.
+fn error_for(line: Str) -> Text {
+  _ = parse("node 0 distances 10\ncpu 0 node 0 capacity 5\n{line}") catch error { return "{error}" }
+  "no error"
+}
+
+test "a line of the wrong form is refused" {
+  expect error_for("irq 5") == "line 3: expected node, cpu, housekeeping or vector, but found `irq`"
+  expect error_for("node 1 10") == "line 3: expected `node NODE distances DISTANCE...`"
+  expect error_for("cpu 1 node 0 capacity 5 6")
+    == "line 3: expected `cpu CPU node NODE capacity RATE`"
+  expect error_for("vector a rate 1 home 0")
+    == "line 3: expected `vector NAME rate RATE home NODE cpu CPU`"
+}
+
+test "a number has to be whole and in range" {
+  word = each("-1", "1.5", "1k", "9223372036854775808", "99999999999999999999999")
+  expect error_for("vector a rate {word} home 0 cpu 0")
+    == "line 3: expected a whole number from 0 to 9223372036854775807, but found `{word}`"
+  expect error_for("vector a rate 9223372036854775807 home 0 cpu 0") == "no error"
+  expect error_for("node 1 distances 4294967296")
+    == "line 3: expected a whole number from 0 to 4294967295, but found `4294967296`"
+}
+
+test "a line that contradicts the others is named" {
+  expect error_for("node 0 distances 10") == "line 3: node 0 is listed twice"
+  expect error_for("node 1 distances 20 10")
+    == "line 1: node 0 needs 2 distances, one for each node"
+  expect error_for("cpu 0 node 0 capacity 5") == "line 3: CPU 0 is listed twice"
+  expect error_for("cpu 1 node 1 capacity 5") == "line 3: there's no node 1"
+  expect error_for("housekeeping 0 1") == "line 3: there's no CPU 1"
+  expect error_for("vector a rate 1 home 0 cpu 1") == "line 3: there's no CPU 1"
+  expect error_for("vector a rate 1 home 0 cpu 0\nvector a rate 1 home 0 cpu 0")
+    == "line 4: vector a is listed twice"
+}
+
+test "an empty file is refused, since whatever wrote it has probably failed" {
+  expect parse(each("", "# nothing\n")) fails FileError.no_nodes
+}
+
+test "a damaged file is read or refused, and never panics" (position: u16, new_byte: u8?) {
+  var bytes = copy whole_file.bytes
+  index = Int(position) % bytes.size
+  if new_byte is some(byte) { bytes[index] = byte } else { bytes.truncate(index) }
+  _ = parse(bytes.utf8_lossy()) catch _ { return }
+}
