@@ -1,0 +1,92 @@
+// Words a plan for the operator.
+import unicode
+import ./plan { Plan, Reason }
+import ./score { Score }
+import ./topology { CpuId, Topology, Vector, load_on }
+
+pub fn report(topology: Topology, plan: Plan) -> Text {
+  var sections: List<Text> = [changes(topology, plan), loads(topology, plan)]
+  if not plan.unplaced.is_empty() { sections.push(unplaced(topology, plan)) }
+  sections.push(summary(topology, plan))
+  sections.join("\n")
+}
+
+fn changes(topology: Topology, plan: Plan) -> Text {
+  if plan.moves.is_empty() { return "No changes\n" }
+  var rows: List<List<Text>> = [["vector", "rate", "home", "from cpu", "to cpu", "distance"]]
+  for name, to in plan.moves {
+    vector = topology.vectors[name]
+    old_distance = if vector.cpu is some(from) {
+      "{topology.distance(vector.home, from)} -> "
+    } else {
+      ""
+    }
+
+    distance = "{old_distance}{topology.distance(vector.home, to)}"
+    rows.push([name, "{vector.rate}", "{vector.home}", cpu_text(vector.cpu), "{to}", distance])
+  }
+
+  "Changes\n" + unicode.format_table(rows, [:left, :right, :right, :right, :right, :right])
+}
+
+fn loads(topology: Topology, plan: Plan) -> Text {
+  var rows: List<List<Text>> = [["cpu", "node", "capacity", "before", "after"]]
+  for id in topology.cpus.keys().sorted() {
+    cpu = topology.cpus[id]
+    before = load_on(topology.vectors, id)
+    var row: List<Text> = [
+      "{id}",
+      "{cpu.node}",
+      "{cpu.capacity}",
+      "{before}",
+      "{load_on(plan.vectors, id)}",
+    ]
+    if cpu.is_housekeeping {
+      row.push("housekeeping")
+    } else if before > cpu.capacity {
+      row.push("was overloaded")
+    }
+
+    rows.push(row)
+  }
+
+  "Load per CPU\n" + unicode.format_table(rows, [:right, :right, :right, :right, :right])
+}
+
+fn unplaced(topology: Topology, plan: Plan) -> Text {
+  var rows: List<List<Text>> = [["vector", "rate", "home", "now on cpu", "reason"]]
+  for name, reason in plan.unplaced {
+    vector = topology.vectors[name]
+    rows.push([name, "{vector.rate}", "{vector.home}", cpu_text(vector.cpu), explain(reason)])
+  }
+
+  "Unplaced, and not counted in the loads after\n"
+    + unicode.format_table(rows, [:left, :right, :right, :right])
+}
+
+fn explain(reason: Reason) -> Text {
+  match reason {
+    :no_usable_cpu => "there's no CPU outside housekeeping"
+    :too_large(capacity) => "too busy for any usable CPU (the largest capacity is {capacity})"
+    :no_room(room) => "no usable CPU has enough room left (the most is {room})"
+  }
+}
+
+fn summary(topology: Topology, plan: Plan) -> Text {
+  vectors = plan.vectors.size.with_noun("vector", "vectors")
+  before = total_cost(topology, topology.vectors)
+  after = total_cost(topology, plan.vectors)
+  "{vectors}: {plan.moves.size.with_commas()} moved, {plan.unplaced.size.with_commas()} unplaced\n"
+    + "Rate times distance: {before} before, {after} after\n"
+}
+
+// Only counts the vectors that are on a CPU.
+fn total_cost(topology: Topology, vectors: Map<Text, Vector>) -> i128 {
+  var total = i128(0)
+  for _, vector in vectors { total += Score.of(topology, vector, vector.cpu).cost }
+  total
+}
+
+fn cpu_text(cpu: CpuId?) -> Text {
+  if cpu is some(id) { "{id}" } else { "none" }
+}
