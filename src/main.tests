@@ -28,6 +28,7 @@ test "the example gets changes, loads and an unplaced vector" with scenarios {
 
     6 vectors: 2 moved, 1 unplaced
     Rate times distance: 5535000 before, 2520000 after
+    No plan is better.
 
     """
   with_tool(() => {
@@ -46,6 +47,7 @@ test "a plan that places everything exits with 0, and may come from standard inp
 
     1 vector: 0 moved, 0 unplaced
     Rate times distance: 50 before, 50 after
+    No plan is better.
 
     """
   input = one_cpu + "vector a rate 5 home 0 cpu 0"

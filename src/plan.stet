@@ -1,6 +1,7 @@
 // The library's entry point: plans where a topology's vectors should go.
 import ./greedy
 import ./placement { Placement }
+import ./search
 import ./topology { CpuId, Rate, Topology, Vector, load_on }
 
 pub data Plan {
@@ -9,6 +10,8 @@ pub data Plan {
   // The new CPU of each vector that has to be moved.
   moves: Map<Text, CpuId>,
   unplaced: Map<Text, Reason>,
+  // Whether the search showed that no plan is better. If not, this is the best that it found.
+  is_optimal: Bool,
 }
 
 // Why a vector is unplaced. Housekeeping CPUs don't count in any of these.
@@ -58,7 +61,9 @@ pub fn make_plan(topology: Topology) -> Plan {
   }
 
   var placement = Placement.new(topology)
-  greedy.keep_current(edit placement)
+  is_optimal = search.optimize(edit placement)
+
+  // A search that ran out of steps may have left an easy gain.
   greedy.descend(edit placement)
   prove every name, _ in topology.vectors {
     is_sensibly_placed(topology, placement.vectors, name)
@@ -70,6 +75,7 @@ pub fn make_plan(topology: Topology) -> Plan {
     vectors: placement.vectors,
     moves: list_moves(placement),
     unplaced: list_unplaced(placement),
+    is_optimal,
   }
 }
 

@@ -1,7 +1,8 @@
 import ./samples { server }
 
 test "an empty server needs nothing" {
-  expect make_plan(server([], [])) == Plan { vectors: Map(), moves: Map(), unplaced: Map() }
+  expect make_plan(server([], []))
+    == Plan { vectors: Map(), moves: Map(), unplaced: Map(), is_optimal: true }
 }
 
 test "a vector goes home if there's room, and otherwise to the nearest node with room" {
@@ -47,4 +48,24 @@ test "the largest rates don't overflow" {
     server([(0, most), (2, most)], [("a", most, 0, 1), ("b", most, 2, 1), ("c", most, 1, 1)])
   )
   expect plan.moves == Map.of_pairs([("a", 0)]) and plan.unplaced.keys() == ["c"]
+}
+
+test "two vectors that block each other's home are swapped" {
+  plan = make_plan(server([(0, 100), (1, 100)], [("a", 90, 0, 1), ("b", 90, 1, 0)]))
+  expect plan.moves == Map.of_pairs([("a", 0), ("b", 1)]) and plan.is_optimal
+}
+
+test "small vectors make way for a large one that fits nowhere else" {
+  plan = make_plan(server([(0, 100), (0, 50)], [("a", 20, 0, 0), ("b", 90, 0, 0), ("c", 20, 0, 0)]))
+  expect plan.moves == Map.of_pairs([("a", 1), ("c", 1)]) and plan.unplaced.is_empty()
+}
+
+test "if not all fit, the fewest vectors are left out, and then the least rate" {
+  vectors: List<(Str, Int, Int, Int?)> = [
+    ("a", 100, 0, 0),
+    ("b", 40, 0, 0),
+    ("c", 45, 0, 0),
+    ("d", 50, 0, 0),
+  ]
+  expect make_plan(server([(0, 100)], vectors)).unplaced.keys() == ["a", "b"]
 }

@@ -78,6 +78,11 @@ fn summary(topology: Topology, plan: Plan) -> Text {
   after = total_cost(topology, plan.vectors)
   "{vectors}: {plan.moves.size.with_commas()} moved, {plan.unplaced.size.with_commas()} unplaced\n"
     + "Rate times distance: {before} before, {after} after\n"
+    + if plan.is_optimal {
+      "No plan is better.\n"
+    } else {
+      "The search was limited, so a better plan may exist.\n"
+    }
 }
 
 // Only counts the vectors that are on a CPU.

@@ -20,3 +20,12 @@ pub fn Score.of(topology: Topology, vector: Vector, to: CpuId?) -> Score {
     moves: if vector.cpu == id { 0 } else { 1 },
   }
 }
+
+pub fn Score.plus(self, other: Score) -> Score {
+  Score {
+    unplaced: @unplaced + other.unplaced,
+    unplaced_rate: @unplaced_rate + other.unplaced_rate,
+    cost: @cost + other.cost,
+    moves: @moves + other.moves,
+  }
+}

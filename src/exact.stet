@@ -1,0 +1,132 @@
+// Finds the best way to arrange a few vectors on some CPUs, by branch and bound.
+import ./placement { Placement }
+import ./score { Score }
+import ./topology { CpuId, Rate }
+
+// Vectors that aren't settled, and usable CPUs that they may be put on. Neither list has repeats.
+pub data Group { names: List<Text>, cpus: List<CpuId> }
+
+// `is_complete` says that no arrangement of the group beats the one that it now has.
+pub data Outcome { has_improved: Bool, is_complete: Bool, steps: Int }
+
+// Gives a group the best arrangement that's found within about `max_steps`, if that beats the one
+// that it has. Every other vector stays where it is.
+pub fn rearrange(edit placement: Placement, group: Group, max_steps: Int) -> Outcome {
+  claim identical(placement.topology, old placement.topology)
+
+  // The busiest vectors have the fewest places to go, so trying them first prunes the most.
+  names = group.names.sorted_by(name => -placement.vectors[name].rate)
+  var search = Search.new(placement, names, group.cpus, max_steps)
+  search.extend(Score {})
+  if search.best is some(slots) {
+    apply(edit placement, names, slots.map(slot => slot.map(at => group.cpus[at])))
+  }
+
+  Outcome {
+    has_improved: search.best is not none,
+    is_complete: search.steps <= max_steps,
+    steps: search.steps,
+  }
+}
+
+fn apply(edit placement: Placement, names: [Text], cpus: [CpuId?]) {
+  claim identical(placement.topology, old placement.topology)
+
+  for name in names {
+    if not placement.move(name, none) { panic("a group has no settled vector") }
+  }
+
+  for at, name in names {
+    if not placement.move(name, cpus[at]) { panic("the search keeps within each CPU's room") }
+  }
+}
+
+// A CPU's position in the group, or none for no CPU.
+type Slot = Size?
+
+type Choice { slot: Slot, score: Score }
+
+// A vector's choices go from best to worst, so the last is to leave it unplaced.
+type Item { rate: Rate, choices: List<Choice> }
+
+type Search {
+  items: List<Item>,
+  // For each slot, the room that's left beside the items that have been chosen for so far.
+  room: List<Int>,
+  chosen: List<Slot> = [],
+  // This is none until an arrangement beats the one that the group started with.
+  best: List<Slot>? = none,
+  best_score: Score,
+  steps: Int = 0,
+  max_steps: Int,
+}
+
+fn Search.new(placement: Placement, names: [Text], cpus: [CpuId], max_steps: Int) -> Search {
+  topology = placement.topology
+  var room: List<Int> = cpus.map(id => placement.room[id]), best_score = Score {}
+  for name in names {
+    planned = placement.vectors[name]
+    best_score = best_score.plus(Score.of(topology, topology.vectors[name], planned.cpu))
+    if planned.cpu is some(id) and cpus.find(id) is some(slot) { room[slot] += planned.rate }
+  }
+
+  // Among equal choices the CPU with the most room comes first, which spreads the load.
+  slots = List.filled_by(cpus.size, slot => slot).sorted_by(slot => -room[slot])
+  items = names.map(name => {
+    vector = topology.vectors[name]
+    var choices = List<Choice>()
+    for slot in slots {
+      if vector.rate <= room[slot] {
+        choices.push(Choice { slot, score: Score.of(topology, vector, cpus[slot]) })
+      }
+    }
+
+    choices.push(Choice { slot: none, score: Score.of(topology, vector, none) })
+    choices.sort_with((a, b) => a.score < b.score)
+    Item { rate: vector.rate, choices }
+  })
+
+  Search { items, room, best_score, max_steps, steps: names.size * cpus.size }
+}
+
+// Tries each way to place the remaining items. `score` is that of the ones that are already chosen.
+fn Search.extend(edit self, score: Score) {
+  at = @chosen.size
+  if at == @items.size {
+    if score < @best_score { (@best, @best_score) = (@chosen, score) }
+    return
+  }
+
+  rate = @items[at].rate
+  bound = score.plus(@lower_bound(at + 1))
+  @steps += @items.size - at
+  for index in 0..@items[at].choices.size {
+    choice = @items[at].choices[index]
+    @steps += 1
+    if @steps > @max_steps or bound.plus(choice.score) >= @best_score { return }
+    if not @fits(choice, rate) { continue }
+
+    if choice.slot is some(slot) { @room[slot] -= rate }
+    @chosen.push(choice.slot)
+    @extend(score.plus(choice.score))
+    _ = @chosen.pop()
+    if choice.slot is some(slot) { @room[slot] += rate }
+  }
+}
+
+// The score of the items from `first` on, if each had its best choice that still fits.
+fn Search.lower_bound(self, first: Size) -> Score {
+  var total = Score {}
+  for item in @items[first..] {
+    best =
+      item.choices.first_where(choice => @fits(choice, item.rate)) else panic("no CPU always fits")
+    total = total.plus(best.score)
+  }
+
+  total
+}
+
+fn Search.fits(self, choice: Choice, rate: Rate) -> Bool {
+  slot = choice.slot else return true
+  rate <= @room[slot]
+}
