@@ -1,7 +1,7 @@
 // Places vectors one at a time.
 import ./placement { Placement }
 import ./score { Score }
-import ./topology { CpuId }
+import ./topology { CpuId, Vector }
 
 // Leaves as many vectors as fit on the CPUs that they're on now.
 pub fn keep_current(edit placement: Placement) {
@@ -10,6 +10,35 @@ pub fn keep_current(edit placement: Placement) {
   for entry in placement.topology.vectors.entry_list().sorted_by(entry => entry.value.rate) {
     _ = placement.move(entry.key, entry.value.cpu)
   }
+}
+
+// Packs the vectors tightly, busiest first, each on the nearest CPU that it fills best. If there's
+// more load than room, it leaves out the busiest, so that as many as possible can be placed.
+pub fn pack(edit placement: Placement) {
+  claim identical(placement.topology, old placement.topology)
+
+  var total_room = i128(0), names = List<Text>()
+  for _, room in placement.room { total_room += room }
+  for entry in placement.vectors.entry_list().sorted_by(entry => entry.value.rate) {
+    if entry.value.cpu is not none { continue }
+    total_room -= entry.value.rate
+    if total_room >= 0 { names.push(entry.key) }
+  }
+
+  for name in reverse names {
+    _ = placement.move(name, tightest_cpu(placement, placement.topology.vectors[name]))
+  }
+}
+
+fn tightest_cpu(placement: Placement, vector: Vector) -> CpuId? {
+  var best: CpuId? = none, best_rank = (Score {}, 0)
+  for id, room in placement.room {
+    if room < vector.rate { continue }
+    rank = (Score.of(placement.topology, vector, id), room)
+    if best is none or rank < best_rank { (best, best_rank) = (id, rank) }
+  }
+
+  best
 }
 
 // Moves single vectors to better CPUs, busiest first, until none can be.

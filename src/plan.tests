@@ -69,3 +69,18 @@ test "if not all fit, the fewest vectors are left out, and then the least rate" 
   ]
   expect make_plan(server([(0, 100)], vectors)).unplaced.keys() == ["a", "b"]
 }
+
+test "a crowded server is packed afresh, if leaving vectors in place would strand others" {
+  // Each CPU now has one small vector, and each large one needs a whole CPU.
+  var topology = server(List.filled(60, (0, 100)), [])
+  for at in 0..60 {
+    topology.add_vector("small {at}", Vector { rate: 50, home: 1, cpu: at })
+  }
+
+  for at in 0..30 {
+    topology.add_vector("large {at}", Vector { rate: 100, home: 1 })
+  }
+
+  plan = make_plan(topology)
+  expect plan.unplaced.is_empty()
+}
