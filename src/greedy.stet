@@ -30,7 +30,8 @@ pub fn pack(edit placement: Placement) {
   }
 }
 
-fn tightest_cpu(placement: Placement, vector: Vector) -> CpuId? {
+// The best CPU that has room for a vector. Among equals, it takes the one with the least room.
+pub fn tightest_cpu(placement: Placement, vector: Vector) -> CpuId? {
   var best: CpuId? = none, best_rank = (Score {}, 0)
   for id, room in placement.room {
     if room < vector.rate { continue }

@@ -1,17 +1,17 @@
 // Compares the planner with a model that tries every assignment. The model is written from the
 // spec and NOTES.md, and calls nothing of the planner's.
 import random
-import ./plan { make_plan }
+import ./plan { Plan, make_plan }
 import ./topology { Cpu, Topology, Vector }
 
 // CPUs and vectors are numbered by their positions.
 data World { distances: List<List<u32>>, cpus: List<Cpu>, vectors: List<Vector> }
 
 // The numbers are small, so that ties and exact fits are common. The matrix may be any at all.
-fn random_world(seed: u64) -> World {
+fn random_world(seed: u64, max_cpus: Int, max_vectors: Int) -> World {
   var rng = random.new(seed)
   node_count = 1 + rng.below(3)
-  cpu_count = 1 + rng.below(4)
+  cpu_count = 1 + rng.below(max_cpus)
   World {
     distances: List.filled_by(node_count, _ => List.filled_by(node_count, _ => u32(rng.below(4)))),
     cpus: List.filled_by(cpu_count, _ => Cpu {
@@ -19,7 +19,7 @@ fn random_world(seed: u64) -> World {
       capacity: rng.below(14),
       is_housekeeping: rng.below(5) == 0,
     }),
-    vectors: List.filled_by(1 + rng.below(6), _ => Vector {
+    vectors: List.filled_by(1 + rng.below(max_vectors), _ => Vector {
       rate: rng.below(9),
       home: rng.below(node_count),
       cpu: if rng.below(8) == 0 { none } else { rng.below(cpu_count) },
@@ -91,10 +91,31 @@ fn World.best_rank(self) -> (Int, Int, Int, Int) {
   best
 }
 
+fn World.assignment(self, plan: Plan) -> List<Int?> {
+  List.filled_by(@vectors.size, at => plan.vectors["{at}"].cpu)
+}
+
 test "a small server gets the best plan that the rules allow" (seed: u64) {
-  world = random_world(seed)
+  world = random_world(seed, 4, 6)
   plan = make_plan(world.to_topology())
-  assignment: List<Int?> = List.filled_by(world.vectors.size, at => plan.vectors["{at}"].cpu)
-  expect world.is_allowed(assignment)
-  expect world.rank(assignment) == world.best_rank() and plan.is_optimal
+  expect world.is_allowed(world.assignment(plan))
+  expect world.rank(world.assignment(plan)) == world.best_rank() and plan.is_optimal
+}
+
+test "with no effort, a plan is only called optimal if it is" (seed: u64) {
+  world = random_world(seed, 4, 6)
+  plan = make_plan(world.to_topology(), 0)
+  expect world.is_allowed(world.assignment(plan))
+  expect not plan.is_optimal or world.rank(world.assignment(plan)) == world.best_rank()
+}
+
+test "planning again after a plan is applied never makes things worse" {
+  set_time_limit(120s)
+  var world = random_world(u64(each(0..12)), 30, 60)
+  applied = world.assignment(make_plan(world.to_topology(), 1))
+  expect world.is_allowed(applied)
+  for at, cpu in applied { world.vectors[at].cpu = cpu }
+
+  again = world.assignment(make_plan(world.to_topology(), 0))
+  expect world.is_allowed(again) and world.rank(again) <= world.rank(applied)
 }

@@ -17,7 +17,11 @@ pub data Plan {
 // Why a vector is unplaced. Housekeeping CPUs don't count in any of these.
 pub type Reason = no_usable_cpu | too_large(largest_capacity: Rate) | no_room(most_room: Rate)
 
-pub fn make_plan(topology: Topology) -> Plan {
+// The limit on each stage of the search, in millions of steps. With 0, the plan is a greedy one.
+pub type Effort = u32
+pub const default_effort: Effort = 100
+
+pub fn make_plan(topology: Topology, effort: Effort = default_effort) -> Plan {
   // No CPU is assigned more load than its capacity.
   claim every id, cpu in topology.cpus { load_on(result.vectors, id) <= cpu.capacity }
 
@@ -61,7 +65,7 @@ pub fn make_plan(topology: Topology) -> Plan {
   }
 
   var placement = Placement.new(topology)
-  is_optimal = search.optimize(edit placement)
+  is_optimal = search.optimize(edit placement, effort * 1_000_000)
 
   // A search that ran out of steps may have left an easy gain.
   greedy.descend(edit placement)

@@ -84,3 +84,19 @@ test "a crowded server is packed afresh, if leaving vectors in place would stran
   plan = make_plan(topology)
   expect plan.unplaced.is_empty()
 }
+
+test "on a full server that's too large to search whole, vectors are swapped home" {
+  // Every vector is on the wrong node, and none can move alone. Packing them afresh fails too,
+  // since it pairs the 45s.
+  var topology = server(List.filled_by(16, id => (id % 2, 100)), [])
+  for id in 0..16 {
+    for rate in [45, 30, 25] {
+      topology.add_vector("{id}: {rate}", Vector { rate, home: 1 - id % 2, cpu: id })
+    }
+  }
+
+  expect make_plan(topology, 0).moves.is_empty()
+  plan = make_plan(topology)
+  expect plan.vectors.all((_, vector) => vector.cpu is some(id) and id % 2 == vector.home)
+  expect plan.is_optimal
+}

@@ -1,43 +1,96 @@
 // Looks for the best placement. That's NP-hard, so the search is limited to a number of steps. It
 // doesn't use the clock, so the same topology always gets the same plan.
+import random
 import ./exact { Group }
 import ./greedy
+import ./groups { Sampler }
 import ./placement { Placement }
 import ./score { Score }
+import ./topology { Topology }
 
 // With more vectors to place than this, a search of every arrangement would hardly ever finish.
 const max_whole_vectors = 32
-const max_whole_steps = 20_000_000
+const max_group_steps = 4_000
+const max_fruitless_passes = 200
+
+// Work outside the branch and bound is counted too, at about what it costs.
+const steps_to_draw_a_group = 200
+const steps_to_index_a_vector = 10
 
 // Returns true if no placement is better than the one that it leaves.
-pub fn optimize(edit placement: Placement) -> Bool {
+pub fn optimize(edit placement: Placement, max_steps: Int) -> Bool {
   claim identical(placement.topology, old placement.topology)
 
-  // Starting from the current CPUs moves the least, and means that a plan is never worse than a
-  // current placement that keeps the rules. Starting afresh does better on a crowded server.
+  start_greedily(edit placement)
+
+  // An idle vector takes no room, so it's already in its best place.
+  names = placement.vectors.keys()
+    .filter(name => placement.vectors[name].rate > 0 and not placement.is_settled(name))
+  if improve_groups(edit placement, names, max_steps) { return true }
+  if names.size > max_whole_vectors { return false }
+  exact.rearrange(
+    edit placement,
+    Group { names, cpus: placement.room.keys() },
+    max_steps,
+  ).is_complete
+}
+
+// Starting from the current CPUs moves the least, and means that a plan is never worse than a
+// current placement that keeps the rules. Starting afresh does better on a crowded server.
+fn start_greedily(edit placement: Placement) {
+  claim identical(placement.topology, old placement.topology)
+
   var packed = copy placement
   greedy.pack(edit packed)
   greedy.descend(edit packed)
   greedy.keep_current(edit placement)
   greedy.descend(edit placement)
   if total_score(packed) < total_score(placement) { placement = packed }
+}
 
-  // An idle vector takes no room, so it's already in its best place.
-  names = placement.vectors.keys()
-    .filter(name => placement.vectors[name].rate > 0 and not placement.is_settled(name))
-  names.size <= max_whole_vectors
-    and exact.rearrange(
-      edit placement,
-      Group { names, cpus: placement.room.keys() },
-      max_whole_steps,
-    ).is_complete
+// Rearranges a small group around each vector that could do better, pass after pass. Returns true
+// if it ends with no such vector, so that no plan is better.
+fn improve_groups(edit placement: Placement, names: [Text], max_steps: Int) -> Bool {
+  claim identical(placement.topology, old placement.topology)
+
+  ideal = ideal_scores(placement.topology, names)
+  var rng = random.new(0), steps = 0, fruitless_passes = 0
+  loop {
+    var wanting = names.filter(name => score_now(placement, name) > ideal[name])
+    if wanting.is_empty() { return true }
+    if fruitless_passes == max_fruitless_passes { return false }
+    fruitless_passes += 1
+    rng.shuffle(edit wanting)
+    sampler = Sampler.new(placement, names)
+    steps += names.size * steps_to_index_a_vector
+    for name in wanting {
+      if steps > max_steps { return false }
+      outcome = exact.rearrange(
+        edit placement,
+        sampler.group_around(placement, name, edit rng),
+        max_group_steps,
+      )
+      steps += steps_to_draw_a_group + outcome.steps
+      if outcome.has_improved { fruitless_passes = 0 }
+    }
+  }
+}
+
+// The score that each vector could have if only the settled ones were in its way.
+fn ideal_scores(topology: Topology, names: [Text]) -> Map<Text, Score> {
+  bare = Placement.new(topology)
+  Map.of(names, name => {
+    vector = topology.vectors[name]
+    (name, Score.of(topology, vector, greedy.tightest_cpu(bare, vector)))
+  })
+}
+
+fn score_now(placement: Placement, name: Str) -> Score {
+  Score.of(placement.topology, placement.topology.vectors[name], placement.vectors[name].cpu)
 }
 
 fn total_score(placement: Placement) -> Score {
   var total = Score {}
-  for name, vector in placement.topology.vectors {
-    total = total.plus(Score.of(placement.topology, vector, placement.vectors[name].cpu))
-  }
-
+  for name, _ in placement.vectors { total = total.plus(score_now(placement, name)) }
   total
 }
