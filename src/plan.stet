@@ -48,6 +48,17 @@ pub fn make_plan(topology: Topology, effort: Effort = default_effort) -> Plan {
     if topology.is_settled(vector) { result.vectors[name].cpu == vector.cpu }
   }
 
+  // In particular, a CPU that isn't overloaded keeps every vector that's at home on it.
+  claim every name, vector in topology.vectors {
+    if vector.cpu is some(id)
+        and topology.cpus.get(id) is some(cpu)
+        and cpu.node == vector.home
+        and not cpu.is_housekeeping
+        and load_on(topology.vectors, id) <= cpu.capacity {
+      result.vectors[name].cpu == id
+    }
+  }
+
   // The moves are exactly the changes.
   claim every name, vector in topology.vectors {
     spec planned = result.vectors[name].cpu
@@ -120,13 +131,17 @@ spec fn is_true(
   match reason {
     :no_usable_cpu => every _, cpu in topology.cpus { cpu.is_housekeeping }
     :too_large(largest) => rate > largest
-      and every _, cpu in topology.cpus { cpu.is_housekeeping or cpu.capacity <= largest }
+      and (every _, cpu in topology.cpus { cpu.is_housekeeping or cpu.capacity <= largest })
+      and (any _, cpu in topology.cpus { not cpu.is_housekeeping and cpu.capacity == largest })
     :no_room(most) => (any _, cpu in topology.cpus {
       not cpu.is_housekeeping and rate <= cpu.capacity
     })
-      and every id, cpu in topology.cpus {
+      and (every id, cpu in topology.cpus {
         cpu.is_housekeeping or cpu.capacity - load_on(vectors, id) <= most
-      }
+      })
+      and (any id, cpu in topology.cpus {
+        not cpu.is_housekeeping and cpu.capacity - load_on(vectors, id) == most
+      })
   }
 }
 

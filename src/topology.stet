@@ -112,6 +112,7 @@ pub fn load_on(vectors: Map<Text, Vector>, id: CpuId) -> i128 {
 // The part of a CPU's current load that comes from vectors whose home is its node.
 pub fn Topology.home_load(self, id: CpuId) -> i128 {
   require @cpus.has(id)
+  claim 0 <= result <= load_on(@vectors, id)
 
   node = @cpus[id].node
   maps.sum(@vectors, vector => if vector.cpu == id and vector.home == node {
