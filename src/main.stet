@@ -1,4 +1,4 @@
-// irqplan [FILE]
+// irqplan [--effort N] [FILE]
 //
 // Reads a topology, and prints a plan for it. It changes nothing on the machine.
 
@@ -7,7 +7,7 @@ must be proved
 import cli
 import io
 import system
-import ./plan { make_plan }
+import ./plan { Effort, default_effort, make_plan }
 import ./report { report }
 import ./topology { Topology }
 import ./topology_file
@@ -18,7 +18,10 @@ const output_lost: u8 = 3
 
 // Plans which CPU each interrupt vector should be pinned to. Reads the topology from FILE, or from
 // standard input. Exits with 1 if a vector couldn't be placed.
-data Options { file: cli.FileOrDash? }
+data Options {
+  file: cli.FileOrDash?,
+  effort: Effort = default_effort,  // search for about N million steps
+}
 
 Options is cli.Cli { file as "FILE" }
 
@@ -40,7 +43,7 @@ fn report_error(exit_code: u8, message: Str) -> u8 {
 fn main() -> u8 {
   options = cli.read<Options>("irqplan") catch e { return cli.report(e) }
   topology = read_topology(options.file?.path()) catch e { return report_error(bad_input, "{e}") }
-  plan = make_plan(topology)
+  plan = make_plan(topology, options.effort)
   io.with_stdout(add => add(report(topology, plan))) catch e {
     return report_error(output_lost, "the output is incomplete: {e}")
   }

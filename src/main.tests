@@ -68,6 +68,22 @@ test "a new vector, a hostile name and the other reasons are worded" with scenar
   })
 }
 
+test "a search that's cut short says so" with scenarios {
+  input = """
+    node 0 distances 10 20
+    node 1 distances 20 10
+    cpu 0 node 0 capacity 5
+    cpu 1 node 1 capacity 5
+    vector a rate 5 home 0 cpu 1
+    vector b rate 4 home 0 cpu none
+    """
+  with_tool(() => {
+    expect run_command("--effort 0", input: input).stdout.ends_with("a better plan may exist.\n")
+    expect run_command("", input: input).stdout.ends_with("No plan is better.\n")
+    expect run_command("--effort -1", input: input).exit_code == 2
+  })
+}
+
 test "bad input exits with 2, and prints no plan" with scenarios {
   with_tool(() => {
     expect run_command("x")
