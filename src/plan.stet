@@ -21,6 +21,8 @@ pub type Reason = no_usable_cpu | too_large(largest_capacity: Rate) | no_room(mo
 pub type Effort = u32
 pub const default_effort: Effort = 100
 
+// Returns the best plan that it finds, as Score ranks them. The same arguments always give the same
+// plan.
 pub fn make_plan(topology: Topology, effort: Effort = default_effort) -> Plan {
   // No CPU is assigned more load than its capacity.
   claim every id, cpu in topology.cpus { load_on(result.vectors, id) <= cpu.capacity }
@@ -122,6 +124,7 @@ proof fn well_placed_is_sensible(placement: Placement, name: Str) {
   claim is_sensibly_placed(placement.topology, placement.vectors, name)
 }
 
+// Whether a reason, and the number in it, is right for a vector of this rate.
 spec fn is_true(
   reason: Reason,
   topology: Topology,
