@@ -103,3 +103,87 @@ test "a reader that goes away ends the tool with 141" with scenarios {
     expect process.wait_for_exit(1m) == 141
   })
 }
+
+// Each busy vector is on the other's socket, so packing them afresh beats leaving them in place.
+const two_nodes = "node 0 distances 10 21\nnode 1 distances 21 10\n"
+const crossed_sockets = """
+  cpu 0 node 0 capacity 100000
+  cpu 1 node 0 capacity 100000
+  cpu 2 node 1 capacity 100000
+  housekeeping 0
+  vector eth0-rx rate 90000 home 0 cpu 2
+  vector eth1-rx rate 80000 home 1 cpu 1
+
+  """
+const idle_on_housekeeping = "vector nvme1q0 rate 0 home 1 cpu 0\n"
+
+// Expects this exit code, and each of these lines in the plan, however its columns are spaced.
+fn expect_plan(input: Str, lines: [Str], args: Str = "", exit_code: u8 = 0) {
+  with_tool(() => {
+    outcome = run_command(args, input: input)
+    expect outcome.exit_code == exit_code
+    printed = outcome.stdout.lines().map(line => line.words().list().join(" "))
+    for line in lines { expect printed.has(line) }
+  })
+}
+
+test "an idle vector leaves a housekeeping CPU for the nearest one, at any effort" with scenarios {
+  expect_plan(
+    two_nodes + crossed_sockets + idle_on_housekeeping,
+    [
+      "eth0-rx 90000 0 2 1 21 -> 10",
+      "eth1-rx 80000 1 1 2 21 -> 10",
+      "nvme1q0 0 1 0 2 21 -> 10",
+      "3 vectors: 3 moved, 0 unplaced",
+      "Rate times distance: 3570000 before, 1700000 after",
+    ],
+    args: each("", "--effort 0"),
+  )
+}
+
+test "an idle vector on no CPU goes to the nearest one" with scenarios {
+  expect_plan(two_nodes + crossed_sockets + "vector nvme1q0 rate 0 home 1 cpu none", [
+    "eth0-rx 90000 0 2 1 21 -> 10",
+    "eth1-rx 80000 1 1 2 21 -> 10",
+    "nvme1q0 0 1 none 2 10",
+  ])
+}
+
+test "an idle vector goes to the nearest CPU even if that's full" with scenarios {
+  full = crossed_sockets.replace("rate 90000", "rate 100000").replace("rate 80000", "rate 100000")
+  expect_plan(two_nodes + full + idle_on_housekeeping, [
+    "eth0-rx 100000 0 2 1 21 -> 10",
+    "eth1-rx 100000 1 1 2 21 -> 10",
+    "nvme1q0 0 1 0 2 21 -> 10",
+    "Rate times distance: 4200000 before, 2000000 after",
+  ])
+}
+
+test "an idle vector stays on a usable CPU, however far" with scenarios {
+  expect_plan(two_nodes + crossed_sockets + "vector nvme1q0 rate 0 home 1 cpu 1", [
+    "eth0-rx 90000 0 2 1 21 -> 10",
+    "eth1-rx 80000 1 1 2 21 -> 10",
+    "3 vectors: 2 moved, 0 unplaced",
+  ])
+}
+
+test "an idle vector whose home has no CPU goes to the nearest node that has one" with scenarios {
+  three_nodes = "node 0 distances 10 21 32\nnode 1 distances 21 10 21\nnode 2 distances 32 21 10\n"
+  expect_plan(three_nodes + crossed_sockets + "vector nvme1q0 rate 0 home 2 cpu 0", [
+    "eth0-rx 90000 0 2 1 21 -> 10",
+    "eth1-rx 80000 1 1 2 21 -> 10",
+    "nvme1q0 0 2 0 2 32 -> 21",
+  ])
+}
+
+test "an idle vector goes to the far socket if only that is usable" with scenarios {
+  expect_plan(
+    two_nodes + crossed_sockets + idle_on_housekeeping + "housekeeping 2",
+    [
+      "eth0-rx 90000 0 2 1 21 -> 10",
+      "nvme1q0 0 1 0 1 21 -> 21",
+      "eth1-rx 80000 1 1 no usable CPU has enough room left (the most is 10000)",
+    ],
+    exit_code: 1,
+  )
+}
