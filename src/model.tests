@@ -56,7 +56,19 @@ fn World.is_allowed(self, assignment: [Int?]) -> Bool {
     }
   }
 
+  for at, vector in @vectors {
+    if vector.rate == 0 and not @is_allowed_for_idle(vector, assignment[at]) { return false }
+  }
+
   true
+}
+
+// An idle vector stays on a usable CPU, and otherwise goes to a nearest one, if there is any.
+fn World.is_allowed_for_idle(self, vector: Vector, to: Int?) -> Bool {
+  if vector.cpu is some(id) and not @cpus[id].is_housekeeping { return to == id }
+  row = @distances[vector.home]
+  least = @cpus.filter(cpu => not cpu.is_housekeeping).map(cpu => row[cpu.node]).min()
+  to.map(id => row[@cpus[id].node]) == least
 }
 
 fn World.rank(self, assignment: [Int?]) -> (Int, Int, Int, Int) {
@@ -107,6 +119,18 @@ test "with no effort, a plan is only called optimal if it is" (seed: u64) {
   plan = make_plan(world.to_topology(), 0)
   expect world.is_allowed(world.assignment(plan))
   expect not plan.is_optimal or world.rank(world.assignment(plan)) == world.best_rank()
+}
+
+test "an idle vector stays put or goes to a nearest CPU, at any effort" (seed: u64) {
+  var world = random_world(seed, 8, 10)
+
+  // Add one from each home node, on each CPU and on none.
+  for home in 0..world.distances.size {
+    world.vectors.push(Vector { rate: 0, home })
+    for cpu in 0..world.cpus.size { world.vectors.push(Vector { rate: 0, home, cpu }) }
+  }
+
+  expect world.is_allowed(world.assignment(make_plan(world.to_topology(), each(0, 1))))
 }
 
 test "planning again after a plan is applied never makes things worse" {

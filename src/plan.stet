@@ -61,6 +61,24 @@ pub fn make_plan(topology: Topology, effort: Effort = default_effort) -> Plan {
     }
   }
 
+  // An idle vector on a usable CPU is never moved.
+  claim every name, vector in topology.vectors {
+    if vector.rate == 0 and vector.cpu is some(id) and topology.is_usable(id) {
+      result.vectors[name].cpu == id
+    }
+  }
+
+  // Any other idle vector gets a CPU that's as near as each usable one, however full that is.
+  claim every name, vector in topology.vectors {
+    if vector.rate == 0 and not (vector.cpu is some(id) and topology.is_usable(id)) {
+      every other, cpu in topology.cpus {
+        cpu.is_housekeeping
+          or (result.vectors[name].cpu is some(chosen)
+            and topology.distance(vector.home, chosen) <= topology.distance(vector.home, other))
+      }
+    }
+  }
+
   // The moves are exactly the changes.
   claim every name, vector in topology.vectors {
     spec planned = result.vectors[name].cpu

@@ -4,7 +4,8 @@
 set -eu
 
 # 8 nodes, 512 CPUs and 8,000 vectors, which fill about 90% of the capacity. The even nodes have
-# twice the vectors of the odd ones, so they overflow.
+# twice the vectors of the odd ones, so they overflow. Another 500 vectors are idle, and half of
+# those are on housekeeping CPUs.
 awk 'function draw(n) { seed = seed * 16807 % 2147483647; return seed % n }
 BEGIN {
   seed = 1
@@ -17,6 +18,9 @@ BEGIN {
   for (c = 0; c < 512; c++) print "cpu", c, "node", int(c / 64), "capacity", 100000
   for (v = 0; v < 8000; v++) {
     print "vector", "q" v, "rate", draw(11400), "home", 2 * draw(4) + (draw(3) == 0), "cpu", draw(512)
+  }
+  for (v = 0; v < 500; v++) {
+    print "vector", "idle" v, "rate", 0, "home", draw(8), "cpu", v % 2 ? draw(512) : 64 * draw(8)
   }
 }' > topology
 
@@ -40,6 +44,9 @@ END {
     c = from[v]
     settled = node[c] == home[v] && home_load[c] <= capacity[c] && !(c in housekeeping)
     if (settled && to[v] != c) refuse(v " was settled, but moved")
+    if (rate[v] > 0) continue
+    if (!(c in housekeeping) && to[v] != c) refuse(v " was idle on a usable CPU, but moved")
+    if (c in housekeeping && node[to[v]] != home[v]) refuse(v " is idle, but was sent to another node")
   }
   for (c in capacity) {
     if (load[c] > capacity[c]) refuse("CPU " c " is overloaded")
