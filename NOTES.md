@@ -12,10 +12,11 @@
 4. A vector that's already within capacity on a CPU at its home node is never moved. The code calls such a vector *settled*.
 5. A vector is never left unplaced while a CPU has room for it, and the reason that's given is true.
 6. No vector is moved for nothing, and none that's busy and unsettled is left on a CPU while a nearer one has room for it.
+7. An *idle* vector, whose rate is 0, is never moved from a usable CPU, however far that is.
+8. An idle vector that's on a housekeeping CPU, or on none, goes to a usable CPU at the least distance from its home node, even a full one, and at every effort. Any of several equally near CPUs will do.
 
 ## Other rules
 - When not everything fits, a vector that has a CPU now, but isn't settled, may be the one that's left out.
-- A vector with a rate of 0 costs nothing anywhere. It's only moved off a housekeeping CPU, or from no CPU, and then goes to the nearest usable one.
 - Load isn't balanced for its own sake, so a CPU may be filled exactly to its capacity while another is idle.
 - Distances are taken as given. They needn't be symmetric, and a node needn't be nearest to itself.
 - A file with no nodes is refused, since whatever wrote it has probably failed. So is a vector whose current CPU isn't listed.

@@ -45,7 +45,7 @@ Lines may come in any order, and a word that starts with `#` begins a comment. N
 
 ## How plans are chosen
 
-The best plan leaves out the fewest vectors, then the least rate, then has the lowest total of rate times distance, and then moves the fewest. NOTES.md has the places where the spec could be read another way.
+The best plan leaves out the fewest vectors, then the least rate, then has the lowest total of rate times distance, and then moves the fewest. An idle vector, whose rate is 0, adds nothing to the total, so it's only moved if it has no usable CPU, and then goes to a nearest one. NOTES.md has the places where the spec could be read another way.
 
 Finding the best plan is NP-hard, so the search is limited, and the last line of the output says whether it's known to have found it. `--effort N` sets the limit, which is 100 by default. The same file and effort always give the same plan. Planning took about 3 seconds for 512 CPUs and 8,000 vectors, and 14 seconds for 2,048 CPUs and 32,000 vectors. Beyond that, the time grows with CPUs times vectors.
 
@@ -78,6 +78,7 @@ For every topology, any plan that `make_plan` returns keeps these rules (the cla
 - A vector is only unplaced if no usable CPU has room left for it in that plan, and the reason that's given is true.
 - No vector is on a CPU while a nearer usable one has room left for it, unless its rate is 0 or it has to stay.
 - If a vector is moved while its old CPU is usable and has room left for it, its new CPU is nearer.
+- An idle vector on a usable CPU isn't moved. Any other idle vector goes to a nearest usable CPU, even a full one, if there's a usable CPU at all.
 
 ## What's only tested or checked
 

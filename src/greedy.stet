@@ -73,7 +73,7 @@ pub spec fn is_well_placed(placement: Placement, name: Str) -> Bool {
 }
 
 // Returns the best CPU that has room for a vector, if that beats where it is. Among equals it takes
-// the nearest, which only matters to an idle vector, and then the one with the most room.
+// the one with the most room.
 fn better_cpu(placement: Placement, name: Str) -> CpuId? {
   require placement.vectors.has(name)
   claim if result is none { is_well_placed(placement, name) }
@@ -82,12 +82,12 @@ fn better_cpu(placement: Placement, name: Str) -> CpuId? {
   topology = placement.topology
   vector = topology.vectors[name]
   now = Score.of(topology, vector, placement.vectors[name].cpu)
-  var best: CpuId? = none, best_rank = (now, u32(0), 0)
+  var best: CpuId? = none, best_rank = (now, 0)
   for id, room in placement.room {
     if room < vector.rate { continue }
     score = Score.of(topology, vector, id)
     if score >= now { continue }
-    rank = (score, topology.distance(vector.home, id), -room)
+    rank = (score, -room)
     if best is none or rank < best_rank { (best, best_rank) = (id, rank) }
   }
 

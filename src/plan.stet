@@ -61,21 +61,10 @@ pub fn make_plan(topology: Topology, effort: Effort = default_effort) -> Plan {
     }
   }
 
-  // An idle vector on a usable CPU is never moved.
+  // An idle vector on a usable CPU is never moved, and any other goes to a nearest usable one.
   claim every name, vector in topology.vectors {
-    if vector.rate == 0 and vector.cpu is some(id) and topology.is_usable(id) {
-      result.vectors[name].cpu == id
-    }
-  }
-
-  // Any other idle vector gets a CPU that's as near as each usable one, however full that is.
-  claim every name, vector in topology.vectors {
-    if vector.rate == 0 and not (vector.cpu is some(id) and topology.is_usable(id)) {
-      every other, cpu in topology.cpus {
-        cpu.is_housekeeping
-          or (result.vectors[name].cpu is some(chosen)
-            and topology.distance(vector.home, chosen) <= topology.distance(vector.home, other))
-      }
+    if vector.rate == 0 {
+      stays_or_goes_nearest(topology, vector, result.vectors[name].cpu)
     }
   }
 
@@ -104,6 +93,14 @@ pub fn make_plan(topology: Topology, effort: Effort = default_effort) -> Plan {
     is_sensibly_placed(topology, placement.vectors, name)
   } by {
     well_placed_is_sensible(placement, name)
+  }
+
+  prove every name, vector in topology.vectors {
+    if vector.rate == 0 {
+      stays_or_goes_nearest(topology, vector, placement.vectors[name].cpu)
+    }
+  } by {
+    well_placed_idle_stays_or_goes_nearest(placement, name)
   }
 
   Plan {
@@ -140,6 +137,30 @@ spec fn is_sensibly_placed(topology: Topology, planned: Map<Text, Vector>, name:
 proof fn well_placed_is_sensible(placement: Placement, name: Str) {
   require placement.vectors.has(name), greedy.is_well_placed(placement, name)
   claim is_sensibly_placed(placement.topology, placement.vectors, name)
+}
+
+// Whether `to` is the vector's own CPU if that's usable, and otherwise is as near as every usable
+// CPU, however full.
+spec fn stays_or_goes_nearest(topology: Topology, vector: Vector, to: CpuId?) -> Bool {
+  opaque
+
+  if vector.cpu is some(id) and topology.is_usable(id) { return to == id }
+  every id, cpu in topology.cpus {
+    if not cpu.is_housekeeping {
+      to is some(chosen)
+        and topology.is_usable(chosen)
+        and topology.distance(vector.home, chosen) <= topology.distance(vector.home, id)
+    }
+  }
+}
+
+proof fn well_placed_idle_stays_or_goes_nearest(placement: Placement, name: Str) {
+  require placement.vectors.has(name), greedy.is_well_placed(placement, name)
+
+  spec vector = placement.topology.vectors[name]
+  claim if vector.rate == 0 {
+    stays_or_goes_nearest(placement.topology, vector, placement.vectors[name].cpu)
+  }
 }
 
 // Whether a reason, and the number in it, is right for a vector of this rate.

@@ -8,6 +8,9 @@ pub data Score {
   unplaced_rate: i128 = 0,
   cost: i128 = 0,  // rate times distance
   moves: Int = 0,
+  // An idle vector costs nothing until it wakes up, so this is what sends it to a near CPU. It
+  // comes after `moves`, so that one that can stay does.
+  idle_distance: Int = 0,
 }
 
 pub Score is Ordered
@@ -15,9 +18,11 @@ pub Score is Ordered
 // The score for taking one of the topology's vectors to a CPU, or with none for leaving it out.
 pub fn Score.of(topology: Topology, vector: Vector, to: CpuId?) -> Score {
   id = to else return Score { unplaced: 1, unplaced_rate: vector.rate }
+  distance = topology.distance(vector.home, id)
   Score {
-    cost: i128(vector.rate) * i128(topology.distance(vector.home, id)),
+    cost: i128(vector.rate) * i128(distance),
     moves: if vector.cpu == id { 0 } else { 1 },
+    idle_distance: if vector.rate == 0 { distance } else { 0 },
   }
 }
 
@@ -27,5 +32,6 @@ pub fn Score.plus(self, other: Score) -> Score {
     unplaced_rate: @unplaced_rate + other.unplaced_rate,
     cost: @cost + other.cost,
     moves: @moves + other.moves,
+    idle_distance: @idle_distance + other.idle_distance,
   }
 }
