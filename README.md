@@ -45,7 +45,7 @@ Lines may come in any order, and a word that starts with `#` begins a comment. N
 
 ## How plans are chosen
 
-The best plan leaves out the fewest vectors, then the least rate, then has the lowest total of rate times distance, and then moves the fewest. An idle vector, whose rate is 0, adds nothing to the total, so it's only moved if it has no usable CPU, and then goes to a nearest one. NOTES.md has the places where the spec could be read another way.
+The best plan leaves out the fewest vectors, then the least rate, then has the lowest total of rate times distance, and then moves the fewest. An idle vector, whose rate is 0, adds nothing to the total, so it's only moved if it has no usable CPU, and then goes to a nearest one. NOTES.md has the rest of the rules.
 
 Finding the best plan is NP-hard, so the search is limited, and the last line of the output says whether it's known to have found it. `--effort N` sets the limit, which is 100 by default. The same file and effort always give the same plan. Planning took about 3 seconds for 512 CPUs and 8,000 vectors, and 14 seconds for 2,048 CPUs and 32,000 vectors. Beyond that, the time grows with CPUs times vectors.
 
