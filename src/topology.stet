@@ -48,6 +48,8 @@ pub type Topology {
   claim every _, node in @nodes {
     node.column < @nodes.size and node.distances.size == @nodes.size
   }
+  // A node's column is the number of nodes that are below it.
+  claim every id, node in @nodes { node.column == @nodes.keys().count(other => other < id) }
   // Each node and CPU that's referred to exists.
   claim every _, cpu in @cpus { @nodes.has(cpu.node) }
   claim every _, vector in @vectors { @nodes.has(vector.home) }
@@ -58,12 +60,25 @@ pub type Topology {
 // Makes a topology with no CPUs or vectors. Each node's row has its distance to every node, in
 // rising order of their numbers, as Linux reports them.
 pub fn Topology.new(rows: Map<NodeId, List<Distance>>) -> Topology {
+  claim fails == any _, row in rows { row.size != rows.size }
+  claim if succeeds {
+    result.nodes.keys() == rows.keys()
+      and (every id, row in rows { result.nodes[id].distances == row })
+      and result.cpus.is_empty()
+      and result.vectors.is_empty()
+  }
+
   var nodes = Map<NodeId, Node>()
   for id, distances in rows {
     invariant every _, node in nodes {
       node.column < rows.size and node.distances.size == rows.size
     }
 
+    invariant every other, node in nodes {
+      rows.get(other) == node.distances and node.column == rows.keys().count(below => below < other)
+    }
+
+    invariant nodes.keys() == rows.keys()[..nodes.size]
     invariant every other, _ in nodes { not _rest.has(other) }
     invariant nodes.size + _rest.size() == rows.size
 
@@ -75,17 +90,45 @@ pub fn Topology.new(rows: Map<NodeId, List<Distance>>) -> Topology {
 }
 
 pub fn Topology.add_cpu(edit self, id: CpuId, cpu: Cpu) {
+  claim fails == ((old @cpus).has(id) or not @nodes.has(cpu.node))
+  claim if fails { identical(self, old self) } else { @cpus.get(id) == cpu }
+  claim every other: CpuId { other == id or @cpus.get(other) == (old @cpus).get(other) }
+  claim identical(@nodes, old @nodes) and identical(@vectors, old @vectors)
+
   if @cpus.has(id) { fail TopologyError.repeated_cpu(id) }
   if not @nodes.has(cpu.node) { fail TopologyError.unknown_node(cpu.node) }
   @cpus[id] = cpu
 }
 
 pub fn Topology.keep_for_housekeeping(edit self, id: CpuId) {
+  claim fails == not (old @cpus).has(id)
+  claim if fails {
+    identical(self, old self)
+  } else {
+    @cpus.get(id) == Cpu { ..(old @cpus)[id], is_housekeeping: true }
+  }
+
+  claim every other: CpuId { other == id or @cpus.get(other) == (old @cpus).get(other) }
+  claim identical(@nodes, old @nodes) and identical(@vectors, old @vectors)
+
   edit cpu = @cpus.get(id) else fail TopologyError.unknown_cpu(id)
   cpu.is_housekeeping = true
 }
 
 pub fn Topology.add_vector(edit self, name: Str, vector: Vector) {
+  claim fails
+    == ((old @vectors).has(name)
+      or not @nodes.has(vector.home)
+      or (vector.cpu is some(id) and not @cpus.has(id)))
+  claim if fails {
+    identical(self, old self)
+  } else {
+    @vectors.get(name) == vector and @vectors.keys() == (old @vectors).keys() + [name]
+  }
+
+  claim every other, was in old @vectors { @vectors.get(other) == was }
+  claim identical(@nodes, old @nodes) and identical(@cpus, old @cpus)
+
   if @vectors.has(name) { fail TopologyError.repeated_vector(name) }
   if not @nodes.has(vector.home) { fail TopologyError.unknown_node(vector.home) }
   if vector.cpu is some(id) and not @cpus.has(id) { fail TopologyError.unknown_cpu(id) }
@@ -96,7 +139,16 @@ pub fn Topology.add_vector(edit self, name: Str, vector: Vector) {
 pub fn Topology.distance(self, home: NodeId, cpu: CpuId) -> Distance {
   require @nodes.has(home), @cpus.has(cpu)
 
+  // It's in the home node's row, after one entry for each node with a lower number than the CPU's.
+  claim @nodes[home].distances.get(@nodes.keys().count(id => id < @cpus[cpu].node)) == result
+
   @nodes[home].distances[@nodes[@cpus[cpu].node].column]
+}
+
+// No node is given another's distances: columns rise with node numbers, so no two are the same.
+pub proof fn columns_rise_with_node_numbers(topology: Topology, a: NodeId, b: NodeId) {
+  require topology.nodes.has(a), topology.nodes.has(b), a < b
+  claim topology.nodes[a].column < topology.nodes[b].column
 }
 
 // Whether the CPU exists and may be given vectors.
@@ -106,6 +158,8 @@ pub fn Topology.is_usable(self, id: CpuId) -> Bool {
 
 // The sum of the rates of the vectors on a CPU. The program and its claims both use this one rule.
 pub fn load_on(vectors: Map<Text, Vector>, id: CpuId) -> i128 {
+  claim result == vectors.values().filter(vector => vector.cpu == id).sum(vector => vector.rate)
+
   maps.sum(vectors, vector => if vector.cpu == id { vector.rate } else { 0 })
 }
 
@@ -113,6 +167,10 @@ pub fn load_on(vectors: Map<Text, Vector>, id: CpuId) -> i128 {
 pub fn Topology.home_load(self, id: CpuId) -> i128 {
   require @cpus.has(id)
   claim 0 <= result <= load_on(@vectors, id)
+  claim result
+    == @vectors.values()
+      .filter(vector => vector.cpu == id and vector.home == @cpus[id].node)
+      .sum(vector => vector.rate)
 
   node = @cpus[id].node
   maps.sum(@vectors, vector => if vector.cpu == id and vector.home == node {
