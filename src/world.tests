@@ -1,0 +1,144 @@
+// A model of a server and of the rules for its plan, for the tests of several modules. It's written
+// from the spec and NOTES.md, and calls nothing of the planner's.
+import random
+import ./plan { Plan }
+import ./topology { Cpu, NodeId, Topology, Vector }
+
+// Nodes, CPUs and vectors go by their positions here. The planner only sees the numbers and names
+// that are given below.
+pub data World {
+  distances: List<List<u32>>,
+  cpus: List<Cpu>,
+  vectors: List<Vector>,
+  node_numbers: List<Int>,
+  cpu_numbers: List<Int>,
+}
+
+// The names aren't in sorted order.
+pub fn World.name(self, at: Int) -> Text { "q{@vectors.size - at}" }
+
+// Rising numbers, which often have gaps, and differ in how many digits they have.
+pub fn random_numbers(count: Int, edit rng: random.Rng) -> List<Int> {
+  var numbers = List<Int>()
+  for _ in 0..count {
+    numbers.push((numbers.last() else -1) + 1 + [0, 0, 1, 8][rng.below(4)])
+  }
+
+  numbers
+}
+
+// The numbers are small, so that ties and exact fits are common. The matrix may be any at all.
+pub fn random_world(seed: u64, max_cpus: Int, max_vectors: Int) -> World {
+  var rng = random.new(seed)
+  node_count = 1 + rng.below(3)
+  cpu_count = 1 + rng.below(max_cpus)
+  World {
+    distances: List.filled_by(node_count, _ => List.filled_by(node_count, _ => u32(rng.below(4)))),
+    cpus: List.filled_by(cpu_count, _ => Cpu {
+      node: rng.below(node_count),
+      capacity: rng.below(14),
+      is_housekeeping: rng.below(5) == 0,
+    }),
+    vectors: List.filled_by(1 + rng.below(max_vectors), _ => Vector {
+      rate: rng.below(9),
+      home: rng.below(node_count),
+      cpu: if rng.below(8) == 0 { none } else { rng.below(cpu_count) },
+    }),
+    node_numbers: random_numbers(node_count, edit rng),
+    cpu_numbers: random_numbers(cpu_count, edit rng),
+  }
+}
+
+// Nodes and CPUs are added from the highest number down, so that a position can't pass for a
+// column.
+pub fn World.to_topology(self) -> Topology {
+  var rows = Map<NodeId, List<u32>>()
+  for at, row in reverse @distances { rows[@node_numbers[at]] = row }
+  var topology = Topology.new(rows)
+  for at, cpu in reverse @cpus {
+    topology.add_cpu(@cpu_numbers[at], Cpu { ..cpu, node: @node_numbers[cpu.node] })
+  }
+
+  for at, vector in @vectors {
+    cpu = vector.cpu.map(id => @cpu_numbers[id])
+    topology.add_vector(@name(at), Vector { ..vector, home: @node_numbers[vector.home], cpu })
+  }
+
+  topology
+}
+
+pub fn World.is_allowed(self, assignment: [Int?]) -> Bool {
+  for id, cpu in @cpus {
+    var load = 0, home_load = 0, has_lost_home_vector = false
+    for at, vector in @vectors {
+      if assignment[at] == id {
+        if cpu.is_housekeeping { return false }
+        load += vector.rate
+      }
+
+      if vector.cpu == id and vector.home == cpu.node {
+        home_load += vector.rate
+        if assignment[at] != id { has_lost_home_vector = true }
+      }
+    }
+
+    if load > cpu.capacity { return false }
+    if has_lost_home_vector and home_load <= cpu.capacity and not cpu.is_housekeeping {
+      return false
+    }
+  }
+
+  for at, vector in @vectors {
+    if vector.rate == 0 and not @is_allowed_for_idle(vector, assignment[at]) { return false }
+  }
+
+  true
+}
+
+// An idle vector stays on a usable CPU, and otherwise goes to a nearest one, if there is any.
+fn World.is_allowed_for_idle(self, vector: Vector, to: Int?) -> Bool {
+  if vector.cpu is some(id) and not @cpus[id].is_housekeeping { return to == id }
+  row = @distances[vector.home]
+  least = @cpus.filter(cpu => not cpu.is_housekeeping).map(cpu => row[cpu.node]).min()
+  to.map(id => row[@cpus[id].node]) == least
+}
+
+pub fn World.rank(self, assignment: [Int?]) -> (Int, Int, Int, Int) {
+  var unplaced = 0, unplaced_rate = 0, cost = 0, moves = 0
+  for at, vector in @vectors {
+    if assignment[at] is some(id) {
+      cost += vector.rate * @distances[vector.home][@cpus[id].node]
+      if vector.cpu != id { moves += 1 }
+    } else {
+      unplaced += 1
+      unplaced_rate += vector.rate
+    }
+  }
+
+  (unplaced, unplaced_rate, cost, moves)
+}
+
+// Each number, written in base (CPUs + 1), is one assignment.
+pub fn World.best_rank(self) -> (Int, Int, Int, Int) {
+  base = @cpus.size + 1
+  var best = (Int.max_value(), 0, 0, 0), assignment = List<Int?>.filled(@vectors.size, none)
+  for number in 0..base.pow(@vectors.size) {
+    var digits = number
+    for edit cpu in assignment {
+      cpu = if digits % base == 0 { none } else { digits % base - 1 }
+      digits /= base
+    }
+
+    if @is_allowed(assignment) and @rank(assignment) < best { best = @rank(assignment) }
+  }
+
+  best
+}
+
+pub fn World.assignment(self, plan: Plan) -> List<Int?> {
+  List.filled_by(@vectors.size, at => plan.vectors[@name(at)].cpu.map(number => @cpu_at(number)))
+}
+
+pub fn World.cpu_at(self, number: Int) -> Int {
+  @cpu_numbers.find(number) else panic("there's no CPU {number}")
+}
