@@ -1,5 +1,7 @@
 // These tests run the real main on a simulated machine.
 import server/scenarios { CommandResult, run_command, start_command, write_file }
+import ./printout { file_for, follow, lines_for, plain_lines }
+import ./world { World, random_world }
 
 const example: [u8] = embed "../examples/two-sockets.topology"
 const one_cpu = "node 0 distances 10\ncpu 0 node 0 capacity 5\n"
@@ -80,6 +82,7 @@ test "a search that's cut short says so" with scenarios {
   with_tool(() => {
     expect run_command("--effort 0", input: input).stdout.ends_with("a better plan may exist.\n")
     expect run_command("", input: input).stdout.ends_with("No plan is better.\n")
+    expect run_command("--effort 4294967295", input: input).stdout.ends_with("No plan is better.\n")
     expect run_command("--effort -1", input: input).exit_code == 2
   })
 }
@@ -90,6 +93,8 @@ test "bad input exits with 2, and prints no plan" with scenarios {
       == CommandResult { exit_code: 2, stderr: "irqplan: \"x\": no such file or folder\n" }
     expect run_command("", input: one_cpu + "housekeeping 9")
       == CommandResult { exit_code: 2, stderr: "irqplan: line 3: there's no CPU 9\n" }
+    expect run_command("", input: "")
+      == CommandResult { exit_code: 2, stderr: "irqplan: the topology has no nodes\n" }
     write_file("binary", [u8(0xff)])
     expect run_command("binary")
       == CommandResult { exit_code: 2, stderr: "irqplan: the topology isn't UTF-8 text\n" }
@@ -122,7 +127,7 @@ fn expect_plan(input: Str, lines: [Str], args: Str = "", exit_code: u8 = 0) {
   with_tool(() => {
     outcome = run_command(args, input: input)
     expect outcome.exit_code == exit_code
-    printed = outcome.stdout.lines().map(line => line.words().list().join(" "))
+    printed = plain_lines(outcome.stdout)
     for line in lines { expect printed.has(line) }
   })
 }
@@ -186,4 +191,42 @@ test "an idle vector goes to the far socket if only that is usable" with scenari
     ],
     exit_code: 1,
   )
+}
+
+const best = "No plan is better."
+const limited = "The search was limited, so a better plan may exist."
+
+// Runs the command on a world's file, and expects that following its plan keeps the rules, and that
+// every line and the exit code agree with that. Returns the assignment and the last line.
+fn follow_command(world: World, seed: u64, args: Str) -> (List<Int?>, Text) {
+  outcome = run_command(args, input: file_for(world, seed))
+  var lines = plain_lines(outcome.stdout)
+  assignment = follow(world, lines)
+  expect world.is_allowed(assignment) and not world.wastes_room(assignment)
+  expect outcome.exit_code == if assignment.has(none) { 1 } else { 0 }
+  expect outcome.stderr == ""
+
+  verdict = lines.pop() else panic("nothing was printed")
+  expect lines == lines_for(world, assignment)
+  expect verdict == best or verdict == limited
+  (assignment, verdict)
+}
+
+test "the printed plan for a small file is the best one, or says that it may not be" (seed: u64)
+    with scenarios {
+  world = random_world(seed, 4, 6)
+  best_rank = world.best_rank()
+  with_tool(() => {
+    (assignment, verdict) = follow_command(world, seed, "")
+    expect verdict == best and world.rank(assignment) == best_rank
+
+    (quick, quick_verdict) = follow_command(world, seed, "--effort 0")
+    expect quick_verdict == limited or world.rank(quick) == best_rank
+  })
+}
+
+test "the printed plan and the exit code agree with a larger file" (seed: u64) with scenarios {
+  with_tool(() => {
+    _ = follow_command(random_world(seed, 16, 40), seed, each("--effort 0", "--effort 1"))
+  })
 }

@@ -103,6 +103,29 @@ fn World.is_allowed_for_idle(self, vector: Vector, to: Int?) -> Bool {
   to.map(id => row[@cpus[id].node]) == least
 }
 
+pub fn World.load(self, assignment: [Int?], cpu: Int) -> Int {
+  var load = 0
+  for at, vector in @vectors {
+    if assignment[at] == cpu { load += vector.rate }
+  }
+
+  load
+}
+
+// Whether a vector is left out, left far away or moved, though a CPU that would spare it has room.
+pub fn World.wastes_room(self, assignment: [Int?]) -> Bool {
+  for at, vector in @vectors {
+    for id, cpu in @cpus {
+      if cpu.is_housekeeping or @load(assignment, id) + vector.rate > cpu.capacity { continue }
+      var other = copy assignment
+      other[at] = id
+      if @rank(other) < @rank(assignment) and @is_allowed(other) { return true }
+    }
+  }
+
+  false
+}
+
 pub fn World.rank(self, assignment: [Int?]) -> (Int, Int, Int, Int) {
   var unplaced = 0, unplaced_rate = 0, cost = 0, moves = 0
   for at, vector in @vectors {
