@@ -1,7 +1,8 @@
 // Compares the planner with the model in world.tests.
+import random
 import ./plan { make_plan }
-import ./world { random_world }
-import ./topology { Vector }
+import ./world { Rank, World, random_numbers, random_world }
+import ./topology { Cpu, Vector }
 
 test "a small server gets the best plan that the rules allow" (seed: u64) {
   world = random_world(seed, 4, 6)
@@ -38,4 +39,122 @@ test "planning again after a plan is applied never makes things worse" {
 
   again = world.assignment(make_plan(world.to_topology(), 0))
   expect world.is_allowed(again) and world.rank(again) <= world.rank(applied)
+}
+
+// Finds the best rank for more vectors than could be tried in every assignment. It takes them one
+// at a time, and keeps the best rank for each list of rooms that the CPUs can be left with.
+fn best_rank_by_rooms(world: World) -> Rank {
+  var ranks = Map<List<Int>, Rank>()
+  ranks[world.cpus.map(cpu => cpu.capacity)] = (0, 0, 0, 0)
+  for vector in world.vectors {
+    is_settled = is_settled_in(world, vector)
+    var next = Map<List<Int>, Rank>()
+    for rooms, (unplaced, unplaced_rate, cost, moves) in ranks {
+      if not is_settled {
+        keep_best(edit next, rooms, (unplaced + 1, unplaced_rate + vector.rate, cost, moves))
+      }
+
+      for id, cpu in world.cpus {
+        is_move = vector.cpu != id
+        if cpu.is_housekeeping or rooms[id] < vector.rate or (is_settled and is_move) { continue }
+        var left = copy rooms
+        left[id] -= vector.rate
+        added = vector.rate * world.distances[vector.home][cpu.node]
+        keep_best(edit next, left, (unplaced, unplaced_rate, cost + added, moves + Int(is_move)))
+      }
+    }
+
+    ranks = next
+  }
+
+  ranks.values().min() else panic("the settled vectors fit")
+}
+
+fn keep_best(edit ranks: Map<List<Int>, Rank>, rooms: List<Int>, rank: Rank) {
+  edit best = ranks.get_or_insert(rooms, rank)
+  if rank < best { best = rank }
+}
+
+fn is_settled_in(world: World, vector: Vector) -> Bool {
+  id = vector.cpu else return false
+  cpu = world.cpus[id]
+  at_home = world.vectors.filter(other => other.cpu == id and other.home == cpu.node)
+  vector.home == cpu.node
+    and not cpu.is_housekeeping
+    and at_home.sum(other => other.rate) <= cpu.capacity
+}
+
+test "the two models agree" (seed: u64) {
+  world = random_world(seed, 3, 5)
+  expect best_rank_by_rooms(world) == world.best_rank()
+}
+
+// How many plans were called optimal, and how many really weren't. A test needs plenty of both.
+data Tally { called_optimal: Int = 0, beaten: Int = 0 }
+
+fn Tally.check(edit self, world: World, best: Rank) {
+  for effort in [u32(0), 1] {
+    plan = make_plan(world.to_topology(), effort)
+    rank = world.rank(world.assignment(plan))
+    expect world.is_allowed(world.assignment(plan))
+    expect if plan.is_optimal { rank == best } else { rank >= best }
+    @called_optimal += Int(plan.is_optimal)
+    @beaten += Int(rank > best)
+  }
+}
+
+test "a crowded server's plan is only called optimal if it is" {
+  set_time_limit(120s)
+  var tally = Tally {}
+  for seed in 0..120 {
+    world = random_world(u64(seed), 5, 40)
+    if world.vectors.size > 6 { tally.check(world, best_rank_by_rooms(world)) }
+  }
+
+  expect tally.called_optimal >= 10 and tally.beaten >= 10
+}
+
+// Joins small servers that can each place all their vectors. They're so far apart that no vector
+// gains by crossing, so the best rank is the sum of theirs, which is returned too.
+fn joined_world(seed: u64, count: Int) -> (World, Rank) {
+  var rng = random.new(seed), parts = List<World>(), cost = 0, moves = 0
+  while parts.size < count {
+    part = random_world(u64(rng.below(1 << 40)), 3, 5)
+    rank = best_rank_by_rooms(part)
+    if rank.0 > 0 { continue }
+    parts.push(part)
+    (cost, moves) = (cost + rank.2, moves + rank.3)
+  }
+
+  node_count = parts.sum(part => part.distances.size)
+  var distances = List<List<u32>>(), cpus = List<Cpu>(), vectors = List<Vector>()
+  for part in parts {
+    (first_node, first_cpu) = (distances.size, cpus.size)
+    for near in part.distances {
+      var row = List.filled(node_count, u32(1_000_000))
+      for at, distance in near { row[first_node + at] = distance }
+      distances.push(row)
+    }
+
+    for cpu in part.cpus { cpus.push(Cpu { ..cpu, node: first_node + cpu.node }) }
+    for vector in part.vectors {
+      cpu = vector.cpu.map(id => first_cpu + id)
+      vectors.push(Vector { ..vector, home: first_node + vector.home, cpu })
+    }
+  }
+
+  node_numbers = random_numbers(node_count, edit rng)
+  cpu_numbers = random_numbers(cpus.size, edit rng)
+  (World { distances, cpus, vectors, node_numbers, cpu_numbers }, (0, 0, cost, moves))
+}
+
+test "a large server's plan is only called optimal if it is" {
+  set_time_limit(120s)
+  var tally = Tally {}
+  for count in 4..44 {
+    (world, best) = joined_world(u64(count), count)
+    tally.check(world, best)
+  }
+
+  expect tally.called_optimal >= 10 and tally.beaten >= 10
 }

@@ -126,7 +126,11 @@ pub fn World.wastes_room(self, assignment: [Int?]) -> Bool {
   false
 }
 
-pub fn World.rank(self, assignment: [Int?]) -> (Int, Int, Int, Int) {
+// The unplaced vectors, their rate, the total of rate times distance, and the moves. Lower is
+// better.
+pub type Rank = (Int, Int, Int, Int)
+
+pub fn World.rank(self, assignment: [Int?]) -> Rank {
   var unplaced = 0, unplaced_rate = 0, cost = 0, moves = 0
   for at, vector in @vectors {
     if assignment[at] is some(id) {
@@ -142,7 +146,7 @@ pub fn World.rank(self, assignment: [Int?]) -> (Int, Int, Int, Int) {
 }
 
 // Each number, written in base (CPUs + 1), is one assignment.
-pub fn World.best_rank(self) -> (Int, Int, Int, Int) {
+pub fn World.best_rank(self) -> Rank {
   base = @cpus.size + 1
   var best = (Int.max_value(), 0, 0, 0), assignment = List<Int?>.filled(@vectors.size, none)
   for number in 0..base.pow(@vectors.size) {
