@@ -1,5 +1,6 @@
 // Where each vector is, while a plan is being made. The claims on Placement are the planner's
 // safety rules, so they hold whatever a search does with it.
+import ./rival { is_safe, load_of, spare_room }
 import ./topology { CpuId, Rate, Topology, Vector, load_on }
 
 pub type Placement {
@@ -16,6 +17,7 @@ pub type Placement {
     @vectors.get(name) is some(now) and now.rate == vector.rate and now.home == vector.home
   }
   claim every name, _ in @vectors { @topology.vectors.has(name) }
+  claim @vectors.keys() == @topology.vectors.keys()
   // A CPU's load and its room add up to its capacity, and room is never negative.
   claim every id: CpuId { @room.has(id) == @topology.is_usable(id) }
   claim every id, room in @room { load_on(@vectors, id) + room == @topology.cpus[id].capacity }
@@ -32,6 +34,7 @@ pub type Placement {
 // Starts with the settled vectors in their places, and every other vector on no CPU.
 pub fn Placement.new(topology: Topology) -> Placement {
   claim identical(result.topology, topology)
+  claim every id, room in result.room { room == spare_room(topology, id) }
 
   var room = Map<CpuId, Rate>(), settled_cpus = Set<CpuId>()
   for id, cpu in topology.cpus {
@@ -64,6 +67,7 @@ pub fn Placement.new(topology: Topology) -> Placement {
 
 // The topology's vectors, with each taken off its CPU unless it's at home on one of `settled_cpus`.
 fn settled_only(topology: Topology, settled_cpus: Set<CpuId>) -> Map<Text, Vector> {
+  claim result.keys() == topology.vectors.keys()
   claim every name, _ in result { topology.vectors.has(name) }
   claim every name, vector in topology.vectors {
     result.has(name) and result[name] == starting_place(topology, settled_cpus, vector)
@@ -76,6 +80,7 @@ fn settled_only(topology: Topology, settled_cpus: Set<CpuId>) -> Map<Text, Vecto
   var vectors = Map<Text, Vector>()
   entries = topology.vectors.entry_list()
   for at, entry in entries {
+    invariant vectors.keys() == topology.vectors.keys()[..at]
     invariant every name, _ in vectors { topology.vectors.has(name) }
     invariant every i in at..entries.size { not vectors.has(entries[i].key) }
     invariant every i in 0..at {
@@ -148,4 +153,21 @@ pub fn Placement.move(edit self, name: Str, to: CpuId?) -> Bool {
   if vector.cpu is some(id) { @room[id] += vector.rate }
   @vectors[name].cpu = to
   true
+}
+
+pub proof fn load_by_names(placement: Placement, id: CpuId) {
+  spec topology = placement.topology
+  claim load_of(topology, topology.vectors.keys(), placement.vectors, id)
+    == load_on(placement.vectors, id)
+}
+
+pub proof fn placement_is_safe(placement: Placement) {
+  claim is_safe(placement.topology, placement.vectors)
+
+  spec topology = placement.topology
+  prove every id, cpu in topology.cpus {
+    load_of(topology, topology.vectors.keys(), placement.vectors, id) <= cpu.capacity
+  } by {
+    load_by_names(placement, id)
+  }
 }

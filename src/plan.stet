@@ -1,6 +1,7 @@
 // The library's entry point: plans where a topology's vectors should go.
 import ./greedy
-import ./placement { Placement }
+import ./placement { Placement, placement_is_safe }
+import ./rival { is_safe }
 import ./search
 import ./topology { CpuId, Rate, Topology, Vector, load_on }
 
@@ -84,11 +85,15 @@ pub fn make_plan(topology: Topology, effort: Effort = default_effort) -> Plan {
     is_true(reason, topology, result.vectors, topology.vectors[name].rate)
   }
 
+  // The plan keeps the rules that its rivals have to, so those don't rule out every plan.
+  claim is_safe(topology, result.vectors)
+
   var placement = Placement.new(topology)
   is_optimal = search.optimize(edit placement, effort * 1_000_000)
 
   // A search that ran out of steps may have left an easy gain.
   greedy.descend(edit placement)
+  proof placement_is_safe(placement)
   prove every name, _ in topology.vectors {
     is_sensibly_placed(topology, placement.vectors, name)
   } by {
@@ -224,5 +229,18 @@ fn reason_for(placement: Placement, rate: Rate) -> Reason {
   usable = placement.room.keys()
   largest = usable.max_by(id => cpus[id].capacity) else return :no_usable_cpu
   if rate > cpus[largest].capacity { return :too_large(cpus[largest].capacity) }
-  :no_room(placement.room.values().max() else panic("a CPU is usable"))
+  most = placement.room.values().max() else panic("a CPU is usable")
+
+  // The most room that's left is some usable CPU's, and no other has more.
+  prove every _, room in placement.room { room <= most }
+  prove any _, room in placement.room { room == most }
+  prove every id, cpu in cpus {
+    cpu.is_housekeeping or placement.room.get(id) is some(room) and room <= most
+  }
+
+  prove every id, cpu in cpus {
+    cpu.is_housekeeping or cpu.capacity - load_on(placement.vectors, id) <= most
+  }
+
+  :no_room(most)
 }

@@ -1,4 +1,5 @@
 // How plans are ranked.
+import ./rival { Rank, rank_at }
 import ./topology { CpuId, Topology, Vector }
 
 // Lower is better, and an earlier field outweighs all the later ones. A plan's score is the sum of
@@ -15,8 +16,15 @@ pub data Score {
 
 pub Score is Ordered
 
+// What a score says of a plan's rank, which has no place for the last tie-break.
+pub spec fn Score.rank(self) -> Rank {
+  Rank { unplaced: @unplaced, unplaced_rate: @unplaced_rate, cost: @cost, moves: @moves }
+}
+
 // The score for taking one of the topology's vectors to a CPU, or with none for leaving it out.
 pub fn Score.of(topology: Topology, vector: Vector, to: CpuId?) -> Score {
+  claim result.rank() == rank_at(topology, vector, to)
+
   id = to else return Score { unplaced: 1, unplaced_rate: vector.rate }
   distance = topology.distance(vector.home, id)
   Score {

@@ -1,0 +1,171 @@
+// What it means that no plan is better. Only claims use this module. It's worded in rates and
+// distances, and not by Score or Placement, so that a mistake in those can't hide here.
+import ./topology { CpuId, Topology, Vector }
+
+// Where a plan puts each vector. Only the CPUs are read, and a vector that's missing is unplaced.
+pub type Assignment = Map<Text, Vector>
+
+pub spec fn cpu_of(plan: Assignment, name: Str) -> CpuId? { plan.get(name)?.cpu }
+
+pub spec fn rate_of(topology: Topology, name: Str) -> Int {
+  if topology.vectors.get(name) is some(vector) { vector.rate } else { 0 }
+}
+
+// The load that a plan puts on a CPU, from just these vectors.
+pub spec fn load_of(topology: Topology, names: [Text], plan: Assignment, id: CpuId) -> Int {
+  claim result >= 0
+
+  names.sum(name => if cpu_of(plan, name) == id { rate_of(topology, name) } else { 0 })
+}
+
+// Whether a plan uses only usable CPUs, overloads none, and leaves the settled vectors alone.
+pub spec fn is_safe(topology: Topology, plan: Assignment) -> Bool {
+  (every name, _ in topology.vectors {
+    if cpu_of(plan, name) is some(id) { topology.is_usable(id) }
+  })
+    and (every id, cpu in topology.cpus {
+      load_of(topology, topology.vectors.keys(), plan, id) <= cpu.capacity
+    })
+    and (every name, vector in topology.vectors {
+      if topology.is_settled(vector) { cpu_of(plan, name) == vector.cpu }
+    })
+}
+
+// Lower is better, and an earlier field outweighs all the later ones.
+pub spec data Rank { unplaced: Int = 0, unplaced_rate: Int = 0, cost: Int = 0, moves: Int = 0 }
+
+pub spec fn Rank.is_at_most(self, other: Rank) -> Bool {
+  if @unplaced != other.unplaced { return @unplaced < other.unplaced }
+  if @unplaced_rate != other.unplaced_rate { return @unplaced_rate < other.unplaced_rate }
+  if @cost != other.cost { return @cost < other.cost }
+  @moves <= other.moves
+}
+
+pub spec fn Rank.plus(self, other: Rank) -> Rank {
+  Rank {
+    unplaced: @unplaced + other.unplaced,
+    unplaced_rate: @unplaced_rate + other.unplaced_rate,
+    cost: @cost + other.cost,
+    moves: @moves + other.moves,
+  }
+}
+
+// The rank of taking one vector to a CPU, or with none of leaving it out.
+pub spec fn rank_at(topology: Topology, vector: Vector, to: CpuId?) -> Rank {
+  if to is some(id) and topology.cpus.has(id) and topology.nodes.has(vector.home) {
+    Rank { cost: vector.rate * topology.distance(vector.home, id), moves: Int(vector.cpu != id) }
+  } else {
+    Rank { unplaced: 1, unplaced_rate: vector.rate }
+  }
+}
+
+pub spec fn rank_in(topology: Topology, plan: Assignment, name: Str) -> Rank {
+  vector = topology.vectors.get(name) else return Rank {}
+  rank_at(topology, vector, cpu_of(plan, name))
+}
+
+pub spec fn total_rank(topology: Topology, names: [Text], plan: Assignment) -> Rank {
+  Rank {
+    unplaced: names.sum(name => rank_in(topology, plan, name).unplaced),
+    unplaced_rate: names.sum(name => rank_in(topology, plan, name).unplaced_rate),
+    cost: names.sum(name => rank_in(topology, plan, name).cost),
+    moves: names.sum(name => rank_in(topology, plan, name).moves),
+  }
+}
+
+// Whether no safe plan does better for these vectors, taken together.
+pub spec fn is_best_for(topology: Topology, names: [Text], plan: Assignment) -> Bool {
+  every rival: Assignment {
+    if is_safe(topology, rival) {
+      total_rank(topology, names, plan).is_at_most(total_rank(topology, names, rival))
+    }
+  }
+}
+
+pub proof fn total_of_first_and_rest(topology: Topology, names: [Text], plan: Assignment) {
+  require names.size > 0
+  claim total_rank(topology, names, plan)
+    == rank_in(topology, plan, names[0]).plus(total_rank(topology, names[1..], plan))
+}
+
+// A plan that's as good for each vector is as good for them all.
+pub proof fn total_is_monotone(topology: Topology, names: [Text], a: Assignment, b: Assignment) {
+  require every name in names {
+    rank_in(topology, a, name).is_at_most(rank_in(topology, b, name))
+  }
+
+  claim total_rank(topology, names, a).is_at_most(total_rank(topology, names, b))
+
+  if names.size > 0 {
+    total_is_monotone(topology, names[1..], a, b)
+    total_of_first_and_rest(topology, names, a)
+    total_of_first_and_rest(topology, names, b)
+  }
+}
+
+// Whether a search has any choice to make for a vector. An idle one takes no room, so it's in
+// nobody's way.
+pub spec fn is_contested(topology: Topology, name: Str) -> Bool {
+  topology.vectors.get(name) is some(vector) and vector.rate > 0 and not topology.is_settled(vector)
+}
+
+pub spec fn contested(topology: Topology) -> [Text] {
+  topology.vectors.keys().filter(name => is_contested(topology, name))
+}
+
+// The capacity that a CPU has beside its settled vectors.
+pub spec fn spare_room(topology: Topology, id: CpuId) -> Int {
+  cpu = topology.cpus.get(id) else return 0
+  cpu.capacity - if topology.keeps_home_vectors(id) { topology.home_load(id) } else { 0 }
+}
+
+pub proof fn contested_share_the_spare_room(topology: Topology, plan: Assignment, id: CpuId) {
+  require topology.cpus.has(id)
+  require every name, vector in topology.vectors {
+    if topology.is_settled(vector) { cpu_of(plan, name) == vector.cpu }
+  }
+
+  claim spare_room(topology, id) - load_of(topology, contested(topology), plan, id)
+    == topology.cpus[id].capacity - load_of(topology, topology.vectors.keys(), plan, id)
+
+  spec names = topology.vectors.keys()
+  prove topology.home_load(id) == names.sum(name => home_rate(topology, name, id))
+  prove load_of(topology, contested(topology), plan, id)
+    == names.sum(name => if is_contested(topology, name) and cpu_of(plan, name) == id {
+      rate_of(topology, name)
+    } else {
+      0
+    })
+
+  if topology.keeps_home_vectors(id) {
+    prove every name in names {
+      (if cpu_of(plan, name) == id { rate_of(topology, name) } else { 0 })
+        == home_rate(topology, name, id)
+          + (if is_contested(topology, name) and cpu_of(plan, name) == id {
+            rate_of(topology, name)
+          } else {
+            0
+          })
+    }
+
+    prove load_of(topology, names, plan, id)
+      == topology.home_load(id) + load_of(topology, contested(topology), plan, id)
+  } else {
+    prove every name in names {
+      (if cpu_of(plan, name) == id { rate_of(topology, name) } else { 0 })
+        == (if is_contested(topology, name) and cpu_of(plan, name) == id {
+          rate_of(topology, name)
+        } else {
+          0
+        })
+    }
+
+    prove load_of(topology, names, plan, id) == load_of(topology, contested(topology), plan, id)
+  }
+}
+
+// A vector's rate if it's at home on this CPU now, and otherwise 0.
+spec fn home_rate(topology: Topology, name: Str, id: CpuId) -> Int {
+  vector = topology.vectors.get(name) else return 0
+  if vector.cpu == id and topology.cpus.get(id)?.node == vector.home { vector.rate } else { 0 }
+}
