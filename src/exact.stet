@@ -1,5 +1,8 @@
 // Finds the best way to arrange a few vectors on some CPUs, by branch and bound.
+part proofs/exact
+
 import ./placement { Placement }
+import ./rival { Rank }
 import ./score { Score }
 import ./topology { CpuId, Rate }
 
@@ -48,6 +51,9 @@ type Choice { slot: Slot, score: Score }
 
 // A vector's choices go from best to worst, so the last is to leave it unplaced.
 type Item { rate: Rate, choices: List<Choice> }
+  claim every i in 0..@choices.size {
+    every j in i..@choices.size { @choices[i].score <= @choices[j].score }
+  }
 
 type Search {
   items: List<Item>,
@@ -91,6 +97,14 @@ fn Search.new(placement: Placement, names: [Text], cpus: [CpuId], max_steps: Int
 
 // Tries each way to place the remaining items. `score` is that of the ones that are already chosen.
 fn Search.extend(edit self, score: Score) {
+  claim identical(@items, old @items) and @room == old @room and @chosen == old @chosen
+  claim @max_steps == old @max_steps and @steps >= old @steps
+  claim @best_score <= old @best_score
+
+  // Unless it ran out of steps, no way to place them is better than the best that it has.
+  claim @steps > @max_steps
+    or cannot_beat(@items, @chosen.size, @room, score.rank(), @best_score.rank())
+
   at = @chosen.size
   if at == @items.size {
     if score < @best_score { (@best, @best_score) = (@chosen, score) }
@@ -101,23 +115,45 @@ fn Search.extend(edit self, score: Score) {
   bound = score.plus(@lower_bound(at + 1))
   @steps += @items.size - at
   for index in 0..@items[at].choices.size {
+    invariant identical(@items, old @items) and @room == old @room and @chosen == old @chosen
+    invariant @max_steps == old @max_steps and @steps >= old @steps
+    invariant @best_score <= old @best_score
+    invariant @steps > @max_steps
+      or are_ruled_out(@items, at, index, @room, score.rank(), @best_score.rank())
+
     choice = @items[at].choices[index]
     @steps += 1
-    if @steps > @max_steps or bound.plus(choice.score) >= @best_score { return }
+    if @steps > @max_steps { return }
+    if bound.plus(choice.score) >= @best_score {
+      proof later_choices_are_no_better(@items, at, index, @room, score.rank(), @best_score.rank())
+      return
+    }
+
     if not @fits(choice, rate) { continue }
 
+    spec best_before = @best_score.rank()
     if choice.slot is some(slot) { @room[slot] -= rate }
+    prove @room == room_after(old @room, choice, rate)
     @chosen.push(choice.slot)
     @extend(score.plus(choice.score))
     _ = @chosen.pop()
     if choice.slot is some(slot) { @room[slot] += rate }
+    prove @room == old @room
+    proof if @steps <= @max_steps {
+      one_more_is_ruled_out(@items, at, index, @room, score.rank(), best_before, @best_score.rank())
+    }
   }
 }
 
 // The score of the items from `first` on, if each had its best choice that still fits.
 fn Search.lower_bound(self, first: Size) -> Score {
+  claim result.rank() == first_fits(@items, first, @room)
+
   var total = Score {}
-  for item in @items[first..] {
+  for at, item in @items[first..] {
+    invariant total.rank().plus(first_fits(@items, first + at, @room))
+      == first_fits(@items, first, @room)
+
     best =
       item.choices.first_where(choice => @fits(choice, item.rate)) else panic("no CPU always fits")
     total = total.plus(best.score)
@@ -127,6 +163,8 @@ fn Search.lower_bound(self, first: Size) -> Score {
 }
 
 fn Search.fits(self, choice: Choice, rate: Rate) -> Bool {
+  claim result == fits_in(@room, choice, rate)
+
   slot = choice.slot else return true
   rate <= @room[slot]
 }
