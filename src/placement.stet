@@ -1,6 +1,7 @@
 // Where each vector is, while a plan is being made. The claims on Placement are the planner's
 // safety rules, so they hold whatever a search does with it.
-import ./rival { is_safe, load_of, spare_room }
+import ./rival { is_safe, load_of, spare_room, total_rank }
+import ./score { Score }
 import ./topology { CpuId, Rate, Topology, Vector, load_on }
 
 pub type Placement {
@@ -124,6 +125,20 @@ pub fn Placement.is_settled(self, name: Str) -> Bool {
   claim result == @topology.is_settled(@topology.vectors[name])
 
   is_at_settled_home(@topology, @settled_cpus, @topology.vectors[name])
+}
+
+// The sum of these vectors' scores, where they are now.
+pub fn Placement.score_of(self, names: [Text]) -> Score {
+  claim result.rank() == total_rank(@topology, names, @vectors)
+
+  var total = Score {}
+  for at, name in names {
+    invariant total.rank() == total_rank(@topology, names[..at], @vectors)
+
+    total = total.plus(Score.of(@topology, @topology.vectors[name], @vectors[name].cpu))
+  }
+
+  total
 }
 
 // Whether a CPU is usable, and has room for this much more load.

@@ -88,6 +88,14 @@ pub proof fn total_of_first_and_rest(topology: Topology, names: [Text], plan: As
     == rank_in(topology, plan, names[0]).plus(total_rank(topology, names[1..], plan))
 }
 
+pub proof fn order_is_ignored(topology: Topology, a: [Text], b: [Text], plan: Assignment) {
+  require is_permutation(a, b)
+  claim total_rank(topology, a, plan) == total_rank(topology, b, plan)
+  claim every id: CpuId {
+    load_of(topology, a, plan, id) == load_of(topology, b, plan, id)
+  }
+}
+
 // A plan that's as good for each vector is as good for them all.
 pub proof fn total_is_monotone(topology: Topology, names: [Text], a: Assignment, b: Assignment) {
   require every name in names {

@@ -45,7 +45,8 @@ fn start_greedily(edit placement: Placement) {
   greedy.descend(edit packed)
   greedy.keep_current(edit placement)
   greedy.descend(edit placement)
-  if total_score(packed) < total_score(placement) { placement = packed }
+  names = placement.vectors.keys()
+  if packed.score_of(names) < placement.score_of(names) { placement = packed }
 }
 
 // Rearranges a small group around each vector that could do better, pass after pass. Returns true
@@ -87,10 +88,4 @@ fn ideal_scores(topology: Topology, names: [Text]) -> Map<Text, Score> {
 
 fn score_now(placement: Placement, name: Str) -> Score {
   Score.of(placement.topology, placement.topology.vectors[name], placement.vectors[name].cpu)
-}
-
-fn total_score(placement: Placement) -> Score {
-  var total = Score {}
-  for name, _ in placement.vectors { total = total.plus(score_now(placement, name)) }
-  total
 }

@@ -220,3 +220,166 @@ proof fn later_choices_are_no_better(
     )
   }
 }
+
+spec fn offers(choices: [Choice], slot: Slot, rank: Rank) -> Bool {
+  any choice in choices { choice.slot == slot and choice.score.rank() == rank }
+}
+
+// Whether an item can be left out, or go to any CPU that has room, at the vector's true rank.
+spec fn has_every_choice(
+  item: Item,
+  topology: Topology,
+  vector: Vector,
+  cpus: [CpuId],
+  room: [Int],
+) -> Bool {
+  item.rate == vector.rate
+    and offers(item.choices, none, rank_at(topology, vector, none))
+    and every slot, id in cpus {
+      slot < room.size
+        and if vector.rate <= room[slot] {
+          offers(item.choices, slot, rank_at(topology, vector, id))
+        }
+    }
+}
+
+spec fn are_items_for(
+  items: [Item],
+  topology: Topology,
+  names: [Text],
+  cpus: [CpuId],
+  room: [Int],
+) -> Bool {
+  items.size == names.size and every at, name in names {
+    topology.vectors.get(name) is some(vector)
+      and has_every_choice(items[at], topology, vector, cpus, room)
+  }
+}
+
+spec fn is_room_without(room: [Int], placement: Placement, names: [Text], cpus: [CpuId]) -> Bool {
+  room.size == cpus.size and every id: CpuId {
+    if cpus.find(id) is some(slot) {
+      placement.room.get(id) is some(left)
+        and room[slot] == left + load_of(placement.topology, names, placement.vectors, id)
+    }
+  }
+}
+
+spec fn fits_rival(
+  room: [Int],
+  topology: Topology,
+  names: [Text],
+  cpus: [CpuId],
+  rival: Assignment,
+) -> Bool {
+  room.size == cpus.size and every id: CpuId {
+    if cpus.find(id) is some(slot) { load_of(topology, names, rival, id) <= room[slot] }
+  }
+}
+
+// A rival that fits is one of the ways that the search ruled out.
+proof fn rival_was_ruled_out(
+  topology: Topology,
+  names: [Text],
+  cpus: [CpuId],
+  rival: Assignment,
+  items: [Item],
+  limits: [Int],
+  at: Int,
+  room: [Int],
+  so_far: Rank,
+  best: Rank,
+) {
+  require 0 <= at <= names.size, are_items_for(items, topology, names, cpus, limits)
+  require every name in names {
+    if cpu_of(rival, name) is some(id) { cpus.has(id) }
+  }
+
+  require is_within(room, limits), fits_rival(room, topology, names[at..], cpus, rival)
+  require cannot_beat(items, at, room, so_far, best)
+  claim best.is_at_most(so_far.plus(total_rank(topology, names[at..], rival)))
+  decreases names.size - at
+
+  if at == names.size { return }
+  spec vector = topology.vectors[names[at]]
+  spec to = cpu_of(rival, names[at])
+  spec slot: Slot = if to is some(id) { cpus.find(id) } else { none }
+  spec rank = rank_at(topology, vector, to)
+  total_of_first_and_rest(topology, names[at..], rival)
+  prove names[at..][1..] == names[at + 1..]
+  prove every id: CpuId {
+    load_of(topology, names[at..], rival, id)
+      == load_of(topology, names[at + 1..], rival, id) + if to == id { vector.rate } else { 0 }
+  }
+
+  prove has_every_choice(items[at], topology, vector, cpus, limits)
+  prove if slot is some(taken) { vector.rate <= room[taken] }
+  prove offers(items[at].choices, slot, rank)
+  if items[at].choices.first_where(choice => choice.slot == slot and choice.score.rank() == rank)
+      is some(choice) {
+    spec left = room_after(room, choice, vector.rate)
+    prove fits_in(room, choice, vector.rate)
+    prove fits_rival(left, topology, names[at + 1..], cpus, rival)
+    prove cannot_beat(items, at + 1, left, so_far.plus(rank), best)
+    rival_was_ruled_out(
+      topology,
+      names,
+      cpus,
+      rival,
+      items,
+      limits,
+      at + 1,
+      left,
+      so_far.plus(rank),
+      best,
+    )
+  }
+}
+
+proof fn safe_rival_fits(
+  placement: Placement,
+  group: Group,
+  names: [Text],
+  room: [Int],
+  rival: Assignment,
+) {
+  require is_whole(placement.topology, group), is_permutation(names, group.names)
+  require is_room_without(room, placement, names, group.cpus), is_safe(placement.topology, rival)
+  claim fits_rival(room, placement.topology, names, group.cpus, rival)
+
+  spec topology = placement.topology
+  order_is_ignored(topology, names, group.names, rival)
+  order_is_ignored(topology, names, group.names, placement.vectors)
+  prove every id: CpuId {
+    if group.cpus.find(id) is some(slot) { load_of(topology, names, rival, id) <= room[slot] }
+  } by {
+    load_by_names(placement, id)
+    contested_share_the_spare_room(topology, rival, id)
+    contested_share_the_spare_room(topology, placement.vectors, id)
+  }
+}
+
+proof fn no_rival_is_better(
+  placement: Placement,
+  group: Group,
+  names: [Text],
+  items: [Item],
+  room: [Int],
+  best: Rank,
+) {
+  require is_whole(placement.topology, group), is_permutation(names, group.names)
+  require is_room_without(room, placement, names, group.cpus)
+  require are_items_for(items, placement.topology, names, group.cpus, room)
+  require cannot_beat(items, 0, room, Rank {}, best)
+  claim every rival: Assignment {
+    if is_safe(placement.topology, rival) {
+      best.is_at_most(total_rank(placement.topology, group.names, rival))
+    }
+  } by {
+    spec topology = placement.topology
+    safe_rival_fits(placement, group, names, room, rival)
+    prove names[0..] == names
+    rival_was_ruled_out(topology, names, group.cpus, rival, items, room, 0, room, Rank {}, best)
+    order_is_ignored(topology, names, group.names, rival)
+  }
+}
