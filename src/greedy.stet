@@ -1,5 +1,6 @@
 // Places vectors one at a time.
 import ./placement { Placement }
+import ./rival { is_as_good_for_each, rank_at, rank_in }
 import ./score { Score }
 import ./topology { CpuId, Vector }
 
@@ -32,8 +33,27 @@ pub fn pack(edit placement: Placement) {
 
 // The best CPU that has room for a vector. Among equals, it takes the one with the least room.
 pub fn tightest_cpu(placement: Placement, vector: Vector) -> CpuId? {
+  claim if result is some(id) { placement.room.has(id) }
+  claim every id, room in placement.room {
+    room < vector.rate
+      or rank_at(placement.topology, vector, result)
+        .is_at_most(rank_at(placement.topology, vector, id))
+  }
+
   var best: CpuId? = none, best_rank = (Score {}, 0)
   for id, room in placement.room {
+    invariant if best is some(chosen) {
+      placement.room.has(chosen)
+        and best_rank.0.rank() == rank_at(placement.topology, vector, chosen)
+    }
+
+    invariant every other, left in placement.room {
+      _rest.has(other)
+        or left < vector.rate
+        or (best is not none
+          and best_rank.0.rank().is_at_most(rank_at(placement.topology, vector, other)))
+    }
+
     if room < vector.rate { continue }
     rank = (Score.of(placement.topology, vector, id), room)
     if best is none or rank < best_rank { (best, best_rank) = (id, rank) }
@@ -46,12 +66,16 @@ pub fn tightest_cpu(placement: Placement, vector: Vector) -> CpuId? {
 pub fn descend(edit placement: Placement) {
   claim identical(placement.topology, old placement.topology)
   claim every name, _ in placement.vectors { is_well_placed(placement, name) }
+  claim is_as_good_for_each(placement.topology, placement.vectors, old placement.vectors)
 
   names = placement.vectors.keys().sorted_by(name => -placement.vectors[name].rate)
   loop {
+    invariant is_as_good_for_each(placement.topology, placement.vectors, old placement.vectors)
+
     var has_moved = false
     for at, name in names {
       invariant has_moved or every done in names[..at] { is_well_placed(placement, done) }
+      invariant is_as_good_for_each(placement.topology, placement.vectors, old placement.vectors)
 
       id = better_cpu(placement, name) else continue
       if not placement.move(name, id) { panic("a better CPU has room for the vector") }
@@ -77,6 +101,10 @@ pub spec fn is_well_placed(placement: Placement, name: Str) -> Bool {
 fn better_cpu(placement: Placement, name: Str) -> CpuId? {
   require placement.vectors.has(name)
   claim if result is none { is_well_placed(placement, name) }
+  claim if result is some(id) {
+    rank_at(placement.topology, placement.topology.vectors[name], id)
+      .is_at_most(rank_in(placement.topology, placement.vectors, name))
+  }
 
   if placement.is_settled(name) { return none }
   topology = placement.topology

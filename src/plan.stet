@@ -1,7 +1,7 @@
 // The library's entry point: plans where a topology's vectors should go.
 import ./greedy
 import ./placement { Placement, placement_is_safe }
-import ./rival { is_safe }
+import ./rival { best_for_all, is_best_for, is_ideal, is_safe, rank_in }
 import ./search
 import ./topology { CpuId, Rate, Topology, Vector, load_on }
 
@@ -85,6 +85,11 @@ pub fn make_plan(topology: Topology, effort: Effort = default_effort) -> Plan {
     is_true(reason, topology, result.vectors, topology.vectors[name].rate)
   }
 
+  // If it says that no plan is better, none is.
+  claim if result.is_optimal {
+    is_best_for(topology, topology.vectors.keys(), result.vectors)
+  }
+
   // The plan keeps the rules that its rivals have to, so those don't rule out every plan.
   claim is_safe(topology, result.vectors)
 
@@ -92,6 +97,7 @@ pub fn make_plan(topology: Topology, effort: Effort = default_effort) -> Plan {
   is_optimal = search.optimize(edit placement, effort * 1_000_000)
 
   // A search that ran out of steps may have left an easy gain.
+  spec searched = placement.vectors
   greedy.descend(edit placement)
   proof placement_is_safe(placement)
   prove every name, _ in topology.vectors {
@@ -107,6 +113,16 @@ pub fn make_plan(topology: Topology, effort: Effort = default_effort) -> Plan {
   } by {
     well_placed_idle_stays_or_goes_nearest(placement, name)
   }
+
+  prove every name, vector in topology.vectors {
+    if vector.rate == 0 and not topology.is_settled(vector) {
+      is_ideal(topology, name, rank_in(topology, placement.vectors, name))
+    }
+  } by {
+    well_placed_idle_is_ideal(placement, name)
+  }
+
+  proof if is_optimal { best_for_all(topology, searched, placement.vectors) }
 
   Plan {
     vectors: placement.vectors,
@@ -165,6 +181,15 @@ proof fn well_placed_idle_stays_or_goes_nearest(placement: Placement, name: Str)
   spec vector = placement.topology.vectors[name]
   claim if vector.rate == 0 {
     stays_or_goes_nearest(placement.topology, vector, placement.vectors[name].cpu)
+  }
+}
+
+proof fn well_placed_idle_is_ideal(placement: Placement, name: Str) {
+  require placement.vectors.has(name), greedy.is_well_placed(placement, name)
+
+  spec topology = placement.topology
+  claim if topology.vectors[name].rate == 0 and not topology.is_settled(topology.vectors[name]) {
+    is_ideal(topology, name, rank_in(topology, placement.vectors, name))
   }
 }
 

@@ -1,5 +1,7 @@
 // What it means that no plan is better. Only claims use this module. It's worded in rates and
 // distances, and not by Score or Placement, so that a mistake in those can't hide here.
+part proofs/rival
+
 import ./topology { CpuId, Topology, Vector }
 
 // Where a plan puts each vector. Only the CPUs are read, and a vector that's missing is unplaced.
@@ -73,41 +75,18 @@ pub spec fn total_rank(topology: Topology, names: [Text], plan: Assignment) -> R
   }
 }
 
+pub spec fn is_as_good_for_each(topology: Topology, a: Assignment, b: Assignment) -> Bool {
+  every name, _ in topology.vectors {
+    rank_in(topology, a, name).is_at_most(rank_in(topology, b, name))
+  }
+}
+
 // Whether no safe plan does better for these vectors, taken together.
 pub spec fn is_best_for(topology: Topology, names: [Text], plan: Assignment) -> Bool {
   every rival: Assignment {
     if is_safe(topology, rival) {
       total_rank(topology, names, plan).is_at_most(total_rank(topology, names, rival))
     }
-  }
-}
-
-pub proof fn total_of_first_and_rest(topology: Topology, names: [Text], plan: Assignment) {
-  require names.size > 0
-  claim total_rank(topology, names, plan)
-    == rank_in(topology, plan, names[0]).plus(total_rank(topology, names[1..], plan))
-}
-
-pub proof fn order_is_ignored(topology: Topology, a: [Text], b: [Text], plan: Assignment) {
-  require is_permutation(a, b)
-  claim total_rank(topology, a, plan) == total_rank(topology, b, plan)
-  claim every id: CpuId {
-    load_of(topology, a, plan, id) == load_of(topology, b, plan, id)
-  }
-}
-
-// A plan that's as good for each vector is as good for them all.
-pub proof fn total_is_monotone(topology: Topology, names: [Text], a: Assignment, b: Assignment) {
-  require every name in names {
-    rank_in(topology, a, name).is_at_most(rank_in(topology, b, name))
-  }
-
-  claim total_rank(topology, names, a).is_at_most(total_rank(topology, names, b))
-
-  if names.size > 0 {
-    total_is_monotone(topology, names[1..], a, b)
-    total_of_first_and_rest(topology, names, a)
-    total_of_first_and_rest(topology, names, b)
   }
 }
 
@@ -127,53 +106,12 @@ pub spec fn spare_room(topology: Topology, id: CpuId) -> Int {
   cpu.capacity - if topology.keeps_home_vectors(id) { topology.home_load(id) } else { 0 }
 }
 
-pub proof fn contested_share_the_spare_room(topology: Topology, plan: Assignment, id: CpuId) {
-  require topology.cpus.has(id)
-  require every name, vector in topology.vectors {
-    if topology.is_settled(vector) { cpu_of(plan, name) == vector.cpu }
-  }
-
-  claim spare_room(topology, id) - load_of(topology, contested(topology), plan, id)
-    == topology.cpus[id].capacity - load_of(topology, topology.vectors.keys(), plan, id)
-
-  spec names = topology.vectors.keys()
-  prove topology.home_load(id) == names.sum(name => home_rate(topology, name, id))
-  prove load_of(topology, contested(topology), plan, id)
-    == names.sum(name => if is_contested(topology, name) and cpu_of(plan, name) == id {
-      rate_of(topology, name)
-    } else {
-      0
-    })
-
-  if topology.keeps_home_vectors(id) {
-    prove every name in names {
-      (if cpu_of(plan, name) == id { rate_of(topology, name) } else { 0 })
-        == home_rate(topology, name, id)
-          + (if is_contested(topology, name) and cpu_of(plan, name) == id {
-            rate_of(topology, name)
-          } else {
-            0
-          })
+// Whether a vector would do no better than `rank` even if only the settled ones were in its way.
+pub spec fn is_ideal(topology: Topology, name: Str, rank: Rank) -> Bool {
+  vector = topology.vectors.get(name) else return false
+  rank.is_at_most(rank_at(topology, vector, none)) and every id: CpuId {
+    if topology.is_usable(id) and vector.rate <= spare_room(topology, id) {
+      rank.is_at_most(rank_at(topology, vector, id))
     }
-
-    prove load_of(topology, names, plan, id)
-      == topology.home_load(id) + load_of(topology, contested(topology), plan, id)
-  } else {
-    prove every name in names {
-      (if cpu_of(plan, name) == id { rate_of(topology, name) } else { 0 })
-        == (if is_contested(topology, name) and cpu_of(plan, name) == id {
-          rate_of(topology, name)
-        } else {
-          0
-        })
-    }
-
-    prove load_of(topology, names, plan, id) == load_of(topology, contested(topology), plan, id)
   }
-}
-
-// A vector's rate if it's at home on this CPU now, and otherwise 0.
-spec fn home_rate(topology: Topology, name: Str, id: CpuId) -> Int {
-  vector = topology.vectors.get(name) else return 0
-  if vector.cpu == id and topology.cpus.get(id)?.node == vector.home { vector.rate } else { 0 }
 }

@@ -5,6 +5,7 @@ import ./exact { Group }
 import ./greedy
 import ./groups { Sampler }
 import ./placement { Placement }
+import ./rival { contested, ideal_is_best, is_best_for, is_contested, is_ideal, rank_in }
 import ./score { Score }
 import ./topology { Topology }
 
@@ -20,19 +21,32 @@ const steps_to_index_a_vector = 10
 // Returns true if no placement is better than the one that it leaves.
 pub fn optimize(edit placement: Placement, max_steps: Int) -> Bool {
   claim identical(placement.topology, old placement.topology)
+  claim if result {
+    is_best_for(placement.topology, contested(placement.topology), placement.vectors)
+  }
 
   start_greedily(edit placement)
 
   // An idle vector takes no room, so it's already in its best place.
   names = placement.vectors.keys()
     .filter(name => placement.vectors[name].rate > 0 and not placement.is_settled(name))
-  if improve_groups(edit placement, names, max_steps) { return true }
+  prove names == contested(placement.topology) by {
+    filter_same(
+      placement.vectors.keys(),
+      name => placement.vectors[name].rate > 0 and not placement.is_settled(name),
+      name => is_contested(placement.topology, name),
+    )
+  }
+
+  if improve_groups(edit placement, names, max_steps) {
+    proof ideal_is_best(placement.topology, placement.vectors)
+    return true
+  }
+
   if names.size > max_whole_vectors { return false }
-  exact.rearrange(
-    edit placement,
-    Group { names, cpus: placement.room.keys() },
-    max_steps,
-  ).is_complete
+  whole = Group { names, cpus: placement.room.keys() }
+  prove exact.is_whole(placement.topology, whole)
+  exact.rearrange(edit placement, whole, max_steps).is_complete
 }
 
 // Starting from the current CPUs moves the least, and means that a plan is never worse than a
@@ -53,6 +67,11 @@ fn start_greedily(edit placement: Placement) {
 // if it ends with no such vector, so that no plan is better.
 fn improve_groups(edit placement: Placement, names: [Text], max_steps: Int) -> Bool {
   claim identical(placement.topology, old placement.topology)
+  claim if result {
+    every name in names {
+      is_ideal(placement.topology, name, rank_in(placement.topology, placement.vectors, name))
+    }
+  }
 
   ideal = ideal_scores(placement.topology, names)
   var rng = random.new(0), steps = 0, fruitless_passes = 0
@@ -79,6 +98,8 @@ fn improve_groups(edit placement: Placement, names: [Text], max_steps: Int) -> B
 
 // The score that each vector could have if only the settled ones were in its way.
 fn ideal_scores(topology: Topology, names: [Text]) -> Map<Text, Score> {
+  claim every name, score in result { is_ideal(topology, name, score.rank()) }
+
   bare = Placement.new(topology)
   Map.of(names, name => {
     vector = topology.vectors[name]
@@ -87,5 +108,7 @@ fn ideal_scores(topology: Topology, names: [Text]) -> Map<Text, Score> {
 }
 
 fn score_now(placement: Placement, name: Str) -> Score {
+  claim result.rank() == rank_in(placement.topology, placement.vectors, name)
+
   Score.of(placement.topology, placement.topology.vectors[name], placement.vectors[name].cpu)
 }

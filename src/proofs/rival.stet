@@ -1,0 +1,166 @@
+// Lemmas about ranks and loads, and about when a plan is the best.
+part of rival
+
+pub proof fn total_of_first_and_rest(topology: Topology, names: [Text], plan: Assignment) {
+  require names.size > 0
+  claim total_rank(topology, names, plan)
+    == rank_in(topology, plan, names[0]).plus(total_rank(topology, names[1..], plan))
+}
+
+pub proof fn order_is_ignored(topology: Topology, a: [Text], b: [Text], plan: Assignment) {
+  require is_permutation(a, b)
+  claim total_rank(topology, a, plan) == total_rank(topology, b, plan)
+  claim every id: CpuId {
+    load_of(topology, a, plan, id) == load_of(topology, b, plan, id)
+  }
+}
+
+// A plan that's as good for each vector is as good for them all.
+pub proof fn total_is_monotone(topology: Topology, names: [Text], a: Assignment, b: Assignment) {
+  require every name in names {
+    rank_in(topology, a, name).is_at_most(rank_in(topology, b, name))
+  }
+
+  claim total_rank(topology, names, a).is_at_most(total_rank(topology, names, b))
+
+  if names.size > 0 {
+    total_is_monotone(topology, names[1..], a, b)
+    total_of_first_and_rest(topology, names, a)
+    total_of_first_and_rest(topology, names, b)
+  }
+}
+
+pub proof fn contested_share_the_spare_room(topology: Topology, plan: Assignment, id: CpuId) {
+  require topology.cpus.has(id)
+  require every name, vector in topology.vectors {
+    if topology.is_settled(vector) { cpu_of(plan, name) == vector.cpu }
+  }
+
+  claim spare_room(topology, id) - load_of(topology, contested(topology), plan, id)
+    == topology.cpus[id].capacity - load_of(topology, topology.vectors.keys(), plan, id)
+
+  spec names = topology.vectors.keys()
+  prove topology.home_load(id) == names.sum(name => home_rate(topology, name, id))
+  prove load_of(topology, contested(topology), plan, id)
+    == names.sum(name => if is_contested(topology, name) and cpu_of(plan, name) == id {
+      rate_of(topology, name)
+    } else {
+      0
+    })
+
+  if topology.keeps_home_vectors(id) {
+    prove every name in names {
+      (if cpu_of(plan, name) == id { rate_of(topology, name) } else { 0 })
+        == home_rate(topology, name, id)
+          + (if is_contested(topology, name) and cpu_of(plan, name) == id {
+            rate_of(topology, name)
+          } else {
+            0
+          })
+    }
+
+    prove load_of(topology, names, plan, id)
+      == topology.home_load(id) + load_of(topology, contested(topology), plan, id)
+  } else {
+    prove every name in names {
+      (if cpu_of(plan, name) == id { rate_of(topology, name) } else { 0 })
+        == (if is_contested(topology, name) and cpu_of(plan, name) == id {
+          rate_of(topology, name)
+        } else {
+          0
+        })
+    }
+
+    prove load_of(topology, names, plan, id) == load_of(topology, contested(topology), plan, id)
+  }
+}
+
+// A vector's rate if it's at home on this CPU now, and otherwise 0.
+spec fn home_rate(topology: Topology, name: Str, id: CpuId) -> Int {
+  vector = topology.vectors.get(name) else return 0
+  if vector.cpu == id and topology.cpus.get(id)?.node == vector.home { vector.rate } else { 0 }
+}
+
+pub proof fn ideal_is_best(topology: Topology, plan: Assignment) {
+  spec names = contested(topology)
+
+  require every name in names { is_ideal(topology, name, rank_in(topology, plan, name)) }
+
+  claim is_best_for(topology, names, plan)
+
+  prove every rival: Assignment {
+    if is_safe(topology, rival) {
+      total_rank(topology, names, plan).is_at_most(total_rank(topology, names, rival))
+    }
+  } by {
+    prove every name in names {
+      rank_in(topology, plan, name).is_at_most(rank_in(topology, rival, name))
+    } by {
+      if cpu_of(rival, name) is some(id) {
+        contested_share_the_spare_room(topology, rival, id)
+        prove rate_of(topology, name) <= load_of(topology, names, rival, id)
+      }
+    }
+
+    total_is_monotone(topology, names, plan, rival)
+  }
+}
+
+// A plan is the best if it's as good as the best for the contested vectors, and each of the others
+// is where no safe plan could do better for it.
+pub proof fn best_for_all(topology: Topology, searched: Assignment, plan: Assignment) {
+  require is_best_for(topology, contested(topology), searched)
+  require is_as_good_for_each(topology, plan, searched), is_safe(topology, plan)
+  require every name, vector in topology.vectors {
+    vector.rate > 0
+      or topology.is_settled(vector)
+      or is_ideal(topology, name, rank_in(topology, plan, name))
+  }
+
+  claim is_best_for(topology, topology.vectors.keys(), plan)
+
+  spec names = topology.vectors.keys()
+  spec others = names.filter(name => not is_contested(topology, name))
+  total_is_monotone(topology, contested(topology), plan, searched)
+  total_of_contested_and_others(topology, plan)
+  prove every rival: Assignment {
+    if is_safe(topology, rival) {
+      total_rank(topology, names, plan).is_at_most(total_rank(topology, names, rival))
+    }
+  } by {
+    prove every name in others {
+      rank_in(topology, plan, name).is_at_most(rank_in(topology, rival, name))
+    }
+
+    total_is_monotone(topology, others, plan, rival)
+    total_of_contested_and_others(topology, rival)
+  }
+}
+
+proof fn total_of_contested_and_others(topology: Topology, plan: Assignment) {
+  spec names = topology.vectors.keys()
+  spec others = names.filter(name => not is_contested(topology, name))
+  claim total_rank(topology, names, plan)
+    == total_rank(topology, contested(topology), plan).plus(total_rank(topology, others, plan))
+
+  filter_sum(
+    names,
+    name => is_contested(topology, name),
+    name => rank_in(topology, plan, name).unplaced,
+  )
+  filter_sum(
+    names,
+    name => is_contested(topology, name),
+    name => rank_in(topology, plan, name).unplaced_rate,
+  )
+  filter_sum(
+    names,
+    name => is_contested(topology, name),
+    name => rank_in(topology, plan, name).cost,
+  )
+  filter_sum(
+    names,
+    name => is_contested(topology, name),
+    name => rank_in(topology, plan, name).moves,
+  )
+}
