@@ -25,6 +25,7 @@ pub data Outcome { has_improved: Bool, is_complete: Bool, steps: Int }
 // that it has. Every other vector stays where it is.
 pub fn rearrange(edit placement: Placement, group: Group, max_steps: Int) -> Outcome {
   claim identical(placement.topology, old placement.topology)
+  claim result.steps >= 0
   claim if result.is_complete and is_whole(placement.topology, group) {
     is_best_for(placement.topology, group.names, placement.vectors)
   }
@@ -156,6 +157,7 @@ fn Search.extend(edit self, score: Score) {
   // Unless it ran out of steps, no way to place them is better than the best that it has.
   claim @steps > @max_steps
     or cannot_beat(@items, @chosen.size, @room, score.rank(), @best_score.rank())
+  decreases max(@items.size - @chosen.size, 0)
 
   at = @chosen.size
   if at == @items.size {

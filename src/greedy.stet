@@ -1,8 +1,10 @@
 // Places vectors one at a time.
+part proofs/greedy
+
 import ./placement { Placement }
-import ./rival { is_as_good_for_each, rank_at, rank_in }
+import ./rival { Assignment, cpu_of, is_as_good_for_each, rank_at, rank_in }
 import ./score { Score }
-import ./topology { CpuId, Vector }
+import ./topology { CpuId, Topology, Vector }
 
 // Leaves as many vectors as fit on the CPUs that they're on now.
 pub fn keep_current(edit placement: Placement) {
@@ -71,14 +73,19 @@ pub fn descend(edit placement: Placement) {
   names = placement.vectors.keys().sorted_by(name => -placement.vectors[name].rate)
   loop {
     invariant is_as_good_for_each(placement.topology, placement.vectors, old placement.vectors)
+    decreases total_badness(placement.topology, placement.vectors)
 
+    spec at_start = total_badness(placement.topology, placement.vectors)
     var has_moved = false
     for at, name in names {
       invariant has_moved or every done in names[..at] { is_well_placed(placement, done) }
       invariant is_as_good_for_each(placement.topology, placement.vectors, old placement.vectors)
+      invariant total_badness(placement.topology, placement.vectors) + Int(has_moved) <= at_start
 
       id = better_cpu(placement, name) else continue
+      spec before = placement.vectors
       if not placement.move(name, id) { panic("a better CPU has room for the vector") }
+      proof better_move_lowers_total(placement.topology, before, placement.vectors, name)
       has_moved = true
     }
 
@@ -104,6 +111,11 @@ fn better_cpu(placement: Placement, name: Str) -> CpuId? {
   claim if result is some(id) {
     rank_at(placement.topology, placement.topology.vectors[name], id)
       .is_at_most(rank_in(placement.topology, placement.vectors, name))
+  }
+
+  claim if result is some(id) {
+    badness(placement.topology, name, id)
+      < badness(placement.topology, name, placement.vectors[name].cpu)
   }
 
   if placement.is_settled(name) { return none }

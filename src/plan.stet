@@ -93,6 +93,9 @@ pub fn make_plan(topology: Topology, effort: Effort = default_effort) -> Plan {
   // The plan keeps the rules that its rivals have to, so those don't rule out every plan.
   claim is_safe(topology, result.vectors)
 
+  // Planning never goes round in circles.
+  claim terminates
+
   var placement = Placement.new(topology)
   is_optimal = search.optimize(edit placement, effort * 1_000_000)
 

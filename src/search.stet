@@ -76,6 +76,8 @@ fn improve_groups(edit placement: Placement, names: [Text], max_steps: Int) -> B
   ideal = ideal_scores(placement.topology, names)
   var rng = random.new(0), steps = 0, fruitless_passes = 0
   loop {
+    decreases max(max_steps - steps + 1, 0)
+
     var wanting = names.filter(name => score_now(placement, name) > ideal[name])
     if wanting.is_empty() { return true }
     if fruitless_passes == max_fruitless_passes { return false }
