@@ -41,6 +41,22 @@ test "planning again after a plan is applied never makes things worse" {
   expect world.is_allowed(again) and world.rank(again) <= world.rank(applied)
 }
 
+test "a plan is never worse than a current placement that overloads no CPU" (seed: u64) {
+  var world = random_world(seed, 20, 40), rng = random.new(seed)
+
+  // Scatter the vectors over the usable CPUs, and leave out any that fit nowhere.
+  var room: List<Int> = world.cpus.map(cpu => if cpu.is_housekeeping { -1 } else { cpu.capacity })
+  for edit vector in world.vectors {
+    fitting = List.filled_by(room.size, id => id).filter(id => vector.rate <= room[id])
+    vector.cpu = rng.choice(fitting)
+    if vector.cpu is some(id) { room[id] -= vector.rate }
+  }
+
+  current: List<Int?> = world.vectors.map(vector => vector.cpu)
+  planned = world.assignment(make_plan(world.to_topology(), each(0, 1)))
+  expect world.is_allowed(planned) and world.rank(planned) <= world.rank(current)
+}
+
 // Finds the best rank for more vectors than could be tried in every assignment. It takes them one
 // at a time, and keeps the best rank for each list of rooms that the CPUs can be left with.
 fn best_rank_by_rooms(world: World) -> Rank {
