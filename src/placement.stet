@@ -178,6 +178,7 @@ pub proof fn load_by_names(placement: Placement, id: CpuId) {
 
 pub proof fn placement_is_safe(placement: Placement) {
   claim is_safe(placement.topology, placement.vectors)
+  claim every id, cpu in placement.topology.cpus { load_on(placement.vectors, id) <= cpu.capacity }
 
   spec topology = placement.topology
   prove every id, cpu in topology.cpus {
