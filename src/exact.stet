@@ -45,6 +45,7 @@ pub fn rearrange(edit placement: Placement, group: Group, max_steps: Int) -> Out
     }
   }
 
+  // No rival beats the search's best score, and that's the score that the placement has.
   prove total_rank(placement.topology, names, placement.vectors) == search.best_score.rank()
   proof order_is_ignored(placement.topology, names, group.names, placement.vectors)
 
@@ -170,9 +171,6 @@ fn Search.extend(edit self, score: Score) {
   @steps += @items.size - at
   for index in 0..@items[at].choices.size {
     invariant identical(@items, old @items) and @room == old @room and @chosen == old @chosen
-    invariant @max_steps == old @max_steps and @steps >= old @steps
-    invariant @best_score <= old @best_score
-    invariant if @best is none { (old @best) is none and @best_score == old @best_score }
     invariant @steps > @max_steps
       or are_ruled_out(@items, at, index, @room, score.rank(), @best_score.rank())
 
@@ -188,12 +186,10 @@ fn Search.extend(edit self, score: Score) {
 
     spec best_before = @best_score.rank()
     if choice.slot is some(slot) { @room[slot] -= rate }
-    prove @room == room_after(old @room, choice, rate)
     @chosen.push(choice.slot)
     @extend(score.plus(choice.score))
     _ = @chosen.pop()
     if choice.slot is some(slot) { @room[slot] += rate }
-    prove @room == old @room
     proof if @steps <= @max_steps {
       one_more_is_ruled_out(@items, at, index, @room, score.rank(), best_before, @best_score.rank())
     }

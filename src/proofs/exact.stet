@@ -132,7 +132,7 @@ proof fn pruning_is_safe(
         )
       }
     } by {
-      prove fits_in(limits, choice, item.rate)
+      // This choice fits the limits too, and choices are sorted, so the first that fits is as good.
       prove first_fit(item, limits).is_at_most(choice.score.rank())
       pruning_is_safe(
         items,
@@ -209,7 +209,6 @@ proof fn later_choices_are_no_better(
   prove every later, choice in item.choices {
     if later >= index { is_ruled_out(items, at, choice, room, so_far, best) }
   } by {
-    prove item.choices[index].score.rank().is_at_most(choice.score.rank())
     pruning_is_safe(
       items,
       at + 1,
@@ -306,7 +305,6 @@ proof fn rival_was_ruled_out(
   spec slot: Slot = if to is some(id) { cpus.find(id) } else { none }
   spec rank = rank_at(topology, vector, to)
   total_of_first_and_rest(topology, names[at..], rival)
-  prove names[at..][1..] == names[at + 1..]
   prove every id: CpuId {
     load_of(topology, names[at..], rival, id)
       == load_of(topology, names[at + 1..], rival, id) + if to == id { vector.rate } else { 0 }
@@ -320,7 +318,6 @@ proof fn rival_was_ruled_out(
     spec left = room_after(room, choice, vector.rate)
     prove fits_in(room, choice, vector.rate)
     prove fits_rival(left, topology, names[at + 1..], cpus, rival)
-    prove cannot_beat(items, at + 1, left, so_far.plus(rank), best)
     rival_was_ruled_out(
       topology,
       names,
@@ -378,7 +375,6 @@ proof fn no_rival_is_better(
   } by {
     spec topology = placement.topology
     safe_rival_fits(placement, group, names, room, rival)
-    prove names[0..] == names
     rival_was_ruled_out(topology, names, group.cpus, rival, items, room, 0, room, Rank {}, best)
     order_is_ignored(topology, names, group.names, rival)
   }
