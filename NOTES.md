@@ -9,6 +9,7 @@
 6. No vector is moved for nothing, and none that's busy and unsettled is left on a CPU while a nearer one has room for it.
 7. An *idle* vector, whose rate is 0, is never moved from a usable CPU, however far that is.
 8. An idle vector that's on a housekeeping CPU, or on none, goes to a usable CPU at the least distance from its home node, even a full one, and at every effort. Any of several equally near CPUs will do.
+9. A plan only says "No plan is better" if no plan that keeps these rules ranks above it.
 
 ## Other rules
 - Plans are ranked by the fewest unplaced vectors, then the least unplaced rate, then the lowest total of rate times distance, and then the fewest moves. So a vector that isn't settled is moved for any gain in the total, however small.

@@ -79,10 +79,21 @@ For every topology, any plan that `make_plan` returns keeps these rules (the cla
 - No vector is on a CPU while a nearer usable one has room left for it, unless its rate is 0 or it has to stay.
 - If a vector is moved while its old CPU is usable and has room left for it, its new CPU is nearer.
 - An idle vector on a usable CPU isn't moved. Any other idle vector goes to a nearest usable CPU, even a full one, if there's a usable CPU at all.
+- If the plan says that no plan is better, then none is, on a server of any size. No other plan that keeps to the capacities, avoids the housekeeping CPUs and leaves alone the vectors that have to stay ranks above it, in the order that's given under "How plans are chosen" (src/rival.stet spells that out). One step of this is checked on every call instead: that an arrangement which the search found has the score that the search gave it.
+
+It's also proved that `make_plan` can't loop forever, though not how long it takes.
+
+Those rules are about a `Topology`, and src/topology.stet has the claims that tie one to what it was built from:
+
+- A topology holds the rows, CPUs, housekeeping marks and vectors that it was given, unchanged. Only a row of the wrong length, a repeated CPU or vector, or an unknown node or CPU is refused.
+- A distance is read from the home node's row, at the place of the CPU's node in rising order of node numbers, whatever gaps they have.
+- A CPU's load is the sum of the rates of the vectors on it.
 
 ## What's only tested or checked
 
-- **That a plan is the best one, or near it.** Small servers are compared with trying every assignment, and a large one's total has to be within 0.1% of a lower bound. So when the search is limited, a vector may be unplaced that some other arrangement would fit.
-- That a plan is never worse than a current placement that keeps the rules.
-- Reading the file, building a topology from it, looking up a distance, and printing the plan.
-- That planning ends, and doesn't panic. The search's own bookkeeping is checked as it runs, so a slip there would stop the program, and couldn't give a plan that breaks a rule above.
+The proofs begin at a `Topology` and end at a `Plan`.
+
+- **Reading the file, printing the plan and the exit code** are tested. Drawn files, with gaps in their numbers and lines in any order, go through the command, and every printed line is compared with a model. Scripts follow the printed plans for two servers of 512 CPUs and about 8,000 vectors, one of which can't take them all.
+- **That the search finds the best plan, or one near it,** is tested. Drawn servers of up to 4 CPUs and 6 vectors have to get the best plan, and say so. On the large servers, one's total has to be within 0.1% of a lower bound, and the other's number of unplaced vectors within 1%. So when the search is limited, a vector may be unplaced that some other arrangement would fit.
+- That a plan is never worse than a current placement that keeps the rules is tested.
+- That planning doesn't panic is tested. The search's own bookkeeping is checked as it runs, so a slip there would stop the program, and couldn't give a plan that breaks a rule above.
