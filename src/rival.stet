@@ -23,7 +23,9 @@ pub spec fn load_of(topology: Topology, names: [Text], plan: Assignment, id: Cpu
 // Whether a plan uses only usable CPUs, overloads none, and leaves the settled vectors alone.
 pub spec fn is_safe(topology: Topology, plan: Assignment) -> Bool {
   (every name, _ in topology.vectors {
-    if cpu_of(plan, name) is some(id) { topology.is_usable(id) }
+    if cpu_of(plan, name) is some(id) {
+      topology.cpus.get(id) is some(cpu) and not cpu.is_housekeeping
+    }
   })
     and (every id, cpu in topology.cpus {
       load_of(topology, topology.vectors.keys(), plan, id) <= cpu.capacity
