@@ -85,6 +85,18 @@ test "a crowded server is packed afresh, if leaving vectors in place would stran
   expect plan.unplaced.is_empty()
 }
 
+test "a busy vector is placed, though it takes the room that's left on many CPUs" {
+  // Each CPU has 10 left. Four 25s fill a CPU, and so do two 30s and two 20s, which frees several.
+  var topology = server(List.filled(64, (0, 100)), [("busy", 90, 1, none)])
+  for id in 0..64 {
+    for rate in [15, 20, 25, 30] {
+      topology.add_vector("{id}: {rate}", Vector { rate, home: 1, cpu: id })
+    }
+  }
+
+  expect make_plan(topology).unplaced.is_empty()
+}
+
 test "on a full server that's too large to search whole, vectors are swapped home" {
   // Every vector is on the wrong node, and none can move alone. Packing them afresh fails too,
   // since it pairs the 45s.
