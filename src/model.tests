@@ -174,3 +174,70 @@ test "a large server's plan is only called optimal if it is" {
 
   expect tally.called_optimal >= 10 and tally.beaten >= 10
 }
+
+// A server whose CPUs are each about 90% full of a few vectors, mostly from other nodes, with some
+// busy vectors that are new or on a housekeeping CPU.
+fn evenly_loaded_world(seed: u64) -> World {
+  var world = random_world(seed, 1, 1), rng = random.new(seed)
+  node_count = world.distances.size
+  world.cpus = [Cpu { node: 0, capacity: 1000, is_housekeeping: true }]
+  world.vectors = List.filled_by(1 + rng.below(2), _ => Vector {
+    rate: 700 + rng.below(300),
+    home: rng.below(node_count),
+    cpu: if rng.below(2) == 0 { none } else { 0 },
+  })
+
+  for id in 1..32 + rng.below(32) {
+    world.cpus.push(Cpu { node: rng.below(node_count), capacity: 1000 })
+    shares = List.filled_by(3 + rng.below(3), _ => 10 + rng.below(20))
+    for share in shares {
+      home = if rng.below(8) == 0 { rng.below(node_count) } else { node_count }
+      world.vectors.push(Vector { rate: 900 * share / shares.sum(), home, cpu: id })
+    }
+  }
+
+  // Most of them are from one more node, which has no CPUs.
+  for edit row in world.distances { row.push(u32(rng.below(4))) }
+  world.distances.push(List.filled_by(node_count + 1, _ => u32(rng.below(4))))
+  world.node_numbers = random_numbers(node_count + 1, edit rng)
+  world.cpu_numbers = random_numbers(world.cpus.size, edit rng)
+  world
+}
+
+// Whether the textbook packing finds room for every vector: the busiest goes first, to the CPU that
+// it fills best, however far that is.
+fn fits_by_textbook(world: World) -> Bool {
+  var rooms: List<Int> = world.cpus.map(cpu => if cpu.is_housekeeping { -1 } else { cpu.capacity })
+  var rates = List<Int>()
+  for vector in world.vectors {
+    if vector.cpu is some(id) and is_settled_in(world, vector) {
+      rooms[id] -= vector.rate
+    } else {
+      rates.push(vector.rate)
+    }
+  }
+
+  for rate in reverse rates.sorted() {
+    rooms.sort()
+    edit room = rooms.first_where(left => left >= rate) else return false
+    room -= rate
+  }
+
+  true
+}
+
+test "no vector is left out of an evenly loaded server that the textbook packing can fit" {
+  set_time_limit(120s)
+  var fitting = 0
+  for seed in 0..40 {
+    world = evenly_loaded_world(u64(seed))
+    if not fits_by_textbook(world) { continue }
+    fitting += 1
+    for effort in [u32(0), 1] {
+      planned = world.assignment(make_plan(world.to_topology(), effort))
+      expect world.is_allowed(planned) and not planned.has(none)
+    }
+  }
+
+  expect fitting >= 20
+}
