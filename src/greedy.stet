@@ -17,7 +17,8 @@ pub fn keep_current(edit placement: Placement) {
 
 // Packs the vectors tightly, busiest first, each on the nearest CPU that it fills best. If there's
 // more load than room, it leaves out the busiest, so that as many as possible can be placed.
-pub fn pack(edit placement: Placement) {
+// With `avoids_moves`, a vector's current CPU comes before any that's as near, however it fills.
+pub fn pack(edit placement: Placement, avoids_moves: Bool) {
   claim identical(placement.topology, old placement.topology)
 
   var total_room = i128(0), names = List<Text>()
@@ -29,8 +30,44 @@ pub fn pack(edit placement: Placement) {
   }
 
   for name in reverse names {
-    _ = placement.move(name, tightest_cpu(placement, placement.topology.vectors[name]))
+    vector = placement.topology.vectors[name]
+    cpu = if avoids_moves { vector.cpu } else { none }
+    _ = placement.move(name, tightest_cpu(placement, Vector { ..vector, cpu }))
   }
+}
+
+// Gathers the room that's spread over many CPUs for the unplaced vectors, by packing those CPUs'
+// vectors afresh. So that few are moved, it tries the 2 with the most room, then 4, and so on.
+// Returns true if that placed more vectors, and otherwise changes nothing.
+pub fn gather_room(edit placement: Placement) -> Bool {
+  claim identical(placement.topology, old placement.topology)
+
+  cpus = placement.room.keys().sorted_by(id => -placement.room[id])
+  var count = 1, has_placed_more = false
+  while count < cpus.size and count_unplaced(placement) > 0 {
+    decreases cpus.size - count
+
+    count = min(2 * count, cpus.size)
+    emptied = Set.of(cpus[..count])
+    var packed = copy placement
+    for name, vector in placement.vectors {
+      if vector.rate > 0 and vector.cpu is some(id) and emptied.has(id) {
+        _ = packed.move(name, none)  // A settled vector stays.
+      }
+    }
+
+    pack(edit packed, avoids_moves: false)
+    if count_unplaced(packed) < count_unplaced(placement) {
+      placement = packed
+      has_placed_more = true
+    }
+  }
+
+  has_placed_more
+}
+
+fn count_unplaced(placement: Placement) -> Int {
+  placement.vectors.count((_, vector) => vector.cpu is none)
 }
 
 // The best CPU that has room for a vector. Among equals, it takes the one with the least room.

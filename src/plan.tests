@@ -94,7 +94,11 @@ test "a busy vector is placed, though it takes the room that's left on many CPUs
     }
   }
 
-  expect make_plan(topology).unplaced.is_empty()
+  plan = make_plan(topology)
+  expect plan.unplaced.is_empty()
+
+  // It takes the room of 9 CPUs, so most of the 64 can be left alone.
+  expect plan.moves.size <= 16 * 4 + 1
 }
 
 test "on a full server that's too large to search whole, vectors are swapped home" {

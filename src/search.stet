@@ -38,7 +38,14 @@ pub fn optimize(edit placement: Placement, max_steps: Int) -> Bool {
     )
   }
 
-  if improve_groups(edit placement, names, max_steps) {
+  // Gathering room moves more vectors than the groups do, so it waits until they've failed.
+  var are_all_ideal = improve_groups(edit placement, names, max_steps)
+  if not are_all_ideal and greedy.gather_room(edit placement) {
+    greedy.descend(edit placement)
+    are_all_ideal = improve_groups(edit placement, names, max_steps)
+  }
+
+  if are_all_ideal {
     proof ideal_is_best(placement.topology, placement.vectors)
     return true
   }
@@ -55,7 +62,7 @@ fn start_greedily(edit placement: Placement) {
   claim identical(placement.topology, old placement.topology)
 
   var packed = copy placement
-  greedy.pack(edit packed)
+  greedy.pack(edit packed, avoids_moves: true)
   greedy.descend(edit packed)
   greedy.keep_current(edit placement)
   greedy.descend(edit placement)
