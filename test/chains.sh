@@ -1,0 +1,40 @@
+#!/bin/sh
+# Checks that the built program, $PROGRAM, plans full servers in about the time of an ordinary one,
+# though each vector has to wait for the room that another leaves.
+set -eu
+
+# Prints a server of 1,024 CPUs and 16 vectors for each, less one. Each vector's home is the next
+# node. The arguments are the number of nodes, the highest rate, how much lower a rate may be, and
+# whether the vectors are listed from the first CPU or the last.
+server() {
+  awk -v nodes="$1" -v rate="$2" -v spread="$3" -v from="$4" '
+  function draw(n) { seed = seed * 16807 % 2147483647; return seed % n }
+  BEGIN {
+    seed = 3
+    for (a = 0; a < nodes; a++) {
+      row = "node " a " distances"
+      for (b = 0; b < nodes; b++) row = row " " (a == b ? 10 : 21)
+      print row
+    }
+    for (c = 0; c < 1024; c++) print "cpu", c, "node", int(c * nodes / 1024), "capacity", 100000
+    for (v = 1; v < 16384; v++) {
+      c = int((from == "first" ? v : 16384 - v) / 16)
+      home = (int(c * nodes / 1024) + 1) % nodes
+      print "vector", "q" v, "rate", rate - draw(spread + 1), "home", home, "cpu", c
+    }
+  }'
+}
+
+# The CPUs of this one are half empty, so no vector waits. It sets the limit for this machine.
+server 2 6250 6249 first > topology
+started=$(date +%s)
+"$PROGRAM" --effort 0 topology > plan
+limit=$((4 * ($(date +%s) - started) + 5))
+
+for shape in "2 6250 0 last" "2 6250 1 first" "2 6250 5 last" "4 6250 0 first" "8 6250 2 last"; do
+  server $shape > topology
+  timeout "$limit" "$PROGRAM" --effort 0 topology > plan ||
+    { echo "server $shape: planning failed, or took $limit s"; failed=1; }
+done
+
+exit "${failed:-0}"
