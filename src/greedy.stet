@@ -5,6 +5,7 @@ import ./placement { Placement }
 import ./rival { Assignment, cpu_of, is_as_good_for_each, rank_at, rank_in }
 import ./score { Score }
 import ./topology { CpuId, Topology, Vector }
+import ./waiting { Waiting }
 
 // Leaves as many vectors as fit on the CPUs that they're on now.
 pub fn keep_current(edit placement: Placement) {
@@ -119,15 +120,54 @@ pub fn descend(edit placement: Placement) {
       invariant is_as_good_for_each(placement.topology, placement.vectors, old placement.vectors)
       invariant total_badness(placement.topology, placement.vectors) + Int(has_moved) <= at_start
 
-      id = better_cpu(placement, name) else continue
-      spec before = placement.vectors
-      if not placement.move(name, id) { panic("a better CPU has room for the vector") }
-      proof better_move_lowers_total(placement.topology, before, placement.vectors, name)
-      has_moved = true
+      if move_to_better_cpu(edit placement, name) { has_moved = true }
     }
 
     if not has_moved { return }
+    hand_on_room(edit placement, names)
   }
+}
+
+// Gives the room that each move frees to a vector that's waiting for it. On a full server that
+// makes long chains of moves, and a pass over all the vectors would only find one link of each.
+fn hand_on_room(edit placement: Placement, names: [Text]) {
+  claim identical(placement.topology, old placement.topology)
+  claim is_as_good_for_each(placement.topology, placement.vectors, old placement.vectors)
+  claim total_badness(placement.topology, placement.vectors)
+    <= total_badness(placement.topology, old placement.vectors)
+
+  var waiting = Waiting.new(placement, names), freed = placement.room.keys()
+  while freed.pop() is some(id) {
+    invariant is_as_good_for_each(placement.topology, placement.vectors, old placement.vectors)
+    invariant total_badness(placement.topology, placement.vectors)
+      <= total_badness(placement.topology, old placement.vectors)
+    decreases 2 * total_badness(placement.topology, placement.vectors) + freed.size
+
+    name = waiting.next_for(placement, id) else continue
+    from = placement.vectors[name].cpu
+    if not move_to_better_cpu(edit placement, name) { panic("a waiting vector has a better CPU") }
+    freed.push(id)
+    if from is some(left) { freed.push(left) }
+  }
+}
+
+// Returns false, and changes nothing, if no CPU that has room is better for the vector.
+fn move_to_better_cpu(edit placement: Placement, name: Str) -> Bool {
+  require placement.vectors.has(name)
+  claim identical(placement.topology, old placement.topology)
+  claim is_as_good_for_each(placement.topology, placement.vectors, old placement.vectors)
+  claim if result {
+    total_badness(placement.topology, placement.vectors)
+      < total_badness(placement.topology, old placement.vectors)
+  } else {
+    identical(placement, old placement) and is_well_placed(placement, name)
+  }
+
+  id = better_cpu(placement, name) else return false
+  spec before = placement.vectors
+  if not placement.move(name, id) { panic("a better CPU has room for the vector") }
+  proof better_move_lowers_total(placement.topology, before, placement.vectors, name)
+  true
 }
 
 // Whether moving just this vector can't improve the plan.

@@ -1,0 +1,51 @@
+// Finds a vector that would gain from the room on a CPU, without looking at every vector.
+import ./placement { Placement }
+import ./score { Score }
+import ./topology { CpuId, NodeId }
+
+// A vector gains from any CPU of a nearer node, or from going back to the CPU that it started on.
+type Wish = node(NodeId) | cpu(CpuId)
+
+// Each queue ends with its quietest vector, so if that one doesn't fit, none does. It's only good
+// for as long as vectors move to better CPUs, since none joins a queue later.
+pub type Waiting { queues: Map<Wish, List<Text>> }
+
+// `names` go from the busiest to the quietest.
+pub fn Waiting.new(placement: Placement, names: [Text]) -> Waiting {
+  topology = placement.topology
+  cpu_of_node = Map.of(placement.room.keys(), id => (topology.cpus[id].node, id))
+  var queues = Map<Wish, List<Text>>()
+  for name in names {
+    if placement.is_settled(name) { continue }
+    for node, id in cpu_of_node {
+      if would_gain(placement, name, id) { queues.get_or_insert(:node(node), []).push(name) }
+    }
+
+    if topology.vectors[name].cpu is some(id) and would_gain(placement, name, id) {
+      queues.get_or_insert(:cpu(id), []).push(name)
+    }
+  }
+
+  Waiting { queues }
+}
+
+// Removes and returns a vector that fits on a usable CPU, and would be better off there.
+pub fn Waiting.next_for(edit self, placement: Placement, id: CpuId) -> Text? {
+  for wish in [Wish.node(placement.topology.cpus[id].node), Wish.cpu(id)] {
+    edit queue = @queues.get(wish) else continue
+    while queue.last() is some(name) and placement.has_room(id, placement.vectors[name].rate) {
+      decreases queue.size
+
+      quietest = queue.remove(queue.size - 1)
+      if would_gain(placement, quietest, id) { return quietest }
+    }
+  }
+
+  none
+}
+
+fn would_gain(placement: Placement, name: Str, id: CpuId) -> Bool {
+  vector = placement.topology.vectors[name]
+  Score.of(placement.topology, vector, id)
+    < Score.of(placement.topology, vector, placement.vectors[name].cpu)
+}
