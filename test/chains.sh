@@ -4,10 +4,10 @@
 set -eu
 
 # Prints a server of 1,024 CPUs and 16 vectors for each, less one. Each vector's home is the next
-# node. The arguments are the number of nodes, the highest rate, how much lower a rate may be, and
-# whether the vectors are listed from the first CPU or the last.
+# node. The arguments are the number of nodes, how far below 6,250 a rate may be, and whether the
+# vectors are listed from the first CPU or the last.
 server() {
-  awk -v nodes="$1" -v rate="$2" -v spread="$3" -v from="$4" '
+  awk -v nodes="$1" -v spread="$2" -v from="$3" '
   function draw(n) { seed = seed * 16807 % 2147483647; return seed % n }
   BEGIN {
     seed = 3
@@ -20,21 +20,23 @@ server() {
     for (v = 1; v < 16384; v++) {
       c = int((from == "first" ? v : 16384 - v) / 16)
       home = (int(c * nodes / 1024) + 1) % nodes
-      print "vector", "q" v, "rate", rate - draw(spread + 1), "home", home, "cpu", c
+      print "vector", "q" v, "rate", 6250 - draw(spread + 1), "home", home, "cpu", c
     }
   }'
 }
 
 # The CPUs of this one are half empty, so no vector waits. It sets the limit for this machine.
-server 2 6250 6249 first > topology
+server 2 6249 first > topology
 started=$(date +%s)
 "$PROGRAM" --effort 0 topology > plan
 limit=$((4 * ($(date +%s) - started) + 5))
 
-for shape in "2 6250 0 last" "2 6250 1 first" "2 6250 5 last" "4 6250 0 first" "8 6250 2 last"; do
+for shape in "2 0 first" "2 0 last" "2 1 first" "2 5 last" "4 0 first" "8 2 last"; do
   server $shape > topology
   timeout "$limit" "$PROGRAM" --effort 0 topology > plan ||
     { echo "server $shape: planning failed, or took $limit s"; failed=1; }
+  grep -q '^16,383 vectors: 16,383 moved, 0 unplaced$' plan ||
+    { echo "server $shape: not every vector was moved"; failed=1; }
 done
 
 exit "${failed:-0}"
