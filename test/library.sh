@@ -1,0 +1,14 @@
+#!/bin/sh
+# Adds the library to a new project, as its users would, and runs README.md's example there.
+set -eu
+
+library=$(cd "$(dirname "$0")/.." && pwd)
+project=$(mktemp -d)
+trap 'rm -rf "$project"' EXIT
+cd "$project"
+
+stet new . tool empty > /dev/null
+stet add "$library" ops/irqplan
+awk '/^```/ { is_code = $0 == "```stet"; next } is_code' "$library/README.md" > src/main.stet
+printed=$(stet run src/main.stet)
+[ "$printed" = "pin eth0-rx-0 to CPU 0" ] || { echo "the example printed: $printed"; exit 1; }
