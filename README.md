@@ -2,7 +2,7 @@
 
 Plans which CPU each device interrupt vector should be pinned to, so that it runs near its memory node and no CPU is overloaded. It's a Stet library with a small command. It prints a plan, and changes nothing on the machine.
 
-    stet build -o tmp/irqplan
+    stet build src/irqplan/main.stet -o tmp/irqplan
     tmp/irqplan examples/two-sockets.topology
 
 ```text
@@ -51,9 +51,11 @@ Finding the best plan is NP-hard, so the search is limited, and the last line of
 
 ## The library
 
+Add it to your project with `stet add DIR ops/irqplan`, where DIR is this folder.
+
 ```stet
-import /src/plan { make_plan }
-import /src/topology { Cpu, Topology, Vector }
+import ops/irqplan { make_plan }
+import ops/irqplan/topology { Cpu, Topology, Vector }
 
 fn main() {
   var topology = Topology.new(Map.of_pairs([(0, [10, 21]), (1, [21, 10])]))
@@ -69,7 +71,7 @@ fn main() {
 
 ## What's proved
 
-For every topology, any plan that `make_plan` returns keeps these rules (the claims are in src/plan.stet):
+For every topology, any plan that `make_plan` returns keeps these rules (the claims are in irqplan.stet):
 
 - No CPU is assigned more load than its capacity.
 - Each vector is on exactly one CPU or in the unplaced list, and the list of moves has exactly the vectors that get a new CPU.
@@ -83,7 +85,7 @@ For every topology, any plan that `make_plan` returns keeps these rules (the cla
 
 It's also proved that `make_plan` can't loop forever, though not how long it takes.
 
-Those rules are about a `Topology`, and src/topology.stet has the claims that tie one to what it was built from:
+Those rules are about a `Topology`, and topology.stet has the claims that tie one to what it was built from:
 
 - A topology holds the rows, CPUs, housekeeping marks and vectors that it was given, unchanged. Only a row of the wrong length, a repeated CPU or vector, or an unknown node or CPU is refused.
 - A distance is read from the home node's row, at the place of the CPU's node in rising order of node numbers, whatever gaps they have.

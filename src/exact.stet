@@ -7,7 +7,7 @@ import ./rival {
   load_of, order_is_ignored, rank_at, total_of_first_and_rest, total_rank,
 }
 import ./score { Score }
-import ./topology { CpuId, Rate, Topology, Vector }
+import ../topology { CpuId, Rate, Topology, Vector }
 
 // Vectors that aren't settled, and usable CPUs that they may be put on. Neither list has repeats.
 pub data Group { names: List<Text>, cpus: List<CpuId> }
@@ -187,6 +187,8 @@ fn Search.extend(edit self, score: Score) {
     spec best_before = @best_score.rank()
     if choice.slot is some(slot) { @room[slot] -= rate }
     @chosen.push(choice.slot)
+
+    // allow(deep-input): there's one level for each vector of a group, which has at most 32.
     @extend(score.plus(choice.score))
     _ = @chosen.pop()
     if choice.slot is some(slot) { @room[slot] += rate }

@@ -4,7 +4,7 @@ part proofs/greedy
 import ./placement { Placement }
 import ./rival { Assignment, cpu_of, is_as_good_for_each, rank_at, rank_in }
 import ./score { Score }
-import ./topology { CpuId, Topology, Vector }
+import ../topology { CpuId, Topology, Vector }
 import ./waiting { Waiting }
 
 // Leaves as many vectors as fit on the CPUs that they're on now.

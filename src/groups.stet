@@ -2,7 +2,7 @@
 import random
 import ./exact { Group }
 import ./placement { Placement }
-import ./topology { CpuId, NodeId }
+import ../topology { CpuId, NodeId }
 
 // A group is small enough to search in a fraction of a millisecond.
 const group_vectors = 8

@@ -1,8 +1,8 @@
 // Compares the planner with the model in world.tests.
 import random
-import ./plan { make_plan }
+import ../irqplan { make_plan }
 import ./world { Rank, World, random_numbers, random_world }
-import ./topology { Cpu, Vector }
+import ../topology { Cpu, Vector }
 
 test "a small server gets the best plan that the rules allow" (seed: u64) {
   world = random_world(seed, 4, 6)

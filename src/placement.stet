@@ -2,7 +2,7 @@
 // safety rules, so they hold whatever a search does with it.
 import ./rival { is_safe, load_of, spare_room, total_rank }
 import ./score { Score }
-import ./topology { CpuId, Rate, Topology, Vector, load_on }
+import ../topology { CpuId, Rate, Topology, Vector, load_on }
 
 pub type Placement {
   pub readonly topology: Topology,

@@ -1,5 +1,5 @@
 // Topologies for the tests of several modules.
-import ./topology { Cpu, Topology, Vector }
+import ../topology { Cpu, Topology, Vector }
 
 // Makes three nodes in a line, 10 from themselves and 10 more for each hop. A CPU is a node and a
 // capacity, and is numbered by its position. A vector is a name, a rate, a home and a CPU.

@@ -1,6 +1,6 @@
 // How plans are ranked.
 import ./rival { Rank, rank_at }
-import ./topology { CpuId, Topology, Vector }
+import ../topology { CpuId, Topology, Vector }
 
 // Lower is better, and an earlier field outweighs all the later ones. A plan's score is the sum of
 // its vectors' scores.

@@ -7,7 +7,7 @@ import ./groups { Sampler }
 import ./placement { Placement }
 import ./rival { contested, ideal_is_best, is_best_for, is_contested, is_ideal, rank_in }
 import ./score { Score }
-import ./topology { Topology }
+import ../topology { Topology }
 
 // With more vectors to place than this, a search of every arrangement would hardly ever finish.
 const max_whole_vectors = 32

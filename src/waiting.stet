@@ -1,7 +1,7 @@
 // Finds a vector that would gain from the room on a CPU, without looking at every vector.
 import ./placement { Placement }
 import ./score { Score }
-import ./topology { CpuId, NodeId }
+import ../topology { CpuId, NodeId }
 
 // A vector gains from any CPU of a nearer node, or from going back to the CPU that it started on.
 type Wish = node(NodeId) | cpu(CpuId)

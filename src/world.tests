@@ -1,8 +1,8 @@
 // A model of a server and of the rules for its plan, for the tests of several modules. It's written
 // from the spec and NOTES.md, and calls nothing of the planner's.
 import random
-import ./plan { Plan }
-import ./topology { Cpu, NodeId, Topology, Vector }
+import ../irqplan { Plan }
+import ../topology { Cpu, NodeId, Topology, Vector }
 
 // Nodes, CPUs and vectors go by their positions here. The planner only sees the numbers and names
 // that are given below.

@@ -2,6 +2,9 @@
 # Checks that the built program, $PROGRAM, plans full servers in about the time of an ordinary one,
 # though each vector has to wait for the room that another leaves.
 set -eu
+scratch=$(mktemp -d)
+trap 'rm -rf "$scratch"' EXIT
+cd "$scratch"
 
 # Prints a server of 1,024 CPUs and 16 vectors for each, less one. Each vector's home is the next
 # node. The arguments are the number of nodes, how far below 6,250 a rate may be, and whether the

@@ -2,6 +2,9 @@
 # Plans a large, crowded server with the built program, $PROGRAM. Then it applies the printed
 # changes to the topology, and checks the result without any of the planner's code.
 set -eu
+scratch=$(mktemp -d)
+trap 'rm -rf "$scratch"' EXIT
+cd "$scratch"
 
 # 8 nodes, 512 CPUs and 8,000 vectors, which fill about 90% of the capacity. The even nodes have
 # twice the vectors of the odd ones, so they overflow. Another 500 vectors are idle, and half of

@@ -2,6 +2,9 @@
 # Plans a large server that can't take all its vectors with the built program, $PROGRAM. Then it
 # follows the printed plan, and checks the result without any of the planner's code.
 set -eu
+scratch=$(mktemp -d)
+trap 'rm -rf "$scratch"' EXIT
+cd "$scratch"
 
 # 8 nodes, 512 CPUs and 8,000 vectors, which need about 110% of the capacity. Node and CPU numbers
 # have gaps, the matrix isn't symmetric, and a few vectors are too busy for any usable CPU.

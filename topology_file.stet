@@ -1,4 +1,6 @@
 // Reads a topology file. README.md describes the format.
+pub module
+
 import ./topology { Cpu, CpuId, Distance, NodeId, Topology, TopologyError, Vector }
 
 pub type FileError = no_nodes | bad_line(line_number: Int, LineError)
@@ -48,7 +50,7 @@ type Entries {
   vectors: List<(Int, Text, Vector)> = [],
 }
 
-pub fn parse(text: Str) -> Topology {
+pub fn parse(text: Str) -> Topology fails FileError {
   var entries = Entries {}
   for index, line in text.trim_prefix("\u{feff}").lines() {
     words = line.words().list()

@@ -1,7 +1,9 @@
 // Words a plan for the operator.
+pub module
+
 import unicode
-import ./plan { Plan, Reason }
-import ./score { Score }
+import ./irqplan { Plan, Reason }
+import ./src/score { Score }
 import ./topology { CpuId, Topology, Vector, load_on }
 
 pub fn report(topology: Topology, plan: Plan) -> Text {

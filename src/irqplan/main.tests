@@ -1,9 +1,9 @@
 // These tests run the real main on a simulated machine.
 import server/scenarios { CommandResult, run_command, start_command, write_file }
-import ./printout { file_for, follow, lines_for, plain_lines }
-import ./world { World, random_world }
+import ../printout { file_for, follow, lines_for, plain_lines }
+import ../world { World, random_world }
 
-const example: [u8] = embed "../examples/two-sockets.topology"
+const example: [u8] = embed "../../examples/two-sockets.topology"
 const one_cpu = "node 0 distances 10\ncpu 0 node 0 capacity 5\n"
 
 fn with_tool(scene: fn()) {

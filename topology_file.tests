@@ -1,4 +1,4 @@
-import ./samples { server }
+import ./src/samples { server }
 
 const whole_file = """
   # Lines may come in any order.

@@ -1,4 +1,4 @@
-import ./samples { server }
+import ./src/samples { server }
 
 test "an empty server needs nothing" {
   expect make_plan(server([], []))

@@ -6,11 +6,11 @@ must be proved
 
 import cli
 import io
+import irqplan { Effort, default_effort, make_plan }
 import system
-import ./plan { Effort, default_effort, make_plan }
-import ./report { report }
-import ./topology { Topology }
-import ./topology_file
+import irqplan/report { report }
+import irqplan/topology { Topology }
+import irqplan/topology_file
 
 const some_unplaced: u8 = 1
 const bad_input: u8 = 2

@@ -1,8 +1,12 @@
 // The library's entry point: plans where a topology's vectors should go.
-import ./greedy
-import ./placement { Placement, placement_is_safe }
-import ./rival { best_for_all, is_best_for, is_ideal, is_safe, rank_in }
-import ./search
+pub module
+
+must be proved
+
+import ./src/greedy
+import ./src/placement { Placement, placement_is_safe }
+import ./src/rival { best_for_all, is_best_for, is_ideal, is_safe, rank_in }
+import ./src/search
 import ./topology { CpuId, Rate, Topology, Vector, load_on }
 
 pub data Plan {

@@ -1,4 +1,6 @@
 // A server's memory nodes, CPUs and interrupt vectors, as they are before any planning.
+pub module
+
 import maps
 
 // Nodes and CPUs go by the kernel's numbers, which may have gaps.
@@ -59,7 +61,7 @@ pub type Topology {
 
 // Makes a topology with no CPUs or vectors. Each node's row has its distance to every node, in
 // rising order of their numbers, as Linux reports them.
-pub fn Topology.new(rows: Map<NodeId, List<Distance>>) -> Topology {
+pub fn Topology.new(rows: Map<NodeId, List<Distance>>) -> Topology fails TopologyError {
   claim fails == any _, row in rows { row.size != rows.size }
   claim if succeeds {
     result.nodes.keys() == rows.keys()
@@ -89,7 +91,7 @@ pub fn Topology.new(rows: Map<NodeId, List<Distance>>) -> Topology {
   Topology { nodes, cpus: Map(), vectors: Map() }
 }
 
-pub fn Topology.add_cpu(edit self, id: CpuId, cpu: Cpu) {
+pub fn Topology.add_cpu(edit self, id: CpuId, cpu: Cpu) fails TopologyError {
   claim fails == ((old @cpus).has(id) or not @nodes.has(cpu.node))
   claim if fails { identical(self, old self) } else { @cpus.get(id) == cpu }
   claim every other: CpuId { other == id or @cpus.get(other) == (old @cpus).get(other) }
@@ -100,7 +102,7 @@ pub fn Topology.add_cpu(edit self, id: CpuId, cpu: Cpu) {
   @cpus[id] = cpu
 }
 
-pub fn Topology.keep_for_housekeeping(edit self, id: CpuId) {
+pub fn Topology.keep_for_housekeeping(edit self, id: CpuId) fails TopologyError {
   claim fails == not (old @cpus).has(id)
   claim if fails {
     identical(self, old self)
@@ -115,7 +117,7 @@ pub fn Topology.keep_for_housekeeping(edit self, id: CpuId) {
   cpu.is_housekeeping = true
 }
 
-pub fn Topology.add_vector(edit self, name: Str, vector: Vector) {
+pub fn Topology.add_vector(edit self, name: Str, vector: Vector) fails TopologyError {
   claim fails
     == ((old @vectors).has(name)
       or not @nodes.has(vector.home)
