@@ -27,7 +27,7 @@ Rate times distance: 5535000 before, 2520000 after
 No plan is better.
 ```
 
-With no file, or `-`, it reads standard input. It exits with 0 if every vector was placed, 1 if some weren't, 2 for bad input, and 3 if the output was lost. An unplaced vector keeps firing wherever it is now, so its rate is on top of that CPU's planned load.
+With no file, or `-`, it reads standard input. It exits with 0 if every vector was placed, 1 if some weren't, 2 for bad input, and 3 if the output was lost. An unplaced vector keeps firing wherever it is now, so its rate is on top of that CPU's planned load. **A plan with unplaced vectors can therefore overload a CPU that was healthy,** until you quiet or move those. They're left out of the total "after" too.
 
 ## The topology file
 
@@ -47,7 +47,7 @@ Lines may come in any order, and a word that starts with `#` begins a comment. N
 
 The best plan leaves out the fewest vectors, then the least rate, then has the lowest total of rate times distance, and then moves the fewest. An idle vector, whose rate is 0, adds nothing to the total, so it's only moved if it has no usable CPU, and then goes to a nearest one. NOTES.md has the rest of the rules.
 
-Finding the best plan is NP-hard, so the search is limited, and the last line of the output says whether it's known to have found it. `--effort N` sets the limit, which is 100 by default. The same file and effort always give the same plan. Planning took about 3 seconds for 512 CPUs and 8,000 vectors, and 14 seconds for 2,048 CPUs and 32,000 vectors. Beyond that, the time grows with CPUs times vectors.
+Finding the best plan is NP-hard, so the search is limited, and the last line of the output says whether it's known to have found it. `--effort N` sets the limit, which is 100 by default, though the search also stops once it has long found nothing better. The same file and effort always give the same plan. Planning took about 3 seconds for 512 CPUs and 8,000 vectors, and 14 seconds for 2,048 CPUs and 32,000 vectors. Beyond that, the time grows with CPUs times vectors.
 
 ## The library
 
@@ -96,6 +96,7 @@ Those rules are about a `Topology`, and topology.stet has the claims that tie on
 The proofs begin at a `Topology` and end at a `Plan`.
 
 - **Reading the file, printing the plan and the exit code** are tested. Drawn files, with gaps in their numbers and lines in any order, go through the command, and every printed line is compared with a model. Scripts follow the printed plans for two servers of 512 CPUs and about 8,000 vectors, one of which can't take them all.
-- **That the search finds the best plan, or one near it,** is tested. Drawn servers of up to 4 CPUs and 6 vectors have to get the best plan, and say so. On the large servers, one's total has to be within 0.1% of a lower bound, and the other's number of unplaced vectors within 1%. So when the search is limited, a vector may be unplaced that some other arrangement would fit.
+- **That the search finds the best plan, or one near it,** is tested. Drawn servers of up to 4 CPUs and 6 vectors have to get the best plan, and say so. On the large servers, one's total has to be within 0.1% of a lower bound, and the other's number of unplaced vectors within 1%. Drawn servers that are about 90% full have to place every vector if a textbook packing can. So when the search is limited, a vector may be unplaced that some other arrangement would fit. It may also move more than it has to, above all at a low effort, as when two vectors trade places for no gain.
 - That a plan is never worse than a current placement that keeps the rules is tested.
+- How long planning takes is tested. Full servers of 1,024 CPUs, whose vectors all wait for each other's room, are timed against an ordinary one.
 - That planning doesn't panic is tested. The search's own bookkeeping is checked as it runs, so a slip there would stop the program, and couldn't give a plan that breaks a rule above.
