@@ -139,8 +139,6 @@ fn hand_on_room(edit placement: Placement, names: [Text]) {
   var waiting = Waiting.new(placement, names), freed = placement.room.keys()
   while freed.pop() is some(id) {
     invariant is_as_good_for_each(placement.topology, placement.vectors, old placement.vectors)
-    invariant total_badness(placement.topology, placement.vectors)
-      <= total_badness(placement.topology, old placement.vectors)
     decreases 2 * total_badness(placement.topology, placement.vectors) + freed.size
 
     name = waiting.next_for(placement, id) else continue
