@@ -29,7 +29,7 @@ test "the example gets changes, loads and an unplaced vector" with scenarios {
     eth1-rx-0  120000     1           0  too busy for any usable CPU (the largest capacity is 100000)
 
     6 vectors: 2 moved, 1 unplaced
-    Rate times distance: 5535000 before, 2520000 after
+    Rate times distance: 3015000 before, 2520000 after
     No plan is better.
 
     """
