@@ -56,7 +56,7 @@ pub fn follow(world: World, lines: [Text]) -> List<Int?> {
 // All that should be printed for an assignment, but the last line, which says whether it's the
 // best.
 pub fn lines_for(world: World, assignment: [Int?]) -> List<Text> {
-  var changes = List<Text>(), unplaced = List<Text>()
+  var changes = List<Text>(), unplaced = List<Text>(), gain = 0
   for at, vector in world.vectors {
     start = "{world.name(at)} {vector.rate} {world.node_numbers[vector.home]} {cpu_word(world, vector.cpu)}"
     row = world.distances[vector.home]
@@ -64,6 +64,8 @@ pub fn lines_for(world: World, assignment: [Int?]) -> List<Text> {
       if vector.cpu == to { continue }
       was = if vector.cpu is some(from) { "{row[world.cpus[from].node]} -> " } else { "" }
       changes.push("{start} {world.cpu_numbers[to]} {was}{row[world.cpus[to].node]}")
+      if vector.cpu is some(from) { gain += vector.rate * row[world.cpus[from].node] }
+      gain -= vector.rate * row[world.cpus[to].node]
     } else {
       unplaced.push("{start} {reason(world, assignment, vector.rate)}")
     }
@@ -101,11 +103,13 @@ pub fn lines_for(world: World, assignment: [Int?]) -> List<Text> {
     lines.extend(unplaced)
   }
 
+  // The totals differ by just what the listed changes gain, since an unplaced vector isn't moved.
+  after = world.rank(assignment).2
   vectors = world.vectors.size.with_noun("vector", "vectors")
   lines.extend([
     "",
     "{vectors}: {changes.size} moved, {unplaced.size} unplaced",
-    "Rate times distance: {world.rank(current).2} before, {world.rank(assignment).2} after",
+    "Rate times distance: {after + gain} before, {after} after",
   ])
   lines
 }
