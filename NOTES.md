@@ -2,7 +2,6 @@
 
 ## Open questions about the spec
 - **Should an unplaced vector keep its room on the CPU that it's on?** It goes on firing there, but the plan may give that room to others. Say a CPU of capacity 100 has one vector of rate 90 from another node, and two of rate 50 have to leave a housekeeping CPU. The plan moves both there, leaves the 90 unplaced and shows a load of 100, while the CPU really goes from 90 to 190. The alternative is to count that rate against its CPU. No plan would then overload a healthy CPU, but more vectors would be unplaced.
-- **Should the two totals of rate times distance cover the same vectors?** "Before" counts each vector that has a CPU now, and "after" only those that are placed, so leaving one out looks like a gain. README.md's example prints 5535000 and 2520000, but the placed vectors go from 3015000 to 2520000.
 - **Should a file have to say where it ends?** One that's cut at the end of a line, or inside a line's last number, can still be valid, and is planned as it stands. If it lost a `housekeeping` line, that CPU gets vectors. A closing `end` line would catch this, but today's files would be refused.
 
 ## Rules that must always hold

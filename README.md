@@ -23,11 +23,11 @@ vector       rate  home  now on cpu  reason
 eth1-rx-0  120000     1           0  too busy for any usable CPU (the largest capacity is 100000)
 
 6 vectors: 2 moved, 1 unplaced
-Rate times distance: 5535000 before, 2520000 after
+Rate times distance: 3015000 before, 2520000 after
 No plan is better.
 ```
 
-With no file, or `-`, it reads standard input. It exits with 0 if every vector was placed, 1 if some weren't, 2 for bad input, and 3 if the output was lost. An unplaced vector keeps firing wherever it is now, so its rate is on top of that CPU's planned load. **A plan with unplaced vectors can therefore overload a CPU that was healthy,** until you quiet or move those. They're left out of the total "after" too.
+With no file, or `-`, it reads standard input. It exits with 0 if every vector was placed, 1 if some weren't, 2 for bad input, and 3 if the output was lost. An unplaced vector keeps firing wherever it is now, so its rate is on top of that CPU's planned load. **A plan with unplaced vectors can therefore overload a CPU that was healthy,** until you quiet or move those. Both totals leave out the unplaced vectors, and a placed vector that had no CPU adds nothing to "before".
 
 ## The topology file
 

@@ -76,8 +76,9 @@ fn explain(reason: Reason) -> Text {
 
 fn summary(topology: Topology, plan: Plan) -> Text {
   vectors = plan.vectors.size.with_noun("vector", "vectors")
-  before = total_cost(topology, topology.vectors)
-  after = total_cost(topology, plan.vectors)
+  placed = plan.vectors.keys().filter(name => not plan.unplaced.has(name))
+  before = total_cost(topology, topology.vectors, placed)
+  after = total_cost(topology, plan.vectors, placed)
   "{vectors}: {plan.moves.size.with_commas()} moved, {plan.unplaced.size.with_commas()} unplaced\n"
     + "Rate times distance: {before} before, {after} after\n"
     + if plan.is_optimal {
@@ -87,10 +88,13 @@ fn summary(topology: Topology, plan: Plan) -> Text {
     }
 }
 
-// Only counts the vectors that are on a CPU.
-fn total_cost(topology: Topology, vectors: Map<Text, Vector>) -> i128 {
+// A vector that's on no CPU adds nothing.
+fn total_cost(topology: Topology, vectors: Map<Text, Vector>, names: [Text]) -> i128 {
   var total = i128(0)
-  for _, vector in vectors { total += Score.of(topology, vector, vector.cpu).cost }
+  for name in names {
+    total += Score.of(topology, vectors[name], vectors[name].cpu).cost
+  }
+
   total
 }
 
