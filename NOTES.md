@@ -2,7 +2,6 @@
 
 ## Open questions about the spec
 - **Should an unplaced vector keep its room on the CPU that it's on?** It goes on firing there, but the plan may give that room to others. Say a CPU of capacity 100 has one vector of rate 90 from another node, and two of rate 50 have to leave a housekeeping CPU. The plan moves both there, leaves the 90 unplaced and shows a load of 100, while the CPU really goes from 90 to 190. The alternative is to count that rate against its CPU. No plan would then overload a healthy CPU, but more vectors would be unplaced.
-- **Should a file have to say where it ends?** One that's cut at the end of a line, or inside a line's last number, can still be valid, and is planned as it stands. If it lost a `housekeeping` line, that CPU gets vectors. A closing `end` line would catch this, but today's files would be refused.
 
 ## Rules that must always hold
 1. No CPU is assigned more load than its capacity.
@@ -22,4 +21,5 @@
 - Load isn't balanced for its own sake, so a CPU may be filled exactly to its capacity while another is idle.
 - Distances are taken as given. They needn't be symmetric, and a node needn't be nearest to itself.
 - A file with no nodes is refused, since whatever wrote it has probably failed. So is a vector whose current CPU isn't listed.
+- A file needn't say where it ends, so there's no `end` line. One that's cut short but still valid is planned as it stands.
 - Changes and unplaced vectors are printed in the file's order, and CPUs by number.

@@ -43,6 +43,8 @@ vector nvme0q1 rate 900 home 1 cpu none  # not on any CPU yet
 
 Lines may come in any order, and a word that starts with `#` begins a comment. Numbers are whole and not negative, and node and CPU numbers may have gaps. A vector's distance is read from its home node's row.
 
+Nothing marks the end of a file, so **one that's cut short but still valid is planned as it stands.** That can happen if it's cut at the end of a line, or inside a line's last number. If it lost a `housekeeping` line, that CPU may be given vectors.
+
 ## How plans are chosen
 
 The best plan leaves out the fewest vectors, then the least rate, then has the lowest total of rate times distance, and then moves the fewest. An idle vector, whose rate is 0, adds nothing to the total, so it's only moved if it has no usable CPU, and then goes to a nearest one. NOTES.md has the rest of the rules.

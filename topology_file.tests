@@ -20,6 +20,13 @@ test "a file gives the topology that it describes" {
   expect parse("\u{feff}" + whole_file.replace("\n", "\r\n")) == expected
 }
 
+test "a file that's cut short, but is still valid, is read as it stands" {
+  nodes = "node 0 distances 10 20 30\nnode 1 distances 20 10 20\nnode 2 distances 30 20 10\n"
+  file = nodes + "cpu 0 node 0 capacity 500\nhousekeeping 0\n"
+  expect parse(file.trim_suffix("housekeeping 0\n")) == server([(0, 500)], [])
+  expect parse(file.trim_suffix("0\nhousekeeping 0\n")) == server([(0, 50)], [])
+}
+
 // The message for a file whose third line is this one.
 fn error_for(line: Str) -> Text {
   _ = parse("node 0 distances 10\ncpu 0 node 0 capacity 5\n{line}") catch error { return "{error}" }
