@@ -193,6 +193,34 @@ test "an idle vector goes to the far socket if only that is usable" with scenari
   )
 }
 
+// CPU 1 has room for eth0-rx, or for both nvme vectors.
+const one_usable_cpu = """
+  node 0 distances 10 21
+  node 1 distances 21 10
+  cpu 0 node 0 capacity 100000
+  cpu 1 node 0 capacity 100000
+  housekeeping 0
+  vector eth0-rx rate 90000 home 1 cpu 1
+  vector nvme0q1 rate 50000 home 0 cpu 0
+  vector nvme0q2 rate 40000 home 0 cpu 0
+
+  """
+
+test "a vector isn't left out so that others can have its room, at any effort" with scenarios {
+  expect_plan(
+    one_usable_cpu,
+    [
+      "No changes",
+      "1 0 100000 90000 90000",
+      "nvme0q1 50000 0 0 no usable CPU has enough room left (the most is 10000)",
+      "nvme0q2 40000 0 0 no usable CPU has enough room left (the most is 10000)",
+      "Rate times distance: 1890000 before, 1890000 after",
+    ],
+    args: each("", "--effort 0"),
+    exit_code: 1,
+  )
+}
+
 const best = "No plan is better."
 const limited = "The search was limited, so a better plan may exist."
 
