@@ -5,7 +5,7 @@ must be proved
 
 import ./src/greedy
 import ./src/placement { Placement, placement_is_safe }
-import ./src/rival { best_for_all, is_best_for, is_ideal, is_safe, rank_in }
+import ./src/rival { best_for_all, cpu_of, is_best_for, is_ideal, is_safe, rank_in, rate_of }
 import ./src/search
 import ./topology { CpuId, Rate, Topology, Vector, load_on }
 
@@ -31,6 +31,21 @@ pub const default_effort: Effort = 100
 pub fn make_plan(topology: Topology, effort: Effort = default_effort) -> Plan {
   // No CPU is assigned more load than its capacity.
   claim every id, cpu in topology.cpus { load_on(result.vectors, id) <= cpu.capacity }
+
+  // Once the moves are made, each CPU is within its capacity or no busier than it was.
+  claim every id, cpu in topology.cpus {
+    load_after(topology, result.moves, id) <= max(cpu.capacity, load_on(topology.vectors, id))
+  }
+
+  // A vector on a usable CPU that's within its capacity now is never unplaced.
+  claim every name, vector in topology.vectors {
+    if vector.cpu is some(id)
+        and topology.cpus.get(id) is some(cpu)
+        and not cpu.is_housekeeping
+        and load_on(topology.vectors, id) <= cpu.capacity {
+      not result.unplaced.has(name)
+    }
+  }
 
   // Each vector ends up, with its own rate, on exactly one CPU or in the unplaced list.
   claim every name, vector in topology.vectors {
@@ -137,6 +152,18 @@ pub fn make_plan(topology: Topology, effort: Effort = default_effort) -> Plan {
     unplaced: list_unplaced(placement),
     is_optimal,
   }
+}
+
+// What a CPU really carries once these moves are made. Every other vector goes on firing where it
+// is, whether or not the plan placed it.
+spec fn load_after(topology: Topology, moves: Map<Text, CpuId>, id: CpuId) -> Int {
+  topology.vectors.keys().sum(name => {
+    if (moves.get(name) else cpu_of(topology.vectors, name)) == id {
+      rate_of(topology, name)
+    } else {
+      0
+    }
+  })
 }
 
 // Compares a vector's place in a plan with each CPU that still has room for it. This is worded in

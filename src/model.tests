@@ -18,6 +18,11 @@ test "with no effort, a plan is only called optimal if it is" (seed: u64) {
   expect not plan.is_optimal or world.rank(world.assignment(plan)) == world.best_rank()
 }
 
+test "following a plan harms no CPU, at any effort" (seed: u64) {
+  world = random_world(seed, 20, 50)
+  expect not world.is_harmed_by(world.assignment(make_plan(world.to_topology(), each(0, 1))))
+}
+
 test "an idle vector stays put or goes to a nearest CPU, at any effort" (seed: u64) {
   var world = random_world(seed, 8, 10)
 

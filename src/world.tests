@@ -112,6 +112,23 @@ pub fn World.load(self, assignment: [Int?], cpu: Int) -> Int {
   load
 }
 
+// Whether following a plan leaves a CPU overloaded and busier than it was, or strands a vector
+// whose CPU was fine. An unplaced vector goes on firing where it is.
+pub fn World.is_harmed_by(self, assignment: [Int?]) -> Bool {
+  current: List<Int?> = @vectors.map(vector => vector.cpu)
+  real: List<Int?> = List.filled_by(@vectors.size, at => assignment[at] else current[at])
+  for id, cpu in @cpus {
+    before = @load(current, id)
+    if @load(real, id) > max(cpu.capacity, before) { return true }
+    if cpu.is_housekeeping or before > cpu.capacity { continue }
+    for at, now in current {
+      if now == id and assignment[at] is none { return true }
+    }
+  }
+
+  false
+}
+
 // Whether a vector is left out, left far away or moved, though a CPU that would spare it has room.
 pub fn World.wastes_room(self, assignment: [Int?]) -> Bool {
   for at, vector in @vectors {
