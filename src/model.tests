@@ -62,36 +62,58 @@ test "a plan is never worse than a current placement that overloads no CPU" (see
   expect world.is_allowed(planned) and world.rank(planned) <= world.rank(current)
 }
 
-// Finds the best rank for more vectors than could be tried in every assignment. It takes them one
-// at a time, and keeps the best rank for each list of rooms that the CPUs can be left with.
-fn best_rank_by_rooms(world: World) -> Rank {
-  var ranks = Map<List<Int>, Rank>()
-  ranks[world.cpus.map(cpu => cpu.capacity)] = (0, 0, 0, 0)
-  for vector in world.vectors {
-    is_settled = is_settled_in(world, vector)
-    var next = Map<List<Int>, Rank>()
-    for rooms, (unplaced, unplaced_rate, cost, moves) in ranks {
-      if not is_settled {
-        keep_best(edit next, rooms, (unplaced + 1, unplaced_rate + vector.rate, cost, moves))
-      }
+// The best rank so far for each list of rooms that the CPUs can be left with.
+type Ranks = Map<List<Int>, Rank>
 
-      for id, cpu in world.cpus {
-        is_move = vector.cpu != id
-        if cpu.is_housekeeping or rooms[id] < vector.rate or (is_settled and is_move) { continue }
-        var left = copy rooms
-        left[id] -= vector.rate
-        added = vector.rate * world.distances[vector.home][cpu.node]
-        keep_best(edit next, left, (unplaced, unplaced_rate, cost + added, moves + Int(is_move)))
-      }
+// Finds the best rank for more vectors than could be tried in every assignment. It takes the
+// vectors of one CPU at a time.
+fn best_rank_by_rooms(world: World) -> Rank {
+  var ranks = Ranks()
+  ranks[world.cpus.map(cpu => cpu.capacity)] = (0, 0, 0, 0)
+  for id, cpu in world.cpus {
+    // Either all of them are placed, or the CPU has taken no other vector's load and never will.
+    var closed = ranks.filter((rooms, _) => rooms[id] == cpu.capacity)
+    for vector in world.vectors.filter(vector => vector.cpu == id) {
+      ranks = with_vector(world, ranks, vector, may_be_unplaced: false)
+      closed = with_vector(world, closed, vector, may_be_unplaced: true)
     }
 
-    ranks = next
+    for rooms, rank in closed {
+      var left = copy rooms
+      left[id] = 0
+      keep_best(edit ranks, left, rank)
+    }
+  }
+
+  for vector in world.vectors.filter(vector => vector.cpu is none) {
+    ranks = with_vector(world, ranks, vector, may_be_unplaced: true)
   }
 
   ranks.values().min() else panic("the settled vectors fit")
 }
 
-fn keep_best(edit ranks: Map<List<Int>, Rank>, rooms: List<Int>, rank: Rank) {
+fn with_vector(world: World, ranks: Ranks, vector: Vector, may_be_unplaced: Bool) -> Ranks {
+  is_settled = is_settled_in(world, vector)
+  var next = Ranks()
+  for rooms, (unplaced, unplaced_rate, cost, moves) in ranks {
+    if may_be_unplaced and not is_settled {
+      keep_best(edit next, rooms, (unplaced + 1, unplaced_rate + vector.rate, cost, moves))
+    }
+
+    for id, cpu in world.cpus {
+      is_move = vector.cpu != id
+      if cpu.is_housekeeping or rooms[id] < vector.rate or (is_settled and is_move) { continue }
+      var left = copy rooms
+      left[id] -= vector.rate
+      added = vector.rate * world.distances[vector.home][cpu.node]
+      keep_best(edit next, left, (unplaced, unplaced_rate, cost + added, moves + Int(is_move)))
+    }
+  }
+
+  next
+}
+
+fn keep_best(edit ranks: Ranks, rooms: List<Int>, rank: Rank) {
   edit best = ranks.get_or_insert(rooms, rank)
   if rank < best { best = rank }
 }

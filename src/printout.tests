@@ -119,7 +119,13 @@ fn reason(world: World, assignment: [Int?], rate: Int) -> Text {
   for at, cpu in world.cpus {
     if cpu.is_housekeeping { continue }
     largest = max(largest, cpu.capacity)
-    most_room = max(most_room, cpu.capacity - world.load(assignment, at))
+    room = if world.has_unplaced_on(assignment, at) {
+      0
+    } else {
+      cpu.capacity - world.load(assignment, at)
+    }
+
+    most_room = max(most_room, room)
   }
 
   if largest < 0 { return "there's no CPU outside housekeeping" }

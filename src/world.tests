@@ -69,10 +69,11 @@ pub fn World.to_topology(self) -> Topology {
 
 pub fn World.is_allowed(self, assignment: [Int?]) -> Bool {
   for id, cpu in @cpus {
-    var load = 0, home_load = 0, has_lost_home_vector = false
+    var load = 0, home_load = 0, has_lost_home_vector = false, has_new_busy_vector = false
     for at, vector in @vectors {
       if assignment[at] == id {
         if cpu.is_housekeeping { return false }
+        if vector.rate > 0 and vector.cpu != id { has_new_busy_vector = true }
         load += vector.rate
       }
 
@@ -83,6 +84,7 @@ pub fn World.is_allowed(self, assignment: [Int?]) -> Bool {
     }
 
     if load > cpu.capacity { return false }
+    if has_new_busy_vector and @has_unplaced_on(assignment, id) { return false }
     if has_lost_home_vector and home_load <= cpu.capacity and not cpu.is_housekeeping {
       return false
     }
@@ -112,6 +114,14 @@ pub fn World.load(self, assignment: [Int?], cpu: Int) -> Int {
   load
 }
 
+pub fn World.has_unplaced_on(self, assignment: [Int?], cpu: Int) -> Bool {
+  for at, vector in @vectors {
+    if vector.cpu == cpu and assignment[at] is none { return true }
+  }
+
+  false
+}
+
 // Whether following a plan leaves a CPU overloaded and busier than it was, or strands a vector
 // whose CPU was fine. An unplaced vector goes on firing where it is.
 pub fn World.is_harmed_by(self, assignment: [Int?]) -> Bool {
@@ -121,9 +131,7 @@ pub fn World.is_harmed_by(self, assignment: [Int?]) -> Bool {
     before = @load(current, id)
     if @load(real, id) > max(cpu.capacity, before) { return true }
     if cpu.is_housekeeping or before > cpu.capacity { continue }
-    for at, now in current {
-      if now == id and assignment[at] is none { return true }
-    }
+    if @has_unplaced_on(assignment, id) { return true }
   }
 
   false

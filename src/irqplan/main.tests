@@ -231,6 +231,7 @@ fn follow_command(world: World, seed: u64, args: Str) -> (List<Int?>, Text) {
   var lines = plain_lines(outcome.stdout)
   assignment = follow(world, lines)
   expect world.is_allowed(assignment) and not world.wastes_room(assignment)
+  expect not world.is_harmed_by(assignment)
   expect outcome.exit_code == if assignment.has(none) { 1 } else { 0 }
   expect outcome.stderr == ""
 
