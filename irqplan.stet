@@ -5,7 +5,9 @@ must be proved
 
 import ./src/greedy
 import ./src/placement { Placement, placement_is_safe }
-import ./src/rival { best_for_all, cpu_of, is_best_for, is_ideal, is_safe, rank_in, rate_of }
+import ./src/rival {
+  best_for_all, cpu_of, is_best_for, is_closed_in, is_ideal, is_safe, rank_in, rate_of,
+}
 import ./src/search
 import ./topology { CpuId, Rate, Topology, Vector, load_on }
 
@@ -19,7 +21,8 @@ pub data Plan {
   is_optimal: Bool,
 }
 
-// Why a vector is unplaced. Housekeeping CPUs don't count in any of these.
+// Why a vector is unplaced. Housekeeping CPUs don't count in any of these, and a CPU that an
+// unplaced vector is still on has no room.
 pub type Reason = no_usable_cpu | too_large(largest_capacity: Rate) | no_room(most_room: Rate)
 
 // The limit on each stage of the search, in millions of steps. With 0, the plan is a greedy one.
@@ -62,6 +65,13 @@ pub fn make_plan(topology: Topology, effort: Effort = default_effort) -> Plan {
   claim every _, vector in result.vectors {
     if vector.cpu is some(id) {
       topology.cpus.get(id) is some(cpu) and not cpu.is_housekeeping
+    }
+  }
+
+  // A CPU that an unplaced vector is still on takes no new busy vector.
+  claim every name, to in result.moves {
+    every unplaced, _ in result.unplaced {
+      topology.vectors[name].rate == 0 or topology.vectors[unplaced].cpu != to
     }
   }
 
@@ -166,14 +176,17 @@ spec fn load_after(topology: Topology, moves: Map<Text, CpuId>, id: CpuId) -> In
   })
 }
 
-// Compares a vector's place in a plan with each CPU that still has room for it. This is worded in
-// distances, and not by Score, so that a mistake in the ranking can't hide here.
+// Compares a vector's place in a plan with each CPU that still has room for it. A closed CPU only
+// has room for its own vectors and idle ones. This is worded in distances, and not by Score, so
+// that a mistake in the ranking can't hide here.
 spec fn is_sensibly_placed(topology: Topology, planned: Map<Text, Vector>, name: Str) -> Bool {
   opaque
 
   vector = topology.vectors.get(name) else return false
   every id, cpu in topology.cpus {
-    if not cpu.is_housekeeping and load_on(planned, id) + vector.rate <= cpu.capacity {
+    if not cpu.is_housekeeping
+        and load_on(planned, id) + vector.rate <= cpu.capacity
+        and (vector.rate == 0 or vector.cpu == id or not is_closed_in(topology, planned, id)) {
       // The vector isn't unplaced.
       planned.get(name)?.cpu is some(chosen)
         and topology.cpus.has(chosen)
@@ -191,6 +204,7 @@ spec fn is_sensibly_placed(topology: Topology, planned: Map<Text, Vector>, name:
 
 proof fn well_placed_is_sensible(placement: Placement, name: Str) {
   require placement.vectors.has(name), greedy.is_well_placed(placement, name)
+  require not placement.is_draft()
   claim is_sensibly_placed(placement.topology, placement.vectors, name)
 }
 
@@ -243,12 +257,18 @@ spec fn is_true(
       not cpu.is_housekeeping and rate <= cpu.capacity
     })
       and (every id, cpu in topology.cpus {
-        cpu.is_housekeeping or cpu.capacity - load_on(vectors, id) <= most
+        cpu.is_housekeeping or room_left(topology, vectors, id) <= most
       })
       and (any id, cpu in topology.cpus {
-        not cpu.is_housekeeping and cpu.capacity - load_on(vectors, id) == most
+        not cpu.is_housekeeping and room_left(topology, vectors, id) == most
       })
   }
+}
+
+// A CPU that an unplaced vector is still on counts as having none.
+spec fn room_left(topology: Topology, vectors: Map<Text, Vector>, id: CpuId) -> Int {
+  cpu = topology.cpus.get(id) else return 0
+  if is_closed_in(topology, vectors, id) { 0 } else { cpu.capacity - load_on(vectors, id) }
 }
 
 fn list_moves(placement: Placement) -> Map<Text, CpuId> {
@@ -267,6 +287,7 @@ fn list_moves(placement: Placement) -> Map<Text, CpuId> {
 }
 
 fn list_unplaced(placement: Placement) -> Map<Text, Reason> {
+  require not placement.is_draft()
   claim every name, _ in result { placement.vectors.has(name) }
   claim every name, planned in placement.vectors { result.has(name) == (planned.cpu is none) }
   claim every name, reason in result {
@@ -282,24 +303,13 @@ fn list_unplaced(placement: Placement) -> Map<Text, Reason> {
 }
 
 fn reason_for(placement: Placement, rate: Rate) -> Reason {
+  require not placement.is_draft()
   claim is_true(result, placement.topology, placement.vectors, rate)
 
   cpus = placement.topology.cpus
   usable = placement.room.keys()
   largest = usable.max_by(id => cpus[id].capacity) else return :no_usable_cpu
   if rate > cpus[largest].capacity { return :too_large(cpus[largest].capacity) }
-  most = placement.room.values().max() else panic("a CPU is usable")
-
-  // The most room that's left is some usable CPU's, and no other has more.
-  prove every _, room in placement.room { room <= most }
-  prove any _, room in placement.room { room == most }
-  prove every id, cpu in cpus {
-    cpu.is_housekeeping or placement.room.get(id) is some(room) and room <= most
-  }
-
-  prove every id, cpu in cpus {
-    cpu.is_housekeeping or cpu.capacity - load_on(placement.vectors, id) <= most
-  }
-
-  :no_room(most)
+  roomiest = usable.max_by(id => placement.open_room(id)) else panic("a CPU is usable")
+  :no_room(placement.open_room(roomiest))
 }

@@ -16,36 +16,36 @@ pub fn keep_current(edit placement: Placement) {
   }
 }
 
-// Packs the vectors tightly, busiest first, each on the nearest CPU that it fills best. If there's
-// more load than room, it leaves out the busiest, so that as many as possible can be placed.
-// With `avoids_moves`, a vector's current CPU comes before any that's as near, however it fills.
+// Packs the lifted vectors tightly, busiest first, each on the nearest CPU that it fills best. If
+// there's more load than room, it leaves out the busiest, so that as many as possible can be
+// placed. With `avoids_moves`, a vector's current CPU comes before any that's as near, however it
+// fills.
 pub fn pack(edit placement: Placement, avoids_moves: Bool) {
   claim identical(placement.topology, old placement.topology)
 
   var total_room = i128(0), names = List<Text>()
   for _, room in placement.room { total_room += room }
   for entry in placement.vectors.entry_list().sorted_by(entry => entry.value.rate) {
-    if entry.value.cpu is not none { continue }
+    if not placement.lifted.has(entry.key) { continue }
     total_room -= entry.value.rate
     if total_room >= 0 { names.push(entry.key) }
   }
 
   for name in reverse names {
-    vector = placement.topology.vectors[name]
-    cpu = if avoids_moves { vector.cpu } else { none }
-    _ = placement.move(name, tightest_cpu(placement, Vector { ..vector, cpu }))
+    _ = placement.move(name, tightest_cpu(placement, name, avoids_moves))
   }
 }
 
-// Gathers the room that's spread over many CPUs for the unplaced vectors, by packing those CPUs'
-// vectors afresh. So that few are moved, it tries the 2 with the most room, then 4, and so on.
-// Returns true if that placed more vectors, and otherwise changes nothing.
+// Gathers the room that's spread over many CPUs for a draft's lifted vectors, by packing those
+// CPUs' vectors afresh. So that few are moved, it tries the 2 with the most room, then 4, and so
+// on. Returns true if that placed more vectors, and otherwise changes nothing.
 pub fn gather_room(edit placement: Placement) -> Bool {
   claim identical(placement.topology, old placement.topology)
+  claim (old placement).is_draft() or identical(placement, old placement)
 
   cpus = placement.room.keys().sorted_by(id => -placement.room[id])
   var count = 1, has_placed_more = false
-  while count < cpus.size and count_unplaced(placement) > 0 {
+  while count < cpus.size and placement.is_draft() {
     decreases cpus.size - count
 
     count = min(2 * count, cpus.size)
@@ -58,7 +58,7 @@ pub fn gather_room(edit placement: Placement) -> Bool {
     }
 
     pack(edit packed, avoids_moves: false)
-    if count_unplaced(packed) < count_unplaced(placement) {
+    if packed.lifted.size < placement.lifted.size {
       placement = packed
       has_placed_more = true
     }
@@ -67,36 +67,39 @@ pub fn gather_room(edit placement: Placement) -> Bool {
   has_placed_more
 }
 
-fn count_unplaced(placement: Placement) -> Int {
-  placement.vectors.count((_, vector) => vector.cpu is none)
-}
-
 // The best CPU that has room for a vector. Among equals, it takes the one with the least room.
-pub fn tightest_cpu(placement: Placement, vector: Vector) -> CpuId? {
+pub fn tightest_cpu(placement: Placement, name: Str, avoids_moves: Bool = true) -> CpuId? {
+  require placement.vectors.has(name)
   claim if result is some(id) { placement.room.has(id) }
-  claim every id, room in placement.room {
-    room < vector.rate
-      or rank_at(placement.topology, vector, result)
+  claim every id, _ in placement.room {
+    spec vector = placement.topology.vectors[name]
+    if avoids_moves and placement.has_room(id, vector) {
+      rank_at(placement.topology, vector, result)
         .is_at_most(rank_at(placement.topology, vector, id))
+    }
   }
 
+  vector = placement.topology.vectors[name]
+  scored = Vector { ..vector, cpu: if avoids_moves { vector.cpu } else { none } }
   var best: CpuId? = none, best_rank = (Score {}, 0)
   for id, room in placement.room {
     invariant if best is some(chosen) {
       placement.room.has(chosen)
-        and best_rank.0.rank() == rank_at(placement.topology, vector, chosen)
+        and best_rank.0.rank() == rank_at(placement.topology, scored, chosen)
     }
 
-    invariant every other, left in placement.room {
+    invariant every other, _ in placement.room {
       _rest.has(other)
-        or left < vector.rate
+        or not placement.has_room(other, vector)
         or (best is not none
-          and best_rank.0.rank().is_at_most(rank_at(placement.topology, vector, other)))
+          and best_rank.0.rank().is_at_most(rank_at(placement.topology, scored, other)))
     }
 
     if room < vector.rate { continue }
-    rank = (Score.of(placement.topology, vector, id), room)
-    if best is none or rank < best_rank { (best, best_rank) = (id, rank) }
+    rank = (Score.of(placement.topology, scored, id), room)
+    if (best is none or rank < best_rank) and placement.has_room(id, vector) {
+      (best, best_rank) = (id, rank)
+    }
   }
 
   best
@@ -107,6 +110,7 @@ pub fn descend(edit placement: Placement) {
   claim identical(placement.topology, old placement.topology)
   claim every name, _ in placement.vectors { is_well_placed(placement, name) }
   claim is_as_good_for_each(placement.topology, placement.vectors, old placement.vectors)
+  claim (old placement).is_draft() or not placement.is_draft()
 
   names = placement.vectors.keys().sorted_by(name => -placement.vectors[name].rate)
   loop {
@@ -142,10 +146,12 @@ fn hand_on_room(edit placement: Placement, names: [Text]) {
     decreases 2 * total_badness(placement.topology, placement.vectors) + freed.size
 
     name = waiting.next_for(placement, id) else continue
-    from = placement.vectors[name].cpu
+
+    // Placing a vector that was left out may open its own CPU.
+    from = placement.vectors[name].cpu else placement.topology.vectors[name].cpu
     if not move_to_better_cpu(edit placement, name) { panic("a waiting vector has a better CPU") }
     freed.push(id)
-    if from is some(left) { freed.push(left) }
+    if from is some(left) and placement.room.has(left) { freed.push(left) }
   }
 }
 
@@ -172,8 +178,8 @@ fn move_to_better_cpu(edit placement: Placement, name: Str) -> Bool {
 pub spec fn is_well_placed(placement: Placement, name: Str) -> Bool {
   topology = placement.topology
   vector = topology.vectors[name]
-  topology.is_settled(vector) or every id, room in placement.room {
-    room < vector.rate
+  topology.is_settled(vector) or every id, _ in placement.room {
+    not placement.has_room(id, vector)
       or Score.of(topology, vector, placement.vectors[name].cpu) <= Score.of(topology, vector, id)
   }
 }
@@ -203,7 +209,9 @@ fn better_cpu(placement: Placement, name: Str) -> CpuId? {
     score = Score.of(topology, vector, id)
     if score >= now { continue }
     rank = (score, -room)
-    if best is none or rank < best_rank { (best, best_rank) = (id, rank) }
+    if (best is none or rank < best_rank) and placement.has_room(id, vector) {
+      (best, best_rank) = (id, rank)
+    }
   }
 
   best

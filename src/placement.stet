@@ -1,6 +1,9 @@
 // Where each vector is, while a plan is being made. The claims on Placement are the planner's
 // safety rules, so they hold whatever a search does with it.
-import ./rival { is_safe, load_of, spare_room, total_rank }
+//
+// A vector that's on no CPU is either *lifted*, while it waits for a place, or *left out*. One
+// that's left out goes on firing on its own CPU, which *closes* that CPU to arrivals.
+import ./rival { arrives_on, is_closed_in, is_left_on, is_safe, load_of, spare_room, total_rank }
 import ./score { Score }
 import ../topology { CpuId, Rate, Topology, Vector, load_on }
 
@@ -12,6 +15,11 @@ pub type Placement {
   pub readonly room: Map<CpuId, Rate>,
   // The CPUs whose own node's vectors are settled.
   settled_cpus: Set<CpuId>,
+  pub readonly lifted: Set<Text>,
+  // For each usable CPU, the busy vectors that have come to it from elsewhere, and its own busy
+  // ones that are left out.
+  pub readonly arrivals: Map<CpuId, Set<Text>>,
+  pub readonly left_out: Map<CpuId, Set<Text>>,
 }
   // No vector is lost, invented or altered.
   claim every name, vector in @topology.vectors {
@@ -31,11 +39,27 @@ pub type Placement {
   claim every name, vector in @topology.vectors {
     if @topology.is_settled(vector) { @vectors[name].cpu == vector.cpu }
   }
+  // No CPU has both an arrival and a vector that's left out.
+  claim every id: CpuId {
+    @arrivals.has(id) == @room.has(id) and @left_out.has(id) == @room.has(id)
+  }
+  claim every id, names in @left_out { names.is_empty() or @arrivals[id].is_empty() }
+  claim every name in @lifted { @vectors.get(name) is some(now) and now.cpu is none }
+  claim every id, names in @arrivals {
+    every name: Text { names.has(name) == arrives_on(@topology, @vectors, name, id) }
+  }
+  claim every id, names in @left_out {
+    every name: Text {
+      names.has(name) == (is_left_on(@topology, @vectors, name, id) and not @lifted.has(name))
+    }
+  }
 
-// Starts with the settled vectors in their places, and every other vector on no CPU.
+// Starts with the settled vectors in their places, and every other vector lifted.
 pub fn Placement.new(topology: Topology) -> Placement {
   claim identical(result.topology, topology)
-  claim every id, room in result.room { room == spare_room(topology, id) }
+  claim every id, room in result.room {
+    room == spare_room(topology, id) and not result.is_closed(id)
+  }
 
   var room = Map<CpuId, Rate>(), settled_cpus = Set<CpuId>()
   for id, cpu in topology.cpus {
@@ -63,7 +87,9 @@ pub fn Placement.new(topology: Topology) -> Placement {
   }
 
   vectors = settled_only(topology, settled_cpus)
-  Placement { topology, vectors, room, settled_cpus }
+  lifted = Set.of(vectors.keys().filter(name => vectors[name].cpu is none))
+  nobody = Map.of(room.keys(), id => (id, Set<Text>()))
+  Placement { topology, vectors, room, settled_cpus, lifted, arrivals: nobody, left_out: nobody }
 }
 
 // The topology's vectors, with each taken off its CPU unless it's at home on one of `settled_cpus`.
@@ -141,32 +167,90 @@ pub fn Placement.score_of(self, names: [Text]) -> Score {
   total
 }
 
-// Whether a CPU is usable, and has room for this much more load.
-pub fn Placement.has_room(self, id: CpuId, rate: Rate) -> Bool {
-  claim result
-    == (@topology.is_usable(id) and load_on(@vectors, id) + rate <= @topology.cpus[id].capacity)
+// Whether any vector is still lifted. A draft isn't a plan, since such a vector closes no CPU.
+pub fn Placement.is_draft(self) -> Bool { not @lifted.is_empty() }
 
-  @room.get(id) is some(room) and rate <= room
+pub fn Placement.is_closed(self, id: CpuId) -> Bool {
+  @left_out.get(id) is some(names) and not names.is_empty()
 }
 
-// Moves a vector to a CPU, or with none takes it off its CPU. Returns false, and changes nothing,
-// if the vector is settled or the CPU can't take it.
+pub fn Placement.has_arrivals(self, id: CpuId) -> Bool {
+  @arrivals.get(id) is some(names) and not names.is_empty()
+}
+
+// The room that a usable CPU has for busy vectors from elsewhere.
+pub fn Placement.open_room(self, id: CpuId) -> Rate {
+  if @is_closed(id) { 0 } else { @room[id] }
+}
+
+// Whether a CPU is usable, and has room for one of the topology's vectors.
+pub fn Placement.has_room(self, id: CpuId, vector: Vector) -> Bool {
+  claim result
+    == (@topology.is_usable(id)
+      and load_on(@vectors, id) + vector.rate <= @topology.cpus[id].capacity
+      and (vector.rate == 0 or vector.cpu == id or not @is_closed(id)))
+
+  @room.get(id) is some(room)
+    and vector.rate <= if vector.cpu == id { room } else { @open_room(id) }
+}
+
+// Moves a vector to a CPU, or with none lifts it. Returns false, and changes nothing, if the vector
+// is settled or the CPU can't take it.
 pub fn Placement.move(edit self, name: Str, to: CpuId?) -> Bool {
   require @vectors.has(name)
   claim identical(@topology, old @topology)
   claim if result { @vectors[name].cpu == to } else { identical(self, old self) }
   claim every other, vector in old @vectors { other == name or @vectors[other] == vector }
-
-  vector = @vectors[name]
-  if vector.cpu == to { return true }
-  if @is_settled(name) { return false }
-  if to is some(id) {
-    if not @has_room(id, vector.rate) { return false }
-    @room[id] -= vector.rate
+  claim every other: Text {
+    @lifted.has(other)
+      == if result and other == name { to is none } else { (old @lifted).has(other) }
   }
 
-  if vector.cpu is some(id) { @room[id] += vector.rate }
+  vector = @topology.vectors[name]
+  from = @vectors[name].cpu
+  if to is not none and to == from { return true }
+  if @is_settled(name) { return false }
+  if to is some(id) {
+    if not @has_room(id, vector) { return false }
+    @room[id] -= vector.rate
+    if vector.rate > 0 and vector.cpu != id { @arrivals[id].add(name) }
+    @lifted.swap_remove(name)
+  } else {
+    @lifted.add(name)
+  }
+
+  if from is some(id) {
+    @room[id] += vector.rate
+    @arrivals[id].swap_remove(name)
+  } else if vector.cpu is some(id) and edit @left_out.get(id) is some(names) {
+    names.swap_remove(name)
+  }
+
   @vectors[name].cpu = to
+  true
+}
+
+pub fn Placement.can_leave_out(self, name: Str) -> Bool {
+  require @vectors.has(name)
+
+  not (@topology.vectors[name].cpu is some(id) and @has_arrivals(id))
+}
+
+// Leaves out a lifted vector. Returns false, and changes nothing, if its own CPU has arrivals.
+pub fn Placement.leave_out(edit self, name: Str) -> Bool {
+  require @lifted.has(name)
+  claim identical(@topology, old @topology) and identical(@vectors, old @vectors)
+  claim every other: Text {
+    @lifted.has(other) == ((old @lifted).has(other) and not (result and other == name))
+  }
+
+  if not @can_leave_out(name) { return false }
+  vector = @topology.vectors[name]
+  if vector.rate > 0 and vector.cpu is some(id) and edit @left_out.get(id) is some(names) {
+    names.add(name)
+  }
+
+  @lifted.swap_remove(name)
   true
 }
 
@@ -177,6 +261,7 @@ pub proof fn load_by_names(placement: Placement, id: CpuId) {
 }
 
 pub proof fn placement_is_safe(placement: Placement) {
+  require not placement.is_draft()
   claim is_safe(placement.topology, placement.vectors)
   claim every id, cpu in placement.topology.cpus { load_on(placement.vectors, id) <= cpu.capacity }
 

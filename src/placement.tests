@@ -26,3 +26,22 @@ test "a CPU fills to its capacity exactly, and a move frees its room" {
   expect placement.move("b", 1) and placement.move("c", 0)
   expect placement.room == Map.of_pairs([(0, 39), (1, 60)])
 }
+
+test "a CPU with a vector left out only takes its own vectors and idle ones, until that's placed" {
+  vectors: List<(Str, Int, Int, Int?)> = [
+    ("out", 90, 1, 0),
+    ("own", 20, 1, 0),
+    ("new", 1, 0, none),
+    ("idle", 0, 0, none),
+  ]
+  var placement = Placement.new(server([(0, 100), (1, 100)], vectors))
+  expect placement.leave_out("out") and not placement.move("new", 0)
+  expect placement.move("own", 0) and placement.move("idle", 0)
+  expect placement.move("out", 1) and placement.move("new", 0) and not placement.is_draft()
+}
+
+test "a vector can't be left out on a CPU that has taken a new busy one" {
+  var placement = Placement.new(server([(0, 100)], [("own", 90, 1, 0), ("new", 20, 0, none)]))
+  expect placement.move("new", 0) and not placement.leave_out("own")
+  expect placement.move("new", none) and placement.leave_out("own")
+}

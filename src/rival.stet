@@ -20,7 +20,28 @@ pub spec fn load_of(topology: Topology, names: [Text], plan: Assignment, id: Cpu
   names.sum(name => if cpu_of(plan, name) == id { rate_of(topology, name) } else { 0 })
 }
 
-// Whether a plan uses only usable CPUs, overloads none, and leaves the settled vectors alone.
+// Whether a plan brings a busy vector to this CPU from elsewhere.
+pub spec fn arrives_on(topology: Topology, plan: Assignment, name: Str, id: CpuId) -> Bool {
+  topology.vectors.get(name) is some(vector)
+    and vector.rate > 0
+    and vector.cpu != id
+    and cpu_of(plan, name) == id
+}
+
+// Whether a plan leaves a busy vector unplaced, and so still firing on this CPU.
+pub spec fn is_left_on(topology: Topology, plan: Assignment, name: Str, id: CpuId) -> Bool {
+  topology.vectors.get(name) is some(vector)
+    and vector.rate > 0
+    and vector.cpu == id
+    and cpu_of(plan, name) is none
+}
+
+pub spec fn is_closed_in(topology: Topology, plan: Assignment, id: CpuId) -> Bool {
+  any name, _ in topology.vectors { is_left_on(topology, plan, name, id) }
+}
+
+// Whether a plan uses only usable CPUs, overloads none, leaves the settled vectors alone, and
+// brings no busy vector to a CPU that an unplaced one is still on.
 pub spec fn is_safe(topology: Topology, plan: Assignment) -> Bool {
   (every name, _ in topology.vectors {
     if cpu_of(plan, name) is some(id) {
@@ -32,6 +53,11 @@ pub spec fn is_safe(topology: Topology, plan: Assignment) -> Bool {
     })
     and (every name, vector in topology.vectors {
       if topology.is_settled(vector) { cpu_of(plan, name) == vector.cpu }
+    })
+    and (every name, _ in topology.vectors {
+      if cpu_of(plan, name) is some(id) and arrives_on(topology, plan, name, id) {
+        not is_closed_in(topology, plan, id)
+      }
     })
 }
 

@@ -4,6 +4,7 @@ import random
 import ./exact { Group }
 import ./greedy
 import ./groups { Sampler }
+import ./overfull
 import ./placement { Placement }
 import ./rival { contested, ideal_is_best, is_best_for, is_contested, is_ideal, rank_in }
 import ./score { Score }
@@ -21,11 +22,32 @@ const steps_to_index_a_vector = 10
 // Returns true if no placement is better than the one that it leaves.
 pub fn optimize(edit placement: Placement, max_steps: Int) -> Bool {
   claim identical(placement.topology, old placement.topology)
+  claim not placement.is_draft()
   claim if result {
     is_best_for(placement.topology, contested(placement.topology), placement.vectors)
   }
 
+  // Most servers fit, so the first search is for a place for every vector. It works on a draft, in
+  // which a vector that has none yet is in nobody's way.
+  overfull.leave_out_hopeless(edit placement)
+  bare = copy placement
   start_greedily(edit placement)
+  is_best = improve(edit placement, max_steps)
+  for name in placement.lifted.keys() { _ = placement.leave_out(name) }
+  if not placement.is_draft() { return is_best }
+
+  // The draft has given away the room of a vector that it couldn't place.
+  overfull.start(edit placement, bare)
+  improve(edit placement, max_steps)
+}
+
+// Returns true if no plan is better than the placement that it leaves.
+fn improve(edit placement: Placement, max_steps: Int) -> Bool {
+  claim identical(placement.topology, old placement.topology)
+  claim (old placement).is_draft() or not placement.is_draft()
+  claim if result {
+    is_best_for(placement.topology, contested(placement.topology), placement.vectors)
+  }
 
   // An idle vector takes no room, so it's already in its best place.
   names = placement.vectors.keys()
@@ -74,6 +96,7 @@ fn start_greedily(edit placement: Placement) {
 // if it ends with no such vector, so that no plan is better.
 fn improve_groups(edit placement: Placement, names: [Text], max_steps: Int) -> Bool {
   claim identical(placement.topology, old placement.topology)
+  claim (old placement).is_draft() or not placement.is_draft()
   claim if result {
     every name in names {
       is_ideal(placement.topology, name, rank_in(placement.topology, placement.vectors, name))
@@ -112,7 +135,7 @@ fn ideal_scores(topology: Topology, names: [Text]) -> Map<Text, Score> {
   bare = Placement.new(topology)
   Map.of(names, name => {
     vector = topology.vectors[name]
-    (name, Score.of(topology, vector, greedy.tightest_cpu(bare, vector)))
+    (name, Score.of(topology, vector, greedy.tightest_cpu(bare, name)))
   })
 }
 

@@ -6,8 +6,9 @@ import ../topology { CpuId, NodeId }
 // A vector gains from any CPU of a nearer node, or from going back to the CPU that it started on.
 type Wish = node(NodeId) | cpu(CpuId)
 
-// Each queue ends with its quietest vector, so if that one doesn't fit, none does. It's only good
-// for as long as vectors move to better CPUs, since none joins a queue later.
+// Each queue ends with its quietest vector, so if that one doesn't fit, none does. (A closed CPU's
+// own vectors may, but those are in its own queue too.) It's only good for as long as vectors move
+// to better CPUs, since none joins a queue later.
 pub type Waiting { queues: Map<Wish, List<Text>> }
 
 // `names` go from the busiest to the quietest.
@@ -33,7 +34,7 @@ pub fn Waiting.new(placement: Placement, names: [Text]) -> Waiting {
 pub fn Waiting.next_for(edit self, placement: Placement, id: CpuId) -> Text? {
   for wish in [Wish.node(placement.topology.cpus[id].node), Wish.cpu(id)] {
     edit queue = @queues.get(wish) else continue
-    while queue.last() is some(name) and placement.has_room(id, placement.vectors[name].rate) {
+    while queue.last() is some(name) and placement.has_room(id, placement.topology.vectors[name]) {
       decreases queue.size
 
       quietest = queue.remove(queue.size - 1)

@@ -185,9 +185,9 @@ test "an idle vector goes to the far socket if only that is usable" with scenari
   expect_plan(
     two_nodes + crossed_sockets + idle_on_housekeeping + "housekeeping 2",
     [
-      "eth0-rx 90000 0 2 1 21 -> 10",
       "nvme1q0 0 1 0 1 21 -> 21",
-      "eth1-rx 80000 1 1 no usable CPU has enough room left (the most is 10000)",
+      "eth0-rx 90000 0 2 no usable CPU has enough room left (the most is 20000)",
+      "3 vectors: 1 moved, 1 unplaced",
     ],
     exit_code: 1,
   )

@@ -1,35 +1,54 @@
 // Why a search that's complete has missed nothing.
 part of exact
 
-spec fn fits_in(room: [Int], choice: Choice, rate: Int) -> Bool {
-  slot = choice.slot else return true
-  slot < room.size and rate <= room[slot]
-}
+spec fn fits_in(spaces: [Space], item: Item, choice: Choice) -> Bool {
+  if choice.slot is some(slot) {
+    return slot < spaces.size
+      and item.rate <= spaces[slot].room
+      and (not spaces[slot].is_closed or item.own == slot)
+  }
 
-spec fn room_after(room: [Int], choice: Choice, rate: Int) -> [Int] {
-  if choice.slot is some(slot) and slot < room.size {
-    room.with_item_at(slot, room[slot] - rate)
-  } else {
-    room
+  match item.if_unplaced {
+    :harmless => true
+    :closes(slot) => slot < spaces.size and not spaces[slot].has_arrivals
+    :forbidden => false
   }
 }
 
-spec fn is_within(room: [Int], limits: [Int]) -> Bool {
-  room.size == limits.size and every slot in 0..room.size { room[slot] <= limits[slot] }
+spec fn spaces_after(spaces: [Space], item: Item, choice: Choice) -> [Space] {
+  if choice.slot is some(slot) {
+    if slot >= spaces.size or spaces[slot].room < item.rate { return spaces }
+    space = spaces[slot]
+    has_arrivals = space.has_arrivals or item.own != slot
+    spaces.with_item_at(slot, Space { ..space, room: space.room - item.rate, has_arrivals })
+  } else if item.if_unplaced is :closes(slot) and slot < spaces.size {
+    spaces.with_item_at(slot, Space { ..spaces[slot], is_closed: true })
+  } else {
+    spaces
+  }
 }
 
-// Whether every way to fit the items from `at` on into `room` brings `so_far` up to `best` or more.
-// This is the search without its pruning.
-spec fn cannot_beat(items: [Item], at: Int, room: [Int], so_far: Rank, best: Rank) -> Bool {
+// Whether each space allows no more than its limit does.
+spec fn is_within(spaces: [Space], limits: [Space]) -> Bool {
+  spaces.size == limits.size and every slot in 0..spaces.size {
+    spaces[slot].room <= limits[slot].room
+      and (spaces[slot].has_arrivals or not limits[slot].has_arrivals)
+      and (spaces[slot].is_closed or not limits[slot].is_closed)
+  }
+}
+
+// Whether every way to fit the items from `at` on into `spaces` brings `so_far` up to `best` or
+// more. This is the search without its pruning.
+spec fn cannot_beat(items: [Item], at: Int, spaces: [Space], so_far: Rank, best: Rank) -> Bool {
   decreases items.size - at
 
   if at < 0 or at >= items.size { return best.is_at_most(so_far) }
   every choice in items[at].choices {
-    if fits_in(room, choice, items[at].rate) {
+    if fits_in(spaces, items[at], choice) {
       cannot_beat(
         items,
         at + 1,
-        room_after(room, choice, items[at].rate),
+        spaces_after(spaces, items[at], choice),
         so_far.plus(choice.score.rank()),
         best,
       )
@@ -42,16 +61,16 @@ spec fn is_ruled_out(
   items: [Item],
   at: Int,
   choice: Choice,
-  room: [Int],
+  spaces: [Space],
   so_far: Rank,
   best: Rank,
 ) -> Bool {
   0 <= at < items.size
-    and if fits_in(room, choice, items[at].rate) {
+    and if fits_in(spaces, items[at], choice) {
       cannot_beat(
         items,
         at + 1,
-        room_after(room, choice, items[at].rate),
+        spaces_after(spaces, items[at], choice),
         so_far.plus(choice.score.rank()),
         best,
       )
@@ -61,22 +80,22 @@ spec fn is_ruled_out(
 proof fn better_is_not_beaten(
   items: [Item],
   at: Int,
-  room: [Int],
+  spaces: [Space],
   so_far: Rank,
   best: Rank,
   better: Rank,
 ) {
-  require cannot_beat(items, at, room, so_far, best), better.is_at_most(best)
-  claim cannot_beat(items, at, room, so_far, better)
+  require cannot_beat(items, at, spaces, so_far, best), better.is_at_most(best)
+  claim cannot_beat(items, at, spaces, so_far, better)
   decreases items.size - at
 
   if 0 <= at < items.size {
     prove every choice in items[at].choices {
-      if fits_in(room, choice, items[at].rate) {
+      if fits_in(spaces, items[at], choice) {
         cannot_beat(
           items,
           at + 1,
-          room_after(room, choice, items[at].rate),
+          spaces_after(spaces, items[at], choice),
           so_far.plus(choice.score.rank()),
           better,
         )
@@ -85,7 +104,7 @@ proof fn better_is_not_beaten(
       better_is_not_beaten(
         items,
         at + 1,
-        room_after(room, choice, items[at].rate),
+        spaces_after(spaces, items[at], choice),
         so_far.plus(choice.score.rank()),
         best,
         better,
@@ -94,39 +113,40 @@ proof fn better_is_not_beaten(
   }
 }
 
-spec fn first_fit(item: Item, room: [Int]) -> Rank {
-  choice = item.choices.first_where(choice => fits_in(room, choice, item.rate)) else return Rank {}
+spec fn first_fit(item: Item, spaces: [Space]) -> Rank {
+  choice =
+    item.choices.first_where(choice => fits_in(spaces, item, choice)) else return dead_end.rank()
   choice.score.rank()
 }
 
-spec fn first_fits(items: [Item], at: Int, room: [Int]) -> Rank {
+spec fn first_fits(items: [Item], at: Int, spaces: [Space]) -> Rank {
   decreases items.size - at
 
   if at < 0 or at >= items.size { return Rank {} }
-  first_fit(items[at], room).plus(first_fits(items, at + 1, room))
+  first_fit(items[at], spaces).plus(first_fits(items, at + 1, spaces))
 }
 
 // Room only shrinks as items are placed, so none can do better than its first choice that fits now.
 proof fn pruning_is_safe(
   items: [Item],
   at: Int,
-  room: [Int],
-  limits: [Int],
+  spaces: [Space],
+  limits: [Space],
   so_far: Rank,
   best: Rank,
 ) {
-  require is_within(room, limits), best.is_at_most(so_far.plus(first_fits(items, at, limits)))
-  claim cannot_beat(items, at, room, so_far, best)
+  require is_within(spaces, limits), best.is_at_most(so_far.plus(first_fits(items, at, limits)))
+  claim cannot_beat(items, at, spaces, so_far, best)
   decreases items.size - at
 
   if 0 <= at < items.size {
     spec item = items[at]
     prove every choice in item.choices {
-      if fits_in(room, choice, item.rate) {
+      if fits_in(spaces, item, choice) {
         cannot_beat(
           items,
           at + 1,
-          room_after(room, choice, item.rate),
+          spaces_after(spaces, item, choice),
           so_far.plus(choice.score.rank()),
           best,
         )
@@ -137,7 +157,7 @@ proof fn pruning_is_safe(
       pruning_is_safe(
         items,
         at + 1,
-        room_after(room, choice, item.rate),
+        spaces_after(spaces, item, choice),
         limits,
         so_far.plus(choice.score.rank()),
         best,
@@ -150,12 +170,12 @@ spec fn are_ruled_out(
   items: [Item],
   at: Int,
   count: Int,
-  room: [Int],
+  spaces: [Space],
   so_far: Rank,
   best: Rank,
 ) -> Bool {
   0 <= at < items.size and every index, choice in items[at].choices {
-    index >= count or is_ruled_out(items, at, choice, room, so_far, best)
+    index >= count or is_ruled_out(items, at, choice, spaces, so_far, best)
   }
 }
 
@@ -163,26 +183,26 @@ proof fn one_more_is_ruled_out(
   items: [Item],
   at: Int,
   index: Int,
-  room: [Int],
+  spaces: [Space],
   so_far: Rank,
   best: Rank,
   better: Rank,
 ) {
-  require are_ruled_out(items, at, index, room, so_far, best), better.is_at_most(best)
+  require are_ruled_out(items, at, index, spaces, so_far, best), better.is_at_most(best)
   require 0 <= index < items[at].choices.size
-  require is_ruled_out(items, at, items[at].choices[index], room, so_far, better)
-  claim are_ruled_out(items, at, index + 1, room, so_far, better)
+  require is_ruled_out(items, at, items[at].choices[index], spaces, so_far, better)
+  claim are_ruled_out(items, at, index + 1, spaces, so_far, better)
 
   spec item = items[at]
   prove every earlier, choice in item.choices {
-    if earlier < index and fits_in(room, choice, item.rate) {
-      is_ruled_out(items, at, choice, room, so_far, better)
+    if earlier < index and fits_in(spaces, item, choice) {
+      is_ruled_out(items, at, choice, spaces, so_far, better)
     }
   } by {
     better_is_not_beaten(
       items,
       at + 1,
-      room_after(room, choice, item.rate),
+      spaces_after(spaces, item, choice),
       so_far.plus(choice.score.rank()),
       best,
       better,
@@ -194,26 +214,26 @@ proof fn later_choices_are_no_better(
   items: [Item],
   at: Int,
   index: Int,
-  room: [Int],
+  spaces: [Space],
   so_far: Rank,
   best: Rank,
 ) {
-  require are_ruled_out(items, at, index, room, so_far, best)
+  require are_ruled_out(items, at, index, spaces, so_far, best)
   require 0 <= index < items[at].choices.size
   require best.is_at_most(
-    so_far.plus(first_fits(items, at + 1, room)).plus(items[at].choices[index].score.rank())
+    so_far.plus(first_fits(items, at + 1, spaces)).plus(items[at].choices[index].score.rank())
   )
-  claim cannot_beat(items, at, room, so_far, best)
+  claim cannot_beat(items, at, spaces, so_far, best)
 
   spec item = items[at]
   prove every later, choice in item.choices {
-    if later >= index { is_ruled_out(items, at, choice, room, so_far, best) }
+    if later >= index { is_ruled_out(items, at, choice, spaces, so_far, best) }
   } by {
     pruning_is_safe(
       items,
       at + 1,
-      room_after(room, choice, item.rate),
-      room,
+      spaces_after(spaces, item, choice),
+      spaces,
       so_far.plus(choice.score.rank()),
       best,
     )
@@ -224,19 +244,19 @@ spec fn offers(choices: [Choice], slot: Slot, rank: Rank) -> Bool {
   any choice in choices { choice.slot == slot and choice.score.rank() == rank }
 }
 
-// Whether an item can be left out, or go to any CPU that has room, at the vector's true rank.
+// Whether an item can be left out, or go to any CPU that has spaces, at the vector's true rank.
 spec fn has_every_choice(
   item: Item,
   topology: Topology,
   vector: Vector,
   cpus: [CpuId],
-  room: [Int],
+  spaces: [Space],
 ) -> Bool {
   item.rate == vector.rate
     and offers(item.choices, none, rank_at(topology, vector, none))
     and every slot, id in cpus {
-      slot < room.size
-        and if vector.rate <= room[slot] {
+      slot < spaces.size
+        and if vector.rate <= spaces[slot].room {
           offers(item.choices, slot, rank_at(topology, vector, id))
         }
     }
@@ -247,11 +267,11 @@ spec fn are_items_for(
   topology: Topology,
   names: [Text],
   cpus: [CpuId],
-  room: [Int],
+  spaces: [Space],
 ) -> Bool {
   items.size == names.size and every at, name in names {
     topology.vectors.get(name) is some(vector)
-      and has_every_choice(items[at], topology, vector, cpus, room)
+      and has_every_choice(items[at], topology, vector, cpus, spaces)
   }
 }
 
@@ -264,15 +284,33 @@ spec fn is_room_without(room: [Int], placement: Placement, names: [Text], cpus: 
   }
 }
 
+spec fn are_spaces_without(
+  spaces: [Space],
+  placement: Placement,
+  names: [Text],
+  cpus: [CpuId],
+) -> Bool {
+  spaces.size == cpus.size and every id: CpuId {
+    if cpus.find(id) is some(slot) {
+      placement.room.get(id) is some(left)
+        and spaces[slot].room == left + load_of(placement.topology, names, placement.vectors, id)
+        and (not spaces[slot].has_arrivals
+          or any name in placement.arrivals[id] { not names.has(name) })
+        and (not spaces[slot].is_closed
+          or any name in placement.left_out[id] { not names.has(name) })
+    }
+  }
+}
+
 spec fn fits_rival(
-  room: [Int],
+  spaces: [Space],
   topology: Topology,
   names: [Text],
   cpus: [CpuId],
   rival: Assignment,
 ) -> Bool {
-  room.size == cpus.size and every id: CpuId {
-    if cpus.find(id) is some(slot) { load_of(topology, names, rival, id) <= room[slot] }
+  spaces.size == cpus.size and every id: CpuId {
+    if cpus.find(id) is some(slot) { load_of(topology, names, rival, id) <= spaces[slot].room }
   }
 }
 
@@ -283,9 +321,9 @@ proof fn rival_was_ruled_out(
   cpus: [CpuId],
   rival: Assignment,
   items: [Item],
-  limits: [Int],
+  limits: [Space],
   at: Int,
-  room: [Int],
+  spaces: [Space],
   so_far: Rank,
   best: Rank,
 ) {
@@ -294,8 +332,8 @@ proof fn rival_was_ruled_out(
     if cpu_of(rival, name) is some(id) { cpus.has(id) }
   }
 
-  require is_within(room, limits), fits_rival(room, topology, names[at..], cpus, rival)
-  require cannot_beat(items, at, room, so_far, best)
+  require is_within(spaces, limits), fits_rival(spaces, topology, names[at..], cpus, rival)
+  require cannot_beat(items, at, spaces, so_far, best)
   claim best.is_at_most(so_far.plus(total_rank(topology, names[at..], rival)))
   decreases names.size - at
 
@@ -311,12 +349,12 @@ proof fn rival_was_ruled_out(
   }
 
   prove has_every_choice(items[at], topology, vector, cpus, limits)
-  prove if slot is some(taken) { vector.rate <= room[taken] }
+  prove if slot is some(taken) { vector.rate <= spaces[taken].room }
   prove offers(items[at].choices, slot, rank)
   if items[at].choices.first_where(choice => choice.slot == slot and choice.score.rank() == rank)
       is some(choice) {
-    spec left = room_after(room, choice, vector.rate)
-    prove fits_in(room, choice, vector.rate)
+    spec left = spaces_after(spaces, items[at], choice)
+    prove fits_in(spaces, items[at], choice)
     prove fits_rival(left, topology, names[at + 1..], cpus, rival)
     rival_was_ruled_out(
       topology,
@@ -337,18 +375,21 @@ proof fn safe_rival_fits(
   placement: Placement,
   group: Group,
   names: [Text],
-  room: [Int],
+  spaces: [Space],
   rival: Assignment,
 ) {
   require is_whole(placement.topology, group), is_permutation(names, group.names)
-  require is_room_without(room, placement, names, group.cpus), is_safe(placement.topology, rival)
-  claim fits_rival(room, placement.topology, names, group.cpus, rival)
+  require are_spaces_without(spaces, placement, names, group.cpus),
+    is_safe(placement.topology, rival)
+  claim fits_rival(spaces, placement.topology, names, group.cpus, rival)
 
   spec topology = placement.topology
   order_is_ignored(topology, names, group.names, rival)
   order_is_ignored(topology, names, group.names, placement.vectors)
   prove every id: CpuId {
-    if group.cpus.find(id) is some(slot) { load_of(topology, names, rival, id) <= room[slot] }
+    if group.cpus.find(id) is some(slot) {
+      load_of(topology, names, rival, id) <= spaces[slot].room
+    }
   } by {
     load_by_names(placement, id)
     contested_share_the_spare_room(topology, rival, id)
@@ -361,21 +402,21 @@ proof fn no_rival_is_better(
   group: Group,
   names: [Text],
   items: [Item],
-  room: [Int],
+  spaces: [Space],
   best: Rank,
 ) {
   require is_whole(placement.topology, group), is_permutation(names, group.names)
-  require is_room_without(room, placement, names, group.cpus)
-  require are_items_for(items, placement.topology, names, group.cpus, room)
-  require cannot_beat(items, 0, room, Rank {}, best)
+  require are_spaces_without(spaces, placement, names, group.cpus)
+  require are_items_for(items, placement.topology, names, group.cpus, spaces)
+  require cannot_beat(items, 0, spaces, Rank {}, best)
   claim every rival: Assignment {
     if is_safe(placement.topology, rival) {
       best.is_at_most(total_rank(placement.topology, group.names, rival))
     }
   } by {
     spec topology = placement.topology
-    safe_rival_fits(placement, group, names, room, rival)
-    rival_was_ruled_out(topology, names, group.cpus, rival, items, room, 0, room, Rank {}, best)
+    safe_rival_fits(placement, group, names, spaces, rival)
+    rival_was_ruled_out(topology, names, group.cpus, rival, items, spaces, 0, spaces, Rank {}, best)
     order_is_ignored(topology, names, group.names, rival)
   }
 }
