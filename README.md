@@ -13,7 +13,7 @@ nvme0q1    45000     1         1       2  21 -> 10
 
 Load per CPU
 cpu  node  capacity  before  after
-  0     0    100000  155000      0  housekeeping
+  0     0    100000  155000      0  housekeeping, plus 120000 unplaced
   1     0    100000  105000  95000  was overloaded
   2     1    100000   20000  65000
   3     1    100000   70000  70000
@@ -27,7 +27,9 @@ Rate times distance: 3015000 before, 2520000 after
 No plan is better.
 ```
 
-With no file, or `-`, it reads standard input. It exits with 0 if every vector was placed, 1 if some weren't, 2 for bad input, and 3 if the output was lost. An unplaced vector keeps firing wherever it is now, so its rate is on top of that CPU's planned load. **A plan with unplaced vectors can therefore overload a CPU that was healthy,** until you quiet or move those. Both totals leave out the unplaced vectors, and a placed vector that had no CPU adds nothing to "before".
+With no file, or `-`, it reads standard input. It exits with 0 if every vector was placed, 1 if some weren't, 2 for bad input, and 3 if the output was lost.
+
+An unplaced vector keeps firing wherever it is now, so that CPU is given no new busy vector. Following a plan therefore leaves every CPU within its capacity, or no busier than before. "After" is the assigned load, and a row that ends with `plus N unplaced` carries that much more until you quiet or move those vectors. Both totals leave out the unplaced vectors, and a placed vector that had no CPU adds nothing to "before".
 
 ## The topology file
 

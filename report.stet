@@ -33,6 +33,7 @@ fn changes(topology: Topology, plan: Plan) -> Text {
 
 fn loads(topology: Topology, plan: Plan) -> Text {
   var rows: List<List<Text>> = [["cpu", "node", "capacity", "before", "after"]]
+  unplaced_vectors = topology.vectors.filter((name, _) => plan.unplaced.has(name))
   for id in topology.cpus.keys().sorted() {
     cpu = topology.cpus[id]
     before = load_on(topology.vectors, id)
@@ -43,8 +44,12 @@ fn loads(topology: Topology, plan: Plan) -> Text {
       "{before}",
       "{load_on(plan.vectors, id)}",
     ]
+    unplaced_load = load_on(unplaced_vectors, id)
+    plus = if unplaced_load > 0 { ", plus {unplaced_load} unplaced" } else { "" }
     if cpu.is_housekeeping {
-      row.push("housekeeping")
+      row.push("housekeeping{plus}")
+    } else if unplaced_load > 0 {
+      row.push("still overloaded{plus}")
     } else if before > cpu.capacity {
       row.push("was overloaded")
     }

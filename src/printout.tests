@@ -78,10 +78,17 @@ pub fn lines_for(world: World, assignment: [Int?]) -> List<Text> {
   }
 
   current: List<Int?> = world.vectors.map(vector => vector.cpu)
+  left_firing: List<Int?> =
+    List.filled_by(current.size, at => if assignment[at] is none { current[at] } else { none })
   lines.extend(["", "Load per CPU", "cpu node capacity before after"])
   for at, cpu in world.cpus {
     before = world.load(current, at)
-    note = if cpu.is_housekeeping {
+    left = world.load(left_firing, at)
+    note = if left > 0 and cpu.is_housekeeping {
+      " housekeeping, plus {left} unplaced"
+    } else if left > 0 {
+      " still overloaded, plus {left} unplaced"
+    } else if cpu.is_housekeeping {
       " housekeeping"
     } else if before > cpu.capacity {
       " was overloaded"

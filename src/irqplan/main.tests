@@ -19,7 +19,7 @@ test "the example gets changes, loads and an unplaced vector" with scenarios {
 
     Load per CPU
     cpu  node  capacity  before  after
-      0     0    100000  155000      0  housekeeping
+      0     0    100000  155000      0  housekeeping, plus 120000 unplaced
       1     0    100000  105000  95000  was overloaded
       2     1    100000   20000  65000
       3     1    100000   70000  70000
@@ -193,6 +193,9 @@ test "an idle vector goes to the far socket if only that is usable" with scenari
   )
 }
 
+const best = "No plan is better."
+const limited = "The search was limited, so a better plan may exist."
+
 // CPU 1 has room for eth0-rx, or for both nvme vectors.
 const one_usable_cpu = """
   node 0 distances 10 21
@@ -211,6 +214,7 @@ test "a vector isn't left out so that others can have its room, at any effort" w
     one_usable_cpu,
     [
       "No changes",
+      "0 0 100000 90000 0 housekeeping, plus 90000 unplaced",
       "1 0 100000 90000 90000",
       "nvme0q1 50000 0 0 no usable CPU has enough room left (the most is 10000)",
       "nvme0q2 40000 0 0 no usable CPU has enough room left (the most is 10000)",
@@ -221,8 +225,98 @@ test "a vector isn't left out so that others can have its room, at any effort" w
   )
 }
 
-const best = "No plan is better."
-const limited = "The search was limited, so a better plan may exist."
+test "a plan isn't beaten by one that would overload a CPU" with scenarios {
+  expect_plan(one_usable_cpu, ["No changes", best], exit_code: 1)
+}
+
+test "a vector that fits beside a CPU's own is still moved there" with scenarios {
+  expect_plan(
+    one_usable_cpu.replace("rate 40000", "rate 10000"),
+    [
+      "nvme0q2 10000 0 0 1 10 -> 10",
+      "0 0 100000 60000 0 housekeeping, plus 50000 unplaced",
+      "1 0 100000 90000 100000",
+      "nvme0q1 50000 0 0 no usable CPU has enough room left (the most is 0)",
+      "Rate times distance: 1990000 before, 1990000 after",
+    ],
+    exit_code: 1,
+  )
+}
+
+test "a vector that's placed elsewhere gives up its room" with scenarios {
+  expect_plan(one_usable_cpu + "cpu 2 node 1 capacity 90000", [
+    "eth0-rx 90000 1 1 2 21 -> 10",
+    "nvme0q1 50000 0 0 1 10 -> 10",
+    "nvme0q2 40000 0 0 1 10 -> 10",
+    "0 0 100000 90000 0 housekeeping",
+    "Rate times distance: 2790000 before, 1800000 after",
+  ])
+}
+
+const too_busy =
+  one_usable_cpu.replace("rate 90000", "rate 120000") + "cpu 2 node 1 capacity 100000\n"
+
+test "a CPU with an unplaced vector takes no busy one, though nothing is assigned to it"
+    with scenarios {
+  expect_plan(
+    too_busy,
+    [
+      "nvme0q1 50000 0 0 2 10 -> 21",
+      "nvme0q2 40000 0 0 2 10 -> 21",
+      "1 0 100000 120000 0 still overloaded, plus 120000 unplaced",
+      "eth0-rx 120000 1 1 too busy for any usable CPU (the largest capacity is 100000)",
+      "Rate times distance: 900000 before, 1890000 after",
+      best,
+    ],
+    exit_code: 1,
+  )
+}
+
+test "a CPU with an unplaced vector keeps its own, and takes an idle one" with scenarios {
+  expect_plan(
+    too_busy + "vector eth0-tx rate 20000 home 0 cpu 1\nvector nvme0q3 rate 0 home 0 cpu 0",
+    [
+      "nvme0q1 50000 0 0 2 10 -> 21",
+      "nvme0q2 40000 0 0 2 10 -> 21",
+      "nvme0q3 0 0 0 1 10 -> 10",
+      "1 0 100000 140000 20000 still overloaded, plus 120000 unplaced",
+      "5 vectors: 3 moved, 1 unplaced",
+      "Rate times distance: 1100000 before, 2090000 after",
+    ],
+    exit_code: 1,
+  )
+}
+
+test "a CPU with an unplaced vector counts as having no room left" with scenarios {
+  expect_plan(
+    one_usable_cpu + "vector eth0-tx rate 60000 home 1 cpu 1",
+    [
+      "No changes",
+      "1 0 100000 150000 90000 still overloaded, plus 60000 unplaced",
+      "nvme0q1 50000 0 0 no usable CPU has enough room left (the most is 0)",
+      "nvme0q2 40000 0 0 no usable CPU has enough room left (the most is 0)",
+      "eth0-tx 60000 1 1 no usable CPU has enough room left (the most is 0)",
+      "Rate times distance: 1890000 before, 1890000 after",
+      best,
+    ],
+    exit_code: 1,
+  )
+}
+
+test "an unplaced vector that's on no CPU affects none" with scenarios {
+  expect_plan(
+    one_usable_cpu.replace("home 1 cpu 1", "home 1 cpu none"),
+    [
+      "nvme0q1 50000 0 0 1 10 -> 10",
+      "nvme0q2 40000 0 0 1 10 -> 10",
+      "0 0 100000 90000 0 housekeeping",
+      "1 0 100000 0 90000",
+      "eth0-rx 90000 1 none no usable CPU has enough room left (the most is 10000)",
+      "Rate times distance: 900000 before, 900000 after",
+    ],
+    exit_code: 1,
+  )
+}
 
 // Runs the command on a world's file, and expects that following its plan keeps the rules, and that
 // every line and the exit code agree with that. Returns the assignment and the last line.
