@@ -70,6 +70,20 @@ test "if not all fit, the fewest vectors are left out, and then the least rate" 
   expect make_plan(server([(0, 100)], vectors)).unplaced.keys() == ["a", "b"]
 }
 
+test "one busy vector is left out, and not two quiet ones, even with no effort" {
+  // Each of 20 CPUs has 300, and there's an empty one for each, which holds the 100 or two 50s.
+  var topology = server(List.filled(40, (0, 100)), [])
+  for id in 0..20 {
+    topology.add_vector("{id}: a", Vector { rate: 100, home: 1, cpu: id })
+    for name in ["b", "c", "d", "e"] {
+      topology.add_vector("{id}: {name}", Vector { rate: 50, home: 1, cpu: id })
+    }
+  }
+
+  plan = make_plan(topology, 0)
+  expect plan.unplaced.keys() == List.filled_by(20, id => "{id}: a")
+}
+
 test "a crowded server is packed afresh, if leaving vectors in place would strand others" {
   // Each CPU now has one small vector, and each large one needs a whole CPU.
   var topology = server(List.filled(60, (0, 100)), [])

@@ -23,8 +23,9 @@ pub fn keep_current(edit placement: Placement) {
 pub fn pack(edit placement: Placement, avoids_moves: Bool) {
   claim identical(placement.topology, old placement.topology)
 
+  fill_closed_cpus(edit placement)
   var total_room = i128(0), names = List<Text>()
-  for _, room in placement.room { total_room += room }
+  for id, _ in placement.room { total_room += placement.open_room(id) }
   for entry in placement.vectors.entry_list().sorted_by(entry => entry.value.rate) {
     if not placement.lifted.has(entry.key) { continue }
     total_room -= entry.value.rate
@@ -34,6 +35,43 @@ pub fn pack(edit placement: Placement, avoids_moves: Bool) {
   for name in reverse names {
     _ = placement.move(name, tightest_cpu(placement, name, avoids_moves))
   }
+}
+
+// No other vector can use a closed CPU's room, so this fills it as far as it can with its own.
+fn fill_closed_cpus(edit placement: Placement) {
+  claim identical(placement.topology, old placement.topology)
+
+  names = placement.lifted.keys().sorted_by(name => -placement.vectors[name].rate)
+  for cpu, own in names.group_by(name => placement.topology.vectors[name].cpu) {
+    id = cpu else continue
+    if not placement.is_closed(id) { continue }
+    rates: List<Int> = own.map(name => placement.vectors[name].rate)
+    skipped = best_to_skip(placement.room[id], rates)
+    for at, name in own {
+      if not is_skipped(skipped, at) { _ = placement.move(name, id) }
+    }
+  }
+}
+
+// One bit for each of a CPU's 8 busiest vectors. Every way to skip some of those is tried, and the
+// quieter ones fill the gap that's left.
+type Skipped = u8
+
+fn is_skipped(skipped: Skipped, at: Size) -> Bool { at < 8 and ((skipped >> at) & 1) == 1 }
+
+// Returns what to skip so that the least room is left, when each other rate is taken if it fits.
+fn best_to_skip(room: Int, rates: [Int]) -> Skipped {
+  var best: Skipped = 0, least_left = room
+  for bits in 0..1 << min(rates.size, 8) {
+    var left = room
+    for at, rate in rates {
+      if rate <= left and not is_skipped(Skipped(bits), at) { left -= rate }
+    }
+
+    if left < least_left { (best, least_left) = (Skipped(bits), left) }
+  }
+
+  best
 }
 
 // Gathers the room that's spread over many CPUs for a draft's lifted vectors, by packing those

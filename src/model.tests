@@ -157,6 +157,19 @@ test "a crowded server's plan is only called optimal if it is" {
   expect tally.called_optimal >= 10 and tally.beaten >= 10
 }
 
+test "a crowded server leaves out the fewest vectors that it can" {
+  set_time_limit(120s)
+  var overfull = 0
+  for seed in 0..120 {
+    world = random_world(u64(seed), 5, 40)
+    fewest = best_rank_by_rooms(world).0
+    expect make_plan(world.to_topology(), 1).unplaced.size == fewest
+    overfull += Int(fewest > 0)
+  }
+
+  expect overfull >= 60
+}
+
 // Joins small servers that can each place all their vectors. They're so far apart that no vector
 // gains by crossing, so the best rank is the sum of theirs, which is returned too.
 fn joined_world(seed: u64, count: Int) -> (World, Rank) {

@@ -14,19 +14,93 @@ pub fn leave_out_hopeless(edit bare: Placement) {
   }
 }
 
-// Replaces a draft with the best of a few greedy placements that have no vector lifted. `bare` has
-// only the settled vectors placed.
-pub fn start(edit draft: Placement, bare: Placement) {
-  proved require identical(draft.topology, bare.topology)
-  claim identical(draft.topology, old draft.topology)
-  claim not draft.is_draft()
+// Whether the open CPUs' room, if it could be pooled, would hold the lifted vectors that have
+// nowhere else to go.
+pub fn might_fit(bare: Placement) -> Bool {
+  var spare = i128(0)
+  for id, room in bare.room {
+    if not bare.is_closed(id) { spare += room }
+  }
 
-  finish(edit draft)
-  var kept = copy bare
-  greedy.keep_current(edit kept)
-  finish(edit kept)
-  names = draft.vectors.keys()
-  if kept.score_of(names) <= draft.score_of(names) { draft = kept }
+  for name in bare.lifted {
+    vector = bare.topology.vectors[name]
+    if not (vector.cpu is some(id) and bare.is_closed(id)) { spare -= vector.rate }
+  }
+
+  spare >= 0
+}
+
+// Returns the best of a few greedy placements, of which one is made from the draft. `bare` has only
+// the settled vectors placed.
+pub fn start(bare: Placement, take draft: Placement) -> Placement {
+  proved require identical(draft.topology, bare.topology)
+  claim identical(result.topology, bare.topology) and not result.is_draft()
+
+  var best = copy bare
+  greedy.keep_current(edit best)
+  finish(edit best)
+  keep_if_better(edit best, draft)
+
+  // Bisect for how few have to be left out before all the others can be packed.
+  candidates = by_relief(bare)
+  var low = 0, high = candidates.size
+  while low <= high {
+    decreases high - low + 1
+
+    count = (low + high) / 2
+    packed = pack_without(bare, candidates[..count], avoids_moves: false)
+    if packed.is_draft() { low = count + 1 } else { high = count - 1 }
+    keep_if_better(edit best, packed)
+  }
+
+  keep_if_better(edit best, pack_without(bare, candidates.first_items(low), avoids_moves: true))
+  best
+}
+
+fn pack_without(bare: Placement, left_out: [Text], avoids_moves: Bool) -> Placement {
+  claim identical(result.topology, bare.topology)
+
+  var packed = copy bare
+  for name in left_out { _ = packed.leave_out(name) }
+  greedy.pack(edit packed, avoids_moves)
+  packed
+}
+
+fn keep_if_better(edit best: Placement, take draft: Placement) {
+  proved require identical(draft.topology, best.topology)
+  claim identical(best.topology, old best.topology)
+  claim (old best).is_draft() or not best.is_draft()
+
+  var finished = draft
+  finish(edit finished)
+  names = best.vectors.keys()
+  if finished.score_of(names) < best.score_of(names) { best = finished }
+}
+
+// The lifted vectors that are worth leaving out, by how much load that spares the other CPUs. It's
+// never more than the vector's own CPU has to shed, since what else it frees there is closed.
+fn by_relief(bare: Placement) -> List<Text> {
+  topology = bare.topology
+  names = bare.lifted.keys().sorted_by(name => -topology.vectors[name].rate)
+  var excess = Map.of(bare.room.keys(), id => (id, -i128(bare.room[id])))
+  for name in names {
+    vector = topology.vectors[name]
+    if vector.cpu is some(id) and edit excess.get(id) is some(load) { load += vector.rate }
+  }
+
+  var reliefs = List<(i128, Text)>()
+  for name in names {
+    vector = topology.vectors[name]
+    var relief = i128(vector.rate)
+    if vector.cpu is some(id) and edit excess.get(id) is some(load) {
+      relief = min(relief, load)
+      load -= relief
+    }
+
+    if relief > 0 { reliefs.push((relief, name)) }
+  }
+
+  reliefs.sorted_by(((relief, _)) => -relief).map(((_, name)) => name)
 }
 
 fn finish(edit placement: Placement) {

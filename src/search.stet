@@ -32,12 +32,15 @@ pub fn optimize(edit placement: Placement, max_steps: Int) -> Bool {
   overfull.leave_out_hopeless(edit placement)
   bare = copy placement
   start_greedily(edit placement)
-  is_best = improve(edit placement, max_steps)
-  for name in placement.lifted.keys() { _ = placement.leave_out(name) }
-  if not placement.is_draft() { return is_best }
+  if overfull.might_fit(bare) {
+    is_best = improve(edit placement, max_steps)
+    for name in placement.lifted.keys() { _ = placement.leave_out(name) }
 
-  // The draft has given away the room of a vector that it couldn't place.
-  overfull.start(edit placement, bare)
+    // A vector that's still lifted can't be left out, since the draft has given its room away.
+    if not placement.is_draft() { return is_best }
+  }
+
+  placement = overfull.start(bare, placement)
   improve(edit placement, max_steps)
 }
 
