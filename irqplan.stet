@@ -3,10 +3,13 @@ pub module
 
 must be proved
 
+part src/proofs/harm
+
 import ./src/greedy
-import ./src/placement { Placement, placement_is_safe }
+import ./src/placement { Placement, closed_as_in_plan, load_by_names, placement_is_safe }
 import ./src/rival {
-  best_for_all, cpu_of, is_best_for, is_closed_in, is_ideal, is_safe, rank_in, rate_of,
+  best_for_all, closed_cpu_sheds_load, cpu_of, is_best_for, is_closed_in, is_ideal, is_left_on,
+  is_safe, load_is_own_rates, load_of, own_rate, rank_in, rate_of,
 }
 import ./src/search
 import ./topology { CpuId, Rate, Topology, Vector, load_on }
@@ -70,8 +73,8 @@ pub fn make_plan(topology: Topology, effort: Effort = default_effort) -> Plan {
 
   // A CPU that an unplaced vector is still on takes no new busy vector.
   claim every name, to in result.moves {
-    every unplaced, _ in result.unplaced {
-      topology.vectors[name].rate == 0 or topology.vectors[unplaced].cpu != to
+    every left, _ in result.unplaced {
+      topology.vectors[name].rate == 0 or topology.vectors[left].cpu != to
     }
   }
 
@@ -156,24 +159,36 @@ pub fn make_plan(topology: Topology, effort: Effort = default_effort) -> Plan {
 
   proof if is_optimal { best_for_all(topology, searched, placement.vectors) }
 
-  Plan {
-    vectors: placement.vectors,
-    moves: list_moves(placement),
-    unplaced: list_unplaced(placement),
-    is_optimal,
+  moves = list_moves(placement)
+  prove every id, cpu in topology.cpus {
+    load_after(topology, moves, id) <= max(cpu.capacity, load_on(topology.vectors, id))
+  } by {
+    safe_plan_harms_no_cpu(topology, placement.vectors, moves, id)
   }
+
+  prove every name, vector in topology.vectors {
+    if vector.cpu is some(id) and topology.is_usable(id) and placement.vectors[name].cpu is none {
+      is_left_on(topology, placement.vectors, name, id)
+        and load_on(topology.vectors, id) > topology.cpus[id].capacity
+    }
+  } by {
+    unplaced_was_overloaded(placement, name)
+  }
+
+  unplaced = list_unplaced(placement)
+  proof no_move_is_to_a_closed_cpu(placement, moves, unplaced)
+  Plan { vectors: placement.vectors, moves, unplaced, is_optimal }
 }
 
 // What a CPU really carries once these moves are made. Every other vector goes on firing where it
 // is, whether or not the plan placed it.
 spec fn load_after(topology: Topology, moves: Map<Text, CpuId>, id: CpuId) -> Int {
-  topology.vectors.keys().sum(name => {
-    if (moves.get(name) else cpu_of(topology.vectors, name)) == id {
-      rate_of(topology, name)
-    } else {
-      0
-    }
-  })
+  topology.vectors.keys().sum(name => rate_after(topology, moves, name, id))
+}
+
+spec fn rate_after(topology: Topology, moves: Map<Text, CpuId>, name: Str, id: CpuId) -> Int {
+  vector = topology.vectors.get(name) else return 0
+  if (moves.get(name) else vector.cpu) == id { vector.rate } else { 0 }
 }
 
 // Compares a vector's place in a plan with each CPU that still has room for it. A closed CPU only
@@ -206,6 +221,8 @@ proof fn well_placed_is_sensible(placement: Placement, name: Str) {
   require placement.vectors.has(name), greedy.is_well_placed(placement, name)
   require not placement.is_draft()
   claim is_sensibly_placed(placement.topology, placement.vectors, name)
+
+  closed_as_in_plan(placement)
 }
 
 // Whether `to` is the vector's own CPU if that's usable, and otherwise is as near as every usable
@@ -311,5 +328,21 @@ fn reason_for(placement: Placement, rate: Rate) -> Reason {
   largest = usable.max_by(id => cpus[id].capacity) else return :no_usable_cpu
   if rate > cpus[largest].capacity { return :too_large(cpus[largest].capacity) }
   roomiest = usable.max_by(id => placement.open_room(id)) else panic("a CPU is usable")
-  :no_room(placement.open_room(roomiest))
+  most = placement.open_room(roomiest)
+
+  // The most room that's left is some usable CPU's, and no other has more.
+  proof closed_as_in_plan(placement)
+  prove every id, _ in placement.room {
+    room_left(placement.topology, placement.vectors, id) == placement.open_room(id)
+  }
+
+  prove every id, _ in placement.room { placement.open_room(id) <= most }
+  prove every id, cpu in cpus {
+    cpu.is_housekeeping
+      or placement.room.has(id) and room_left(placement.topology, placement.vectors, id) <= most
+  }
+
+  prove placement.room.has(roomiest)
+    and room_left(placement.topology, placement.vectors, roomiest) == most
+  :no_room(most)
 }

@@ -3,8 +3,9 @@ part proofs/exact
 
 import ./placement { Placement, load_by_names }
 import ./rival {
-  Assignment, Rank, contested, contested_share_the_spare_room, cpu_of, is_best_for, is_safe,
-  load_of, order_is_ignored, rank_at, total_of_first_and_rest, total_rank,
+  Assignment, Rank, contested, contested_share_the_spare_room, cpu_of, is_best_for, is_closed_in,
+  is_contested, is_left_on, is_safe, load_of, order_is_ignored, rank_at, total_of_first_and_rest,
+  total_rank,
 }
 import ./score { Score }
 import ../topology { CpuId, Rate, Topology, Vector }
@@ -71,10 +72,15 @@ fn apply(edit placement: Placement, names: [Text], cpus: [CpuId?]) {
 
   are_final: List<Bool> = names.map(name => would_be_left_out(placement, name))
   for name in names {
+    invariant (old placement).is_draft() or every lifted in placement.lifted { names.has(lifted) }
+
     if not placement.move(name, none) { panic("a group has no settled vector") }
   }
 
   for at, name in names {
+    invariant (old placement).is_draft()
+      or every lifted in placement.lifted { names[at..].has(lifted) }
+
     is_done = if cpus[at] is none and are_final[at] {
       placement.leave_out(name)
     } else {

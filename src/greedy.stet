@@ -153,6 +153,7 @@ pub fn descend(edit placement: Placement) {
   names = placement.vectors.keys().sorted_by(name => -placement.vectors[name].rate)
   loop {
     invariant is_as_good_for_each(placement.topology, placement.vectors, old placement.vectors)
+    invariant (old placement).is_draft() or not placement.is_draft()
     decreases total_badness(placement.topology, placement.vectors)
 
     spec at_start = total_badness(placement.topology, placement.vectors)
@@ -160,6 +161,7 @@ pub fn descend(edit placement: Placement) {
     for at, name in names {
       invariant has_moved or every done in names[..at] { is_well_placed(placement, done) }
       invariant is_as_good_for_each(placement.topology, placement.vectors, old placement.vectors)
+      invariant (old placement).is_draft() or not placement.is_draft()
       invariant total_badness(placement.topology, placement.vectors) + Int(has_moved) <= at_start
 
       if move_to_better_cpu(edit placement, name) { has_moved = true }
@@ -175,12 +177,14 @@ pub fn descend(edit placement: Placement) {
 fn hand_on_room(edit placement: Placement, names: [Text]) {
   claim identical(placement.topology, old placement.topology)
   claim is_as_good_for_each(placement.topology, placement.vectors, old placement.vectors)
+  claim (old placement).is_draft() or not placement.is_draft()
   claim total_badness(placement.topology, placement.vectors)
     <= total_badness(placement.topology, old placement.vectors)
 
   var waiting = Waiting.new(placement, names), freed = placement.room.keys()
   while freed.pop() is some(id) {
     invariant is_as_good_for_each(placement.topology, placement.vectors, old placement.vectors)
+    invariant (old placement).is_draft() or not placement.is_draft()
     decreases 2 * total_badness(placement.topology, placement.vectors) + freed.size
 
     name = waiting.next_for(placement, id) else continue
@@ -198,6 +202,7 @@ fn move_to_better_cpu(edit placement: Placement, name: Str) -> Bool {
   require placement.vectors.has(name)
   claim identical(placement.topology, old placement.topology)
   claim is_as_good_for_each(placement.topology, placement.vectors, old placement.vectors)
+  claim (old placement).is_draft() or not placement.is_draft()
   claim if result {
     total_badness(placement.topology, placement.vectors)
       < total_badness(placement.topology, old placement.vectors)

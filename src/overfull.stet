@@ -1,6 +1,9 @@
 // Chooses which vectors to leave out of a server that can't take them all.
+part proofs/overfull
+
 import ./greedy
 import ./placement { Placement }
+import ./rival { arrives_on }
 import ../topology { CpuId }
 
 // Leaves out each vector that's too busy for every CPU, even beside just the settled ones. That
@@ -103,41 +106,67 @@ fn by_relief(bare: Placement) -> List<Text> {
   reliefs.sorted_by(((relief, _)) => -relief).map(((_, name)) => name)
 }
 
+// Turns a draft into a placement that has no vector lifted.
 fn finish(edit placement: Placement) {
   claim identical(placement.topology, old placement.topology)
   claim not placement.is_draft()
 
-  while placement.is_draft() { send_back(edit placement, copy placement.lifted.key_at(0)) }
+  while placement.is_draft() {
+    decreases count_loose(placement)
+
+    name = copy placement.lifted.key_at(0)
+    spec before = placement
+    send_back(edit placement, name)
+    proof fewer_are_loose(before, placement, name)
+  }
+
   greedy.descend(edit placement)
 }
 
 // Puts a lifted vector back on its own CPU, or else leaves it out there. The arrivals that are in
-// the way go wherever there's room, or are lifted in turn.
+// its way go wherever there's room, or are lifted in turn.
 fn send_back(edit placement: Placement, name: Str) {
+  require placement.lifted.has(name)
   claim identical(placement.topology, old placement.topology)
+  claim not is_loose(placement, name) and loosens_none(old placement, placement)
+
+  own = placement.topology.vectors[name].cpu
+  evicted = if own is some(id) { evict_for(edit placement, name, id) } else { [] }
+  is_back = own is not none and placement.move(name, own)
+  if not is_back and not placement.leave_out(name) { panic("its CPU has no arrivals left") }
+  for arrival in evicted {
+    invariant not is_loose(placement, name) and loosens_none(old placement, placement)
+
+    _ = placement.move(arrival, greedy.tightest_cpu(placement, arrival))
+  }
+}
+
+// Lifts a CPU's arrivals until it has room for a vector, or has none left, and returns them.
+fn evict_for(edit placement: Placement, name: Str, id: CpuId) -> List<Text> {
+  require placement.lifted.has(name)
+  claim identical(placement.topology, old placement.topology)
+  claim loosens_none(old placement, placement)
+  claim every arrival in result { arrival != name and is_loose(old placement, arrival) }
 
   vector = placement.topology.vectors[name]
-  var evicted = List<Text>()
-  while vector.cpu is some(id) and placement.has_arrivals(id) {
-    if placement.has_room(id, vector) { break }
-    arrival = arrival_to_evict(placement, id, vector.rate - placement.room[id])
+  var arrivals = (placement.arrivals.get(id) else return []).keys(), evicted = List<Text>()
+  while not arrivals.is_empty() and not placement.has_room(id, vector) {
+    invariant loosens_none(old placement, placement)
+    invariant every arrival in arrivals { arrival != name and is_loose(old placement, arrival) }
+    invariant every arrival in evicted { arrival != name and is_loose(old placement, arrival) }
+    decreases arrivals.size
+
+    // It's best if one is enough, and if that one can be left out without evicting any more.
+    needed = vector.rate - placement.room[id]
+    at = arrivals.find_min_by(arrival => {
+      rate = placement.vectors[arrival].rate
+      (rate < needed, not placement.can_leave_out(arrival), (rate - needed).abs())
+    }) else panic("the list isn't empty")
+
+    arrival = arrivals.remove(at)
     if not placement.move(arrival, none) { panic("an arrival isn't settled") }
     evicted.push(arrival)
   }
 
-  is_back = vector.cpu is some(id) and placement.move(name, id)
-  if not is_back and not placement.leave_out(name) { panic("its CPU has no arrivals left") }
-  for arrival in evicted {
-    _ = placement.move(arrival, greedy.tightest_cpu(placement, arrival, avoids_moves: true))
-  }
-}
-
-// Prefers one that frees enough room by itself, and then one that can be left out without evicting
-// any more.
-fn arrival_to_evict(placement: Placement, id: CpuId, needed: Int) -> Text {
-  arrivals = placement.arrivals[id].keys()
-  arrivals.min_by(name => {
-    rate = placement.vectors[name].rate
-    (rate < needed, not placement.can_leave_out(name), (rate - needed).abs())
-  }) else panic("the CPU has an arrival")
+  evicted
 }

@@ -88,6 +88,7 @@ pub fn Placement.new(topology: Topology) -> Placement {
 
   vectors = settled_only(topology, settled_cpus)
   lifted = Set.of(vectors.keys().filter(name => vectors[name].cpu is none))
+  prove every name, vector in vectors { lifted.has(name) == (vector.cpu is none) }
   nobody = Map.of(room.keys(), id => (id, Set<Text>()))
   Placement { topology, vectors, room, settled_cpus, lifted, arrivals: nobody, left_out: nobody }
 }
@@ -201,6 +202,7 @@ pub fn Placement.move(edit self, name: Str, to: CpuId?) -> Bool {
   claim identical(@topology, old @topology)
   claim if result { @vectors[name].cpu == to } else { identical(self, old self) }
   claim every other, vector in old @vectors { other == name or @vectors[other] == vector }
+  claim (old self).is_draft() or to is none or not @is_draft()
   claim every other: Text {
     @lifted.has(other)
       == if result and other == name { to is none } else { (old @lifted).has(other) }
@@ -252,6 +254,18 @@ pub fn Placement.leave_out(edit self, name: Str) -> Bool {
 
   @lifted.swap_remove(name)
   true
+}
+
+pub proof fn closed_as_in_plan(placement: Placement) {
+  require not placement.is_draft()
+  claim every id, _ in placement.room {
+    placement.is_closed(id) == is_closed_in(placement.topology, placement.vectors, id)
+  } by {
+    spec names = placement.left_out[id]
+    if not names.is_empty() {
+      prove is_left_on(placement.topology, placement.vectors, names.key_at(0), id)
+    }
+  }
 }
 
 pub proof fn load_by_names(placement: Placement, id: CpuId) {

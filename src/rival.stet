@@ -2,7 +2,7 @@
 // distances, and not by Score or Placement, so that a mistake in those can't hide here.
 part proofs/rival
 
-import ../topology { CpuId, Topology, Vector }
+import ../topology { CpuId, Topology, Vector, load_on }
 
 // Where a plan puts each vector. Only the CPUs are read, and a vector that's missing is unplaced.
 pub type Assignment = Map<Text, Vector>

@@ -253,6 +253,12 @@ spec fn has_every_choice(
   spaces: [Space],
 ) -> Bool {
   item.rate == vector.rate
+    and item.own == (if vector.cpu is some(id) { cpus.find(id) } else { none })
+    and (match item.if_unplaced {
+      :harmless => true
+      :closes(slot) => item.own == slot
+      :forbidden => vector.cpu is some(id) and topology.is_usable(id) and not cpus.has(id)
+    })
     and offers(item.choices, none, rank_at(topology, vector, none))
     and every slot, id in cpus {
       slot < spaces.size
@@ -310,7 +316,14 @@ spec fn fits_rival(
   rival: Assignment,
 ) -> Bool {
   spaces.size == cpus.size and every id: CpuId {
-    if cpus.find(id) is some(slot) { load_of(topology, names, rival, id) <= spaces[slot].room }
+    if cpus.find(id) is some(slot) {
+      load_of(topology, names, rival, id) <= spaces[slot].room
+        and if is_closed_in(topology, rival, id) {
+          not spaces[slot].has_arrivals
+        } else {
+          not spaces[slot].is_closed
+        }
+    }
   }
 }
 
@@ -328,9 +341,8 @@ proof fn rival_was_ruled_out(
   best: Rank,
 ) {
   require 0 <= at <= names.size, are_items_for(items, topology, names, cpus, limits)
-  require every name in names {
-    if cpu_of(rival, name) is some(id) { cpus.has(id) }
-  }
+  require is_safe(topology, rival), every name in names { is_contested(topology, name) }
+  require every id: CpuId { cpus.has(id) == topology.is_usable(id) }
 
   require is_within(spaces, limits), fits_rival(spaces, topology, names[at..], cpus, rival)
   require cannot_beat(items, at, spaces, so_far, best)
@@ -351,6 +363,13 @@ proof fn rival_was_ruled_out(
   prove has_every_choice(items[at], topology, vector, cpus, limits)
   prove if slot is some(taken) { vector.rate <= spaces[taken].room }
   prove offers(items[at].choices, slot, rank)
+
+  // The rival closes the CPU of a vector that it leaves out, and brings none to a closed one.
+  prove if to is none and vector.cpu is some(id) {
+    is_left_on(topology, rival, names[at], id) and is_closed_in(topology, rival, id)
+  }
+
+  prove if to is some(id) and vector.cpu != id { not is_closed_in(topology, rival, id) }
   if items[at].choices.first_where(choice => choice.slot == slot and choice.score.rank() == rank)
       is some(choice) {
     spec left = spaces_after(spaces, items[at], choice)
@@ -386,6 +405,18 @@ proof fn safe_rival_fits(
   spec topology = placement.topology
   order_is_ignored(topology, names, group.names, rival)
   order_is_ignored(topology, names, group.names, placement.vectors)
+  prove every name, _ in topology.vectors {
+    if is_contested(topology, name) { names.has(name) }
+  }
+
+  prove every _, arrivals in placement.arrivals {
+    every name in arrivals { names.has(name) }
+  }
+
+  prove every _, left_out in placement.left_out {
+    every name in left_out { names.has(name) }
+  }
+
   prove every id: CpuId {
     if group.cpus.find(id) is some(slot) {
       load_of(topology, names, rival, id) <= spaces[slot].room

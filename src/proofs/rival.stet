@@ -164,3 +164,38 @@ proof fn total_of_contested_and_others(topology: Topology, plan: Assignment) {
     name => rank_in(topology, plan, name).moves,
   )
 }
+
+// A vector's rate if it's on this CPU now, and otherwise 0.
+pub spec fn own_rate(topology: Topology, name: Str, id: CpuId) -> Int {
+  if cpu_of(topology.vectors, name) == id { rate_of(topology, name) } else { 0 }
+}
+
+pub proof fn load_is_own_rates(topology: Topology, id: CpuId) {
+  claim load_on(topology.vectors, id)
+    == topology.vectors.keys().sum(name => own_rate(topology, name, id))
+}
+
+// A closed CPU is only assigned its own vectors, and not the one that's left out.
+pub proof fn closed_cpu_sheds_load(topology: Topology, plan: Assignment, left: Str, id: CpuId) {
+  require is_safe(topology, plan), is_left_on(topology, plan, left, id)
+
+  spec names = topology.vectors.keys()
+  claim load_of(topology, names, plan, id) + rate_of(topology, left)
+    <= load_on(topology.vectors, id)
+
+  load_is_own_rates(topology, id)
+  prove is_closed_in(topology, plan, id)
+  sum_le(
+    names,
+    name => if cpu_of(plan, name) == id { rate_of(topology, name) } else { 0 },
+    name => if name == left { 0 } else { own_rate(topology, name, id) },
+  )
+  if names.find_where(name => name == left) is some(at) {
+    sum_differs_at(
+      names,
+      at,
+      name => if name == left { 0 } else { own_rate(topology, name, id) },
+      name => own_rate(topology, name, id),
+    )
+  }
+}
