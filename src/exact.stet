@@ -130,6 +130,7 @@ fn Item.new(placement: Placement, name: Str, cpus: [CpuId], spaces: [Space], slo
   topology = placement.topology
   vector = topology.vectors[name]
   var choices = List<Choice>()
+  choices.reserve(slots.size + 1)
   for at, slot in slots {
     invariant every done in slots[..at] {
       0 <= done < spaces.size
@@ -150,10 +151,10 @@ fn Item.new(placement: Placement, name: Str, cpus: [CpuId], spaces: [Space], slo
     :harmless
   } else if own is some(slot) {
     :closes(slot)
-  } else if placement.can_leave_out(name) {
-    :harmless
-  } else {
+  } else if vector.cpu is some(id) and placement.has_arrivals(id) {
     :forbidden
+  } else {
+    :harmless
   }
 
   Item { rate: vector.rate, choices, own, if_unplaced }
@@ -177,9 +178,14 @@ fn Search.new(placement: Placement, names: [Text], cpus: [CpuId], max_steps: Int
   claim are_items_for(result.items, placement.topology, names, cpus, result.spaces)
 
   room = room_without(placement, names, cpus)
+  best_score = placement.score_of(names)
+
+  // Arrivals only stop a vector from being left out, which is no gain for a group that's all
+  // placed.
   spaces = List.filled_by(cpus.size, slot => Space {
     room: room[slot],
-    has_arrivals: placement.arrivals[cpus[slot]].any(name => not names.has(name)),
+    has_arrivals: best_score.unplaced > 0
+      and placement.arrivals[cpus[slot]].any(name => not names.has(name)),
     is_closed: placement.left_out[cpus[slot]].any(name => not names.has(name)),
   })
 
@@ -187,7 +193,6 @@ fn Search.new(placement: Placement, names: [Text], cpus: [CpuId], max_steps: Int
   slots = List.filled_by(cpus.size, slot => slot).sorted_by(slot => -room[slot])
   prove every slot in 0..cpus.size { slots.has(slot) }
   items = names.map(name => Item.new(placement, name, cpus, spaces, slots))
-  best_score = placement.score_of(names)
   Search { items, spaces, best_score, max_steps, steps: names.size * cpus.size }
 }
 
