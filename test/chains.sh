@@ -42,4 +42,16 @@ for shape in "2 0 first" "2 0 last" "2 1 first" "2 5 last" "4 0 first" "8 2 last
     { echo "server $shape: not every vector was moved"; failed=1; }
 done
 
+# With one more vector than there's room for, each that's sent back to its own CPU evicts another.
+# Such a server is packed several times over, so it gets longer.
+for shape in "2 0 first" "8 2 last"; do
+  server $shape > topology
+  printf 'vector %s rate 6250 home 0 cpu 5\n' x y >> topology
+  code=0
+  timeout $((3 * limit)) "$PROGRAM" --effort 0 topology > plan || code=$?
+  [ "$code" = 1 ] || { echo "overfull $shape: planning failed, or took $((3 * limit)) s"; failed=1; }
+  grep -q '^16,385 vectors: .* moved, 1 unplaced$' plan ||
+    { echo "overfull $shape: not just one vector was left out"; failed=1; }
+done
+
 exit "${failed:-0}"
