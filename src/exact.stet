@@ -147,17 +147,16 @@ fn Item.new(placement: Placement, name: Str, cpus: [CpuId], spaces: [Space], slo
   choices.push(Choice { slot: none, score: Score.of(topology, vector, none) })
   choices.sort_with((a, b) => a.score < b.score)
   own: Slot = if vector.cpu is some(id) { cpus.find(id) } else { none }
-  if_unplaced: Closing = if not would_be_left_out(placement, name) {
-    :harmless
-  } else if own is some(slot) {
-    :closes(slot)
-  } else if vector.cpu is some(id) and placement.has_arrivals(id) {
-    :forbidden
-  } else {
-    :harmless
-  }
-
+  if_unplaced = closing_for(placement, name, vector, own)
+  prove is_closing_for(if_unplaced, topology, vector, cpus, own)
+  prove offers(choices, none, rank_at(topology, vector, none))
   Item { rate: vector.rate, choices, own, if_unplaced }
+}
+
+fn closing_for(placement: Placement, name: Str, vector: Vector, own: Slot) -> Closing {
+  if not would_be_left_out(placement, name) { return :harmless }
+  if own is some(slot) { return :closes(slot) }
+  if vector.cpu is some(id) and placement.has_arrivals(id) { :forbidden } else { :harmless }
 }
 
 type Search {

@@ -17,9 +17,8 @@ pub fn keep_current(edit placement: Placement) {
 }
 
 // Packs the lifted vectors tightly, busiest first, each on the nearest CPU that it fills best. If
-// there's more load than room, it leaves out the busiest, so that as many as possible can be
-// placed. With `avoids_moves`, a vector's current CPU comes before any that's as near, however it
-// fills.
+// there's more load than room, the busiest stay lifted, so that as many as possible can be placed.
+// With `avoids_moves`, a vector's current CPU comes before any that's as near, however it fills.
 pub fn pack(edit placement: Placement, avoids_moves: Bool) {
   claim identical(placement.topology, old placement.topology)
 

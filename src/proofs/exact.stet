@@ -244,6 +244,21 @@ spec fn offers(choices: [Choice], slot: Slot, rank: Rank) -> Bool {
   any choice in choices { choice.slot == slot and choice.score.rank() == rank }
 }
 
+// Whether leaving a vector out closes no CPU but its own, and is only forbidden in a partial group.
+spec fn is_closing_for(
+  closing: Closing,
+  topology: Topology,
+  vector: Vector,
+  cpus: [CpuId],
+  own: Slot,
+) -> Bool {
+  own == (if vector.cpu is some(id) { cpus.find(id) } else { none }) and match closing {
+    :harmless => true
+    :closes(slot) => own == slot
+    :forbidden => vector.cpu is some(id) and topology.is_usable(id) and not cpus.has(id)
+  }
+}
+
 // Whether an item can be left out, or go to any CPU that has spaces, at the vector's true rank.
 spec fn has_every_choice(
   item: Item,
@@ -253,12 +268,7 @@ spec fn has_every_choice(
   spaces: [Space],
 ) -> Bool {
   item.rate == vector.rate
-    and item.own == (if vector.cpu is some(id) { cpus.find(id) } else { none })
-    and (match item.if_unplaced {
-      :harmless => true
-      :closes(slot) => item.own == slot
-      :forbidden => vector.cpu is some(id) and topology.is_usable(id) and not cpus.has(id)
-    })
+    and is_closing_for(item.if_unplaced, topology, vector, cpus, item.own)
     and offers(item.choices, none, rank_at(topology, vector, none))
     and every slot, id in cpus {
       slot < spaces.size
