@@ -18,7 +18,7 @@ None.
 12. A vector on a usable CPU that's within its capacity now is never unplaced.
 
 ## Other rules
-- Plans are ranked by the fewest unplaced vectors, then the least unplaced rate, then the lowest total of rate times distance, and then the fewest moves. So a vector that isn't settled is moved for any gain in the total, however small.
+- The plans that keep those rules are ranked by the fewest unplaced vectors, then the least unplaced rate, then the lowest total of rate times distance, and then the fewest moves. So a vector that isn't settled is moved for any gain in the total, however small.
 - If a CPU's home vectors don't fit it together, any of the busy ones may be moved.
 - When not everything fits, any busy vector that isn't settled may be the one that's left out, if it's on an overloaded CPU, a housekeeping one or none.
 - Load isn't balanced for its own sake, so a CPU may be filled exactly to its capacity while another is idle.

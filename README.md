@@ -29,7 +29,7 @@ No plan is better.
 
 With no file, or `-`, it reads standard input. It exits with 0 if every vector was placed, 1 if some weren't, 2 for bad input, and 3 if the output was lost.
 
-An unplaced vector keeps firing wherever it is now, so that CPU is given no new busy vector. Following a plan therefore leaves every CPU within its capacity, or no busier than before. "After" is the assigned load, and a row that ends with `plus N unplaced` carries that much more until you quiet or move those vectors. Both totals leave out the unplaced vectors, and a placed vector that had no CPU adds nothing to "before".
+An unplaced vector keeps firing wherever it is now, so that CPU is *closed*: it's given no new busy vector, and counts as having no room left. Its own vectors may stay while they fit, and idle ones may go there. Following a plan therefore leaves every CPU within its capacity, or no busier than before. "After" is the assigned load, and a row that ends with `plus N unplaced` carries that much more until you quiet or move those vectors. Both totals leave out the unplaced vectors, and a placed vector that had no CPU adds nothing to "before".
 
 ## The topology file
 
@@ -49,9 +49,9 @@ Nothing marks the end of a file, so **one that's cut short but still valid is pl
 
 ## How plans are chosen
 
-The best plan leaves out the fewest vectors, then the least rate, then has the lowest total of rate times distance, and then moves the fewest. An idle vector, whose rate is 0, adds nothing to the total, so it's only moved if it has no usable CPU, and then goes to a nearest one. NOTES.md has the rest of the rules.
+Of the plans that keep the rules, the best leaves out the fewest vectors, then the least rate, then has the lowest total of rate times distance, and then moves the fewest. An idle vector, whose rate is 0, adds nothing to the total, so it's only moved if it has no usable CPU, and then goes to a nearest one. NOTES.md has the rest of the rules.
 
-Finding the best plan is NP-hard, so the search is limited, and the last line of the output says whether it's known to have found it. `--effort N` sets the limit, which is 100 by default, though the search also stops once it has long found nothing better. The same file and effort always give the same plan. Planning took about 3 seconds for 512 CPUs and 8,000 vectors, and 14 seconds for 2,048 CPUs and 32,000 vectors. Beyond that, the time grows with CPUs times vectors.
+Finding the best plan is NP-hard, so the search is limited, and the last line of the output says whether it's known to have found it. `--effort N` sets the limit, which is 100 by default, though the search also stops once it has long found nothing better. The same file and effort always give the same plan. Planning took about 3 seconds for 512 CPUs and 8,000 vectors, and 14 seconds for 2,048 CPUs and 32,000 vectors. A server that can't take all its vectors took up to twice as long. Beyond that, the time grows with CPUs times vectors.
 
 ## The library
 
@@ -78,14 +78,17 @@ fn main() {
 For every topology, any plan that `make_plan` returns keeps these rules (the claims are in irqplan.stet):
 
 - No CPU is assigned more load than its capacity.
+- A CPU that an unplaced vector is still on gets no new busy vector.
+- Once the moves are made, with the unplaced vectors still firing where they are, every CPU is within its capacity or no busier than before.
+- A vector on a usable CPU that's within its capacity now is never unplaced.
 - Each vector is on exactly one CPU or in the unplaced list, and the list of moves has exactly the vectors that get a new CPU.
 - No vector is on a housekeeping CPU.
 - A vector on a CPU at its home node isn't moved, unless that CPU is for housekeeping or its home vectors alone overload it.
-- A vector is only unplaced if no usable CPU has room left for it in that plan, and the reason that's given is true.
+- A vector is only unplaced if no usable CPU has room left for it in that plan, and the reason that's given is true. Here and in the next two rules, a closed CPU only has room for its own vectors and idle ones.
 - No vector is on a CPU while a nearer usable one has room left for it, unless its rate is 0 or it has to stay.
 - If a vector is moved while its old CPU is usable and has room left for it, its new CPU is nearer.
 - An idle vector on a usable CPU isn't moved. Any other idle vector goes to a nearest usable CPU, even a full one, if there's a usable CPU at all.
-- If the plan says that no plan is better, then none is, on a server of any size. No other plan that keeps to the capacities, avoids the housekeeping CPUs and leaves alone the vectors that have to stay ranks above it, in the order that's given under "How plans are chosen" (src/rival.stet spells that out). One step of this is checked on every call instead: that an arrangement which the search found has the score that the search gave it.
+- If the plan says that no plan is better, then none is, on a server of any size. No other plan that keeps to the capacities, avoids the housekeeping CPUs, brings no busy vector to a CPU that it closes and leaves alone the vectors that have to stay ranks above it, in the order that's given under "How plans are chosen" (src/rival.stet spells that out). One step of this is checked on every call instead: that an arrangement which the search found has the score that the search gave it.
 
 It's also proved that `make_plan` can't loop forever, though not how long it takes.
 
@@ -100,7 +103,7 @@ Those rules are about a `Topology`, and topology.stet has the claims that tie on
 The proofs begin at a `Topology` and end at a `Plan`.
 
 - **Reading the file, printing the plan and the exit code** are tested. Drawn files, with gaps in their numbers and lines in any order, go through the command, and every printed line is compared with a model. Scripts follow the printed plans for two servers of 512 CPUs and about 8,000 vectors, one of which can't take them all.
-- **That the search finds the best plan, or one near it,** is tested. Drawn servers of up to 4 CPUs and 6 vectors have to get the best plan, and say so. On the large servers, one's total has to be within 0.1% of a lower bound, and the other's number of unplaced vectors within 1%. Drawn servers that are about 90% full have to place every vector if a textbook packing can. So when the search is limited, a vector may be unplaced that some other arrangement would fit. It may also move more than it has to, above all at a low effort, as when two vectors trade places for no gain.
+- **That the search finds the best plan, or one near it,** is tested. Drawn servers of up to 4 CPUs and 6 vectors have to get the best plan, and say so. On the large servers, one's total has to be within 0.1% of a lower bound, and the other's number of unplaced vectors within 2%. Crowded servers of up to 5 CPUs and 40 vectors have to leave out the fewest. Drawn servers that are about 90% full have to place every vector if a textbook packing can. So when the search is limited, a vector may be unplaced that some other arrangement would fit. It may also move more than it has to, above all at a low effort, as when two vectors trade places for no gain.
 - That a plan is never worse than a current placement that keeps the rules is tested.
-- How long planning takes is tested. Full servers of 1,024 CPUs, whose vectors all wait for each other's room, are timed against an ordinary one.
+- How long planning takes is tested. Full servers of 1,024 CPUs, whose vectors all wait for each other's room, are timed against an ordinary one, and so are two that have one vector too many.
 - That planning doesn't panic is tested. The search's own bookkeeping is checked as it runs, so a slip there would stop the program, and couldn't give a plan that breaks a rule above.
