@@ -22,19 +22,4 @@ proof fn fewer_are_loose(before: Placement, after: Placement, sent: Str) {
   require identical(before.topology, after.topology), loosens_none(before, after)
   require before.lifted.has(sent), not is_loose(after, sent)
   claim count_loose(after) < count_loose(before)
-
-  spec names = before.topology.vectors.keys()
-  sum_le(
-    names,
-    name => Int(is_loose(after, name)),
-    name => Int(is_loose(before, name) and name != sent),
-  )
-  if names.find_where(name => name == sent) is some(at) {
-    sum_differs_at(
-      names,
-      at,
-      name => Int(is_loose(before, name) and name != sent),
-      name => Int(is_loose(before, name)),
-    )
-  }
 }

@@ -183,8 +183,6 @@ pub proof fn closed_cpu_sheds_load(topology: Topology, plan: Assignment, left: S
   claim load_of(topology, names, plan, id) + rate_of(topology, left)
     <= load_on(topology.vectors, id)
 
-  load_is_own_rates(topology, id)
-  prove is_closed_in(topology, plan, id)
   sum_le(
     names,
     name => if cpu_of(plan, name) == id { rate_of(topology, name) } else { 0 },
