@@ -6,7 +6,9 @@ import ./greedy
 import ./groups { Sampler }
 import ./overfull
 import ./placement { Placement }
-import ./rival { contested, ideal_is_best, is_best_for, is_contested, is_ideal, rank_in }
+import ./rival {
+  contested, ideal_is_best, is_best_for, is_contested, is_ideal, rank_in, spare_room,
+}
 import ./score { Score }
 import ../topology { Topology }
 
@@ -136,10 +138,19 @@ fn ideal_scores(topology: Topology, names: [Text]) -> Map<Text, Score> {
   claim every name, score in result { is_ideal(topology, name, score.rank()) }
 
   bare = Placement.new(topology)
-  Map.of(names, name => {
-    vector = topology.vectors[name]
-    (name, Score.of(topology, vector, greedy.tightest_cpu(bare, name)))
-  })
+  Map.of(names, name => (name, ideal_score(bare, name)))
+}
+
+fn ideal_score(bare: Placement, name: Str) -> Score {
+  proved require every id, room in bare.room {
+    room == spare_room(bare.topology, id) and not bare.is_closed(id)
+  }
+
+  claim is_ideal(bare.topology, name, result.rank())
+
+  vector = bare.topology.vectors[name]
+  prove every id, room in bare.room { room < vector.rate or bare.has_room(id, vector) }
+  Score.of(bare.topology, vector, greedy.tightest_cpu(bare, name))
 }
 
 fn score_now(placement: Placement, name: Str) -> Score {
