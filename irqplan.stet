@@ -24,8 +24,8 @@ pub data Plan {
   is_optimal: Bool,
 }
 
-// Why a vector is unplaced. Housekeeping CPUs don't count in any of these, and a CPU that an
-// unplaced vector is still on has no room.
+// Why a vector is unplaced. Only the CPUs that are usable for it count in these, and one that a
+// busy unplaced vector is still on has no room.
 pub type Reason = no_usable_cpu | too_large(largest_capacity: Rate) | no_room(most_room: Rate)
 
 // The limit on each stage of the search, in millions of steps. With 0, the plan is a greedy one.
@@ -43,11 +43,12 @@ pub fn make_plan(topology: Topology, effort: Effort = default_effort) -> Plan {
     load_after(topology, result.moves, id) <= max(cpu.capacity, load_on(topology.vectors, id))
   }
 
-  // A vector on a usable CPU that's within its capacity now is never unplaced.
+  // A vector on a CPU that's usable for it, and within its capacity now, is never unplaced.
   claim every name, vector in topology.vectors {
     if vector.cpu is some(id)
         and topology.cpus.get(id) is some(cpu)
         and not cpu.is_housekeeping
+        and vector.allows(id)
         and load_on(topology.vectors, id) <= cpu.capacity {
       not result.unplaced.has(name)
     }
@@ -58,6 +59,7 @@ pub fn make_plan(topology: Topology, effort: Effort = default_effort) -> Plan {
     result.vectors.get(name) is some(planned)
       and planned.rate == vector.rate
       and planned.home == vector.home
+      and identical(planned.limit, vector.limit)
       and (planned.cpu is none) == result.unplaced.has(name)
   }
 
@@ -71,10 +73,17 @@ pub fn make_plan(topology: Topology, effort: Effort = default_effort) -> Plan {
     }
   }
 
-  // A CPU that an unplaced vector is still on takes no new busy vector.
+  // No vector is assigned to a CPU outside its list.
+  claim every name, vector in topology.vectors {
+    if vector.limit is some(:only(list)) and result.vectors[name].cpu is some(id) { list.has(id) }
+  }
+
+  // A CPU that a busy unplaced vector is still on takes no new busy vector.
   claim every name, to in result.moves {
     every left, _ in result.unplaced {
-      topology.vectors[name].rate == 0 or topology.vectors[left].cpu != to
+      topology.vectors[name].rate == 0
+        or topology.vectors[left].rate == 0
+        or topology.vectors[left].cpu != to
     }
   }
 
@@ -83,11 +92,12 @@ pub fn make_plan(topology: Topology, effort: Effort = default_effort) -> Plan {
     if topology.is_settled(vector) { result.vectors[name].cpu == vector.cpu }
   }
 
-  // In particular, a CPU that isn't overloaded keeps every vector that's at home on it.
+  // In particular, a CPU that isn't overloaded keeps every vector that's at home on it, and may be.
   claim every name, vector in topology.vectors {
     if vector.cpu is some(id)
         and topology.cpus.get(id) is some(cpu)
         and cpu.node == vector.home
+        and vector.allows(id)
         and not cpu.is_housekeeping
         and load_on(topology.vectors, id) <= cpu.capacity {
       result.vectors[name].cpu == id
@@ -114,7 +124,7 @@ pub fn make_plan(topology: Topology, effort: Effort = default_effort) -> Plan {
 
   // The reason that's given for an unplaced vector is true.
   claim every name, reason in result.unplaced {
-    is_true(reason, topology, result.vectors, topology.vectors[name].rate)
+    is_true(reason, topology, result.vectors, topology.vectors[name])
   }
 
   // If it says that no plan is better, none is.
@@ -167,7 +177,9 @@ pub fn make_plan(topology: Topology, effort: Effort = default_effort) -> Plan {
   }
 
   prove every name, vector in topology.vectors {
-    if vector.cpu is some(id) and topology.is_usable(id) and placement.vectors[name].cpu is none {
+    if vector.cpu is some(id)
+        and topology.is_usable_for(vector, id)
+        and placement.vectors[name].cpu is none {
       is_left_on(topology, placement.vectors, name, id)
         and load_on(topology.vectors, id) > topology.cpus[id].capacity
     }
@@ -200,6 +212,7 @@ spec fn is_sensibly_placed(topology: Topology, planned: Map<Text, Vector>, name:
   vector = topology.vectors.get(name) else return false
   every id, cpu in topology.cpus {
     if not cpu.is_housekeeping
+        and vector.allows(id)
         and load_on(planned, id) + vector.rate <= cpu.capacity
         and (vector.rate == 0 or vector.cpu == id or not is_closed_in(topology, planned, id)) {
       // The vector isn't unplaced.
@@ -225,16 +238,16 @@ proof fn well_placed_is_sensible(placement: Placement, name: Str) {
   closed_as_in_plan(placement)
 }
 
-// Whether `to` is the vector's own CPU if that's usable, and otherwise is as near as every usable
-// CPU, however full.
+// Whether `to` is the vector's own CPU if that's usable for it, and otherwise is as near as every
+// CPU that is, however full.
 spec fn stays_or_goes_nearest(topology: Topology, vector: Vector, to: CpuId?) -> Bool {
   opaque
 
-  if vector.cpu is some(id) and topology.is_usable(id) { return to == id }
+  if vector.cpu is some(id) and topology.is_usable_for(vector, id) { return to == id }
   every id, cpu in topology.cpus {
-    if not cpu.is_housekeeping {
+    if not cpu.is_housekeeping and vector.allows(id) {
       to is some(chosen)
-        and topology.is_usable(chosen)
+        and topology.is_usable_for(vector, chosen)
         and topology.distance(vector.home, chosen) <= topology.distance(vector.home, id)
     }
   }
@@ -258,31 +271,35 @@ proof fn well_placed_idle_is_ideal(placement: Placement, name: Str) {
   }
 }
 
-// Whether a reason, and the number in it, is right for a vector of this rate.
+// Whether a reason, and the number in it, is right for this vector.
 spec fn is_true(
   reason: Reason,
   topology: Topology,
   vectors: Map<Text, Vector>,
-  rate: Rate,
+  vector: Vector,
 ) -> Bool {
   match reason {
-    :no_usable_cpu => every _, cpu in topology.cpus { cpu.is_housekeeping }
-    :too_large(largest) => rate > largest
-      and (every _, cpu in topology.cpus { cpu.is_housekeeping or cpu.capacity <= largest })
-      and (any _, cpu in topology.cpus { not cpu.is_housekeeping and cpu.capacity == largest })
-    :no_room(most) => (any _, cpu in topology.cpus {
-      not cpu.is_housekeeping and rate <= cpu.capacity
-    })
+    :no_usable_cpu => every id, _ in topology.cpus { not topology.is_usable_for(vector, id) }
+    :too_large(largest) => vector.rate > largest
       and (every id, cpu in topology.cpus {
-        cpu.is_housekeeping or room_left(topology, vectors, id) <= most
+        not topology.is_usable_for(vector, id) or cpu.capacity <= largest
       })
       and (any id, cpu in topology.cpus {
-        not cpu.is_housekeeping and room_left(topology, vectors, id) == most
+        topology.is_usable_for(vector, id) and cpu.capacity == largest
+      })
+    :no_room(most) => (any id, cpu in topology.cpus {
+      topology.is_usable_for(vector, id) and vector.rate <= cpu.capacity
+    })
+      and (every id, _ in topology.cpus {
+        not topology.is_usable_for(vector, id) or room_left(topology, vectors, id) <= most
+      })
+      and (any id, _ in topology.cpus {
+        topology.is_usable_for(vector, id) and room_left(topology, vectors, id) == most
       })
   }
 }
 
-// A CPU that an unplaced vector is still on counts as having none.
+// A CPU that a busy unplaced vector is still on counts as having none.
 spec fn room_left(topology: Topology, vectors: Map<Text, Vector>, id: CpuId) -> Int {
   cpu = topology.cpus.get(id) else return 0
   if is_closed_in(topology, vectors, id) { 0 } else { cpu.capacity - load_on(vectors, id) }
@@ -308,25 +325,27 @@ fn list_unplaced(placement: Placement) -> Map<Text, Reason> {
   claim every name, _ in result { placement.vectors.has(name) }
   claim every name, planned in placement.vectors { result.has(name) == (planned.cpu is none) }
   claim every name, reason in result {
-    is_true(reason, placement.topology, placement.vectors, placement.vectors[name].rate)
+    is_true(reason, placement.topology, placement.vectors, placement.topology.vectors[name])
   }
 
   var unplaced = Map<Text, Reason>()
   for name, planned in placement.vectors {
-    if planned.cpu is none { unplaced[name] = reason_for(placement, planned.rate) }
+    if planned.cpu is none {
+      unplaced[name] = reason_for(placement, placement.topology.vectors[name])
+    }
   }
 
   unplaced
 }
 
-fn reason_for(placement: Placement, rate: Rate) -> Reason {
+fn reason_for(placement: Placement, vector: Vector) -> Reason {
   require not placement.is_draft()
-  claim is_true(result, placement.topology, placement.vectors, rate)
+  claim is_true(result, placement.topology, placement.vectors, vector)
 
   cpus = placement.topology.cpus
-  usable = placement.room.keys()
+  usable = placement.room.keys().filter(id => vector.allows(id))
   largest = usable.max_by(id => cpus[id].capacity) else return :no_usable_cpu
-  if rate > cpus[largest].capacity { return :too_large(cpus[largest].capacity) }
+  if vector.rate > cpus[largest].capacity { return :too_large(cpus[largest].capacity) }
   roomiest = usable.max_by(id => placement.open_room(id)) else panic("a CPU is usable")
   most = placement.open_room(roomiest)
 
@@ -336,13 +355,15 @@ fn reason_for(placement: Placement, rate: Rate) -> Reason {
     room_left(placement.topology, placement.vectors, id) == placement.open_room(id)
   }
 
-  prove every id, _ in placement.room { placement.open_room(id) <= most }
+  prove every id, _ in placement.room { not vector.allows(id) or placement.open_room(id) <= most }
   prove every id, cpu in cpus {
     cpu.is_housekeeping
+      or not vector.allows(id)
       or placement.room.has(id) and room_left(placement.topology, placement.vectors, id) <= most
   }
 
   prove placement.room.has(roomiest)
+    and vector.allows(roomiest)
     and room_left(placement.topology, placement.vectors, roomiest) == most
   :no_room(most)
 }

@@ -2,6 +2,7 @@
 pub module
 
 import maps
+import ./cpu_list { CpuList }
 
 // Nodes and CPUs go by the kernel's numbers, which may have gaps.
 pub type NodeId = Int where it >= 0
@@ -15,8 +16,24 @@ pub type Distance = u32
 
 pub data Cpu { node: NodeId, capacity: Rate, is_housekeeping: Bool = false }
 
+// Where a vector may go. A list may have CPUs that the topology doesn't.
+pub type Limit = only(CpuList)
+
 // `cpu` is none for a vector that isn't on any CPU.
-pub data Vector { rate: Rate, home: NodeId, cpu: CpuId? = none }
+pub data Vector { rate: Rate, home: NodeId, cpu: CpuId? = none, limit: Limit? = none }
+
+// Whether a CPU is in the vector's list. With no limit, they all are.
+pub fn Vector.allows(self, id: CpuId) -> Bool {
+  limit = @limit else return true
+  match limit {
+    :only(list) => list.has(id)
+  }
+}
+
+// Whether a vector is one of the home vectors of a CPU, which is on this node.
+pub fn Vector.belongs_on(self, id: CpuId, node: NodeId) -> Bool {
+  @cpu == id and @home == node and @allows(id)
+}
 
 pub type TopologyError =
   | wrong_distance_count(node: NodeId, expected: Size)
@@ -158,6 +175,11 @@ pub fn Topology.is_usable(self, id: CpuId) -> Bool {
   @cpus.get(id) is some(cpu) and not cpu.is_housekeeping
 }
 
+// Whether the CPU may be given this vector.
+pub fn Topology.is_usable_for(self, vector: Vector, id: CpuId) -> Bool {
+  @is_usable(id) and vector.allows(id)
+}
+
 // The sum of the rates of the vectors on a CPU. The program and its claims both use this one rule.
 pub fn load_on(vectors: Map<Text, Vector>, id: CpuId) -> i128 {
   claim result == vectors.values().filter(vector => vector.cpu == id).sum(vector => vector.rate)
@@ -165,21 +187,16 @@ pub fn load_on(vectors: Map<Text, Vector>, id: CpuId) -> i128 {
   maps.sum(vectors, vector => if vector.cpu == id { vector.rate } else { 0 })
 }
 
-// The part of a CPU's current load that comes from vectors whose home is its node.
+// The part of a CPU's current load that comes from the vectors that belong on it.
 pub fn Topology.home_load(self, id: CpuId) -> i128 {
   require @cpus.has(id)
   claim 0 <= result <= load_on(@vectors, id)
-  claim result
-    == @vectors.values()
-      .filter(vector => vector.cpu == id and vector.home == @cpus[id].node)
-      .sum(vector => vector.rate)
+  claim result == @vectors.values()
+    .filter(vector => vector.belongs_on(id, @cpus[id].node))
+    .sum(vector => vector.rate)
 
   node = @cpus[id].node
-  maps.sum(@vectors, vector => if vector.cpu == id and vector.home == node {
-    vector.rate
-  } else {
-    0
-  })
+  maps.sum(@vectors, vector => if vector.belongs_on(id, node) { vector.rate } else { 0 })
 }
 
 // Whether the vectors that are at home on a CPU fit there together. Vectors from other nodes don't
@@ -190,5 +207,5 @@ pub spec fn Topology.keeps_home_vectors(self, id: CpuId) -> Bool {
 
 // Whether a vector is already within capacity on a CPU at its home node, and so has to stay there.
 pub spec fn Topology.is_settled(self, vector: Vector) -> Bool {
-  vector.cpu is some(id) and @keeps_home_vectors(id) and @cpus[id].node == vector.home
+  vector.cpu is some(id) and @keeps_home_vectors(id) and vector.belongs_on(id, @cpus[id].node)
 }

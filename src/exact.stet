@@ -135,11 +135,14 @@ fn Item.new(placement: Placement, name: Str, cpus: [CpuId], spaces: [Space], slo
     invariant every done in slots[..at] {
       0 <= done < spaces.size
         and if vector.rate <= spaces[done].room {
-          done < cpus.size and offers(choices, done, rank_at(topology, vector, cpus[done]))
+          done < cpus.size
+            and if vector.allows(cpus[done]) {
+              offers(choices, done, rank_at(topology, vector, cpus[done]))
+            }
         }
     }
 
-    if vector.rate <= spaces[slot].room {
+    if vector.rate <= spaces[slot].room and vector.allows(cpus[slot]) {
       choices.push(Choice { slot, score: Score.of(topology, vector, cpus[slot]) })
     }
   }

@@ -41,9 +41,10 @@ fn fill_closed_cpus(edit placement: Placement) {
   claim identical(placement.topology, old placement.topology)
 
   names = placement.lifted.keys().sorted_by(name => -placement.vectors[name].rate)
-  for cpu, own in names.group_by(name => placement.topology.vectors[name].cpu) {
+  for cpu, on_cpu in names.group_by(name => placement.topology.vectors[name].cpu) {
     id = cpu else continue
     if not placement.is_closed(id) { continue }
+    own = on_cpu.filter(name => placement.topology.vectors[name].allows(id))
     rates: List<Int> = own.map(name => placement.vectors[name].rate)
     skipped = best_to_skip(placement.room[id], rates)
     for at, name in own {

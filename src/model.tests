@@ -5,21 +5,21 @@ import ./world { Rank, World, random_numbers, random_world }
 import ../topology { Cpu, Vector }
 
 test "a small server gets the best plan that the rules allow" (seed: u64) {
-  world = random_world(seed, 4, 6)
+  world = random_world(seed, 4, 6, has_limits: each(false, true))
   plan = make_plan(world.to_topology())
   expect world.is_allowed(world.assignment(plan))
   expect world.rank(world.assignment(plan)) == world.best_rank() and plan.is_optimal
 }
 
 test "with no effort, a plan is only called optimal if it is" (seed: u64) {
-  world = random_world(seed, 4, 6)
+  world = random_world(seed, 4, 6, has_limits: each(false, true))
   plan = make_plan(world.to_topology(), 0)
   expect world.is_allowed(world.assignment(plan))
   expect not plan.is_optimal or world.rank(world.assignment(plan)) == world.best_rank()
 }
 
 test "following a plan harms no CPU, at any effort" (seed: u64) {
-  world = random_world(seed, 20, 50)
+  world = random_world(seed, 20, 50, has_limits: each(false, true))
   expect not world.is_harmed_by(world.assignment(make_plan(world.to_topology(), each(0, 1))))
 }
 
@@ -32,6 +32,7 @@ test "an idle vector stays put or goes to a nearest CPU, at any effort" (seed: u
     for cpu in 0..world.cpus.size { world.vectors.push(Vector { rate: 0, home, cpu }) }
   }
 
+  if each(false, true) { world = world.with_limits(seed) }
   expect world.is_allowed(world.assignment(make_plan(world.to_topology(), each(0, 1))))
 }
 
@@ -47,14 +48,15 @@ test "planning again after a plan is applied never makes things worse" {
 }
 
 test "a plan is never worse than a current placement that overloads no CPU" (seed: u64) {
-  var world = random_world(seed, 20, 40), rng = random.new(seed)
+  var world = random_world(seed, 20, 40, has_limits: each(false, true)), rng = random.new(seed)
 
   // Scatter the vectors over the usable CPUs, and leave out any that fit nowhere.
-  var room: List<Int> = world.cpus.map(cpu => if cpu.is_housekeeping { -1 } else { cpu.capacity })
-  for edit vector in world.vectors {
-    fitting = List.filled_by(room.size, id => id).filter(id => vector.rate <= room[id])
-    vector.cpu = rng.choice(fitting)
-    if vector.cpu is some(id) { room[id] -= vector.rate }
+  var room: List<Int> = world.cpus.map(cpu => cpu.capacity)
+  for at in 0..world.vectors.size {
+    rate = world.vectors[at].rate
+    cpu = rng.choice(world.usable_cpus(at).filter(id => rate <= room[id]))
+    world.vectors[at].cpu = cpu
+    if cpu is some(id) { room[id] -= rate }
   }
 
   current: List<Int?> = world.vectors.map(vector => vector.cpu)
@@ -71,11 +73,12 @@ fn best_rank_by_rooms(world: World) -> Rank {
   var ranks = Ranks()
   ranks[world.cpus.map(cpu => cpu.capacity)] = (0, 0, 0, 0)
   for id, cpu in world.cpus {
-    // Either all of them are placed, or the CPU has taken no other vector's load and never will.
+    // Either the busy ones are placed, or the CPU has taken no other vector's load and never will.
     var closed = ranks.filter((rooms, _) => rooms[id] == cpu.capacity)
-    for vector in world.vectors.filter(vector => vector.cpu == id) {
-      ranks = with_vector(world, ranks, vector, may_be_unplaced: false)
-      closed = with_vector(world, closed, vector, may_be_unplaced: true)
+    for at, vector in world.vectors {
+      if vector.cpu != id { continue }
+      ranks = with_vector(world, ranks, at, may_be_unplaced: vector.rate == 0)
+      closed = with_vector(world, closed, at, may_be_unplaced: true)
     }
 
     for rooms, rank in closed {
@@ -85,27 +88,29 @@ fn best_rank_by_rooms(world: World) -> Rank {
     }
   }
 
-  for vector in world.vectors.filter(vector => vector.cpu is none) {
-    ranks = with_vector(world, ranks, vector, may_be_unplaced: true)
+  for at, vector in world.vectors {
+    if vector.cpu is none { ranks = with_vector(world, ranks, at, may_be_unplaced: true) }
   }
 
   ranks.values().min() else panic("the settled vectors fit")
 }
 
-fn with_vector(world: World, ranks: Ranks, vector: Vector, may_be_unplaced: Bool) -> Ranks {
-  is_settled = is_settled_in(world, vector)
+fn with_vector(world: World, ranks: Ranks, at: Int, may_be_unplaced: Bool) -> Ranks {
+  vector = world.vectors[at]
+  is_settled = world.is_settled(at)
+  usable = world.usable_cpus(at)
   var next = Ranks()
   for rooms, (unplaced, unplaced_rate, cost, moves) in ranks {
     if may_be_unplaced and not is_settled {
       keep_best(edit next, rooms, (unplaced + 1, unplaced_rate + vector.rate, cost, moves))
     }
 
-    for id, cpu in world.cpus {
+    for id in usable {
       is_move = vector.cpu != id
-      if cpu.is_housekeeping or rooms[id] < vector.rate or (is_settled and is_move) { continue }
+      if rooms[id] < vector.rate or (is_settled and is_move) { continue }
       var left = copy rooms
       left[id] -= vector.rate
-      added = vector.rate * world.distances[vector.home][cpu.node]
+      added = vector.rate * world.distances[vector.home][world.cpus[id].node]
       keep_best(edit next, left, (unplaced, unplaced_rate, cost + added, moves + Int(is_move)))
     }
   }
@@ -118,17 +123,8 @@ fn keep_best(edit ranks: Ranks, rooms: List<Int>, rank: Rank) {
   if rank < best { best = rank }
 }
 
-fn is_settled_in(world: World, vector: Vector) -> Bool {
-  id = vector.cpu else return false
-  cpu = world.cpus[id]
-  at_home = world.vectors.filter(other => other.cpu == id and other.home == cpu.node)
-  vector.home == cpu.node
-    and not cpu.is_housekeeping
-    and at_home.sum(other => other.rate) <= cpu.capacity
-}
-
 test "the two models agree" (seed: u64) {
-  world = random_world(seed, 3, 5)
+  world = random_world(seed, 3, 5, has_limits: each(false, true))
   expect best_rank_by_rooms(world) == world.best_rank()
 }
 
@@ -148,9 +144,10 @@ fn Tally.check(edit self, world: World, best: Rank) {
 
 test "a crowded server's plan is only called optimal if it is" {
   set_time_limit(120s)
+  has_limits = each(false, true)
   var tally = Tally {}
   for seed in 0..120 {
-    world = random_world(u64(seed), 5, 40)
+    world = random_world(u64(seed), 5, 40, has_limits)
     if world.vectors.size > 6 { tally.check(world, best_rank_by_rooms(world)) }
   }
 
@@ -249,8 +246,8 @@ fn evenly_loaded_world(seed: u64) -> World {
 fn fits_by_textbook(world: World) -> Bool {
   var rooms: List<Int> = world.cpus.map(cpu => if cpu.is_housekeeping { -1 } else { cpu.capacity })
   var rates = List<Int>()
-  for vector in world.vectors {
-    if vector.cpu is some(id) and is_settled_in(world, vector) {
+  for at, vector in world.vectors {
+    if vector.cpu is some(id) and world.is_settled(at) {
       rooms[id] -= vector.rate
     } else {
       rates.push(vector.rate)

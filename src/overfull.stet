@@ -131,7 +131,8 @@ fn send_back(edit placement: Placement, name: Str) {
   claim not is_loose(placement, name) and loosens_none(old placement, placement)
 
   own = placement.topology.vectors[name].cpu
-  evicted = if own is some(id) { evict_for(edit placement, name, id) } else { [] }
+  is_busy = placement.topology.vectors[name].rate > 0
+  evicted = if is_busy and own is some(id) { evict_for(edit placement, name, id) } else { [] }
   is_back = own is not none and placement.move(name, own)
   if not is_back and not placement.leave_out(name) { panic("its CPU has no arrivals left") }
   for arrival in evicted {

@@ -23,16 +23,22 @@ pub type Placement {
 }
   // No vector is lost, invented or altered.
   claim every name, vector in @topology.vectors {
-    @vectors.get(name) is some(now) and now.rate == vector.rate and now.home == vector.home
+    @vectors.get(name) is some(now)
+      and now.rate == vector.rate
+      and now.home == vector.home
+      and identical(now.limit, vector.limit)
   }
   claim every name, _ in @vectors { @topology.vectors.has(name) }
   claim @vectors.keys() == @topology.vectors.keys()
   // A CPU's load and its room add up to its capacity, and room is never negative.
   claim every id: CpuId { @room.has(id) == @topology.is_usable(id) }
   claim every id, room in @room { load_on(@vectors, id) + room == @topology.cpus[id].capacity }
-  // No vector is on a housekeeping CPU.
+  // No vector is on a housekeeping CPU, or outside its list.
   claim every _, vector in @vectors {
     if vector.cpu is some(id) { @room.has(id) }
+  }
+  claim every name, vector in @topology.vectors {
+    if @vectors[name].cpu is some(id) { vector.allows(id) }
   }
   // A settled vector is where it started.
   claim every id: CpuId { @settled_cpus.has(id) == @topology.keeps_home_vectors(id) }
@@ -119,7 +125,7 @@ fn settled_only(topology: Topology, settled_cpus: Set<CpuId>) -> Map<Text, Vecto
     invariant every id, cpu in topology.cpus {
       load_on(vectors, id)
         == if settled_cpus.has(id) {
-          entries[..at].sum(done => if done.value.cpu == id and done.value.home == cpu.node {
+          entries[..at].sum(done => if done.value.belongs_on(id, cpu.node) {
             done.value.rate
           } else {
             0
@@ -144,7 +150,10 @@ fn starting_place(topology: Topology, settled_cpus: Set<CpuId>, vector: Vector) 
 }
 
 fn is_at_settled_home(topology: Topology, settled_cpus: Set<CpuId>, vector: Vector) -> Bool {
-  vector.cpu is some(id) and settled_cpus.has(id) and topology.cpus.get(id)?.node == vector.home
+  vector.cpu is some(id)
+    and settled_cpus.has(id)
+    and topology.cpus.get(id) is some(cpu)
+    and vector.belongs_on(id, cpu.node)
 }
 
 pub fn Placement.is_settled(self, name: Str) -> Bool {
@@ -184,15 +193,16 @@ pub fn Placement.open_room(self, id: CpuId) -> Rate {
   if @is_closed(id) { 0 } else { @room[id] }
 }
 
-// Whether a CPU is usable, and has room for one of the topology's vectors.
+// Whether a CPU is usable for one of the topology's vectors, and has room for it.
 pub fn Placement.has_room(self, id: CpuId, vector: Vector) -> Bool {
   claim result
-    == (@topology.is_usable(id)
+    == (@topology.is_usable_for(vector, id)
       and load_on(@vectors, id) + vector.rate <= @topology.cpus[id].capacity
       and (vector.rate == 0 or vector.cpu == id or not @is_closed(id)))
 
   @room.get(id) is some(room)
-    and vector.rate <= if vector.cpu == id { room } else { @open_room(id) }
+    and vector.rate <= (if vector.cpu == id { room } else { @open_room(id) })
+    and vector.allows(id)
 }
 
 // Moves a vector to a CPU, or with none lifts it. Returns false, and changes nothing, if the vector
@@ -235,10 +245,12 @@ pub fn Placement.move(edit self, name: Str, to: CpuId?) -> Bool {
 pub fn Placement.can_leave_out(self, name: Str) -> Bool {
   require @vectors.has(name)
 
-  not (@topology.vectors[name].cpu is some(id) and @has_arrivals(id))
+  vector = @topology.vectors[name]
+  not (vector.rate > 0 and vector.cpu is some(id) and @has_arrivals(id))
 }
 
-// Leaves out a lifted vector. Returns false, and changes nothing, if its own CPU has arrivals.
+// Leaves out a lifted vector. Returns false, and changes nothing, if that would close a CPU that
+// has arrivals.
 pub fn Placement.leave_out(edit self, name: Str) -> Bool {
   require @lifted.has(name)
   claim identical(@topology, old @topology) and identical(@vectors, old @vectors)

@@ -40,12 +40,12 @@ pub spec fn is_closed_in(topology: Topology, plan: Assignment, id: CpuId) -> Boo
   any name, _ in topology.vectors { is_left_on(topology, plan, name, id) }
 }
 
-// Whether a plan uses only usable CPUs, overloads none, leaves the settled vectors alone, and
-// brings no busy vector to a CPU that an unplaced one is still on.
+// Whether a plan gives each vector a CPU that's usable for it, if any, overloads none, leaves the
+// settled vectors alone, and brings no busy vector to a CPU that an unplaced one is still on.
 pub spec fn is_safe(topology: Topology, plan: Assignment) -> Bool {
-  (every name, _ in topology.vectors {
+  (every name, vector in topology.vectors {
     if cpu_of(plan, name) is some(id) {
-      topology.cpus.get(id) is some(cpu) and not cpu.is_housekeeping
+      topology.cpus.get(id) is some(cpu) and not cpu.is_housekeeping and vector.allows(id)
     }
   })
     and (every id, cpu in topology.cpus {
@@ -138,7 +138,7 @@ pub spec fn spare_room(topology: Topology, id: CpuId) -> Int {
 pub spec fn is_ideal(topology: Topology, name: Str, rank: Rank) -> Bool {
   vector = topology.vectors.get(name) else return false
   rank.is_at_most(rank_at(topology, vector, none)) and every id: CpuId {
-    if topology.is_usable(id) and vector.rate <= spare_room(topology, id) {
+    if topology.is_usable_for(vector, id) and vector.rate <= spare_room(topology, id) {
       rank.is_at_most(rank_at(topology, vector, id))
     }
   }

@@ -149,7 +149,10 @@ fn ideal_score(bare: Placement, name: Str) -> Score {
   claim is_ideal(bare.topology, name, result.rank())
 
   vector = bare.topology.vectors[name]
-  prove every id, room in bare.room { room < vector.rate or bare.has_room(id, vector) }
+  prove every id, room in bare.room {
+    room < vector.rate or not vector.allows(id) or bare.has_room(id, vector)
+  }
+
   Score.of(bare.topology, vector, greedy.tightest_cpu(bare, name))
 }
 

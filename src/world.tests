@@ -1,8 +1,9 @@
 // A model of a server and of the rules for its plan, for the tests of several modules. It's written
 // from the spec and NOTES.md, and calls nothing of the planner's.
 import random
+import ../cpu_list { CpuList, CpuRange }
 import ../irqplan { Plan }
-import ../topology { Cpu, NodeId, Topology, Vector }
+import ../topology { Cpu, Limit, NodeId, Topology, Vector }
 
 // Nodes, CPUs and vectors go by their positions here. The planner only sees the numbers and names
 // that are given below.
@@ -12,6 +13,8 @@ pub data World {
   vectors: List<Vector>,
   node_numbers: List<Int>,
   cpu_numbers: List<Int>,
+  // The vectors that have a list, each with the first and last CPU number of its ranges.
+  lists: Map<Int, List<(Int, Int)>> = Map(),
 }
 
 // The names aren't in sorted order.
@@ -28,11 +31,11 @@ pub fn random_numbers(count: Int, edit rng: random.Rng) -> List<Int> {
 }
 
 // The numbers are small, so that ties and exact fits are common. The matrix may be any at all.
-pub fn random_world(seed: u64, max_cpus: Int, max_vectors: Int) -> World {
+pub fn random_world(seed: u64, max_cpus: Int, max_vectors: Int, has_limits: Bool = false) -> World {
   var rng = random.new(seed)
   node_count = 1 + rng.below(3)
   cpu_count = 1 + rng.below(max_cpus)
-  World {
+  world = World {
     distances: List.filled_by(node_count, _ => List.filled_by(node_count, _ => u32(rng.below(4)))),
     cpus: List.filled_by(cpu_count, _ => Cpu {
       node: rng.below(node_count),
@@ -47,6 +50,54 @@ pub fn random_world(seed: u64, max_cpus: Int, max_vectors: Int) -> World {
     node_numbers: random_numbers(node_count, edit rng),
     cpu_numbers: random_numbers(cpu_count, edit rng),
   }
+
+  if has_limits { world.with_limits(seed) } else { world }
+}
+
+// The same world, with a limit on about half its vectors. The ranges often overlap, and often end
+// at a number that no CPU has.
+pub fn World.with_limits(self, seed: u64) -> World {
+  var world = copy self, rng = random.new(seed +% 1)
+  for at in 0..@vectors.size {
+    if rng.below(2) == 0 { continue }
+    world.lists[at] = List.filled_by(1 + rng.below(3), _ => {
+      first = @cpu_numbers[rng.below(@cpus.size)] + Int(rng.below(6) == 0)
+      (first, [first, first, first + 1, first + 9, Int.max_value()][rng.below(5)])
+    })
+  }
+
+  world
+}
+
+// Whether a CPU is usable for a vector.
+pub fn World.may_use(self, at: Int, id: Int) -> Bool {
+  if @cpus[id].is_housekeeping { return false }
+  ranges = @lists.get(at) else return true
+  ranges.any(((first, last)) => first <= @cpu_numbers[id] <= last)
+}
+
+pub fn World.usable_cpus(self, at: Int) -> List<Int> {
+  List.filled_by(@cpus.size, id => id).filter(id => @may_use(at, id))
+}
+
+pub fn World.is_settled(self, at: Int) -> Bool {
+  id = @vectors[at].cpu else return false
+  if not @is_home_vector(at, id) { return false }
+  var home_load = 0
+  for other, vector in @vectors {
+    if @is_home_vector(other, id) { home_load += vector.rate }
+  }
+
+  home_load <= @cpus[id].capacity
+}
+
+fn World.is_home_vector(self, at: Int, id: Int) -> Bool {
+  @vectors[at].cpu == id and @vectors[at].home == @cpus[id].node and @may_use(at, id)
+}
+
+fn World.limit(self, at: Int) -> Limit? {
+  ranges = try @lists.get(at)
+  :only(CpuList.new(ranges.map(((first, last)) => CpuRange { first, last })))
 }
 
 // Nodes and CPUs are added from the highest number down, so that a position can't pass for a
@@ -61,7 +112,8 @@ pub fn World.to_topology(self) -> Topology {
 
   for at, vector in @vectors {
     cpu = vector.cpu.map(id => @cpu_numbers[id])
-    topology.add_vector(@name(at), Vector { ..vector, home: @node_numbers[vector.home], cpu })
+    home = @node_numbers[vector.home]
+    topology.add_vector(@name(at), Vector { rate: vector.rate, home, cpu, limit: @limit(at) })
   }
 
   topology
@@ -69,39 +121,33 @@ pub fn World.to_topology(self) -> Topology {
 
 pub fn World.is_allowed(self, assignment: [Int?]) -> Bool {
   for id, cpu in @cpus {
-    var load = 0, home_load = 0, has_lost_home_vector = false, has_new_busy_vector = false
+    var load = 0, has_new_busy_vector = false
     for at, vector in @vectors {
       if assignment[at] == id {
-        if cpu.is_housekeeping { return false }
+        if not @may_use(at, id) { return false }
         if vector.rate > 0 and vector.cpu != id { has_new_busy_vector = true }
         load += vector.rate
-      }
-
-      if vector.cpu == id and vector.home == cpu.node {
-        home_load += vector.rate
-        if assignment[at] != id { has_lost_home_vector = true }
       }
     }
 
     if load > cpu.capacity { return false }
     if has_new_busy_vector and @has_unplaced_on(assignment, id) { return false }
-    if has_lost_home_vector and home_load <= cpu.capacity and not cpu.is_housekeeping {
-      return false
-    }
   }
 
   for at, vector in @vectors {
-    if vector.rate == 0 and not @is_allowed_for_idle(vector, assignment[at]) { return false }
+    if assignment[at] != vector.cpu and @is_settled(at) { return false }
+    if vector.rate == 0 and not @is_allowed_for_idle(at, assignment[at]) { return false }
   }
 
   true
 }
 
 // An idle vector stays on a usable CPU, and otherwise goes to a nearest one, if there is any.
-fn World.is_allowed_for_idle(self, vector: Vector, to: Int?) -> Bool {
-  if vector.cpu is some(id) and not @cpus[id].is_housekeeping { return to == id }
+fn World.is_allowed_for_idle(self, at: Int, to: Int?) -> Bool {
+  vector = @vectors[at]
+  if vector.cpu is some(id) and @may_use(at, id) { return to == id }
   row = @distances[vector.home]
-  least = @cpus.filter(cpu => not cpu.is_housekeeping).map(cpu => row[cpu.node]).min()
+  least = @usable_cpus(at).map(id => row[@cpus[id].node]).min()
   to.map(id => row[@cpus[id].node]) == least
 }
 
@@ -114,24 +160,27 @@ pub fn World.load(self, assignment: [Int?], cpu: Int) -> Int {
   load
 }
 
+// Whether a busy vector is left firing on a CPU.
 pub fn World.has_unplaced_on(self, assignment: [Int?], cpu: Int) -> Bool {
   for at, vector in @vectors {
-    if vector.cpu == cpu and assignment[at] is none { return true }
+    if vector.rate > 0 and vector.cpu == cpu and assignment[at] is none { return true }
   }
 
   false
 }
 
 // Whether following a plan leaves a CPU overloaded and busier than it was, or strands a vector
-// whose CPU was fine. An unplaced vector goes on firing where it is.
+// whose CPU was fine for it. An unplaced vector goes on firing where it is.
 pub fn World.is_harmed_by(self, assignment: [Int?]) -> Bool {
   current: List<Int?> = @vectors.map(vector => vector.cpu)
   real: List<Int?> = List.filled_by(@vectors.size, at => assignment[at] else current[at])
   for id, cpu in @cpus {
     before = @load(current, id)
     if @load(real, id) > max(cpu.capacity, before) { return true }
-    if cpu.is_housekeeping or before > cpu.capacity { continue }
-    if @has_unplaced_on(assignment, id) { return true }
+    if before > cpu.capacity { continue }
+    for at, from in current {
+      if from == id and @may_use(at, id) and assignment[at] is none { return true }
+    }
   }
 
   false

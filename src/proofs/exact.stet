@@ -259,7 +259,8 @@ spec fn is_closing_for(
   }
 }
 
-// Whether an item can be left out, or go to any CPU that has spaces, at the vector's true rank.
+// Whether an item can be left out, or go to any CPU of its list that has room, at the vector's true
+// rank.
 spec fn has_every_choice(
   item: Item,
   topology: Topology,
@@ -272,7 +273,7 @@ spec fn has_every_choice(
     and offers(item.choices, none, rank_at(topology, vector, none))
     and every slot, id in cpus {
       slot < spaces.size
-        and if vector.rate <= spaces[slot].room {
+        and if vector.rate <= spaces[slot].room and vector.allows(id) {
           offers(item.choices, slot, rank_at(topology, vector, id))
         }
     }

@@ -41,14 +41,14 @@ proof fn unplaced_was_overloaded(placement: Placement, name: Str) {
 
   spec topology = placement.topology
   claim if topology.vectors[name].cpu is some(id)
-      and topology.is_usable(id)
+      and topology.is_usable_for(topology.vectors[name], id)
       and placement.vectors[name].cpu is none {
     is_left_on(topology, placement.vectors, name, id)
       and load_on(topology.vectors, id) > topology.cpus[id].capacity
   }
 
   if topology.vectors[name].cpu is some(id)
-      and topology.is_usable(id)
+      and topology.is_usable_for(topology.vectors[name], id)
       and placement.vectors[name].cpu is none {
     prove not placement.has_room(id, topology.vectors[name])
     placement_is_safe(placement)
@@ -72,14 +72,14 @@ proof fn no_move_is_to_a_closed_cpu(
   }
 
   require every name, _ in unplaced {
-    topology.vectors.has(name)
-      and placement.vectors[name].cpu is none
-      and greedy.is_well_placed(placement, name)
+    topology.vectors.has(name) and placement.vectors[name].cpu is none
   }
 
   claim every name, to in moves {
     every left, _ in unplaced {
-      topology.vectors[name].rate == 0 or topology.vectors[left].cpu != to
+      topology.vectors[name].rate == 0
+        or topology.vectors[left].rate == 0
+        or topology.vectors[left].cpu != to
     }
   }
 
@@ -88,10 +88,10 @@ proof fn no_move_is_to_a_closed_cpu(
   }
 
   prove every left, _ in unplaced {
-    if topology.vectors[left].cpu is some(id) and topology.is_usable(id) {
+    if topology.vectors[left].rate > 0
+        and topology.vectors[left].cpu is some(id)
+        and topology.is_usable(id) {
       placement.left_out[id].has(left)
     }
-  } by {
-    unplaced_was_overloaded(placement, left)
   }
 }

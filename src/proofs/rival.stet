@@ -78,7 +78,11 @@ pub proof fn contested_share_the_spare_room(topology: Topology, plan: Assignment
 // A vector's rate if it's at home on this CPU now, and otherwise 0.
 spec fn home_rate(topology: Topology, name: Str, id: CpuId) -> Int {
   vector = topology.vectors.get(name) else return 0
-  if vector.cpu == id and topology.cpus.get(id)?.node == vector.home { vector.rate } else { 0 }
+  if topology.cpus.get(id) is some(cpu) and vector.belongs_on(id, cpu.node) {
+    vector.rate
+  } else {
+    0
+  }
 }
 
 pub proof fn ideal_is_best(topology: Topology, plan: Assignment) {
