@@ -37,23 +37,20 @@ fn loads(topology: Topology, plan: Plan) -> Text {
   for id in topology.cpus.keys().sorted() {
     cpu = topology.cpus[id]
     before = load_on(topology.vectors, id)
-    var row: List<Text> = [
-      "{id}",
-      "{cpu.node}",
-      "{cpu.capacity}",
-      "{before}",
-      "{load_on(plan.vectors, id)}",
-    ]
+    after = load_on(plan.vectors, id)
+    var row: List<Text> = ["{id}", "{cpu.node}", "{cpu.capacity}", "{before}", "{after}"]
     unplaced_load = load_on(unplaced_vectors, id)
-    plus = if unplaced_load > 0 { ", plus {unplaced_load} unplaced" } else { "" }
+    var marks = List<Text>()
     if cpu.is_housekeeping {
-      row.push("housekeeping{plus}")
-    } else if unplaced_load > 0 {
-      row.push("still overloaded{plus}")
+      marks.push("housekeeping")
+    } else if after + unplaced_load > cpu.capacity {
+      marks.push("still overloaded")
     } else if before > cpu.capacity {
-      row.push("was overloaded")
+      marks.push("was overloaded")
     }
 
+    if unplaced_load > 0 { marks.push("plus {unplaced_load} unplaced") }
+    if not marks.is_empty() { row.push(marks.join(", ")) }
     rows.push(row)
   }
 
@@ -64,18 +61,21 @@ fn unplaced(topology: Topology, plan: Plan) -> Text {
   var rows: List<List<Text>> = [["vector", "rate", "home", "now on cpu", "reason"]]
   for name, reason in plan.unplaced {
     vector = topology.vectors[name]
-    rows.push([name, "{vector.rate}", "{vector.home}", cpu_text(vector.cpu), explain(reason)])
+    why = explain(reason, has_list: vector.limit is not none)
+    rows.push([name, "{vector.rate}", "{vector.home}", cpu_text(vector.cpu), why])
   }
 
   "Unplaced, and not counted in the loads after\n"
     + unicode.format_table(rows, [:left, :right, :right, :right])
 }
 
-fn explain(reason: Reason) -> Text {
+fn explain(reason: Reason, has_list: Bool) -> Text {
+  usable_cpu = if has_list { "usable CPU in its list" } else { "usable CPU" }
   match reason {
+    :no_usable_cpu if has_list => "no usable CPU is in its list"
     :no_usable_cpu => "there's no CPU outside housekeeping"
-    :too_large(capacity) => "too busy for any usable CPU (the largest capacity is {capacity})"
-    :no_room(room) => "no usable CPU has enough room left (the most is {room})"
+    :too_large(capacity) => "too busy for any {usable_cpu} (the largest capacity is {capacity})"
+    :no_room(room) => "no {usable_cpu} has enough room left (the most is {room})"
   }
 }
 

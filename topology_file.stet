@@ -1,7 +1,8 @@
 // Reads a topology file. README.md describes the format.
 pub module
 
-import ./topology { Cpu, CpuId, Distance, NodeId, Topology, TopologyError, Vector }
+import ./cpu_list { CpuList, CpuRange }
+import ./topology { Cpu, CpuId, Distance, Limit, NodeId, Topology, TopologyError, Vector }
 
 pub type FileError = no_nodes | bad_line(line_number: Int, LineError)
 
@@ -9,6 +10,9 @@ pub type LineError =
   | unknown_keyword(Text)
   | wrong_form(Keyword)
   | bad_number(word: Text, largest: Int)
+  | bad_limit
+  | bad_list(Text)
+  | backwards_range(Text)
   | repeated_node(NodeId)
   | inconsistent(TopologyError)
 
@@ -35,6 +39,9 @@ LineError is Shown {
       :wrong_form(keyword) => "expected `{keyword.form}`"
       :bad_number(word, largest) =>
         "expected a whole number from 0 to {largest}, but found `{word}`"
+      :bad_limit => "expected one limit at the end of the line, which is `only LIST`"
+      :bad_list(word) => "expected a list of CPUs such as `2-5,8`, but found `{word}`"
+      :backwards_range(range) => "the range `{range}` is backwards"
       :repeated_node(node) => "node {node} is listed twice"
       :inconsistent(error) => "{error}"
     }
@@ -85,17 +92,47 @@ fn Entries.read_line(edit self, line_number: Int, words: [Str]) {
     ["housekeeping", ..] => for id in words[1..] {
       @housekeeping.push((line_number, read_number(id)))
     }
-    ["vector", name, "rate", rate, "home", home, "cpu", cpu] => {
+    ["vector", name, "rate", rate, "home", home, "cpu", cpu, ..] => {
+      limit = read_limit(words[8..])
       vector = Vector {
         rate: read_number(rate),
         home: read_number(home),
         cpu: if cpu == "none" { none } else { read_number(cpu) },
+        limit,
       }
 
       @vectors.push((line_number, name, vector))
     }
     else => fail LineError.wrong_form(keyword)
   }
+}
+
+// Reads the words that follow a vector's CPU.
+fn read_limit(words: [Str]) -> Limit? {
+  match words {
+    [] => none
+    ["only", list] => :only(read_list(list))
+    ["only", ..] => fail LineError.bad_limit
+    else => fail LineError.wrong_form(:vector)
+  }
+}
+
+fn read_list(word: Str) -> CpuList {
+  var ranges = List<CpuRange>()
+  for range in word.split(',') {
+    (low, after_dash) = range.cut('-')
+    high = after_dash else low
+    if not is_digits(low) or not is_digits(high) { fail LineError.bad_list(word) }
+    (first, last) = (read_number(low), read_number(high))
+    if first > last { fail LineError.backwards_range(range) }
+    ranges.push(CpuRange { first, last })
+  }
+
+  CpuList.new(ranges)
+}
+
+fn is_digits(text: Str) -> Bool {
+  not text.is_empty() and text.bytes.all(byte => byte.is_digit())
 }
 
 type Natural = Int where it >= 0

@@ -51,6 +51,27 @@ test "a number has to be whole and in range" {
     == "line 3: expected a whole number from 0 to 4294967295, but found `4294967296`"
 }
 
+test "a list is read in any order, and may name CPUs that the file doesn't have" {
+  topology = parse(whole_file + "\nvector a rate 1 home 0 cpu 0 only 8,2-5,4-4,90-9000 # a comment")
+  allowed = List.filled_by(92, id => id).filter(id => topology.vectors["a"].allows(id))
+  expect allowed == [2, 3, 4, 5, 8, 90, 91]
+}
+
+test "a malformed list is refused" {
+  list = each("2,", ",2", "2,,3", "2-", "-2", "1-2-3", "two", "+2", "2#")
+  expect error_for("vector a rate 1 home 0 cpu 0 only {list}")
+    == "line 3: expected a list of CPUs such as `2-5,8`, but found `{list}`"
+}
+
+test "a backwards range, a number that's too large and a misplaced word are refused" {
+  vector = "vector a rate 1 home 0 cpu 0"
+  expect error_for("{vector} only 1,3-2") == "line 3: the range `3-2` is backwards"
+  expect error_for("{vector} only 0-9223372036854775808").contains("from 0 to 9223372036854775807")
+  expect error_for("{vector} {each("only", "only 2 3", "only 2 only 3")}")
+    == "line 3: expected one limit at the end of the line, which is `only LIST`"
+  expect error_for("{vector} 2") == "line 3: expected `vector NAME rate RATE home NODE cpu CPU`"
+}
+
 test "a line that contradicts the others is named" {
   expect error_for("node 0 distances 10") == "line 3: node 0 is listed twice"
   expect error_for("node 1 distances 20 10")
@@ -68,7 +89,7 @@ test "an empty file is refused, since whatever wrote it has probably failed" {
 }
 
 test "a damaged file is read or refused, and never panics" (position: u16, new_byte: u8?) {
-  var bytes = copy whole_file.bytes
+  var bytes = concat([whole_file, each("", "\nvector a rate 1 home 0 cpu 0 only 0-12,3")])
   index = Int(position) % bytes.size
   if new_byte is some(byte) { bytes[index] = byte } else { bytes.truncate(index) }
   _ = parse(bytes.utf8_lossy()) catch _ { return }

@@ -23,14 +23,23 @@ pub fn file_for(world: World, seed: u64) -> Text {
   for at, vector in world.vectors {
     position += rng.below(min(3, lines.size - position + 1))
     home = world.node_numbers[vector.home]
+    cpu = cpu_word(world, vector.cpu)
     lines.insert(
       position,
-      "vector {world.name(at)} rate {vector.rate} home {home} cpu {cpu_word(world, vector.cpu)}",
+      "vector {world.name(at)} rate {vector.rate} home {home} cpu {cpu}{limit_words(world, at)}",
     )
     position += 1
   }
 
   lines.join("\n")
+}
+
+fn limit_words(world: World, at: Int) -> Text {
+  ranges = world.lists.get(at) else return ""
+  " only "
+    + ranges
+      .map(((first, last)) => if first == last { "{first}" } else { "{first}-{last}" })
+      .join(",")
 }
 
 // The lines of a printed plan, with one space between columns.
@@ -67,7 +76,7 @@ pub fn lines_for(world: World, assignment: [Int?]) -> List<Text> {
       if vector.cpu is some(from) { gain += vector.rate * row[world.cpus[from].node] }
       gain -= vector.rate * row[world.cpus[to].node]
     } else {
-      unplaced.push("{start} {reason(world, assignment, vector.rate)}")
+      unplaced.push("{start} {reason(world, assignment, at)}")
     }
   }
 
@@ -86,8 +95,12 @@ pub fn lines_for(world: World, assignment: [Int?]) -> List<Text> {
     left = world.load(left_firing, at)
     note = if left > 0 and cpu.is_housekeeping {
       " housekeeping, plus {left} unplaced"
-    } else if left > 0 {
+    } else if left > 0 and world.load(assignment, at) + left > cpu.capacity {
       " still overloaded, plus {left} unplaced"
+    } else if left > 0 and before > cpu.capacity {
+      " was overloaded, plus {left} unplaced"
+    } else if left > 0 {
+      " plus {left} unplaced"
     } else if cpu.is_housekeeping {
       " housekeeping"
     } else if before > cpu.capacity {
@@ -121,10 +134,11 @@ pub fn lines_for(world: World, assignment: [Int?]) -> List<Text> {
   lines
 }
 
-fn reason(world: World, assignment: [Int?], rate: Int) -> Text {
+fn reason(world: World, assignment: [Int?], unplaced: Int) -> Text {
+  rate = world.vectors[unplaced].rate
   var largest = -1, most_room = -1
   for at, cpu in world.cpus {
-    if cpu.is_housekeeping { continue }
+    if not world.may_use(unplaced, at) { continue }
     largest = max(largest, cpu.capacity)
     room = if world.has_unplaced_on(assignment, at) {
       0
@@ -133,6 +147,15 @@ fn reason(world: World, assignment: [Int?], rate: Int) -> Text {
     }
 
     most_room = max(most_room, room)
+  }
+
+  if world.lists.has(unplaced) {
+    if largest < 0 { return "no usable CPU is in its list" }
+    if rate > largest {
+      return "too busy for any usable CPU in its list (the largest capacity is {largest})"
+    }
+
+    return "no usable CPU in its list has enough room left (the most is {most_room})"
   }
 
   if largest < 0 { return "there's no CPU outside housekeeping" }

@@ -318,6 +318,48 @@ test "an unplaced vector that's on no CPU affects none" with scenarios {
   )
 }
 
+const four_cpus = """
+  node 0 distances 10 21
+  node 1 distances 21 10
+  cpu 0 node 0 capacity 100000
+  cpu 1 node 0 capacity 100000
+  cpu 2 node 1 capacity 100000
+  cpu 3 node 1 capacity 100000
+  housekeeping 0
+
+  """
+
+test "a list of one CPU doesn't unsettle that CPU's home vector" with scenarios {
+  vectors = """
+    vector nvme0q1 rate 60000 home 1 cpu 1 only 1
+    vector eth0-rx rate 50000 home 0 cpu 1 only 1,3
+    vector eth1-rx rate 30000 home 1 cpu 2
+    """
+  expect_plan(
+    four_cpus + vectors,
+    [
+      "No changes",
+      "nvme0q1 60000 1 1 no usable CPU in its list has enough room left (the most is 0)",
+      "1 0 100000 110000 50000 still overloaded, plus 60000 unplaced",
+      "Rate times distance: 800000 before, 800000 after",
+      best,
+    ],
+    exit_code: 1,
+  )
+}
+
+test "a CPU that's relieved, but still has an unplaced vector, says both" with scenarios {
+  vectors = """
+    vector stuck rate 60000 home 0 cpu 1 only 9
+    vector eth1-rx rate 50000 home 1 cpu 1 only 1,3
+    """
+  expect_plan(
+    four_cpus + vectors,
+    ["eth1-rx 50000 1 1 3 21 -> 10", "1 0 100000 110000 0 was overloaded, plus 60000 unplaced"],
+    exit_code: 1,
+  )
+}
+
 // Runs the command on a world's file, and expects that following its plan keeps the rules, and that
 // every line and the exit code agree with that. Returns the assignment and the last line.
 fn follow_command(world: World, seed: u64, args: Str) -> (List<Int?>, Text) {
@@ -337,7 +379,7 @@ fn follow_command(world: World, seed: u64, args: Str) -> (List<Int?>, Text) {
 
 test "the printed plan for a small file is the best one, or says that it may not be" (seed: u64)
     with scenarios {
-  world = random_world(seed, 4, 6)
+  world = random_world(seed, 4, 6, has_limits: each(false, true))
   best_rank = world.best_rank()
   with_tool(() => {
     (assignment, verdict) = follow_command(world, seed, "")
@@ -349,7 +391,8 @@ test "the printed plan for a small file is the best one, or says that it may not
 }
 
 test "the printed plan and the exit code agree with a larger file" (seed: u64) with scenarios {
+  world = random_world(seed, 16, 40, has_limits: each(false, true))
   with_tool(() => {
-    _ = follow_command(random_world(seed, 16, 40), seed, each("--effort 0", "--effort 1"))
+    _ = follow_command(world, seed, each("--effort 0", "--effort 1"))
   })
 }
