@@ -26,7 +26,13 @@ pub data Plan {
 
 // Why a vector is unplaced. Only the CPUs that are usable for it count in these, and one that a
 // busy unplaced vector is still on has no room.
-pub type Reason = no_usable_cpu | too_large(largest_capacity: Rate) | no_room(most_room: Rate)
+pub type Reason =
+  | no_usable_cpu
+  | too_large(largest_capacity: Rate)
+  | no_room(most_room: Rate)
+  // A fixed vector always has one of these two.
+  | fixed_on_housekeeping
+  | fixed_overload
 
 // The limit on each stage of the search, in millions of steps. With 0, the plan is a greedy one.
 pub type Effort = u32
@@ -76,6 +82,19 @@ pub fn make_plan(topology: Topology, effort: Effort = default_effort) -> Plan {
   // No vector is assigned to a CPU outside its list.
   claim every name, vector in topology.vectors {
     if vector.limit is some(:only(list)) and result.vectors[name].cpu is some(id) { list.has(id) }
+  }
+
+  // A fixed vector is never moved.
+  claim every name, _ in result.moves { not topology.vectors[name].is_fixed() }
+
+  // Fixed vectors that fit their usable CPU together are never unplaced.
+  claim every name, vector in topology.vectors {
+    if vector.is_fixed()
+        and vector.cpu is some(id)
+        and topology.is_usable(id)
+        and topology.fixed_load(id) <= topology.cpus[id].capacity {
+      not result.unplaced.has(name)
+    }
   }
 
   // A CPU that a busy unplaced vector is still on takes no new busy vector.
@@ -278,7 +297,12 @@ spec fn is_true(
   vectors: Map<Text, Vector>,
   vector: Vector,
 ) -> Bool {
-  match reason {
+  vector.is_fixed() == (reason is :fixed_on_housekeeping | :fixed_overload) and match reason {
+    :fixed_on_housekeeping =>
+      vector.cpu is some(id) and topology.cpus.get(id) is some(cpu) and cpu.is_housekeeping
+    :fixed_overload => vector.cpu is some(id)
+      and topology.is_usable(id)
+      and topology.fixed_load(id) > topology.cpus[id].capacity
     :no_usable_cpu => every id, _ in topology.cpus { not topology.is_usable_for(vector, id) }
     :too_large(largest) => vector.rate > largest
       and (every id, cpu in topology.cpus {
@@ -340,7 +364,14 @@ fn list_unplaced(placement: Placement) -> Map<Text, Reason> {
 
 fn reason_for(placement: Placement, vector: Vector) -> Reason {
   require not placement.is_draft()
+  proved require not placement.topology.is_settled(vector)
+  proved require not vector.is_fixed()
+    or (vector.cpu is some(id) and placement.topology.cpus.has(id))
   claim is_true(result, placement.topology, placement.vectors, vector)
+
+  if vector.is_fixed() and vector.cpu is some(id) {
+    return if placement.room.has(id) { :fixed_overload } else { :fixed_on_housekeeping }
+  }
 
   cpus = placement.topology.cpus
   usable = placement.room.keys().filter(id => vector.allows(id))

@@ -76,6 +76,8 @@ fn explain(reason: Reason, has_list: Bool) -> Text {
     :no_usable_cpu => "there's no CPU outside housekeeping"
     :too_large(capacity) => "too busy for any {usable_cpu} (the largest capacity is {capacity})"
     :no_room(room) => "no {usable_cpu} has enough room left (the most is {room})"
+    :fixed_on_housekeeping => "fixed on a housekeeping CPU"
+    :fixed_overload => "fixed on a CPU that its fixed vectors overload"
   }
 }
 

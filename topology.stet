@@ -16,8 +16,9 @@ pub type Distance = u32
 
 pub data Cpu { node: NodeId, capacity: Rate, is_housekeeping: Bool = false }
 
-// Where a vector may go. A list may have CPUs that the topology doesn't.
-pub type Limit = only(CpuList)
+// Where a vector may go. A fixed vector's list is just its current CPU. Any other list may have
+// CPUs that the topology doesn't.
+pub type Limit = fixed | only(CpuList)
 
 // `cpu` is none for a vector that isn't on any CPU.
 pub data Vector { rate: Rate, home: NodeId, cpu: CpuId? = none, limit: Limit? = none }
@@ -26,13 +27,16 @@ pub data Vector { rate: Rate, home: NodeId, cpu: CpuId? = none, limit: Limit? = 
 pub fn Vector.allows(self, id: CpuId) -> Bool {
   limit = @limit else return true
   match limit {
+    :fixed => @cpu == id
     :only(list) => list.has(id)
   }
 }
 
-// Whether a vector is one of the home vectors of a CPU, which is on this node.
+pub fn Vector.is_fixed(self) -> Bool { @limit is some(:fixed) }
+
+// Whether a vector is one of the fixed or home vectors of a CPU, which is on this node.
 pub fn Vector.belongs_on(self, id: CpuId, node: NodeId) -> Bool {
-  @cpu == id and @home == node and @allows(id)
+  @cpu == id and (@is_fixed() or (@home == node and @allows(id)))
 }
 
 pub type TopologyError =
@@ -41,6 +45,7 @@ pub type TopologyError =
   | unknown_cpu(CpuId)
   | repeated_cpu(CpuId)
   | repeated_vector(Text)
+  | fixed_without_cpu(Text)
 
 TopologyError is Shown {
   fn text(self) -> Text {
@@ -51,6 +56,7 @@ TopologyError is Shown {
       :unknown_cpu(cpu) => "there's no CPU {cpu}"
       :repeated_cpu(cpu) => "CPU {cpu} is listed twice"
       :repeated_vector(name) => "vector {name} is listed twice"
+      :fixed_without_cpu(name) => "vector {name} is fixed, but has no CPU"
     }
   }
 }
@@ -75,6 +81,7 @@ pub type Topology {
   claim every _, vector in @vectors {
     if vector.cpu is some(id) { @cpus.has(id) }
   }
+  claim every _, vector in @vectors { vector.cpu is not none or not vector.is_fixed() }
 
 // Makes a topology with no CPUs or vectors. Each node's row has its distance to every node, in
 // rising order of their numbers, as Linux reports them.
@@ -138,7 +145,8 @@ pub fn Topology.add_vector(edit self, name: Str, vector: Vector) fails TopologyE
   claim fails
     == ((old @vectors).has(name)
       or not @nodes.has(vector.home)
-      or (vector.cpu is some(id) and not @cpus.has(id)))
+      or (vector.cpu is some(id) and not @cpus.has(id))
+      or (vector.cpu is none and vector.is_fixed()))
   claim if fails {
     identical(self, old self)
   } else {
@@ -151,6 +159,7 @@ pub fn Topology.add_vector(edit self, name: Str, vector: Vector) fails TopologyE
   if @vectors.has(name) { fail TopologyError.repeated_vector(name) }
   if not @nodes.has(vector.home) { fail TopologyError.unknown_node(vector.home) }
   if vector.cpu is some(id) and not @cpus.has(id) { fail TopologyError.unknown_cpu(id) }
+  if vector.cpu is none and vector.is_fixed() { fail TopologyError.fixed_without_cpu(name) }
   @vectors[name] = vector
 }
 
@@ -187,7 +196,7 @@ pub fn load_on(vectors: Map<Text, Vector>, id: CpuId) -> i128 {
   maps.sum(vectors, vector => if vector.cpu == id { vector.rate } else { 0 })
 }
 
-// The part of a CPU's current load that comes from the vectors that belong on it.
+// The part of a CPU's current load that comes from its home vectors and its fixed ones.
 pub fn Topology.home_load(self, id: CpuId) -> i128 {
   require @cpus.has(id)
   claim 0 <= result <= load_on(@vectors, id)
@@ -199,13 +208,36 @@ pub fn Topology.home_load(self, id: CpuId) -> i128 {
   maps.sum(@vectors, vector => if vector.belongs_on(id, node) { vector.rate } else { 0 })
 }
 
-// Whether the vectors that are at home on a CPU fit there together. Vectors from other nodes don't
-// count against them, since those can be moved instead.
+// The part that comes from just its fixed vectors.
+pub fn Topology.fixed_load(self, id: CpuId) -> i128 {
+  require @cpus.has(id)
+  claim 0 <= result <= @home_load(id)
+  claim result == @vectors.values()
+    .filter(vector => vector.cpu == id and vector.is_fixed())
+    .sum(vector => vector.rate)
+
+  maps.sum(@vectors, vector => if vector.cpu == id and vector.is_fixed() { vector.rate } else { 0 })
+}
+
+pub spec fn Topology.keeps_fixed_vectors(self, id: CpuId) -> Bool {
+  @is_usable(id) and @fixed_load(id) <= @cpus[id].capacity
+}
+
+// Whether the vectors that are at home on a CPU fit there together with its fixed ones. The others
+// don't count against them, since those can be moved instead.
 pub spec fn Topology.keeps_home_vectors(self, id: CpuId) -> Bool {
   @is_usable(id) and @home_load(id) <= @cpus[id].capacity
 }
 
-// Whether a vector is already within capacity on a CPU at its home node, and so has to stay there.
+// Whether a vector has to stay where it is, since it's fixed or at home there, and within capacity.
 pub spec fn Topology.is_settled(self, vector: Vector) -> Bool {
-  vector.cpu is some(id) and @keeps_home_vectors(id) and vector.belongs_on(id, @cpus[id].node)
+  id = vector.cpu else return false
+  if vector.is_fixed() { return @keeps_fixed_vectors(id) }
+  @keeps_home_vectors(id) and vector.belongs_on(id, @cpus[id].node)
+}
+
+// The load of a CPU's settled vectors.
+pub spec fn Topology.settled_load(self, id: CpuId) -> Int {
+  if @keeps_home_vectors(id) { return @home_load(id) }
+  if @keeps_fixed_vectors(id) { @fixed_load(id) } else { 0 }
 }

@@ -48,3 +48,23 @@ test "a load counts the vectors on that CPU, and can't overflow" {
   expect load_on(topology.vectors, 0) == 35 and topology.home_load(0) == 30
   expect load_on(topology.vectors, 4) == 2 * i128(Int.max_value()) and topology.home_load(4) == 0
 }
+
+test "a fixed vector needs a CPU" {
+  var topology = two_nodes()
+  expect topology.add_vector("a", Vector {
+    rate: 1,
+    home: 0,
+    limit: :fixed,
+  }) fails :fixed_without_cpu("a")
+
+  expect topology == two_nodes()
+}
+
+test "a home load counts each fixed vector once, and none that's outside its list" {
+  var topology = two_nodes()
+  topology.add_vector("home", Vector { rate: 1, home: 0, cpu: 0 })
+  topology.add_vector("fixed at home", Vector { rate: 2, home: 0, cpu: 0, limit: :fixed })
+  topology.add_vector("fixed visitor", Vector { rate: 4, home: 8, cpu: 0, limit: :fixed })
+  topology.add_vector("outside", Vector { rate: 8, home: 0, cpu: 0, limit: :only(CpuList.new([])) })
+  expect topology.home_load(0) == 7 and topology.fixed_load(0) == 6
+}

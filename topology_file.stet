@@ -39,7 +39,7 @@ LineError is Shown {
       :wrong_form(keyword) => "expected `{keyword.form}`"
       :bad_number(word, largest) =>
         "expected a whole number from 0 to {largest}, but found `{word}`"
-      :bad_limit => "expected one limit at the end of the line, which is `only LIST`"
+      :bad_limit => "expected one limit at the end of the line, which is `fixed` or `only LIST`"
       :bad_list(word) => "expected a list of CPUs such as `2-5,8`, but found `{word}`"
       :backwards_range(range) => "the range `{range}` is backwards"
       :repeated_node(node) => "node {node} is listed twice"
@@ -112,7 +112,8 @@ fn read_limit(words: [Str]) -> Limit? {
   match words {
     [] => none
     ["only", list] => :only(read_list(list))
-    ["only", ..] => fail LineError.bad_limit
+    ["fixed"] => :fixed
+    ["only", ..] | ["fixed", ..] => fail LineError.bad_limit
     else => fail LineError.wrong_form(:vector)
   }
 }

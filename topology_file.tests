@@ -67,8 +67,9 @@ test "a backwards range, a number that's too large and a misplaced word are refu
   vector = "vector a rate 1 home 0 cpu 0"
   expect error_for("{vector} only 1,3-2") == "line 3: the range `3-2` is backwards"
   expect error_for("{vector} only 0-9223372036854775808").contains("from 0 to 9223372036854775807")
-  expect error_for("{vector} {each("only", "only 2 3", "only 2 only 3")}")
-    == "line 3: expected one limit at the end of the line, which is `only LIST`"
+  expect error_for(
+    "{vector} {each("only", "only 2 3", "only 2 only 3", "only 2 fixed", "fixed fixed")}"
+  ) == "line 3: expected one limit at the end of the line, which is `fixed` or `only LIST`"
   expect error_for("{vector} 2") == "line 3: expected `vector NAME rate RATE home NODE cpu CPU`"
 }
 
@@ -78,6 +79,8 @@ test "a line that contradicts the others is named" {
     == "line 1: node 0 needs 2 distances, one for each node"
   expect error_for("cpu 0 node 0 capacity 5") == "line 3: CPU 0 is listed twice"
   expect error_for("cpu 1 node 1 capacity 5") == "line 3: there's no node 1"
+  expect error_for("vector a rate 1 home 0 cpu none fixed")
+    == "line 3: vector a is fixed, but has no CPU"
   expect error_for("housekeeping 0 1") == "line 3: there's no CPU 1"
   expect error_for("vector a rate 1 home 0 cpu 1") == "line 3: there's no CPU 1"
   expect error_for("vector a rate 1 home 0 cpu 0\nvector a rate 1 home 0 cpu 0")

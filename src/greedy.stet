@@ -118,7 +118,12 @@ pub fn tightest_cpu(placement: Placement, name: Str, avoids_moves: Bool = true) 
   }
 
   vector = placement.topology.vectors[name]
-  scored = Vector { ..vector, cpu: if avoids_moves { vector.cpu } else { none } }
+  scored = Vector {
+    rate: vector.rate,
+    home: vector.home,
+    cpu: if avoids_moves { vector.cpu } else { none },
+  }
+
   var best: CpuId? = none, best_rank = (Score {}, 0)
   for id, room in placement.room {
     invariant if best is some(chosen) {

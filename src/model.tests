@@ -56,7 +56,7 @@ test "a plan is never worse than a current placement that overloads no CPU" (see
     rate = world.vectors[at].rate
     cpu = rng.choice(world.usable_cpus(at).filter(id => rate <= room[id]))
     world.vectors[at].cpu = cpu
-    if cpu is some(id) { room[id] -= rate }
+    if cpu is some(id) { room[id] -= rate } else { world.fixed.swap_remove(at) }
   }
 
   current: List<Int?> = world.vectors.map(vector => vector.cpu)

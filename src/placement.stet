@@ -7,14 +7,22 @@ import ./rival { arrives_on, is_closed_in, is_left_on, is_safe, load_of, spare_r
 import ./score { Score }
 import ../topology { CpuId, Rate, Topology, Vector, load_on }
 
+// Which of a CPU's vectors are settled.
+type Settled = home_and_fixed | just_fixed
+
+spec fn settled_on(topology: Topology, id: CpuId) -> Settled? {
+  if topology.keeps_home_vectors(id) { return :home_and_fixed }
+  if topology.keeps_fixed_vectors(id) { :just_fixed } else { none }
+}
+
 pub type Placement {
   pub readonly topology: Topology,
   // The topology's vectors, each with its new CPU.
   pub readonly vectors: Map<Text, Vector>,
   // The capacity that's left on each usable CPU.
   pub readonly room: Map<CpuId, Rate>,
-  // The CPUs whose own node's vectors are settled.
-  settled_cpus: Set<CpuId>,
+  // This has each usable CPU, unless its fixed vectors overload it.
+  settled: Map<CpuId, Settled>,
   pub readonly lifted: Set<Text>,
   // For each usable CPU, the busy vectors that have come to it from elsewhere, and its own busy
   // ones that are left out.
@@ -41,7 +49,7 @@ pub type Placement {
     if @vectors[name].cpu is some(id) { vector.allows(id) }
   }
   // A settled vector is where it started.
-  claim every id: CpuId { @settled_cpus.has(id) == @topology.keeps_home_vectors(id) }
+  claim every id: CpuId { @settled.get(id) == settled_on(@topology, id) }
   claim every name, vector in @topology.vectors {
     if @topology.is_settled(vector) { @vectors[name].cpu == vector.cpu }
   }
@@ -67,48 +75,56 @@ pub fn Placement.new(topology: Topology) -> Placement {
     room == spare_room(topology, id) and not result.is_closed(id)
   }
 
-  var room = Map<CpuId, Rate>(), settled_cpus = Set<CpuId>()
+  var room = Map<CpuId, Rate>(), settled = Map<CpuId, Settled>()
   for id, cpu in topology.cpus {
     invariant every other: CpuId {
       room.has(other) == (topology.is_usable(other) and not _rest.has(other))
     }
 
     invariant every other: CpuId {
-      settled_cpus.has(other) == (room.has(other) and topology.keeps_home_vectors(other))
+      settled.get(other) == if room.has(other) { settled_on(topology, other) } else { none }
     }
 
-    invariant every other, left in room {
-      left + (if settled_cpus.has(other) { topology.home_load(other) } else { 0 })
-        == topology.cpus[other].capacity
-    }
+    invariant every other, left in room { left == spare_room(topology, other) }
 
     if cpu.is_housekeeping { continue }
-    home_load = topology.home_load(id)
-    if home_load <= cpu.capacity {
-      settled_cpus.add(id)
-      room[id] = cpu.capacity - Int(home_load)
-    } else {
-      room[id] = cpu.capacity
+    room[id] = cpu.capacity
+    if settled_load(topology, id) is some((which, load)) {
+      settled[id] = which
+      room[id] -= load
     }
   }
 
-  vectors = settled_only(topology, settled_cpus)
+  vectors = settled_only(topology, settled)
   lifted = Set.of(vectors.keys().filter(name => vectors[name].cpu is none))
   prove every name, vector in vectors { lifted.has(name) == (vector.cpu is none) }
   nobody = Map.of(room.keys(), id => (id, Set<Text>()))
-  Placement { topology, vectors, room, settled_cpus, lifted, arrivals: nobody, left_out: nobody }
+  Placement { topology, vectors, room, settled, lifted, arrivals: nobody, left_out: nobody }
 }
 
-// The topology's vectors, with each taken off its CPU unless it's at home on one of `settled_cpus`.
-fn settled_only(topology: Topology, settled_cpus: Set<CpuId>) -> Map<Text, Vector> {
+// Which of a usable CPU's vectors are settled, if any, and their load.
+fn settled_load(topology: Topology, id: CpuId) -> (Settled, Rate)? {
+  capacity = topology.cpus[id].capacity
+  home_load = topology.home_load(id)
+  if home_load <= capacity { return (:home_and_fixed, Rate(home_load)) }
+  fixed_load = topology.fixed_load(id)
+  if fixed_load <= capacity { (:just_fixed, Rate(fixed_load)) } else { none }
+}
+
+// The topology's vectors, with each taken off its CPU unless `settled` has it stay.
+fn settled_only(topology: Topology, settled: Map<CpuId, Settled>) -> Map<Text, Vector> {
   claim result.keys() == topology.vectors.keys()
   claim every name, _ in result { topology.vectors.has(name) }
   claim every name, vector in topology.vectors {
-    result.has(name) and result[name] == starting_place(topology, settled_cpus, vector)
+    result.has(name) and result[name] == starting_place(topology, settled, vector)
   }
 
   claim every id, _ in topology.cpus {
-    load_on(result, id) == if settled_cpus.has(id) { topology.home_load(id) } else { 0 }
+    load_on(result, id) == match settled.get(id) {
+      some(:home_and_fixed) => topology.home_load(id)
+      some(:just_fixed) => topology.fixed_load(id)
+      none => 0
+    }
   }
 
   var vectors = Map<Text, Vector>()
@@ -119,48 +135,47 @@ fn settled_only(topology: Topology, settled_cpus: Set<CpuId>) -> Map<Text, Vecto
     invariant every i in at..entries.size { not vectors.has(entries[i].key) }
     invariant every i in 0..at {
       vectors.has(entries[i].key)
-        and vectors[entries[i].key] == starting_place(topology, settled_cpus, entries[i].value)
+        and vectors[entries[i].key] == starting_place(topology, settled, entries[i].value)
     }
 
     invariant every id, cpu in topology.cpus {
-      load_on(vectors, id)
-        == if settled_cpus.has(id) {
-          entries[..at].sum(done => if done.value.belongs_on(id, cpu.node) {
-            done.value.rate
-          } else {
-            0
-          })
+      load_on(vectors, id) == match settled.get(id) {
+        some(:home_and_fixed) => entries[..at].sum(done => if done.value.belongs_on(id, cpu.node) {
+          done.value.rate
         } else {
           0
-        }
+        })
+        some(:just_fixed) => entries[..at].sum(
+          done => if done.value.cpu == id and done.value.is_fixed() { done.value.rate } else { 0 }
+        )
+        none => 0
+      }
     }
 
-    vectors[entry.key] = starting_place(topology, settled_cpus, entry.value)
+    vectors[entry.key] = starting_place(topology, settled, entry.value)
   }
 
   vectors
 }
 
-fn starting_place(topology: Topology, settled_cpus: Set<CpuId>, vector: Vector) -> Vector {
-  if is_at_settled_home(topology, settled_cpus, vector) {
-    vector
-  } else {
-    Vector { ..vector, cpu: none }
-  }
+fn starting_place(topology: Topology, settled: Map<CpuId, Settled>, vector: Vector) -> Vector {
+  if stays(topology, settled, vector) { vector } else { Vector { ..vector, cpu: none } }
 }
 
-fn is_at_settled_home(topology: Topology, settled_cpus: Set<CpuId>, vector: Vector) -> Bool {
-  vector.cpu is some(id)
-    and settled_cpus.has(id)
-    and topology.cpus.get(id) is some(cpu)
-    and vector.belongs_on(id, cpu.node)
+fn stays(topology: Topology, settled: Map<CpuId, Settled>, vector: Vector) -> Bool {
+  id = vector.cpu else return false
+  which = settled.get(id) else return false
+  match which {
+    :home_and_fixed => topology.cpus.get(id) is some(cpu) and vector.belongs_on(id, cpu.node)
+    :just_fixed => vector.is_fixed()
+  }
 }
 
 pub fn Placement.is_settled(self, name: Str) -> Bool {
   require @vectors.has(name)
   claim result == @topology.is_settled(@topology.vectors[name])
 
-  is_at_settled_home(@topology, @settled_cpus, @topology.vectors[name])
+  stays(@topology, @settled, @topology.vectors[name])
 }
 
 // The sum of these vectors' scores, where they are now.

@@ -35,6 +35,7 @@ pub fn file_for(world: World, seed: u64) -> Text {
 }
 
 fn limit_words(world: World, at: Int) -> Text {
+  if world.fixed.has(at) { return " fixed" }
   ranges = world.lists.get(at) else return ""
   " only "
     + ranges
@@ -147,6 +148,11 @@ fn reason(world: World, assignment: [Int?], unplaced: Int) -> Text {
     }
 
     most_room = max(most_room, room)
+  }
+
+  if world.fixed.has(unplaced) {
+    if largest < 0 { return "fixed on a housekeeping CPU" }
+    return "fixed on a CPU that its fixed vectors overload"
   }
 
   if world.lists.has(unplaced) {

@@ -131,7 +131,7 @@ pub spec fn contested(topology: Topology) -> [Text] {
 // The capacity that a CPU has beside its settled vectors.
 pub spec fn spare_room(topology: Topology, id: CpuId) -> Int {
   cpu = topology.cpus.get(id) else return 0
-  cpu.capacity - if topology.keeps_home_vectors(id) { topology.home_load(id) } else { 0 }
+  cpu.capacity - topology.settled_load(id)
 }
 
 // Whether a vector would do no better than `rank` even if only the settled ones were in its way.

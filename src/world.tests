@@ -15,6 +15,7 @@ pub data World {
   cpu_numbers: List<Int>,
   // The vectors that have a list, each with the first and last CPU number of its ranges.
   lists: Map<Int, List<(Int, Int)>> = Map(),
+  fixed: Set<Int> = Set(),
 }
 
 // The names aren't in sorted order.
@@ -60,6 +61,11 @@ pub fn World.with_limits(self, seed: u64) -> World {
   var world = copy self, rng = random.new(seed +% 1)
   for at in 0..@vectors.size {
     if rng.below(2) == 0 { continue }
+    if @vectors[at].cpu is not none and rng.below(3) == 0 {
+      world.fixed.add(at)
+      continue
+    }
+
     world.lists[at] = List.filled_by(1 + rng.below(3), _ => {
       first = @cpu_numbers[rng.below(@cpus.size)] + Int(rng.below(6) == 0)
       (first, [first, first, first + 1, first + 9, Int.max_value()][rng.below(5)])
@@ -72,6 +78,7 @@ pub fn World.with_limits(self, seed: u64) -> World {
 // Whether a CPU is usable for a vector.
 pub fn World.may_use(self, at: Int, id: Int) -> Bool {
   if @cpus[id].is_housekeeping { return false }
+  if @fixed.has(at) { return @vectors[at].cpu == id }
   ranges = @lists.get(at) else return true
   ranges.any(((first, last)) => first <= @cpu_numbers[id] <= last)
 }
@@ -82,13 +89,18 @@ pub fn World.usable_cpus(self, at: Int) -> List<Int> {
 
 pub fn World.is_settled(self, at: Int) -> Bool {
   id = @vectors[at].cpu else return false
-  if not @is_home_vector(at, id) { return false }
-  var home_load = 0
+  var fixed_load = 0, other_home_load = 0
   for other, vector in @vectors {
-    if @is_home_vector(other, id) { home_load += vector.rate }
+    if @fixed.has(other) and vector.cpu == id {
+      fixed_load += vector.rate
+    } else if @is_home_vector(other, id) {
+      other_home_load += vector.rate
+    }
   }
 
-  home_load <= @cpus[id].capacity
+  capacity = @cpus[id].capacity
+  (@fixed.has(at) and @may_use(at, id) and fixed_load <= capacity)
+    or (@is_home_vector(at, id) and fixed_load + other_home_load <= capacity)
 }
 
 fn World.is_home_vector(self, at: Int, id: Int) -> Bool {
@@ -96,6 +108,7 @@ fn World.is_home_vector(self, at: Int, id: Int) -> Bool {
 }
 
 fn World.limit(self, at: Int) -> Limit? {
+  if @fixed.has(at) { return :fixed }
   ranges = try @lists.get(at)
   :only(CpuList.new(ranges.map(((first, last)) => CpuRange { first, last })))
 }

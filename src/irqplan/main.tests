@@ -328,20 +328,67 @@ const four_cpus = """
   housekeeping 0
 
   """
+const three_vectors = """
+  vector nvme0q1 rate 60000 home 1 cpu 1 fixed
+  vector eth0-rx rate 50000 home 0 cpu 1 only 1,3
+  vector eth1-rx rate 30000 home 1 cpu 2
+
+  """
+const with_limits = four_cpus + three_vectors
+
+test "a home vector makes way for a fixed one, within its list, at any effort" with scenarios {
+  expect_plan(
+    with_limits,
+    [
+      "eth0-rx 50000 0 1 3 10 -> 21",
+      "1 0 100000 110000 60000 was overloaded",
+      "3 vectors: 1 moved, 0 unplaced",
+      "Rate times distance: 2060000 before, 2610000 after",
+      best,
+    ],
+    args: each("", "--effort 0"),
+  )
+}
 
 test "a list of one CPU doesn't unsettle that CPU's home vector" with scenarios {
-  vectors = """
-    vector nvme0q1 rate 60000 home 1 cpu 1 only 1
-    vector eth0-rx rate 50000 home 0 cpu 1 only 1,3
-    vector eth1-rx rate 30000 home 1 cpu 2
-    """
   expect_plan(
-    four_cpus + vectors,
+    with_limits.replace("fixed", "only 1"),
     [
       "No changes",
       "nvme0q1 60000 1 1 no usable CPU in its list has enough room left (the most is 0)",
       "1 0 100000 110000 50000 still overloaded, plus 60000 unplaced",
       "Rate times distance: 800000 before, 800000 after",
+      best,
+    ],
+    exit_code: 1,
+  )
+}
+
+test "a vector leaves a CPU that's outside its list, even at its home node" with scenarios {
+  expect_plan(
+    with_limits
+      .replace("rate 50000", "rate 40000")
+      .replace("home 1 cpu 2", "home 1 cpu 2 only 3-9223372036854775807,1,3"),
+    [
+      "eth1-rx 30000 1 2 3 10 -> 10",
+      "1 0 100000 100000 100000",
+      "3 vectors: 1 moved, 0 unplaced",
+      "Rate times distance: 1960000 before, 1960000 after",
+      best,
+    ],
+  )
+}
+
+test "a vector that can't leave a CPU outside its list closes it" with scenarios {
+  expect_plan(
+    with_limits.replace("only 1,3", "only 1-2").replace("home 1 cpu 2", "home 1 cpu 2 only 0,8-9"),
+    [
+      "No changes",
+      "eth1-rx 30000 1 2 no usable CPU is in its list",
+      "eth0-rx 50000 0 1 no usable CPU in its list has enough room left (the most is 0)",
+      "1 0 100000 110000 60000 still overloaded, plus 50000 unplaced",
+      "2 1 100000 30000 0 plus 30000 unplaced",
+      "Rate times distance: 1260000 before, 1260000 after",
       best,
     ],
     exit_code: 1,
@@ -358,6 +405,73 @@ test "a CPU that's relieved, but still has an unplaced vector, says both" with s
     ["eth1-rx 50000 1 1 3 21 -> 10", "1 0 100000 110000 0 was overloaded, plus 60000 unplaced"],
     exit_code: 1,
   )
+}
+
+test "fixed vectors are unplaced on a housekeeping CPU, or if they overload theirs" with scenarios {
+  added = """
+    vector nvme0q0 rate 5000 home 0 cpu 0 fixed
+    vector nvme1q1 rate 70000 home 0 cpu 1 fixed
+    """
+  expect_plan(
+    with_limits + added,
+    [
+      "eth0-rx 50000 0 1 3 10 -> 21",
+      "nvme0q1 60000 1 1 fixed on a CPU that its fixed vectors overload",
+      "nvme0q0 5000 0 0 fixed on a housekeeping CPU",
+      "0 0 100000 5000 0 housekeeping, plus 5000 unplaced",
+      "1 0 100000 180000 70000 still overloaded, plus 60000 unplaced",
+      "5 vectors: 1 moved, 2 unplaced",
+      "Rate times distance: 1500000 before, 2050000 after",
+      best,
+    ],
+    exit_code: 1,
+  )
+}
+
+test "idle vectors keep to their lists, and one that's unplaced closes nothing" with scenarios {
+  added = """
+    cpu 4 node 0 capacity 200000
+    vector a rate 0 home 0 cpu 1 only 0,3
+    vector b rate 0 home 0 cpu 3 only 1,3
+    vector c rate 0 home 0 cpu 3 only 0
+    vector d rate 150000 home 0 cpu none only 1-2
+    """
+  expect_plan(
+    with_limits + added,
+    [
+      "eth0-rx 50000 0 1 3 10 -> 21",
+      "a 0 0 1 3 10 -> 21",
+      "0 0 100000 0 0 housekeeping",
+      "1 0 100000 110000 60000 was overloaded",
+      "2 1 100000 30000 30000",
+      "3 1 100000 0 50000",
+      "4 0 200000 0 0",
+      "c 0 0 3 no usable CPU is in its list",
+      "d 150000 0 none too busy for any usable CPU in its list (the largest capacity is 100000)",
+      "7 vectors: 2 moved, 2 unplaced",
+      "Rate times distance: 2060000 before, 2610000 after",
+      best,
+    ],
+    exit_code: 1,
+  )
+}
+
+test "a bad limit gets no plan, and its line is named" with scenarios {
+  ending = each(
+    "cpu 2 only",
+    "cpu 2 only 3-2",
+    "cpu 2 only 2,",
+    "cpu 2 only 2-",
+    "cpu 2 only 2 3",
+    "cpu 2 only two",
+    "cpu 2 fixed only 2",
+    "cpu none fixed",
+  )
+  with_tool(() => {
+    outcome = run_command("", input: with_limits.replace("home 1 cpu 2", "home 1 {ending}"))
+    expect outcome.exit_code == 2 and outcome.stdout == ""
+    expect outcome.stderr.starts_with("irqplan: line 10: ")
+  })
 }
 
 // Runs the command on a world's file, and expects that following its plan keeps the rules, and that
