@@ -16,8 +16,9 @@ pub fn keep_current(edit placement: Placement) {
   }
 }
 
-// Packs the lifted vectors tightly, busiest first, each on the nearest CPU that it fills best. If
-// there's more load than room, the busiest stay lifted, so that as many as possible can be placed.
+// Packs the lifted vectors tightly, each on the nearest CPU that it fills best. Those that have the
+// fewest CPUs to go to come first, and then the busiest. If there's more load than room, the
+// busiest stay lifted, so that as many as possible can be placed.
 // With `avoids_moves`, a vector's current CPU comes before any that's as near, however it fills.
 pub fn pack(edit placement: Placement, avoids_moves: Bool) {
   claim identical(placement.topology, old placement.topology)
@@ -31,6 +32,7 @@ pub fn pack(edit placement: Placement, avoids_moves: Bool) {
     if total_room >= 0 { names.push(entry.key) }
   }
 
+  names.sort_by_int(name => -placement.lists.cpus_for(name).size)
   for name in reverse names {
     _ = placement.move(name, tightest_cpu(placement, name, avoids_moves))
   }

@@ -10,10 +10,12 @@ const group_vectors = 8
 // How many of the vectors in the first one's way bring CPUs of their own into the group.
 const followed_vectors = 2
 
+// This many CPUs of a long list usually include one at the vector's home node.
+const near_draws = 16
+
 // An index of a placement as it was when this was made. As vectors move it goes out of date, which
 // only makes its groups less promising.
 pub type Sampler {
-  usable_cpus: List<CpuId>,
   cpus_by_node: Map<NodeId, List<CpuId>>,
   // The unplaced vectors are listed under none.
   names_by_cpu: Map<CpuId?, List<Text>>,
@@ -21,10 +23,8 @@ pub type Sampler {
 
 // `names` are the vectors that may be moved.
 pub fn Sampler.new(placement: Placement, names: [Text]) -> Sampler {
-  usable_cpus = placement.room.keys()
   Sampler {
-    usable_cpus,
-    cpus_by_node: usable_cpus.group_by(id => placement.topology.cpus[id].node),
+    cpus_by_node: placement.room.keys().group_by(id => placement.topology.cpus[id].node),
     names_by_cpu: names.group_by(name => placement.vectors[name].cpu),
   }
 }
@@ -53,7 +53,7 @@ pub fn Sampler.group_around(self, placement: Placement, first: Str, edit rng: ra
 }
 
 // Adds the CPU that a vector is on, and one of these: the CPU that it started on, one at its home
-// node, or one anywhere.
+// node, or any that's usable for it.
 fn Sampler.add_likely_cpus(
   self,
   edit group: Group,
@@ -65,8 +65,9 @@ fn Sampler.add_likely_cpus(
   add_cpu(edit group, placement, placement.vectors[name].cpu)
   add_cpu(edit group, placement, match rng.below(3) {
     0 => vector.cpu
+    1 if vector.limit is not none => near_cpu(placement, name, edit rng)
     1 if @cpus_by_node.get(vector.home) is some(cpus) => roomy_cpu(placement, cpus, edit rng)
-    else => roomy_cpu(placement, @usable_cpus, edit rng)
+    else => roomy_cpu(placement, placement.lists.cpus_for(name), edit rng)
   })
 }
 
@@ -83,6 +84,15 @@ fn roomy_cpu(placement: Placement, cpus: [CpuId], edit rng: random.Rng) -> CpuId
   }
 
   best
+}
+
+// Draws some CPUs from a vector's list, and returns the nearest, or the roomiest of those.
+fn near_cpu(placement: Placement, name: Str, edit rng: random.Rng) -> CpuId? {
+  cpus = placement.lists.cpus_for(name)
+  home = placement.topology.vectors[name].home
+  var drawn = List<CpuId>()
+  for _ in 0..min(cpus.size, near_draws) { drawn.push(try rng.choice(cpus)) }
+  drawn.min_by(id => (placement.topology.distance(home, id), -placement.room[id]))
 }
 
 fn add_cpu(edit group: Group, placement: Placement, cpu: CpuId?) {

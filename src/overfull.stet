@@ -6,14 +6,21 @@ import ./placement { Placement }
 import ./rival { arrives_on }
 import ../topology { CpuId }
 
-// Leaves out each vector that's too busy for every CPU, even beside just the settled ones. That
-// closes its CPU before anything is moved there.
+// Leaves out each vector that's too busy for every CPU of its list, even beside just the settled
+// ones. That closes its CPU before anything is moved there.
 pub fn leave_out_hopeless(edit bare: Placement) {
   claim identical(bare.topology, old bare.topology)
 
   most_room = bare.room.values().max() else return
   for name in bare.lifted.keys() {
-    if bare.vectors[name].rate > most_room { _ = bare.leave_out(name) }
+    vector = bare.topology.vectors[name]
+    is_hopeless = if vector.limit is none {
+      vector.rate > most_room
+    } else {
+      not bare.lists.cpus_for(name).any(id => bare.has_room(id, vector))
+    }
+
+    if is_hopeless { _ = bare.leave_out(name) }
   }
 }
 

@@ -3,6 +3,7 @@
 //
 // A vector that's on no CPU is either *lifted*, while it waits for a place, or *left out*. One
 // that's left out goes on firing on its own CPU, which *closes* that CPU to arrivals.
+import ./lists { Lists }
 import ./rival { arrives_on, is_closed_in, is_left_on, is_safe, load_of, spare_room, total_rank }
 import ./score { Score }
 import ../topology { CpuId, Rate, Topology, Vector, load_on }
@@ -17,6 +18,7 @@ spec fn settled_on(topology: Topology, id: CpuId) -> Settled? {
 
 pub type Placement {
   pub readonly topology: Topology,
+  pub readonly lists: Frozen<Lists>,
   // The topology's vectors, each with its new CPU.
   pub readonly vectors: Map<Text, Vector>,
   // The capacity that's left on each usable CPU.
@@ -99,7 +101,8 @@ pub fn Placement.new(topology: Topology) -> Placement {
   lifted = Set.of(vectors.keys().filter(name => vectors[name].cpu is none))
   prove every name, vector in vectors { lifted.has(name) == (vector.cpu is none) }
   nobody = Map.of(room.keys(), id => (id, Set<Text>()))
-  Placement { topology, vectors, room, settled, lifted, arrivals: nobody, left_out: nobody }
+  lists = Frozen.of(Lists.new(topology))
+  Placement { topology, lists, vectors, room, settled, lifted, arrivals: nobody, left_out: nobody }
 }
 
 // Which of a usable CPU's vectors are settled, if any, and their load.
