@@ -1,6 +1,4 @@
-import ./cpu_list { CpuList, CpuRange }
-import ./src/samples { server }
-import ./topology { Limit }
+import ./src/samples { only, server }
 
 test "an empty server needs nothing" {
   expect make_plan(server([], []))
@@ -136,13 +134,12 @@ test "on a full server that's too large to search whole, vectors are swapped hom
 test "vectors with short lists are packed before those that can go anywhere, even with no effort" {
   // The 45s would fill the first 20 CPUs best, but the 30s need all of those.
   var topology = server(List.filled_by(40, id => (0, if id < 20 { 90 } else { 100 })), [])
-  first_half = Limit.only(CpuList.new([CpuRange { first: 0, last: 19 }]))
   for at in 0..40 {
     topology.add_vector("free {at}", Vector { rate: 45, home: 0 })
   }
 
   for at in 0..60 {
-    topology.add_vector("kept {at}", Vector { rate: 30, home: 0, limit: first_half })
+    topology.add_vector("kept {at}", Vector { rate: 30, home: 0, limit: only(0, 19) })
   }
 
   plan = make_plan(topology, 0)

@@ -278,3 +278,37 @@ test "no vector is left out of an evenly loaded server that the textbook packing
 
   expect fitting >= 20
 }
+
+// A server that's made by filling each CPU to about 95%, so all its vectors fit. Most are then kept
+// to that CPU and one or two others, and they all start anywhere.
+fn fitting_world(seed: u64) -> World {
+  var world = random_world(seed, 1, 1), rng = random.new(seed)
+  cpu_count = 16 + rng.below(32)
+  world.cpus = List.filled(cpu_count, Cpu { node: 0, capacity: 1000 })
+  world.cpu_numbers = random_numbers(cpu_count, edit rng)
+  world.vectors = []
+  for number in copy world.cpu_numbers {
+    shares = List.filled_by(8 + rng.below(8), _ => 1 + rng.below(20))
+    for share in shares {
+      if rng.below(8) > 0 {
+        others = List.filled_by(1 + rng.below(2), _ => world.cpu_numbers[rng.below(cpu_count)])
+        world.lists[world.vectors.size] = (others + [number]).map(id => (id, id))
+      }
+
+      cpu = rng.below(cpu_count)
+      world.vectors.push(Vector { rate: 950 * share / shares.sum(), home: 1, cpu })
+    }
+  }
+
+  // No vector is at home, so none is settled.
+  world.distances = [[10, 20], [20, 10]]
+  world.node_numbers = [0, 1]
+  world
+}
+
+test "vectors make way for each other until all fit their lists, even with no effort" {
+  set_time_limit(120s)
+  world = fitting_world(u64(each(0..30)))
+  planned = world.assignment(make_plan(world.to_topology(), 0))
+  expect world.is_allowed(planned) and not planned.has(none)
+}

@@ -1,5 +1,6 @@
 // Topologies for the tests of several modules.
-import ../topology { Cpu, Topology, Vector }
+import ../cpu_list { CpuList, CpuRange }
+import ../topology { Cpu, Limit, Topology, Vector }
 
 // Makes three nodes in a line, 10 from themselves and 10 more for each hop. A CPU is a node and a
 // capacity, and is numbered by its position. A vector is a name, a rate, a home and a CPU.
@@ -15,3 +16,5 @@ pub fn server(
   for (name, rate, home, cpu) in vectors { topology.add_vector(name, Vector { rate, home, cpu }) }
   topology
 }
+
+pub fn only(first: Int, last: Int) -> Limit { :only(CpuList.new([CpuRange { first, last }])) }

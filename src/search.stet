@@ -1,6 +1,7 @@
 // Looks for the best placement. That's NP-hard, so the search is limited to a number of steps. It
 // doesn't use the clock, so the same topology always gets the same plan.
 import random
+import ./chains
 import ./exact { Group }
 import ./greedy
 import ./groups { Sampler }
@@ -90,11 +91,22 @@ fn start_greedily(edit placement: Placement) {
 
   var packed = copy placement
   greedy.pack(edit packed, avoids_moves: true)
-  greedy.descend(edit packed)
+  place_and_descend(edit packed)
   greedy.keep_current(edit placement)
-  greedy.descend(edit placement)
+  place_and_descend(edit placement)
   names = placement.vectors.keys()
   if packed.score_of(names) < placement.score_of(names) { placement = packed }
+}
+
+// Without limits, a vector can use room wherever it is, so there's little need to make way.
+fn place_and_descend(edit placement: Placement) {
+  claim identical(placement.topology, old placement.topology)
+
+  greedy.descend(edit placement)
+  if placement.lists.has_limits() and placement.is_draft() {
+    chains.make_way(edit placement)
+    greedy.descend(edit placement)
+  }
 }
 
 // Rearranges a small group around each vector that could do better, pass after pass. Returns true

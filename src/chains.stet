@@ -1,0 +1,205 @@
+// Finds room for a vector by moving others out of its way: it takes one's place, that one takes
+// another's, and so on, until one finds a CPU that has room.
+import ./placement { Placement }
+import ../topology { CpuId }
+
+// Gives places to as many as it can of the busy vectors that have none, quietest first. No vector
+// loses its place, and no CPU is closed.
+pub fn make_way(edit placement: Placement) {
+  claim identical(placement.topology, old placement.topology)
+  claim (old placement).is_draft() or not placement.is_draft()
+
+  var board = Board.new(placement)
+  for at in 0..board.guests.size {
+    if board.guests[at].slot is none and not board.place(at) { board.clear_for(at) }
+  }
+
+  cpus = placement.room.keys()
+  var names = List<Text>(), to = List<CpuId>()
+  for guest in board.guests {
+    slot = guest.slot else continue
+    if placement.vectors[guest.name].cpu == cpus[slot] { continue }
+    names.push(guest.name)
+    to.push(cpus[slot])
+  }
+
+  move_together(edit placement, names, to)
+}
+
+fn move_together(edit placement: Placement, names: [Text], cpus: [CpuId]) {
+  claim identical(placement.topology, old placement.topology)
+  claim (old placement).is_draft() or not placement.is_draft()
+
+  for name in names {
+    invariant (old placement).is_draft() or every lifted in placement.lifted { names.has(lifted) }
+
+    if not placement.move(name, none) { panic("a chain has no settled vector") }
+  }
+
+  for at, name in names {
+    invariant (old placement).is_draft()
+      or every lifted in placement.lifted { names[at..].has(lifted) }
+
+    if not placement.move(name, cpus[at]) { panic("a chain keeps within each CPU's room") }
+  }
+}
+
+// A search looks at thousands of vectors for each that it places, so it works on this copy of a
+// placement, in which everything goes by its position. A usable CPU's position is its *slot*.
+type Board {
+  // The busy vectors that aren't settled, quietest first.
+  guests: List<Guest>,
+  hosts: List<Host>,
+  // The slots that a guest may go to. Many guests share one list.
+  lists: List<List<Size>>,
+  hopes: Hopes,
+  // Each move so far, as a guest and the slot that it left.
+  history: List<(Size, Size?)> = [],
+}
+
+type Guest { name: Text, rate: Int, list: Size, slot: Size? = none }
+type Host { room: Int, guests: List<Size> = [], is_worth_clearing: Bool = true }
+
+// The highest rate that it's still worth trying to fit on each host, and in each list. What a
+// failed search learns is kept, so a server that's really full is only searched about once.
+type Hopes { hosts: List<Int>, lists: List<Int> }
+
+// A guest that needs a place, since the one in the link before would take its own.
+type Link { guest: Size, previous: Size? }
+
+fn Board.new(placement: Placement) -> Board {
+  var slots = Map<CpuId, Size>()
+  for slot, id in placement.room.keys() { slots[id] = slot }
+  open: List<List<Size>> = placement.lists.distinct.map(
+    cpus => cpus.filter(id => not placement.is_closed(id)).map(id => slots[id])
+  )
+  var hosts = placement.room.values().map(room => Host { room })
+  var guests = List<Guest>(), lists = copy open
+  names = placement.vectors.keys()
+    .filter(name => placement.vectors[name].rate > 0 and not placement.is_settled(name))
+  for name in names.sorted_by(name => placement.vectors[name].rate) {
+    vector = placement.topology.vectors[name]
+    var list = placement.lists.position(name)
+
+    // A closed CPU is still open to its own vectors.
+    if vector.cpu is some(id) and placement.is_closed(id) and vector.allows(id) {
+      lists.push(open[list] + [slots[id]])
+      list = lists.size - 1
+    }
+
+    slot = placement.vectors[name].cpu.map(id => slots[id])
+    if slot is some(taken) { hosts[taken].guests.push(guests.size) }
+    guests.push(Guest { name, rate: vector.rate, list, slot })
+  }
+
+  most = Int.max_value()
+  hopes = Hopes { hosts: List.filled(hosts.size, most), lists: List.filled(lists.size, most) }
+  Board { guests, hosts, lists, hopes }
+}
+
+// Places a guest by a shortest chain, or returns false and moves nothing.
+fn Board.place(edit self, first: Size) -> Bool {
+  var links: List<Link> = [Link { guest: first, previous: none }]
+  if @complete(links) { return true }
+
+  var hopes = copy @hopes
+  most_room = @hosts.map(host => host.room).max() else return false
+  if not lower(edit hopes.lists[@guests[first].list], @guests[first].rate) { return false }
+  for at in 0..@guests.size {
+    link = links.get(at) else break
+    rate = @guests[link.guest].rate
+    for slot in copy @lists[@guests[link.guest].list] {
+      if rate > hopes.hosts[slot] or @passes_through(links, at, slot) { continue }
+      hopes.hosts[slot] = rate - 1
+      for guest in copy @hosts[slot].guests {
+        evicted = @guests[guest].rate
+        if evicted + @hosts[slot].room < rate { continue }
+        if not lower(edit hopes.lists[@guests[guest].list], evicted) { continue }
+        links.push(Link { guest, previous: at })
+        if evicted <= most_room and @complete(links) { return true }
+      }
+    }
+  }
+
+  @hopes = hopes
+  false
+}
+
+// Returns false if this rate was past hoping for already.
+fn lower(edit hope: Int, rate: Int) -> Bool {
+  if rate > hope { return false }
+  hope = rate - 1
+  true
+}
+
+// Makes the moves of the chain that ends with the last link, if there's room for that one's guest.
+fn Board.complete(edit self, links: [Link]) -> Bool {
+  last = links.size - 1
+  guest = @guests[links[last].guest]
+  var to = @lists[guest.list]
+    .filter(slot => guest.rate <= @hosts[slot].room and not @passes_through(links, last, slot))
+    .min_by(slot => @hosts[slot].room)
+  if to is none { return false }
+  var next: Size? = last
+  for _ in links {
+    link = links[next else break]
+    from = @guests[link.guest].slot
+    @move(link.guest, to)
+    (to, next) = (from, link.previous)
+  }
+
+  true
+}
+
+// Whether the chain that ends with this link takes a guest off the slot. It can't count on that
+// slot's room again.
+fn Board.passes_through(self, links: [Link], last: Size, slot: Size) -> Bool {
+  var next: Size? = last
+  for _ in links {
+    link = links[next else break]
+    if @guests[link.guest].slot == slot { return true }
+    next = link.previous
+  }
+
+  false
+}
+
+// Places a guest that needs more room than any one chain frees, by moving several off one host.
+fn Board.clear_for(edit self, first: Size) {
+  slots = @lists[@guests[first].list].filter(slot => @hosts[slot].is_worth_clearing)
+  for slot in slots.sorted_by(slot => -@hosts[slot].room) {
+    start = @history.size
+    in_the_way = @hosts[slot].guests.sorted()
+    @move(first, slot)
+    for guest in reverse in_the_way {
+      if @hosts[slot].room >= 0 { break }
+      if @guests[guest].slot != slot { continue }
+      @move(guest, none)
+      if not @place(guest) { @move(guest, slot) }
+    }
+
+    if @hosts[slot].room >= 0 { return }
+    for (guest, from) in reverse @history.split_off(start) { @put(guest, from) }
+    @hosts[slot].is_worth_clearing = false
+  }
+}
+
+fn Board.move(edit self, guest: Size, to: Size?) {
+  @history.push((guest, @guests[guest].slot))
+  @put(guest, to)
+}
+
+fn Board.put(edit self, guest: Size, to: Size?) {
+  rate = @guests[guest].rate
+  if @guests[guest].slot is some(slot) {
+    @hosts[slot].room += rate
+    @hosts[slot].guests.retain(other => other != guest)
+  }
+
+  if to is some(slot) {
+    @hosts[slot].room -= rate
+    @hosts[slot].guests.push(guest)
+  }
+
+  @guests[guest].slot = to
+}
