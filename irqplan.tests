@@ -145,3 +145,36 @@ test "vectors with short lists are packed before those that can go anywhere, eve
   plan = make_plan(topology, 0)
   expect plan.unplaced.is_empty() and plan.is_optimal
 }
+
+test "a list that's overfull loses its busiest vectors, and no others, even with no effort" {
+  // The first 10 CPUs hold the hundred 10s, or the 50s and half of the 10s.
+  var topology = server(List.filled(40, (0, 100)), [])
+  for at in 0..25 {
+    topology.add_vector("free {at}", Vector { rate: 90, home: 1 })
+  }
+
+  for at in 0..10 {
+    topology.add_vector("50: {at}", Vector { rate: 50, home: 1, limit: only(0, 9) })
+  }
+
+  for at in 0..100 {
+    topology.add_vector("10: {at}", Vector { rate: 10, home: 1, limit: only(0, 9) })
+  }
+
+  expect make_plan(topology, each(0, 1)).unplaced.keys() == List.filled_by(10, at => "50: {at}")
+}
+
+test "the vector that's left out isn't one whose CPU the others need" {
+  // Each CPU's vectors have to move on to the next one, so closing any would strand them all. The
+  // only way to make room for the one too many is to leave out the vector that's on no CPU.
+  var topology = server(List.filled(40, (0, 100)), [])
+  topology.add_vector("new", Vector { rate: 10, home: 1, limit: only(0, 39) })
+  for id in 0..40 {
+    next = only((id + 1) % 40, (id + 1) % 40)
+    for rate in [30, 70] {
+      topology.add_vector("{id}: {rate}", Vector { rate, home: 1, cpu: id, limit: next })
+    }
+  }
+
+  expect make_plan(topology, each(0, 1)).unplaced.keys() == ["new"]
+}

@@ -1,17 +1,34 @@
 // Finds room for a vector by moving others out of its way: it takes one's place, that one takes
 // another's, and so on, until one finds a CPU that has room.
+import ./greedy
 import ./placement { Placement }
 import ../topology { CpuId }
 
+// Improves a placement by single moves, and by chains if the server has limits. Without any, a
+// vector can use room wherever it is, so there's little need to make way.
+pub fn descend_and_make_way(edit placement: Placement) {
+  claim identical(placement.topology, old placement.topology)
+  claim (old placement).is_draft() or not placement.is_draft()
+
+  greedy.descend(edit placement)
+  if placement.lists.has_limits() and placement.vectors.any((_, vector) => vector.cpu is none) {
+    _ = make_way(edit placement)
+    greedy.descend(edit placement)
+  }
+}
+
 // Gives places to as many as it can of the busy vectors that have none, quietest first. No vector
-// loses its place, and no CPU is closed.
-pub fn make_way(edit placement: Placement) {
+// loses its place, and no CPU is closed. In a draft, that's just the lifted ones. Returns the CPUs
+// that it found no way to make room on.
+pub fn make_way(edit placement: Placement) -> Set<CpuId> {
   claim identical(placement.topology, old placement.topology)
   claim (old placement).is_draft() or not placement.is_draft()
 
   var board = Board.new(placement)
   for at in 0..board.guests.size {
-    if board.guests[at].slot is none and not board.place(at) { board.clear_for(at) }
+    is_wanted = board.guests[at].slot is none
+      and (not placement.is_draft() or placement.lifted.has(board.guests[at].name))
+    if is_wanted and not board.place(at) { board.clear_for(at) }
   }
 
   cpus = placement.room.keys()
@@ -24,6 +41,12 @@ pub fn make_way(edit placement: Placement) {
   }
 
   move_together(edit placement, names, to)
+  var full = Set<CpuId>()
+  for slot, id in cpus {
+    if board.hopes.hosts[slot] < Int.max_value() { full.add(id) }
+  }
+
+  full
 }
 
 fn move_together(edit placement: Placement, names: [Text], cpus: [CpuId]) {

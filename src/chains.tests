@@ -12,7 +12,7 @@ test "room is passed down a chain of any length" {
   topology.add_vector("new", Vector { rate: 100, home: 1, limit: only(0, 0) })
   var placement = Placement.new(topology)
   for id in 0..49 { expect placement.move("{id}", id) }
-  make_way(edit placement)
+  _ = make_way(edit placement)
   expect not placement.is_draft() and placement.vectors["48"].cpu == 49
 }
 
@@ -26,7 +26,7 @@ test "several quiet vectors make way for a busy one, but none moves if that's no
   topology.add_vector("busy", Vector { rate: 60, home: 1, limit: only(0, 0) })
   var placement = Placement.new(topology)
   for at in 0..10 { expect placement.move("{at}", 0) }
-  make_way(edit placement)
+  _ = make_way(edit placement)
   expect placement.room.values() == if spare == 60 { [0, 0] } else { [0, 59] }
   expect placement.lifted.has("busy") == (spare == 59)
 }
@@ -41,7 +41,7 @@ test "making way costs no vector its place, and closes no CPU" (seed: u64) {
   }
 
   before = copy placement
-  make_way(edit placement)
+  _ = make_way(edit placement)
   expect before.vectors.all(
     (name, was) => was.cpu is none or placement.vectors[name].cpu is not none
   )

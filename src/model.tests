@@ -156,9 +156,10 @@ test "a crowded server's plan is only called optimal if it is" {
 
 test "a crowded server leaves out the fewest vectors that it can" {
   set_time_limit(120s)
+  has_limits = each(false, true)
   var overfull = 0
   for seed in 0..120 {
-    world = random_world(u64(seed), 5, 40)
+    world = random_world(u64(seed), 5, 40, has_limits)
     fewest = best_rank_by_rooms(world).0
     expect make_plan(world.to_topology(), 1).unplaced.size == fewest
     overfull += Int(fewest > 0)

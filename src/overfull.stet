@@ -1,6 +1,8 @@
 // Chooses which vectors to leave out of a server that can't take them all.
 part proofs/overfull
 
+import ./bottleneck
+import ./chains
 import ./greedy
 import ./placement { Placement }
 import ./rival { arrives_on }
@@ -49,6 +51,15 @@ pub fn start(bare: Placement, take draft: Placement) -> Placement {
   var best = copy bare
   greedy.keep_current(edit best)
   finish(edit best)
+
+  // The bisection below takes any CPU's room to be as good as another's, which limits make untrue.
+  if bare.lists.has_limits() {
+    var relieved = draft
+    bottleneck.relieve(edit relieved, bare)
+    keep_if_better(edit best, relieved)
+    return best
+  }
+
   keep_if_better(edit best, draft)
 
   // Bisect for how few have to be left out before all the others can be packed.
@@ -127,7 +138,7 @@ fn finish(edit placement: Placement) {
     proof fewer_are_loose(before, placement, name)
   }
 
-  greedy.descend(edit placement)
+  chains.descend_and_make_way(edit placement)
 }
 
 // Puts a lifted vector back on its own CPU, or else leaves it out there. The arrivals that are in

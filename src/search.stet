@@ -37,7 +37,11 @@ pub fn optimize(edit placement: Placement, max_steps: Int) -> Bool {
   start_greedily(edit placement)
   if overfull.might_fit(bare) {
     is_best = improve(edit placement, max_steps)
-    for name in placement.lifted.keys() { _ = placement.leave_out(name) }
+
+    // With limits, the vectors that found no place may be far from the fewest.
+    if is_best or not placement.lists.has_limits() {
+      for name in placement.lifted.keys() { _ = placement.leave_out(name) }
+    }
 
     // A vector that's still lifted can't be left out, since the draft has given its room away.
     if not placement.is_draft() { return is_best }
@@ -91,22 +95,11 @@ fn start_greedily(edit placement: Placement) {
 
   var packed = copy placement
   greedy.pack(edit packed, avoids_moves: true)
-  place_and_descend(edit packed)
+  chains.descend_and_make_way(edit packed)
   greedy.keep_current(edit placement)
-  place_and_descend(edit placement)
+  chains.descend_and_make_way(edit placement)
   names = placement.vectors.keys()
   if packed.score_of(names) < placement.score_of(names) { placement = packed }
-}
-
-// Without limits, a vector can use room wherever it is, so there's little need to make way.
-fn place_and_descend(edit placement: Placement) {
-  claim identical(placement.topology, old placement.topology)
-
-  greedy.descend(edit placement)
-  if placement.lists.has_limits() and placement.is_draft() {
-    chains.make_way(edit placement)
-    greedy.descend(edit placement)
-  }
 }
 
 // Rearranges a small group around each vector that could do better, pass after pass. Returns true

@@ -1,0 +1,228 @@
+// Chooses which vectors to leave out of a server that has limits.
+//
+// Such a server may be short of room on just some CPUs, its *bottleneck*, and then it only helps to
+// leave out a vector that's *confined* to those. That can also do harm, since it closes the
+// vector's own CPU. The room there is wasted, unless the vectors that may stay fill it. And any
+// vector for which it was the last open CPU is *stranded*, and closes another.
+import ./chains
+import ./greedy
+import ./placement { Placement }
+import ../topology { CpuId }
+
+// Each round makes up a quarter of the shortfall, since the bottleneck shrinks as it's relieved.
+const parts_of_shortfall = 4
+const max_rounds = 100
+
+// A stranded vector counts as this many left out, for those that it may strand in turn.
+const cost_of_stranding = 4
+
+// The busy vectors that aren't settled, busiest first, by the CPU that they started on.
+type Owners = Map<CpuId?, List<Text>>
+
+// Leaves out vectors until a draft's others all have places, or nothing more would help. `bare` has
+// only the settled vectors placed.
+pub fn relieve(edit draft: Placement, bare: Placement) {
+  claim identical(draft.topology, old draft.topology)
+
+  vectors = bare.topology.vectors
+  owners: Owners = vectors.keys()
+    .filter(name => vectors[name].rate > 0 and not bare.is_settled(name))
+    .sorted_by(name => -vectors[name].rate)
+    .group_by(name => vectors[name].cpu)
+  var least_count = 1, last_shortfall: i128? = none
+  for _ in 0..max_rounds {
+    full = chains.make_way(edit draft)
+    bottleneck = Bottleneck.new(full, draft)
+    if bottleneck.shortfall == 0 { return }
+    stranded = draft.lifted.keys().filter(name => is_stranded(draft, name))
+    for name in stranded { force_out(edit draft, owners, name) }
+    if stranded.is_empty() {
+      // If the room that the last round freed was no use, this one frees more.
+      is_stuck = last_shortfall is some(last) and bottleneck.shortfall >= last
+      least_count = if is_stuck { min(2 * least_count, vectors.size) } else { 1 }
+      last_shortfall = bottleneck.shortfall
+      bundles = bottleneck.bundles(draft, bare, owners)
+      if bundles.is_empty() { return }
+      leave_out_first(edit draft, owners, bundles, least_count, bottleneck.shortfall)
+    }
+
+    greedy.pack(edit draft, avoids_moves: true)
+  }
+}
+
+// Leaves out at least `least_count` bundles, and enough to make up a part of the shortfall.
+fn leave_out_first(
+  edit draft: Placement,
+  owners: Owners,
+  bundles: [Bundle],
+  least_count: Int,
+  shortfall: i128,
+) {
+  claim identical(draft.topology, old draft.topology)
+
+  var relief = i128(0), count = 0, stranded = count_stranded(draft, owners)
+  for bundle in bundles {
+    if count >= least_count and relief * parts_of_shortfall >= shortfall { return }
+
+    // The CPUs that this round has closed may have made this one the last for more vectors.
+    if (stranded.get(bundle.cpu) else 0) > bundle.stranded { continue }
+    closes_cpu = bundle.cpu is some(id) and draft.room.has(id) and not draft.is_closed(id)
+    for name in bundle.names { force_out(edit draft, owners, name) }
+    if closes_cpu { stranded = count_stranded(draft, owners) }
+    relief += bundle.relief
+    count += 1
+  }
+}
+
+// Leaves a vector out. Its CPU's arrivals are lifted, and so are the vectors that may stay there,
+// so that those can fill it afresh.
+fn force_out(edit draft: Placement, owners: Owners, name: Str) {
+  claim identical(draft.topology, old draft.topology)
+
+  cpu = draft.topology.vectors[name].cpu
+  if cpu is some(id) and draft.room.has(id) {
+    for arrival in draft.arrivals[id].keys() { _ = draft.move(arrival, none) }
+    for own in owners[cpu] {
+      if draft.vectors[own].cpu is not none and may_stay(draft, own) { _ = draft.move(own, none) }
+    }
+  }
+
+  if not draft.move(name, none) or not draft.leave_out(name) {
+    panic("it isn't settled, and its CPU has no arrivals left")
+  }
+}
+
+// Whether a vector's own CPU is usable for it.
+fn may_stay(draft: Placement, name: Str) -> Bool {
+  vector = draft.topology.vectors[name]
+  vector.cpu is some(id) and draft.topology.is_usable_for(vector, id)
+}
+
+fn is_left_out(draft: Placement, name: Str) -> Bool {
+  draft.vectors[name].cpu is none and not draft.lifted.has(name)
+}
+
+fn is_stranded(draft: Placement, name: Str) -> Bool {
+  draft.vectors[name].rate > 0
+    and not may_stay(draft, name)
+    and draft.lists.cpus_for(name).all(id => draft.is_closed(id))
+}
+
+// How many vectors it would strand to close each open CPU.
+fn count_stranded(draft: Placement, owners: Owners) -> Map<CpuId?, Int> {
+  last_open = draft.lists.distinct.map(cpus => {
+    first = cpus.find_where(id => not draft.is_closed(id))
+    if first is some(at) and cpus[at + 1..].all(id => draft.is_closed(id)) {
+      cpus.get(at)
+    } else {
+      none
+    }
+  })
+
+  var counts = Map<CpuId?, Int>()
+  for _, names in owners {
+    for name in names {
+      id = last_open[draft.lists.position(name)] else continue
+      if not may_stay(draft, name) and not is_left_out(draft, name) { counts.increment(id) }
+    }
+  }
+
+  counts
+}
+
+type Bottleneck {
+  cpus: Set<CpuId>,
+  // For each distinct list, whether all its open CPUs are among those.
+  has_list: List<Bool>,
+  // The load of the lifted vectors.
+  shortfall: i128,
+  room_elsewhere: i128,
+}
+
+fn Bottleneck.new(take cpus: Set<CpuId>, draft: Placement) -> Bottleneck {
+  has_list = draft.lists.distinct.map(list => list.all(id => cpus.has(id) or draft.is_closed(id)))
+  shortfall = draft.lifted.keys().sum(name => i128(draft.vectors[name].rate))
+  room_elsewhere =
+    draft.room.keys().filter(id => not cpus.has(id)).sum(id => i128(draft.open_room(id)))
+  Bottleneck { cpus, has_list, shortfall, room_elsewhere }
+}
+
+fn Bottleneck.confines(self, draft: Placement, name: Str) -> Bool {
+  is_elsewhere = draft.vectors[name].cpu is some(id) and not @cpus.has(id)
+  @has_list[draft.lists.position(name)] and not is_elsewhere
+}
+
+// Vectors of one CPU, with the load that leaving them all out would spare the bottleneck, and the
+// number of others that it would strand.
+type Bundle { cpu: CpuId?, names: List<Text>, relief: i128, stranded: Int = 0 }
+
+fn Bundle.cost(self) -> Int { @names.size + cost_of_stranding * @stranded }
+
+// The bundles that are worth leaving out, best first. A lifted vector wins a tie, since leaving out
+// another only helps if a chain can use its room.
+fn Bottleneck.bundles(self, draft: Placement, bare: Placement, owners: Owners) -> List<Bundle> {
+  stranded = count_stranded(draft, owners)
+  var bundles = List<Bundle>()
+  for cpu, names in owners {
+    own = names.filter(name => not is_left_out(draft, name))
+    (gains, waste) = @gains_and_waste(draft, bare, cpu, own)
+
+    // The first bundle pays for closing the CPU, so it takes as many as make that most worthwhile.
+    var best = Bundle { cpu, names: [], relief: -waste, stranded: stranded.get(cpu) else 0 }
+    var total = -waste, count = 0
+    for at, (gain, _) in gains {
+      total += gain
+      relief = min(total, @shortfall)
+      if count == 0 or relief * (count + best.cost()) > best.relief * (at + 1 + best.cost()) {
+        (best.relief, count) = (relief, at + 1)
+      }
+    }
+
+    if best.relief <= 0 { continue }
+    best.names = gains[..count].map(((_, name)) => name)
+    average = best.relief / best.cost()
+    bundles.push(best)
+    for (gain, name) in gains[count..] {
+      bundles.push(Bundle { cpu, names: [name], relief: min(gain, average) })
+    }
+  }
+
+  bundles.sorted_by(
+    bundle => (-bundle.relief / bundle.cost(), not bundle.names.any(name => draft.lifted.has(name)))
+  )
+}
+
+// What leaving out each of a CPU's own vectors would spare the bottleneck, most first, and what
+// closing that CPU would cost it.
+fn Bottleneck.gains_and_waste(
+  self,
+  draft: Placement,
+  bare: Placement,
+  cpu: CpuId?,
+  own: [Text],
+) -> (List<(i128, Text)>, i128) {
+  confined = own.filter(name => @confines(draft, name))
+  var excess = i128(0), waste = i128(0)
+  if cpu is some(id) and draft.room.has(id) {
+    staying = (if @cpus.has(id) { confined[..] } else { own }).filter(name => may_stay(draft, name))
+    excess = staying.sum(name => i128(draft.vectors[name].rate)) - bare.room[id]
+    if not draft.is_closed(id) { waste = max(-excess, 0) }
+
+    // Room outside the bottleneck matters less, the more there is of it.
+    if not @cpus.has(id) and @room_elsewhere > @shortfall { waste /= @room_elsewhere / @shortfall }
+  }
+
+  // A vector that may stay only spares what its CPU has to shed.
+  var gains = List<(i128, Text)>()
+  for name in confined {
+    var gain = i128(draft.vectors[name].rate)
+    if may_stay(draft, name) {
+      gain = min(gain, excess)
+      excess -= gain
+    }
+
+    if gain > 0 { gains.push((gain, name)) }
+  }
+
+  (gains.sorted_by(((gain, _)) => -gain), waste)
+}
