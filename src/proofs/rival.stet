@@ -40,7 +40,7 @@ pub proof fn contested_share_the_spare_room(topology: Topology, plan: Assignment
     == topology.cpus[id].capacity - load_of(topology, topology.vectors.keys(), plan, id)
 
   spec names = topology.vectors.keys()
-  prove topology.home_load(id) == names.sum(name => home_rate(topology, name, id))
+  settled_load_by_names(topology, id)
   prove load_of(topology, contested(topology), plan, id)
     == names.sum(name => if is_contested(topology, name) and cpu_of(plan, name) == id {
       rate_of(topology, name)
@@ -48,40 +48,38 @@ pub proof fn contested_share_the_spare_room(topology: Topology, plan: Assignment
       0
     })
 
-  if topology.keeps_home_vectors(id) {
-    prove every name in names {
-      (if cpu_of(plan, name) == id { rate_of(topology, name) } else { 0 })
-        == home_rate(topology, name, id)
-          + (if is_contested(topology, name) and cpu_of(plan, name) == id {
-            rate_of(topology, name)
-          } else {
-            0
-          })
-    }
-
-    prove load_of(topology, names, plan, id)
-      == topology.home_load(id) + load_of(topology, contested(topology), plan, id)
-  } else {
-    prove every name in names {
-      (if cpu_of(plan, name) == id { rate_of(topology, name) } else { 0 })
-        == (if is_contested(topology, name) and cpu_of(plan, name) == id {
+  prove every name in names {
+    (if cpu_of(plan, name) == id { rate_of(topology, name) } else { 0 })
+      == settled_rate(topology, name, id)
+        + (if is_contested(topology, name) and cpu_of(plan, name) == id {
           rate_of(topology, name)
         } else {
           0
         })
-    }
-
-    prove load_of(topology, names, plan, id) == load_of(topology, contested(topology), plan, id)
   }
+
+  prove load_of(topology, names, plan, id)
+    == topology.settled_load(id) + load_of(topology, contested(topology), plan, id)
 }
 
-// A vector's rate if it's at home on this CPU now, and otherwise 0.
-spec fn home_rate(topology: Topology, name: Str, id: CpuId) -> Int {
+// A vector's rate if it's settled on this CPU, and otherwise 0.
+spec fn settled_rate(topology: Topology, name: Str, id: CpuId) -> Int {
   vector = topology.vectors.get(name) else return 0
-  if topology.cpus.get(id) is some(cpu) and vector.belongs_on(id, cpu.node) {
-    vector.rate
+  if vector.cpu == id and topology.is_settled(vector) { vector.rate } else { 0 }
+}
+
+proof fn settled_load_by_names(topology: Topology, id: CpuId) {
+  require topology.cpus.has(id)
+  claim topology.settled_load(id)
+    == topology.vectors.keys().sum(name => settled_rate(topology, name, id))
+
+  spec names = topology.vectors.keys()
+  if topology.keeps_home_vectors(id) {
+    prove topology.home_load(id) == names.sum(name => settled_rate(topology, name, id))
+  } else if topology.keeps_fixed_vectors(id) {
+    prove topology.fixed_load(id) == names.sum(name => settled_rate(topology, name, id))
   } else {
-    0
+    prove every name in names { settled_rate(topology, name, id) == 0 }
   }
 }
 
