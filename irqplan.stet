@@ -123,6 +123,17 @@ pub fn make_plan(topology: Topology, effort: Effort = default_effort) -> Plan {
     }
   }
 
+  // And `only` never unsettles another vector: home vectors that fit beside the fixed ones stay,
+  // whatever lists the others have.
+  claim every name, vector in topology.vectors {
+    if vector.cpu is some(id)
+        and topology.is_usable_for(vector, id)
+        and topology.cpus[id].node == vector.home
+        and load_before_lists(topology, id) <= topology.cpus[id].capacity {
+      result.vectors[name].cpu == id
+    }
+  }
+
   // An idle vector on a usable CPU is never moved, and any other goes to a nearest usable one.
   claim every name, vector in topology.vectors {
     if vector.rate == 0 {
@@ -209,6 +220,16 @@ pub fn make_plan(topology: Topology, effort: Effort = default_effort) -> Plan {
   unplaced = list_unplaced(placement)
   proof no_move_is_to_a_closed_cpu(placement, moves, unplaced)
   Plan { vectors: placement.vectors, moves, unplaced, is_optimal }
+}
+
+// The load of a CPU's fixed vectors and those that are at home on it, in their lists or not.
+spec fn load_before_lists(topology: Topology, id: CpuId) -> Int {
+  cpu = topology.cpus.get(id) else return 0
+  topology.vectors.values()
+    .filter(
+      vector => vector.cpu == id and (vector.home == cpu.node or vector.limit is some(:fixed))
+    )
+    .sum(vector => vector.rate)
 }
 
 // What a CPU really carries once these moves are made. Every other vector goes on firing where it

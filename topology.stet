@@ -25,6 +25,10 @@ pub data Vector { rate: Rate, home: NodeId, cpu: CpuId? = none, limit: Limit? = 
 
 // Whether a CPU is in the vector's list. With no limit, they all are.
 pub fn Vector.allows(self, id: CpuId) -> Bool {
+  claim result or @limit is not none
+  claim if @limit is some(:fixed) { result == (@cpu == id) }
+  claim if @limit is some(:only(list)) { result == list.has(id) }
+
   limit = @limit else return true
   match limit {
     :fixed => @cpu == id

@@ -313,3 +313,11 @@ test "vectors make way for each other until all fit their lists, even with no ef
   planned = world.assignment(make_plan(world.to_topology(), 0))
   expect world.is_allowed(planned) and not planned.has(none)
 }
+
+test "the largest rates and capacities leave out as few as small ones do" (seed: u64) {
+  var world = random_world(seed, 4, 9, has_limits: true)
+  fewest = best_rank_by_rooms(world).0
+  for edit cpu in world.cpus { cpu.capacity *= Int.max_value() / 13 }
+  for edit vector in world.vectors { vector.rate *= Int.max_value() / 13 }
+  expect make_plan(world.to_topology()).unplaced.size == fewest
+}
