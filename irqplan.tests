@@ -178,3 +178,15 @@ test "the vector that's left out isn't one whose CPU the others need" {
 
   expect make_plan(topology, each(0, 1)).unplaced.keys() == ["new"]
 }
+
+test "closing a CPU that no vector may use is no reason to keep a busy one" {
+  // The first CPU holds the rates from 1 to 13.
+  var topology = server(List.filled(40, (0, 91)), [])
+  for id in 1..40 {
+    for rate in [id, 50] {
+      topology.add_vector("{id}: {rate}", Vector { rate, home: 1, cpu: id, limit: only(0, 0) })
+    }
+  }
+
+  expect make_plan(topology, 0).moves.size == 13
+}

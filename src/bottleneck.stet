@@ -208,8 +208,10 @@ fn Bottleneck.gains_and_waste(
     excess = staying.sum(name => i128(draft.vectors[name].rate)) - bare.room[id]
     if not draft.is_closed(id) { waste = max(-excess, 0) }
 
-    // Room outside the bottleneck matters less, the more there is of it.
-    if not @cpus.has(id) and @room_elsewhere > @shortfall { waste /= @room_elsewhere / @shortfall }
+    // Outside the bottleneck, only room that's in use is missed, and less the more is to spare.
+    if not @cpus.has(id) {
+      waste = max(waste - draft.room[id], 0) / max(@room_elsewhere / @shortfall, 1)
+    }
   }
 
   // A vector that may stay only spares what its CPU has to shed.
