@@ -217,6 +217,7 @@ pub fn make_plan(topology: Topology, effort: Effort = default_effort) -> Plan {
     unplaced_was_overloaded(placement, name)
   }
 
+  proof lists_only_lower_home_loads(topology)
   unplaced = list_unplaced(placement)
   proof no_move_is_to_a_closed_cpu(placement, moves, unplaced)
   Plan { vectors: placement.vectors, moves, unplaced, is_optimal }
@@ -230,6 +231,10 @@ spec fn load_before_lists(topology: Topology, id: CpuId) -> Int {
       vector => vector.cpu == id and (vector.home == cpu.node or vector.limit is some(:fixed))
     )
     .sum(vector => vector.rate)
+}
+
+proof fn lists_only_lower_home_loads(topology: Topology) {
+  claim every id, _ in topology.cpus { topology.home_load(id) <= load_before_lists(topology, id) }
 }
 
 // What a CPU really carries once these moves are made. Every other vector goes on firing where it

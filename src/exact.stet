@@ -149,6 +149,16 @@ fn Item.new(placement: Placement, name: Str, cpus: [CpuId], spaces: [Space], slo
 
   choices.push(Choice { slot: none, score: Score.of(topology, vector, none) })
   choices.sort_with((a, b) => a.score < b.score)
+  prove every slot in slots {
+    0 <= slot < spaces.size
+      and if vector.rate <= spaces[slot].room {
+        slot < cpus.size
+          and if vector.allows(cpus[slot]) {
+            offers(choices, slot, rank_at(topology, vector, cpus[slot]))
+          }
+      }
+  }
+
   own: Slot = if vector.cpu is some(id) { cpus.find(id) } else { none }
   if_unplaced = closing_for(placement, name, vector, own)
   prove is_closing_for(if_unplaced, topology, vector, cpus, own)
