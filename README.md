@@ -29,7 +29,7 @@ No plan is better.
 
 With no file, or `-`, it reads standard input. It exits with 0 if every vector was placed, 1 if some weren't, 2 for bad input, and 3 if the output was lost.
 
-An unplaced vector keeps firing wherever it is now, so that CPU is *closed*: it's given no new busy vector, and counts as having no room left. Its own vectors may stay while they fit, and idle ones may go there. Following a plan therefore leaves every CPU within its capacity, or no busier than before. "After" is the assigned load, and a row that ends with `plus N unplaced` carries that much more until you quiet or move those vectors. Both totals leave out the unplaced vectors, and a placed vector that had no CPU adds nothing to "before".
+An unplaced vector keeps firing wherever it is now, so if it's busy, that CPU is *closed*: it's given no new busy vector, and counts as having no room left. Its own vectors may stay while they fit, and idle ones may go there. Following a plan therefore leaves every CPU within its capacity, or no busier than before. "After" is the assigned load, and a row that ends with `plus N unplaced` carries that much more until you quiet or move those vectors. Both totals leave out the unplaced vectors, and a placed vector that had no CPU adds nothing to "before".
 
 ## The topology file
 
@@ -41,17 +41,26 @@ cpu 1 node 1 capacity 100000
 housekeeping 0                # any number of CPUs
 vector eth0-rx-0 rate 60000 home 0 cpu 0
 vector nvme0q1 rate 900 home 1 cpu none  # not on any CPU yet
+vector nvme0q2 rate 900 home 1 cpu 1 fixed  # the kernel won't move it
+vector eth0-rx-1 rate 5000 home 0 cpu 0 only 1-5,8
 ```
 
 Lines may come in any order, and a word that starts with `#` begins a comment. Numbers are whole and not negative, and node and CPU numbers may have gaps. A vector's distance is read from its home node's row.
 
-Nothing marks the end of a file, so **one that's cut short but still valid is planned as it stands.** That can happen if it's cut at the end of a line, or inside a line's last number. If it lost a `housekeeping` line, that CPU may be given vectors.
+A vector may have one limit, at the end of its line:
+
+- **`only LIST`** keeps it to those CPUs. LIST is one word of CPU numbers and inclusive ranges, in any order, and CPUs that the file doesn't have are ignored. A vector that's outside its list now is moved or unplaced, even at its home node.
+- **`fixed`** keeps it on its current CPU, where it comes before the home vectors. It's unplaced if that's a housekeeping CPU, and may be if that CPU's fixed vectors don't fit it together.
+
+A CPU is *usable* for a vector if it isn't for housekeeping, and the vector's limit, if it has one, allows it.
+
+Nothing marks the end of a file, so **one that's cut short but still valid is planned as it stands.** That can happen if it's cut at the end of a line, or inside a line's last number. If it lost a `housekeeping` line, that CPU may be given vectors, and a vector that lost its limit may be moved anywhere.
 
 ## How plans are chosen
 
-Of the plans that keep the rules, the best leaves out the fewest vectors, then the least rate, then has the lowest total of rate times distance, and then moves the fewest. An idle vector, whose rate is 0, adds nothing to the total, so it's only moved if it has no usable CPU, and then goes to a nearest one. NOTES.md has the rest of the rules.
+Of the plans that keep the rules, the best leaves out the fewest vectors, then the least rate, then has the lowest total of rate times distance, and then moves the fewest. An idle vector, whose rate is 0, adds nothing to the total, so it's only moved if it isn't on a usable CPU, and then goes to a nearest one. NOTES.md has the rest of the rules.
 
-Finding the best plan is NP-hard, so the search is limited, and the last line of the output says whether it's known to have found it. `--effort N` sets the limit, which is 100 by default, though the search also stops once it has long found nothing better. The same file and effort always give the same plan. Planning took about 3 seconds for 512 CPUs and 8,000 vectors, and 14 seconds for 2,048 CPUs and 32,000 vectors. A server that can't take all its vectors took up to twice as long. Beyond that, the time grows with CPUs times vectors.
+Finding the best plan is NP-hard, so the search is limited, and the last line of the output says whether it's known to have found it. `--effort N` sets the limit, which is 100 by default, though the search also stops once it has long found nothing better. The same file and effort always give the same plan. Planning took about 3 seconds for 512 CPUs and 8,000 vectors, and 14 seconds for 2,048 CPUs and 32,000 vectors. A server that can't take all its vectors took up to twice as long. With limits, 512 CPUs and 8,000 vectors took 2 to 4 seconds, and up to 9 if they didn't all fit. Beyond that, the time grows with CPUs times vectors.
 
 ## The library
 
@@ -71,39 +80,42 @@ fn main() {
 }
 ```
 
-`topology_file.parse` reads a file's text, and `report.report` words a plan. None of the library does any input or output.
+To limit a vector, give it `limit: :fixed`, or `limit: :only(CpuList.new([CpuRange { first: 2, last: 5 }]))` with those two types from `ops/irqplan/cpu_list`. `topology_file.parse` reads a file's text, and `report.report` words a plan. None of the library does any input or output.
 
 ## What's proved
 
 For every topology, any plan that `make_plan` returns keeps these rules (the claims are in irqplan.stet):
 
 - No CPU is assigned more load than its capacity.
-- A CPU that an unplaced vector is still on gets no new busy vector.
+- A CPU that a busy unplaced vector is still on gets no new busy vector.
 - Once the moves are made, with the unplaced vectors still firing where they are, every CPU is within its capacity or no busier than before.
-- A vector on a usable CPU that's within its capacity now is never unplaced.
+- A vector on a CPU that's usable for it, and within its capacity now, is never unplaced.
 - Each vector is on exactly one CPU or in the unplaced list, and the list of moves has exactly the vectors that get a new CPU.
-- No vector is on a housekeeping CPU.
-- A vector on a CPU at its home node isn't moved, unless that CPU is for housekeeping or its home vectors alone overload it.
+- No vector is on a housekeeping CPU, or on one outside its list, and a fixed vector is never moved.
+- Fixed vectors that fit their usable CPU together are never unplaced.
+- A vector on a CPU at its home node isn't moved, unless that CPU isn't usable for it, or its home vectors and fixed ones alone overload it. A vector that's outside its list doesn't count among those, and `only` never unsettles another vector.
 - A vector is only unplaced if no usable CPU has room left for it in that plan, and the reason that's given is true. Here and in the next two rules, a closed CPU only has room for its own vectors and idle ones.
 - No vector is on a CPU while a nearer usable one has room left for it, unless its rate is 0 or it has to stay.
 - If a vector is moved while its old CPU is usable and has room left for it, its new CPU is nearer.
 - An idle vector on a usable CPU isn't moved. Any other idle vector goes to a nearest usable CPU, even a full one, if there's a usable CPU at all.
-- If the plan says that no plan is better, then none is, on a server of any size. No other plan that keeps to the capacities, avoids the housekeeping CPUs, brings no busy vector to a CPU that it closes and leaves alone the vectors that have to stay ranks above it, in the order that's given under "How plans are chosen" (src/rival.stet spells that out). One step of this is checked on every call instead: that an arrangement which the search found has the score that the search gave it.
+- If the plan says that no plan is better, then none is, on a server of any size. No other plan that keeps to the capacities, keeps each vector to its usable CPUs, brings no busy vector to a CPU that it closes and leaves alone the vectors that have to stay ranks above it, in the order that's given under "How plans are chosen" (src/rival.stet spells that out). One step of this is checked on every call instead: that an arrangement which the search found has the score that the search gave it.
 
 It's also proved that `make_plan` can't loop forever, though not how long it takes.
 
 Those rules are about a `Topology`, and topology.stet has the claims that tie one to what it was built from:
 
-- A topology holds the rows, CPUs, housekeeping marks and vectors that it was given, unchanged. Only a row of the wrong length, a repeated CPU or vector, or an unknown node or CPU is refused.
+- A topology holds the rows, CPUs, housekeeping marks and vectors that it was given, unchanged. Only a row of the wrong length, a repeated CPU or vector, an unknown node or CPU, or a fixed vector with no CPU is refused.
 - A distance is read from the home node's row, at the place of the CPU's node in rising order of node numbers, whatever gaps they have.
+- A list has exactly the CPUs of the ranges that it was made from (cpu_list.stet).
 - A CPU's load is the sum of the rates of the vectors on it.
 
 ## What's only tested or checked
 
 The proofs begin at a `Topology` and end at a `Plan`.
 
-- **Reading the file, printing the plan and the exit code** are tested. Drawn files, with gaps in their numbers and lines in any order, go through the command, and every printed line is compared with a model. Scripts follow the printed plans for two servers of 512 CPUs and about 8,000 vectors, one of which can't take them all.
+- **Reading the file, printing the plan and the exit code** are tested. Drawn files, with and without limits, with gaps in their numbers and lines in any order, go through the command, and every printed line is compared with a model. Scripts follow the printed plans for two servers of 512 CPUs and about 8,000 vectors, one of which can't take them all, and for six that have limits.
 - **That the search finds the best plan, or one near it,** is tested. Drawn servers of up to 4 CPUs and 6 vectors have to get the best plan, and say so. On the large servers, one's total has to be within 0.1% of a lower bound, and the other's number of unplaced vectors within 2%. Crowded servers of up to 5 CPUs and 40 vectors have to leave out the fewest. Drawn servers that are about 90% full have to place every vector if a textbook packing can. So when the search is limited, a vector may be unplaced that some other arrangement would fit. It may also move more than it has to, above all at a low effort, as when two vectors trade places for no gain.
+- **That vectors with limits are made way for** is tested. The drawn servers of up to 4 and 5 CPUs are tried with limits too. Larger ones that are built to fit, at 95% full or more, have to place every vector, and one with overfull lists has to leave out the fewest. Leaving out a vector that's outside its list closes a CPU, which can strand others in turn. So if a server is well over its capacity and most vectors are outside short lists, the plan may leave out most of them, and it isn't known how far that is from the fewest.
 - That a plan is never worse than a current placement that keeps the rules is tested.
-- How long planning takes is tested. Full servers of 1,024 CPUs, whose vectors all wait for each other's room, are timed against an ordinary one, and so are two that have one vector too many.
+- How long planning takes is tested. Full servers of 1,024 CPUs, whose vectors all wait for each other's room, are timed against an ordinary one, and so are two that have one vector too many, and the six that have limits.
 - That planning doesn't panic is tested. The search's own bookkeeping is checked as it runs, so a slip there would stop the program, and couldn't give a plan that breaks a rule above.

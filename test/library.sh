@@ -12,3 +12,12 @@ stet add "$library" ops/irqplan
 awk '/^```/ { is_code = $0 == "```stet"; next } is_code' "$library/README.md" > src/main.stet
 printed=$(stet run src/main.stet)
 [ "$printed" = "pin eth0-rx-0 to CPU 0" ] || { echo "the example printed: $printed"; exit 1; }
+
+# The same vector with each limit, as README.md words them.
+cp src/main.stet example
+for limit in ':fixed' ':only(CpuList.new([CpuRange { first: 1, last: 5 }]))'; do
+  case $limit in :only*) echo 'import ops/irqplan/cpu_list { CpuList, CpuRange }' ;; esac > src/main.stet
+  sed "s/home: 0, cpu: 1 }/home: 0, cpu: 1, limit: $limit }/" example >> src/main.stet
+  printed=$(stet run src/main.stet)
+  [ "$printed" = "" ] || { echo "with $limit, the example printed: $printed"; exit 1; }
+done
