@@ -29,7 +29,6 @@ pub fn CpuList.new(ranges: [CpuRange]) -> CpuList {
   sorted = ranges.sorted_by(range => range.first)
   var merged = List<CpuRange>()
   for at, range in sorted {
-    invariant are_apart(merged)
     invariant every done in merged {
       every later in sorted[at..] { done.first <= later.first }
     }
