@@ -190,3 +190,15 @@ test "closing a CPU that no vector may use is no reason to keep a busy one" {
 
   expect make_plan(topology, 0).moves.size == 13
 }
+
+test "fixed vectors that overload their CPUs lose the fewest, and then the least rate" {
+  var topology = server(List.filled(20, (0, 100)), [])
+  for id in 0..20 {
+    for rate in [10, 25, 40, 45] {
+      topology.add_vector("{id}: {rate}", Vector { rate, home: 1, cpu: id, limit: :fixed })
+    }
+  }
+
+  expect make_plan(topology, each(0, 1)).unplaced
+    == Map.of(List.filled_by(20, id => id), id => ("{id}: 25", Reason.fixed_overload))
+}

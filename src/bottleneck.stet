@@ -214,16 +214,18 @@ fn Bottleneck.gains_and_waste(
     }
   }
 
-  // A vector that may stay only spares what its CPU has to shed.
-  var gains = List<(i128, Text)>()
-  for name in confined {
-    var gain = i128(draft.vectors[name].rate)
-    if may_stay(draft, name) {
-      gain = min(gain, excess)
-      excess -= gain
-    }
-
-    if gain > 0 { gains.push((gain, name)) }
+  // A vector that may stay only spares what its CPU has to shed, so the last to go is the quietest
+  // that's enough.
+  var gains: List<(i128, Text)> = confined
+    .filter(name => not may_stay(draft, name))
+    .map(name => (i128(draft.vectors[name].rate), name))
+  candidates = confined.filter(name => may_stay(draft, name))
+  for at, name in candidates {
+    if excess <= 0 { break }
+    if candidates.get(at + 1) is some(next) and draft.vectors[next].rate >= excess { continue }
+    gain = min(i128(draft.vectors[name].rate), excess)
+    gains.push((gain, name))
+    excess -= gain
   }
 
   (gains.sorted_by(((gain, _)) => -gain), waste)

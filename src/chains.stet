@@ -17,9 +17,9 @@ pub fn descend_and_make_way(edit placement: Placement) {
   }
 }
 
-// Gives places to as many as it can of the busy vectors that have none, quietest first. No vector
-// loses its place, and no CPU is closed. In a draft, that's just the lifted ones. Returns the CPUs
-// that it found no way to make room on.
+// Gives places to as many as it can of the busy vectors that have none, or in a draft to the lifted
+// ones, quietest first. No vector loses its place, and no CPU is closed. Returns the CPUs that it
+// found no way to make room on.
 pub fn make_way(edit placement: Placement) -> Set<CpuId> {
   claim identical(placement.topology, old placement.topology)
   claim (old placement).is_draft() or not placement.is_draft()
