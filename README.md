@@ -60,7 +60,7 @@ Nothing marks the end of a file, so **one that's cut short but still valid is pl
 
 Of the plans that keep the rules, the best leaves out the fewest vectors, then the least rate, then has the lowest total of rate times distance, and then moves the fewest. An idle vector, whose rate is 0, adds nothing to the total, so it's only moved if it isn't on a usable CPU, and then goes to a nearest one. NOTES.md has the rest of the rules.
 
-Finding the best plan is NP-hard, so the search is limited, and the last line of the output says whether it's known to have found it. `--effort N` sets the limit, which is 100 by default, though the search also stops once it has long found nothing better. The same file and effort always give the same plan. Planning took about 3 seconds for 512 CPUs and 8,000 vectors, and 14 seconds for 2,048 CPUs and 32,000 vectors. A server that can't take all its vectors took up to twice as long. With limits, 512 CPUs and 8,000 vectors took 2 to 4 seconds, and up to 9 if they didn't all fit. Beyond that, the time grows with CPUs times vectors.
+Finding the best plan is NP-hard, so the search is limited, and the last line of the output says whether it's known to have found it. `--effort N` sets the limit, which is 100 by default, though the search also stops once it has long found nothing better. The same file and effort always give the same plan. Planning took about 3 seconds for 512 CPUs and 8,000 vectors, and 14 seconds for 2,048 CPUs and 32,000 vectors. A server that can't take all its vectors took up to twice as long. With limits, 512 CPUs and 8,000 vectors took 2 to 4 seconds, and up to 9 if they didn't all fit. At 2,048 and 32,000, that was 9 and 53 seconds. Beyond that, the time grows with CPUs times vectors.
 
 ## The library
 
