@@ -159,7 +159,7 @@ pub fn make_plan(topology: Topology, effort: Effort = default_effort) -> Plan {
 
   // If it says that no plan is better, none is.
   claim if result.is_optimal {
-    is_best_for(topology, topology.vectors.keys(), result.vectors)
+    is_best_for(topology, Set(), topology.vectors.keys(), result.vectors)
   }
 
   // The plan keeps the rules that its rivals have to, so those don't rule out every plan.
@@ -191,13 +191,15 @@ pub fn make_plan(topology: Topology, effort: Effort = default_effort) -> Plan {
 
   prove every name, vector in topology.vectors {
     if vector.rate == 0 and not topology.is_settled(vector) {
-      is_ideal(topology, name, rank_in(topology, placement.vectors, name))
+      is_ideal(topology, placement.held, name, rank_in(topology, placement.vectors, name))
     }
   } by {
     well_placed_idle_is_ideal(placement, name)
   }
 
-  proof if is_optimal { best_for_all(topology, searched, placement.vectors) }
+  proof if is_optimal {
+    best_for_all(topology, placement.held, searched, placement.vectors)
+  }
 
   moves = list_moves(placement)
   prove every id, cpu in topology.cpus {
@@ -312,7 +314,7 @@ proof fn well_placed_idle_is_ideal(placement: Placement, name: Str) {
 
   spec topology = placement.topology
   claim if topology.vectors[name].rate == 0 and not topology.is_settled(topology.vectors[name]) {
-    is_ideal(topology, name, rank_in(topology, placement.vectors, name))
+    is_ideal(topology, placement.held, name, rank_in(topology, placement.vectors, name))
   }
 }
 

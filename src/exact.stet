@@ -4,8 +4,8 @@ part proofs/exact
 import ./placement { Placement, load_by_names }
 import ./rival {
   Assignment, Rank, contested, contested_share_the_spare_room, cpu_of, is_best_for, is_closed_in,
-  is_contested, is_left_on, is_safe, load_of, order_is_ignored, rank_at, total_of_first_and_rest,
-  total_rank,
+  is_contested, is_left_on, is_safe, keeps_all, load_of, order_is_ignored, rank_at,
+  total_of_first_and_rest, total_rank,
 }
 import ./score { Score }
 import ../topology { CpuId, Rate, Topology, Vector }
@@ -14,8 +14,8 @@ import ../topology { CpuId, Rate, Topology, Vector }
 pub data Group { names: List<Text>, cpus: List<CpuId> }
 
 // Whether a group has every vector that there's a choice about, and every usable CPU.
-pub spec fn is_whole(topology: Topology, group: Group) -> Bool {
-  group.names == contested(topology)
+pub spec fn is_whole(topology: Topology, held: Set<Text>, group: Group) -> Bool {
+  group.names == contested(topology, held)
     and every id: CpuId { group.cpus.has(id) == topology.is_usable(id) }
 }
 
@@ -29,15 +29,15 @@ pub fn rearrange(edit placement: Placement, group: Group, max_steps: Int) -> Out
   claim identical(placement.topology, old placement.topology)
   claim result.steps >= 0
   claim (old placement).is_draft() or not placement.is_draft()
-  claim if result.is_complete and is_whole(placement.topology, group) {
-    is_best_for(placement.topology, group.names, placement.vectors)
+  claim if result.is_complete and is_whole(placement.topology, placement.held, group) {
+    is_best_for(placement.topology, placement.held, group.names, placement.vectors)
   }
 
   // The busiest vectors have the fewest places to go, so trying them first prunes the most.
   names = group.names.sorted_by(name => -placement.vectors[name].rate)
   var search = Search.new(placement, names, group.cpus, max_steps)
   search.extend(Score {})
-  proof if search.steps <= max_steps and is_whole(placement.topology, group) {
+  proof if search.steps <= max_steps and is_whole(placement.topology, placement.held, group) {
     no_rival_is_better(
       placement,
       group,

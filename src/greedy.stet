@@ -2,7 +2,7 @@
 part proofs/greedy
 
 import ./placement { Placement }
-import ./rival { Assignment, cpu_of, is_as_good_for_each, rank_at, rank_in }
+import ./rival { Assignment, cpu_of, is_as_good_for_each, must_stay, rank_at, rank_in }
 import ./score { Score }
 import ../topology { CpuId, Topology, Vector }
 import ./waiting { Waiting }
@@ -228,7 +228,7 @@ fn move_to_better_cpu(edit placement: Placement, name: Str) -> Bool {
 pub spec fn is_well_placed(placement: Placement, name: Str) -> Bool {
   topology = placement.topology
   vector = topology.vectors[name]
-  topology.is_settled(vector) or every id, _ in placement.room {
+  must_stay(topology, placement.held, name) or every id, _ in placement.room {
     not placement.has_room(id, vector)
       or Score.of(topology, vector, placement.vectors[name].cpu) <= Score.of(topology, vector, id)
   }

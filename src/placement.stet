@@ -3,8 +3,12 @@
 //
 // A vector that's on no CPU is either *lifted*, while it waits for a place, or *left out*. One
 // that's left out goes on firing on its own CPU, which *closes* that CPU to arrivals.
+//
+// A vector can be *held* on its own CPU, and from then on a search treats it as settled.
 import ./lists { Lists }
-import ./rival { arrives_on, is_closed_in, is_left_on, is_safe, load_of, spare_room, total_rank }
+import ./rival {
+  arrives_on, is_closed_in, is_left_on, is_safe, keeps_all, load_of, must_stay, total_rank,
+}
 import ./score { Score }
 import ../topology { CpuId, Rate, Topology, Vector, load_on }
 
@@ -25,6 +29,7 @@ pub type Placement {
   pub readonly room: Map<CpuId, Rate>,
   // This has each usable CPU, unless its fixed vectors overload it.
   settled: Map<CpuId, Settled>,
+  pub readonly held: Set<Text>,
   pub readonly lifted: Set<Text>,
   // For each usable CPU, the busy vectors that have come to it from elsewhere, and its own busy
   // ones that are left out.
@@ -55,6 +60,12 @@ pub type Placement {
   claim every name, vector in @topology.vectors {
     if @topology.is_settled(vector) { @vectors[name].cpu == vector.cpu }
   }
+  // So is a held one.
+  claim every name in @held {
+    @topology.vectors.get(name) is some(vector)
+      and vector.cpu is not none
+      and @vectors[name].cpu == vector.cpu
+  }
   // No CPU has both an arrival and a vector that's left out.
   claim every id: CpuId {
     @arrivals.has(id) == @room.has(id) and @left_out.has(id) == @room.has(id)
@@ -73,8 +84,9 @@ pub type Placement {
 // Starts with the settled vectors in their places, and every other vector lifted.
 pub fn Placement.new(topology: Topology) -> Placement {
   claim identical(result.topology, topology)
+  claim result.held.is_empty()
   claim every id, room in result.room {
-    room == spare_room(topology, id) and not result.is_closed(id)
+    room == topology.cpus[id].capacity - topology.settled_load(id) and not result.is_closed(id)
   }
 
   var room = Map<CpuId, Rate>(), settled = Map<CpuId, Settled>()
@@ -87,7 +99,9 @@ pub fn Placement.new(topology: Topology) -> Placement {
       settled.get(other) == if room.has(other) { settled_on(topology, other) } else { none }
     }
 
-    invariant every other, left in room { left == spare_room(topology, other) }
+    invariant every other, left in room {
+      left == topology.cpus[other].capacity - topology.settled_load(other)
+    }
 
     if cpu.is_housekeeping { continue }
     room[id] = cpu.capacity
@@ -102,7 +116,17 @@ pub fn Placement.new(topology: Topology) -> Placement {
   prove every name, vector in vectors { lifted.has(name) == (vector.cpu is none) }
   nobody = Map.of(room.keys(), id => (id, Set<Text>()))
   lists = Frozen.of(Lists.new(topology))
-  Placement { topology, lists, vectors, room, settled, lifted, arrivals: nobody, left_out: nobody }
+  Placement {
+    topology,
+    lists,
+    vectors,
+    room,
+    settled,
+    held: Set(),
+    lifted,
+    arrivals: nobody,
+    left_out: nobody,
+  }
 }
 
 // Which of a usable CPU's vectors are settled, if any, and their load.
@@ -174,11 +198,12 @@ fn stays(topology: Topology, settled: Map<CpuId, Settled>, vector: Vector) -> Bo
   }
 }
 
+// Whether a vector is settled or held.
 pub fn Placement.is_settled(self, name: Str) -> Bool {
   require @vectors.has(name)
-  claim result == @topology.is_settled(@topology.vectors[name])
+  claim result == must_stay(@topology, @held, name)
 
-  stays(@topology, @settled, @topology.vectors[name])
+  stays(@topology, @settled, @topology.vectors[name]) or @held.has(name)
 }
 
 // The sum of these vectors' scores, where they are now.
@@ -260,6 +285,17 @@ pub fn Placement.move(edit self, name: Str, to: CpuId?) -> Bool {
   true
 }
 
+// Puts a lifted vector back on its own CPU for good. Returns false, and changes nothing, if that
+// can't take it.
+pub fn Placement.hold(edit self, name: Str) -> Bool {
+  require @lifted.has(name)
+
+  own = @topology.vectors[name].cpu
+  if own is none or not @move(name, own) { return false }
+  @held.add(name)
+  true
+}
+
 pub fn Placement.can_leave_out(self, name: Str) -> Bool {
   require @vectors.has(name)
 
@@ -307,6 +343,7 @@ pub proof fn load_by_names(placement: Placement, id: CpuId) {
 pub proof fn placement_is_safe(placement: Placement) {
   require not placement.is_draft()
   claim is_safe(placement.topology, placement.vectors)
+  claim keeps_all(placement.topology, placement.held, placement.vectors)
   claim every id, cpu in placement.topology.cpus { load_on(placement.vectors, id) <= cpu.capacity }
 
   spec topology = placement.topology

@@ -45,3 +45,19 @@ test "a vector can't be left out on a CPU that has taken a new busy one" {
   expect placement.move("new", 0) and not placement.leave_out("own")
   expect placement.move("new", none) and placement.leave_out("own")
 }
+
+test "a held vector stays like a settled one, but is only held where it is, and if it fits" {
+  vectors: List<(Str, Int, Int, Int?)> = [
+    ("held", 60, 1, 0),
+    ("too much", 41, 1, 0),
+    ("new", 1, 0, none),
+    ("on housekeeping", 1, 0, 2),
+  ]
+  var placement = Placement.new(server([(0, 100), (1, 100), (0, 100)], vectors, housekeeping: [2]))
+  expect placement.hold("held") and placement.is_settled("held") and placement.room[0] == 40
+  expect not placement.move("held", 1) and not placement.move("held", none)
+
+  before = copy placement
+  for name in ["too much", "new", "on housekeeping"] { expect not placement.hold(name) }
+  expect placement == before
+}

@@ -61,6 +61,11 @@ pub spec fn is_safe(topology: Topology, plan: Assignment) -> Bool {
     })
 }
 
+// Whether a plan leaves each of these vectors on the CPU that it's on now.
+pub spec fn keeps_all(topology: Topology, held: Set<Text>, plan: Assignment) -> Bool {
+  every name in held { cpu_of(plan, name) == cpu_of(topology.vectors, name) }
+}
+
 // Lower is better, and an earlier field outweighs all the later ones.
 pub spec data Rank { unplaced: Int = 0, unplaced_rate: Int = 0, cost: Int = 0, moves: Int = 0 }
 
@@ -109,36 +114,50 @@ pub spec fn is_as_good_for_each(topology: Topology, a: Assignment, b: Assignment
   }
 }
 
-// Whether no safe plan does better for these vectors, taken together.
-pub spec fn is_best_for(topology: Topology, names: [Text], plan: Assignment) -> Bool {
+// Whether no safe plan that keeps the held vectors does better for `names`, taken together.
+pub spec fn is_best_for(
+  topology: Topology,
+  held: Set<Text>,
+  names: [Text],
+  plan: Assignment,
+) -> Bool {
   every rival: Assignment {
-    if is_safe(topology, rival) {
+    if is_safe(topology, rival) and keeps_all(topology, held, rival) {
       total_rank(topology, names, plan).is_at_most(total_rank(topology, names, rival))
     }
   }
 }
 
+pub spec fn must_stay(topology: Topology, held: Set<Text>, name: Str) -> Bool {
+  topology.vectors.get(name) is some(vector) and (topology.is_settled(vector) or held.has(name))
+}
+
 // Whether a search has any choice to make for a vector. An idle one takes no room, so it's in
 // nobody's way.
-pub spec fn is_contested(topology: Topology, name: Str) -> Bool {
-  topology.vectors.get(name) is some(vector) and vector.rate > 0 and not topology.is_settled(vector)
+pub spec fn is_contested(topology: Topology, held: Set<Text>, name: Str) -> Bool {
+  rate_of(topology, name) > 0 and not must_stay(topology, held, name)
 }
 
-pub spec fn contested(topology: Topology) -> [Text] {
-  topology.vectors.keys().filter(name => is_contested(topology, name))
+pub spec fn contested(topology: Topology, held: Set<Text>) -> [Text] {
+  topology.vectors.keys().filter(name => is_contested(topology, held, name))
 }
 
-// The capacity that a CPU has beside its settled vectors.
-pub spec fn spare_room(topology: Topology, id: CpuId) -> Int {
+// The capacity that a CPU has beside the vectors that must stay there.
+pub spec fn spare_room(topology: Topology, held: Set<Text>, id: CpuId) -> Int {
   cpu = topology.cpus.get(id) else return 0
-  cpu.capacity - topology.settled_load(id)
+  cpu.capacity - topology.vectors.keys().sum(name => staying_rate(topology, held, name, id))
 }
 
-// Whether a vector would do no better than `rank` even if only the settled ones were in its way.
-pub spec fn is_ideal(topology: Topology, name: Str, rank: Rank) -> Bool {
+spec fn staying_rate(topology: Topology, held: Set<Text>, name: Str, id: CpuId) -> Int {
+  if must_stay(topology, held, name) { own_rate(topology, name, id) } else { 0 }
+}
+
+// Whether a vector would do no better than `rank` even if only those that must stay were in its
+// way.
+pub spec fn is_ideal(topology: Topology, held: Set<Text>, name: Str, rank: Rank) -> Bool {
   vector = topology.vectors.get(name) else return false
   rank.is_at_most(rank_at(topology, vector, none)) and every id: CpuId {
-    if topology.is_usable_for(vector, id) and vector.rate <= spare_room(topology, id) {
+    if topology.is_usable_for(vector, id) and vector.rate <= spare_room(topology, held, id) {
       rank.is_at_most(rank_at(topology, vector, id))
     }
   }

@@ -11,7 +11,6 @@ import ./rival {
   contested, ideal_is_best, is_best_for, is_contested, is_ideal, rank_in, spare_room,
 }
 import ./score { Score }
-import ../topology { Topology }
 
 // With more vectors to place than this, a search of every arrangement would hardly ever finish.
 const max_whole_vectors = 32
@@ -27,7 +26,12 @@ pub fn optimize(edit placement: Placement, max_steps: Int) -> Bool {
   claim identical(placement.topology, old placement.topology)
   claim not placement.is_draft()
   claim if result {
-    is_best_for(placement.topology, contested(placement.topology), placement.vectors)
+    is_best_for(
+      placement.topology,
+      placement.held,
+      contested(placement.topology, placement.held),
+      placement.vectors,
+    )
   }
 
   // Most servers fit, so the first search is for a place for every vector. It works on a draft, in
@@ -56,17 +60,22 @@ fn improve(edit placement: Placement, max_steps: Int) -> Bool {
   claim identical(placement.topology, old placement.topology)
   claim (old placement).is_draft() or not placement.is_draft()
   claim if result {
-    is_best_for(placement.topology, contested(placement.topology), placement.vectors)
+    is_best_for(
+      placement.topology,
+      placement.held,
+      contested(placement.topology, placement.held),
+      placement.vectors,
+    )
   }
 
   // An idle vector takes no room, so it's already in its best place.
   names = placement.vectors.keys()
     .filter(name => placement.vectors[name].rate > 0 and not placement.is_settled(name))
-  prove names == contested(placement.topology) by {
+  prove names == contested(placement.topology, placement.held) by {
     filter_same(
       placement.vectors.keys(),
       name => placement.vectors[name].rate > 0 and not placement.is_settled(name),
-      name => is_contested(placement.topology, name),
+      name => is_contested(placement.topology, placement.held, name),
     )
   }
 
@@ -78,13 +87,13 @@ fn improve(edit placement: Placement, max_steps: Int) -> Bool {
   }
 
   if are_all_ideal {
-    proof ideal_is_best(placement.topology, placement.vectors)
+    proof ideal_is_best(placement.topology, placement.held, placement.vectors)
     return true
   }
 
   if names.size > max_whole_vectors { return false }
   whole = Group { names, cpus: placement.room.keys() }
-  prove exact.is_whole(placement.topology, whole)
+  prove exact.is_whole(placement.topology, placement.held, whole)
   exact.rearrange(edit placement, whole, max_steps).is_complete
 }
 
@@ -109,11 +118,16 @@ fn improve_groups(edit placement: Placement, names: [Text], max_steps: Int) -> B
   claim (old placement).is_draft() or not placement.is_draft()
   claim if result {
     every name in names {
-      is_ideal(placement.topology, name, rank_in(placement.topology, placement.vectors, name))
+      is_ideal(
+        placement.topology,
+        placement.held,
+        name,
+        rank_in(placement.topology, placement.vectors, name),
+      )
     }
   }
 
-  ideal = ideal_scores(placement.topology, names)
+  ideal = ideal_scores(placement, names)
   var rng = random.new(0), steps = 0, fruitless_passes = 0
   loop {
     decreases max(max_steps - steps + 1, 0)
@@ -139,19 +153,22 @@ fn improve_groups(edit placement: Placement, names: [Text], max_steps: Int) -> B
 }
 
 // The score that each vector could have if only the settled ones were in its way.
-fn ideal_scores(topology: Topology, names: [Text]) -> Map<Text, Score> {
-  claim every name, score in result { is_ideal(topology, name, score.rank()) }
+fn ideal_scores(placement: Placement, names: [Text]) -> Map<Text, Score> {
+  claim every name, score in result {
+    is_ideal(placement.topology, placement.held, name, score.rank())
+  }
 
-  bare = Placement.new(topology)
+  var bare = copy placement
+  for name in names { _ = bare.move(name, none) }
   Map.of(names, name => (name, ideal_score(bare, name)))
 }
 
 fn ideal_score(bare: Placement, name: Str) -> Score {
   proved require every id, room in bare.room {
-    room == spare_room(bare.topology, id) and not bare.is_closed(id)
+    room == spare_room(bare.topology, bare.held, id) and not bare.is_closed(id)
   }
 
-  claim is_ideal(bare.topology, name, result.rank())
+  claim is_ideal(bare.topology, bare.held, name, result.rank())
 
   vector = bare.topology.vectors[name]
   prove every id, room in bare.room {

@@ -341,6 +341,7 @@ spec fn fits_rival(
 // A rival that fits is one of the ways that the search ruled out.
 proof fn rival_was_ruled_out(
   topology: Topology,
+  held: Set<Text>,
   names: [Text],
   cpus: [CpuId],
   rival: Assignment,
@@ -352,7 +353,7 @@ proof fn rival_was_ruled_out(
   best: Rank,
 ) {
   require 0 <= at <= names.size, are_items_for(items, topology, names, cpus, limits)
-  require is_safe(topology, rival), every name in names { is_contested(topology, name) }
+  require is_safe(topology, rival), every name in names { is_contested(topology, held, name) }
   require every id: CpuId { cpus.has(id) == topology.is_usable(id) }
 
   require is_within(spaces, limits), fits_rival(spaces, topology, names[at..], cpus, rival)
@@ -388,6 +389,7 @@ proof fn rival_was_ruled_out(
     prove fits_rival(left, topology, names[at + 1..], cpus, rival)
     rival_was_ruled_out(
       topology,
+      held,
       names,
       cpus,
       rival,
@@ -408,16 +410,17 @@ proof fn safe_rival_fits(
   spaces: [Space],
   rival: Assignment,
 ) {
-  require is_whole(placement.topology, group), is_permutation(names, group.names)
+  require is_whole(placement.topology, placement.held, group), is_permutation(names, group.names)
   require are_spaces_without(spaces, placement, names, group.cpus),
     is_safe(placement.topology, rival)
+  require keeps_all(placement.topology, placement.held, rival)
   claim fits_rival(spaces, placement.topology, names, group.cpus, rival)
 
   spec topology = placement.topology
   order_is_ignored(topology, names, group.names, rival)
   order_is_ignored(topology, names, group.names, placement.vectors)
   prove every name, _ in topology.vectors {
-    if is_contested(topology, name) { names.has(name) }
+    if is_contested(topology, placement.held, name) { names.has(name) }
   }
 
   prove every _, arrivals in placement.arrivals {
@@ -434,8 +437,8 @@ proof fn safe_rival_fits(
     }
   } by {
     load_by_names(placement, id)
-    contested_share_the_spare_room(topology, rival, id)
-    contested_share_the_spare_room(topology, placement.vectors, id)
+    contested_share_the_spare_room(topology, placement.held, rival, id)
+    contested_share_the_spare_room(topology, placement.held, placement.vectors, id)
   }
 }
 
@@ -447,18 +450,30 @@ proof fn no_rival_is_better(
   spaces: [Space],
   best: Rank,
 ) {
-  require is_whole(placement.topology, group), is_permutation(names, group.names)
+  require is_whole(placement.topology, placement.held, group), is_permutation(names, group.names)
   require are_spaces_without(spaces, placement, names, group.cpus)
   require are_items_for(items, placement.topology, names, group.cpus, spaces)
   require cannot_beat(items, 0, spaces, Rank {}, best)
   claim every rival: Assignment {
-    if is_safe(placement.topology, rival) {
+    if is_safe(placement.topology, rival) and keeps_all(placement.topology, placement.held, rival) {
       best.is_at_most(total_rank(placement.topology, group.names, rival))
     }
   } by {
     spec topology = placement.topology
     safe_rival_fits(placement, group, names, spaces, rival)
-    rival_was_ruled_out(topology, names, group.cpus, rival, items, spaces, 0, spaces, Rank {}, best)
+    rival_was_ruled_out(
+      topology,
+      placement.held,
+      names,
+      group.cpus,
+      rival,
+      items,
+      spaces,
+      0,
+      spaces,
+      Rank {},
+      best,
+    )
     order_is_ignored(topology, names, group.names, rival)
   }
 }

@@ -30,19 +30,23 @@ pub proof fn total_is_monotone(topology: Topology, names: [Text], a: Assignment,
   }
 }
 
-pub proof fn contested_share_the_spare_room(topology: Topology, plan: Assignment, id: CpuId) {
+pub proof fn contested_share_the_spare_room(
+  topology: Topology,
+  held: Set<Text>,
+  plan: Assignment,
+  id: CpuId,
+) {
   require topology.cpus.has(id)
   require every name, vector in topology.vectors {
-    if topology.is_settled(vector) { cpu_of(plan, name) == vector.cpu }
+    if must_stay(topology, held, name) { cpu_of(plan, name) == vector.cpu }
   }
 
-  claim spare_room(topology, id) - load_of(topology, contested(topology), plan, id)
+  claim spare_room(topology, held, id) - load_of(topology, contested(topology, held), plan, id)
     == topology.cpus[id].capacity - load_of(topology, topology.vectors.keys(), plan, id)
 
   spec names = topology.vectors.keys()
-  settled_load_by_names(topology, id)
-  prove load_of(topology, contested(topology), plan, id)
-    == names.sum(name => if is_contested(topology, name) and cpu_of(plan, name) == id {
+  prove load_of(topology, contested(topology, held), plan, id)
+    == names.sum(name => if is_contested(topology, held, name) and cpu_of(plan, name) == id {
       rate_of(topology, name)
     } else {
       0
@@ -50,8 +54,8 @@ pub proof fn contested_share_the_spare_room(topology: Topology, plan: Assignment
 
   prove every name in names {
     (if cpu_of(plan, name) == id { rate_of(topology, name) } else { 0 })
-      == settled_rate(topology, name, id)
-        + (if is_contested(topology, name) and cpu_of(plan, name) == id {
+      == staying_rate(topology, held, name, id)
+        + (if is_contested(topology, held, name) and cpu_of(plan, name) == id {
           rate_of(topology, name)
         } else {
           0
@@ -59,39 +63,21 @@ pub proof fn contested_share_the_spare_room(topology: Topology, plan: Assignment
   }
 
   prove load_of(topology, names, plan, id)
-    == topology.settled_load(id) + load_of(topology, contested(topology), plan, id)
+    == names.sum(name => staying_rate(topology, held, name, id))
+      + load_of(topology, contested(topology, held), plan, id)
 }
 
-// A vector's rate if it's settled on this CPU, and otherwise 0.
-spec fn settled_rate(topology: Topology, name: Str, id: CpuId) -> Int {
-  vector = topology.vectors.get(name) else return 0
-  if vector.cpu == id and topology.is_settled(vector) { vector.rate } else { 0 }
-}
+pub proof fn ideal_is_best(topology: Topology, held: Set<Text>, plan: Assignment) {
+  spec names = contested(topology, held)
 
-proof fn settled_load_by_names(topology: Topology, id: CpuId) {
-  require topology.cpus.has(id)
-  claim topology.settled_load(id)
-    == topology.vectors.keys().sum(name => settled_rate(topology, name, id))
-
-  spec names = topology.vectors.keys()
-  if topology.keeps_home_vectors(id) {
-    prove topology.home_load(id) == names.sum(name => settled_rate(topology, name, id))
-  } else if topology.keeps_fixed_vectors(id) {
-    prove topology.fixed_load(id) == names.sum(name => settled_rate(topology, name, id))
-  } else {
-    prove every name in names { settled_rate(topology, name, id) == 0 }
+  require every name in names {
+    is_ideal(topology, held, name, rank_in(topology, plan, name))
   }
-}
 
-pub proof fn ideal_is_best(topology: Topology, plan: Assignment) {
-  spec names = contested(topology)
-
-  require every name in names { is_ideal(topology, name, rank_in(topology, plan, name)) }
-
-  claim is_best_for(topology, names, plan)
+  claim is_best_for(topology, held, names, plan)
 
   prove every rival: Assignment {
-    if is_safe(topology, rival) {
+    if is_safe(topology, rival) and keeps_all(topology, held, rival) {
       total_rank(topology, names, plan).is_at_most(total_rank(topology, names, rival))
     }
   } by {
@@ -99,7 +85,7 @@ pub proof fn ideal_is_best(topology: Topology, plan: Assignment) {
       rank_in(topology, plan, name).is_at_most(rank_in(topology, rival, name))
     } by {
       if cpu_of(rival, name) is some(id) {
-        contested_share_the_spare_room(topology, rival, id)
+        contested_share_the_spare_room(topology, held, rival, id)
         prove rate_of(topology, name) <= load_of(topology, names, rival, id)
       }
     }
@@ -110,23 +96,29 @@ pub proof fn ideal_is_best(topology: Topology, plan: Assignment) {
 
 // A plan is the best if it's as good as the best for the contested vectors, and each of the others
 // is where no safe plan could do better for it.
-pub proof fn best_for_all(topology: Topology, searched: Assignment, plan: Assignment) {
-  require is_best_for(topology, contested(topology), searched)
+pub proof fn best_for_all(
+  topology: Topology,
+  held: Set<Text>,
+  searched: Assignment,
+  plan: Assignment,
+) {
+  require is_best_for(topology, held, contested(topology, held), searched)
   require is_as_good_for_each(topology, plan, searched), is_safe(topology, plan)
+  require keeps_all(topology, held, plan)
   require every name, vector in topology.vectors {
     vector.rate > 0
-      or topology.is_settled(vector)
-      or is_ideal(topology, name, rank_in(topology, plan, name))
+      or must_stay(topology, held, name)
+      or is_ideal(topology, held, name, rank_in(topology, plan, name))
   }
 
-  claim is_best_for(topology, topology.vectors.keys(), plan)
+  claim is_best_for(topology, held, topology.vectors.keys(), plan)
 
   spec names = topology.vectors.keys()
-  spec others = names.filter(name => not is_contested(topology, name))
-  total_is_monotone(topology, contested(topology), plan, searched)
-  total_of_contested_and_others(topology, plan)
+  spec others = names.filter(name => not is_contested(topology, held, name))
+  total_is_monotone(topology, contested(topology, held), plan, searched)
+  total_of_contested_and_others(topology, held, plan)
   prove every rival: Assignment {
-    if is_safe(topology, rival) {
+    if is_safe(topology, rival) and keeps_all(topology, held, rival) {
       total_rank(topology, names, plan).is_at_most(total_rank(topology, names, rival))
     }
   } by {
@@ -135,34 +127,35 @@ pub proof fn best_for_all(topology: Topology, searched: Assignment, plan: Assign
     }
 
     total_is_monotone(topology, others, plan, rival)
-    total_of_contested_and_others(topology, rival)
+    total_of_contested_and_others(topology, held, rival)
   }
 }
 
-proof fn total_of_contested_and_others(topology: Topology, plan: Assignment) {
+proof fn total_of_contested_and_others(topology: Topology, held: Set<Text>, plan: Assignment) {
   spec names = topology.vectors.keys()
-  spec others = names.filter(name => not is_contested(topology, name))
+  spec others = names.filter(name => not is_contested(topology, held, name))
   claim total_rank(topology, names, plan)
-    == total_rank(topology, contested(topology), plan).plus(total_rank(topology, others, plan))
+    == total_rank(topology, contested(topology, held), plan)
+      .plus(total_rank(topology, others, plan))
 
   filter_sum(
     names,
-    name => is_contested(topology, name),
+    name => is_contested(topology, held, name),
     name => rank_in(topology, plan, name).unplaced,
   )
   filter_sum(
     names,
-    name => is_contested(topology, name),
+    name => is_contested(topology, held, name),
     name => rank_in(topology, plan, name).unplaced_rate,
   )
   filter_sum(
     names,
-    name => is_contested(topology, name),
+    name => is_contested(topology, held, name),
     name => rank_in(topology, plan, name).cost,
   )
   filter_sum(
     names,
-    name => is_contested(topology, name),
+    name => is_contested(topology, held, name),
     name => rank_in(topology, plan, name).moves,
   )
 }
