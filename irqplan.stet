@@ -7,11 +7,11 @@ part src/proofs/harm
 
 import ./src/greedy
 import ./src/placement { Placement, closed_as_in_plan, load_by_names, placement_is_safe }
+import ./src/quiet
 import ./src/rival {
-  best_for_all, closed_cpu_sheds_load, cpu_of, is_best_for, is_closed_in, is_ideal, is_left_on,
-  is_safe, load_is_own_rates, load_of, own_rate, rank_in, rate_of,
+  closed_cpu_sheds_load, cpu_of, is_best_plan, is_closed_in, is_left_on, is_quiet_on, is_safe,
+  kept_load, leaves_quiet_alone, load_is_own_rates, load_of, own_rate, rate_of,
 }
-import ./src/search
 import ./topology { CpuId, Rate, Topology, Vector, load_on }
 
 pub data Plan {
@@ -39,8 +39,9 @@ pub type Effort = u32
 pub const default_effort: Effort = 100
 
 // Returns the best plan that it finds, as Score ranks them. The same arguments always give the same
-// plan.
-pub fn make_plan(topology: Topology, effort: Effort = default_effort) -> Plan {
+// plan. A vector whose rate is below `min_rate` is *quiet*. It's left where it is, unless that CPU
+// isn't usable for it, or can't hold it beside its settled vectors and its other quiet ones.
+pub fn make_plan(topology: Topology, effort: Effort = default_effort, min_rate: Rate = 0) -> Plan {
   // No CPU is assigned more load than its capacity.
   claim every id, cpu in topology.cpus { load_on(result.vectors, id) <= cpu.capacity }
 
@@ -141,6 +142,28 @@ pub fn make_plan(topology: Topology, effort: Effort = default_effort) -> Plan {
     }
   }
 
+  // A quiet vector only leaves a usable CPU that it doesn't fit beside the settled vectors and the
+  // quiet ones that stay.
+  claim leaves_quiet_alone(topology, min_rate, result.vectors)
+
+  // In particular, a CPU keeps all its quiet vectors if they fit beside its settled ones, whatever
+  // its other vectors need.
+  claim every name, vector in topology.vectors {
+    if vector.cpu is some(id)
+        and is_quiet_on(topology, min_rate, name, id)
+        and kept_load(topology, min_rate, topology.vectors, id) <= topology.cpus[id].capacity {
+      result.vectors[name].cpu == id
+    }
+  }
+
+  // No quiet vector is moved just to bring it nearer home: its CPU was unusable or overloaded.
+  claim every name, _ in result.moves {
+    spec vector = topology.vectors[name]
+    if vector.rate < min_rate and vector.cpu is some(id) and topology.is_usable_for(vector, id) {
+      load_on(topology.vectors, id) > topology.cpus[id].capacity
+    }
+  }
+
   // The moves are exactly the changes.
   claim every name, vector in topology.vectors {
     spec planned = result.vectors[name].cpu
@@ -150,7 +173,9 @@ pub fn make_plan(topology: Topology, effort: Effort = default_effort) -> Plan {
   claim every name, _ in result.moves { topology.vectors.has(name) }
 
   // No vector is left out, left far from home or moved without need.
-  claim every name, _ in topology.vectors { is_sensibly_placed(topology, result.vectors, name) }
+  claim every name, _ in topology.vectors {
+    is_sensibly_placed(topology, min_rate, result.vectors, name)
+  }
 
   // The reason that's given for an unplaced vector is true.
   claim every name, reason in result.unplaced {
@@ -158,9 +183,7 @@ pub fn make_plan(topology: Topology, effort: Effort = default_effort) -> Plan {
   }
 
   // If it says that no plan is better, none is.
-  claim if result.is_optimal {
-    is_best_for(topology, Set(), topology.vectors.keys(), result.vectors)
-  }
+  claim if result.is_optimal { is_best_plan(topology, min_rate, result.vectors) }
 
   // The plan keeps the rules that its rivals have to, so those don't rule out every plan.
   claim is_safe(topology, result.vectors)
@@ -168,17 +191,12 @@ pub fn make_plan(topology: Topology, effort: Effort = default_effort) -> Plan {
   // Planning never goes round in circles.
   claim terminates
 
-  var placement = Placement.new(topology)
-  is_optimal = search.optimize(edit placement, effort * 1_000_000)
-
-  // A search that ran out of steps may have left an easy gain.
-  spec searched = placement.vectors
-  greedy.descend(edit placement)
+  quiet.Found { placement, is_best } = quiet.plan_around(topology, min_rate, effort * 1_000_000)
   proof placement_is_safe(placement)
   prove every name, _ in topology.vectors {
-    is_sensibly_placed(topology, placement.vectors, name)
+    is_sensibly_placed(topology, min_rate, placement.vectors, name)
   } by {
-    well_placed_is_sensible(placement, name)
+    well_placed_is_sensible(placement, min_rate, name)
   }
 
   prove every name, vector in topology.vectors {
@@ -187,18 +205,6 @@ pub fn make_plan(topology: Topology, effort: Effort = default_effort) -> Plan {
     }
   } by {
     well_placed_idle_stays_or_goes_nearest(placement, name)
-  }
-
-  prove every name, vector in topology.vectors {
-    if vector.rate == 0 and not topology.is_settled(vector) {
-      is_ideal(topology, placement.held, name, rank_in(topology, placement.vectors, name))
-    }
-  } by {
-    well_placed_idle_is_ideal(placement, name)
-  }
-
-  proof if is_optimal {
-    best_for_all(topology, placement.held, searched, placement.vectors)
   }
 
   moves = list_moves(placement)
@@ -222,7 +228,7 @@ pub fn make_plan(topology: Topology, effort: Effort = default_effort) -> Plan {
   proof lists_only_lower_home_loads(topology)
   unplaced = list_unplaced(placement)
   proof no_move_is_to_a_closed_cpu(placement, moves, unplaced)
-  Plan { vectors: placement.vectors, moves, unplaced, is_optimal }
+  Plan { vectors: placement.vectors, moves, unplaced, is_optimal: is_best }
 }
 
 // The load of a CPU's fixed vectors and those that are at home on it, in their lists or not.
@@ -253,7 +259,12 @@ spec fn rate_after(topology: Topology, moves: Map<Text, CpuId>, name: Str, id: C
 // Compares a vector's place in a plan with each CPU that still has room for it. A closed CPU only
 // has room for its own vectors and idle ones. This is worded in distances, and not by Score, so
 // that a mistake in the ranking can't hide here.
-spec fn is_sensibly_placed(topology: Topology, planned: Map<Text, Vector>, name: Str) -> Bool {
+spec fn is_sensibly_placed(
+  topology: Topology,
+  min_rate: Int,
+  planned: Map<Text, Vector>,
+  name: Str,
+) -> Bool {
   opaque
 
   vector = topology.vectors.get(name) else return false
@@ -265,8 +276,9 @@ spec fn is_sensibly_placed(topology: Topology, planned: Map<Text, Vector>, name:
       // The vector isn't unplaced.
       planned.get(name)?.cpu is some(chosen)
         and topology.cpus.has(chosen)
-        // That CPU is no nearer, unless the vector is idle or has to stay.
+        // That CPU is no nearer, unless the vector is idle, is quiet and stays, or has to stay.
         and (vector.rate == 0
+          or (vector.rate < min_rate and vector.cpu == chosen)
           or topology.is_settled(vector)
           or topology.distance(vector.home, chosen) <= topology.distance(vector.home, id))
         // If the vector was moved from that CPU, it's now nearer.
@@ -277,10 +289,10 @@ spec fn is_sensibly_placed(topology: Topology, planned: Map<Text, Vector>, name:
   }
 }
 
-proof fn well_placed_is_sensible(placement: Placement, name: Str) {
+proof fn well_placed_is_sensible(placement: Placement, min_rate: Int, name: Str) {
   require placement.vectors.has(name), greedy.is_well_placed(placement, name)
   require not placement.is_draft()
-  claim is_sensibly_placed(placement.topology, placement.vectors, name)
+  claim is_sensibly_placed(placement.topology, min_rate, placement.vectors, name)
 
   closed_as_in_plan(placement)
 }
@@ -306,15 +318,6 @@ proof fn well_placed_idle_stays_or_goes_nearest(placement: Placement, name: Str)
   spec vector = placement.topology.vectors[name]
   claim if vector.rate == 0 {
     stays_or_goes_nearest(placement.topology, vector, placement.vectors[name].cpu)
-  }
-}
-
-proof fn well_placed_idle_is_ideal(placement: Placement, name: Str) {
-  require placement.vectors.has(name), greedy.is_well_placed(placement, name)
-
-  spec topology = placement.topology
-  claim if topology.vectors[name].rate == 0 and not topology.is_settled(topology.vectors[name]) {
-    is_ideal(topology, placement.held, name, rank_in(topology, placement.vectors, name))
   }
 }
 

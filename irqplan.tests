@@ -202,3 +202,43 @@ test "fixed vectors that overload their CPUs lose the fewest, and then the least
   expect make_plan(topology, each(0, 1)).unplaced
     == Map.of(List.filled_by(20, id => id), id => ("{id}: 25", Reason.fixed_overload))
 }
+
+test "a vector below the least rate stays, and one at it doesn't" {
+  topology = server(
+    [(0, 100_000), (1, 100_000), (1, 50_000)],
+    [("rx", 60_000, 1, 0), ("tx", 1000, 0, 1), ("sata", 999, 1, 0)],
+  )
+  plan = make_plan(topology, each(0, default_effort), min_rate: 1000)
+  expect plan.moves == Map.of_pairs([("rx", 1), ("tx", 0)]) and plan.is_optimal
+  expect make_plan(topology, min_rate: each(0, 999)) == make_plan(topology)
+}
+
+test "a quiet vector still leaves a housekeeping CPU, and one that's outside its list" {
+  var topology = server([(0, 100), (0, 100), (1, 100)], [("a", 1, 1, 0)], housekeeping: [0])
+  topology.add_vector("b", Vector { rate: 1, home: 1, cpu: 2, limit: only(0, 1) })
+  plan = make_plan(topology, each(0, 1), min_rate: 10)
+  expect plan.moves == Map.of_pairs([("a", 2), ("b", 1)]) and plan.is_optimal
+}
+
+test "a quiet vector makes way for a settled one, but the others that fit stay" {
+  var topology = server([(0, 100), (1, 100)], [("a", 6, 1, 0), ("b", 3, 1, 0), ("c", 2, 1, 0)])
+  topology.add_vector(
+    "settled",
+    each(Vector { rate: 95, home: 0, cpu: 0 }, Vector { rate: 95, home: 1, cpu: 0, limit: :fixed }),
+  )
+  expect make_plan(topology, each(0, 1), min_rate: 10).moves == Map.of_pairs([("a", 1)])
+}
+
+test "quiet vectors that overload a CPU shed only what they have to, and not one that can't go" {
+  var topology = server([(0, 100), (1, 900)], [("a", 20, 1, 0), ("b", 30, 1, 0)])
+  topology.add_vector("c", Vector { rate: 60, home: 1, cpu: 0, limit: only(0, 0) })
+  plan = make_plan(topology, each(0, 1), min_rate: 100)
+  expect plan.moves == Map.of_pairs([("b", 1)]) and plan.unplaced.is_empty()
+}
+
+test "fixed vectors that don't fit together have no priority over a CPU's other vectors" {
+  var topology = server([(0, 100)], [("other", 50, 1, 0)])
+  topology.add_vector("a", Vector { rate: 60, home: 0, cpu: 0, limit: :fixed })
+  topology.add_vector("b", Vector { rate: 45, home: 0, cpu: 0, limit: :fixed })
+  expect make_plan(topology, min_rate: each(0, 51)).unplaced.keys() == ["a"]
+}

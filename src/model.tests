@@ -23,6 +23,20 @@ test "following a plan harms no CPU, at any effort" (seed: u64) {
   expect not world.is_harmed_by(world.assignment(make_plan(world.to_topology(), each(0, 1))))
 }
 
+test "with quiet vectors, a plan keeps the rules, and is only called optimal if it is" (seed: u64) {
+  world = random_world(seed, 4, 6, has_limits: each(false, true)).with_min_rate(seed)
+  plan = make_plan(world.to_topology(), 0, world.min_rate)
+  expect world.is_allowed(world.assignment(plan))
+  expect not plan.is_optimal or world.rank(world.assignment(plan)) == world.best_rank()
+}
+
+test "leaving quiet vectors alone harms no CPU and wastes no room, at any effort" (seed: u64) {
+  world = random_world(seed, 16, 40, has_limits: each(false, true)).with_min_rate(seed)
+  planned = world.assignment(make_plan(world.to_topology(), each(0, 1), world.min_rate))
+  expect world.is_allowed(planned)
+  expect not world.is_harmed_by(planned) and not world.wastes_room(planned)
+}
+
 test "an idle vector stays put or goes to a nearest CPU, at any effort" (seed: u64) {
   var world = random_world(seed, 8, 10)
 

@@ -61,6 +61,42 @@ pub spec fn is_safe(topology: Topology, plan: Assignment) -> Bool {
     })
 }
 
+// Whether a vector is quiet, and on this CPU now, which is usable for it.
+pub spec fn is_quiet_on(topology: Topology, min_rate: Int, name: Str, id: CpuId) -> Bool {
+  topology.vectors.get(name) is some(vector)
+    and vector.rate < min_rate
+    and vector.cpu == id
+    and topology.is_usable_for(vector, id)
+}
+
+// The load of the settled and quiet vectors that are on a CPU now, and that a plan leaves there.
+pub spec fn kept_load(topology: Topology, min_rate: Int, plan: Assignment, id: CpuId) -> Int {
+  topology.vectors.keys().sum(name => kept_rate(topology, min_rate, plan, name, id))
+}
+
+pub spec fn kept_rate(
+  topology: Topology,
+  min_rate: Int,
+  plan: Assignment,
+  name: Str,
+  id: CpuId,
+) -> Int {
+  vector = topology.vectors.get(name) else return 0
+  comes_first = vector.rate < min_rate or topology.is_settled(vector)
+  if comes_first and vector.cpu == id and cpu_of(plan, name) == id { vector.rate } else { 0 }
+}
+
+// Whether each quiet vector stays on its usable CPU, unless it doesn't fit there beside just the
+// settled vectors and the quiet ones that do stay.
+pub spec fn leaves_quiet_alone(topology: Topology, min_rate: Int, plan: Assignment) -> Bool {
+  every name, vector in topology.vectors {
+    if vector.cpu is some(id) and is_quiet_on(topology, min_rate, name, id) {
+      cpu_of(plan, name) == id
+        or kept_load(topology, min_rate, plan, id) + vector.rate > topology.cpus[id].capacity
+    }
+  }
+}
+
 // Whether a plan leaves each of these vectors on the CPU that it's on now.
 pub spec fn keeps_all(topology: Topology, held: Set<Text>, plan: Assignment) -> Bool {
   every name in held { cpu_of(plan, name) == cpu_of(topology.vectors, name) }
@@ -111,6 +147,16 @@ pub spec fn total_rank(topology: Topology, names: [Text], plan: Assignment) -> R
 pub spec fn is_as_good_for_each(topology: Topology, a: Assignment, b: Assignment) -> Bool {
   every name, _ in topology.vectors {
     rank_in(topology, a, name).is_at_most(rank_in(topology, b, name))
+  }
+}
+
+// Whether no safe plan that leaves quiet vectors alone does better.
+pub spec fn is_best_plan(topology: Topology, min_rate: Int, plan: Assignment) -> Bool {
+  names = topology.vectors.keys()
+  every rival: Assignment {
+    if is_safe(topology, rival) and leaves_quiet_alone(topology, min_rate, rival) {
+      total_rank(topology, names, plan).is_at_most(total_rank(topology, names, rival))
+    }
   }
 }
 

@@ -6,9 +6,9 @@ import ./exact { Group }
 import ./greedy
 import ./groups { Sampler }
 import ./overfull
-import ./placement { Placement }
+import ./placement { Placement, placement_is_safe }
 import ./rival {
-  contested, ideal_is_best, is_best_for, is_contested, is_ideal, rank_in, spare_room,
+  best_for_all, contested, ideal_is_best, is_best_for, is_contested, is_ideal, rank_in, spare_room,
 }
 import ./score { Score }
 
@@ -21,8 +21,53 @@ const max_fruitless_passes = 200
 const steps_to_draw_a_group = 200
 const steps_to_index_a_vector = 10
 
-// Returns true if no placement is better than the one that it leaves.
-pub fn optimize(edit placement: Placement, max_steps: Int) -> Bool {
+// Places the lifted vectors, or leaves them out. Returns true if no placement that keeps the held
+// vectors is better than the one that it leaves.
+pub fn plan(edit placement: Placement, max_steps: Int) -> Bool {
+  claim identical(placement.topology, old placement.topology)
+  claim not placement.is_draft()
+  claim every name, _ in placement.vectors { greedy.is_well_placed(placement, name) }
+  claim if result {
+    is_best_for(
+      placement.topology,
+      placement.held,
+      placement.topology.vectors.keys(),
+      placement.vectors,
+    )
+  }
+
+  is_best = optimize(edit placement, max_steps)
+
+  // A search that ran out of steps may have left an easy gain.
+  spec searched = placement.vectors
+  greedy.descend(edit placement)
+  spec topology = placement.topology
+  proof placement_is_safe(placement)
+  prove every name, vector in topology.vectors {
+    if vector.rate == 0 and not placement.is_settled(name) {
+      is_ideal(topology, placement.held, name, rank_in(topology, placement.vectors, name))
+    }
+  } by {
+    well_placed_idle_is_ideal(placement, name)
+  }
+
+  proof if is_best {
+    best_for_all(topology, placement.held, searched, placement.vectors)
+  }
+
+  is_best
+}
+
+proof fn well_placed_idle_is_ideal(placement: Placement, name: Str) {
+  require placement.vectors.has(name), greedy.is_well_placed(placement, name)
+
+  spec topology = placement.topology
+  claim if topology.vectors[name].rate == 0 and not placement.is_settled(name) {
+    is_ideal(topology, placement.held, name, rank_in(topology, placement.vectors, name))
+  }
+}
+
+fn optimize(edit placement: Placement, max_steps: Int) -> Bool {
   claim identical(placement.topology, old placement.topology)
   claim not placement.is_draft()
   claim if result {

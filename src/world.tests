@@ -16,6 +16,7 @@ pub data World {
   // The vectors that have a list, each with the first and last CPU number of its ranges.
   lists: Map<Int, List<(Int, Int)>> = Map(),
   fixed: Set<Int> = Set(),
+  min_rate: Int = 0,
 }
 
 // The names aren't in sorted order.
@@ -73,6 +74,12 @@ pub fn World.with_limits(self, seed: u64) -> World {
   }
 
   world
+}
+
+// The same world, in which any number of the vectors are quiet, from just the idle ones to all.
+pub fn World.with_min_rate(self, seed: u64) -> World {
+  var rng = random.new(seed +% 2)
+  World { ..self, min_rate: 1 + rng.below(9) }
 }
 
 // Whether a CPU is usable for a vector.
@@ -150,9 +157,28 @@ pub fn World.is_allowed(self, assignment: [Int?]) -> Bool {
   for at, vector in @vectors {
     if assignment[at] != vector.cpu and @is_settled(at) { return false }
     if vector.rate == 0 and not @is_allowed_for_idle(at, assignment[at]) { return false }
+    if @is_disturbed(assignment, at) and @could_stay(assignment, at) { return false }
   }
 
   true
+}
+
+// Whether a quiet vector is moved from a CPU that's usable for it, or is unplaced there.
+pub fn World.is_disturbed(self, assignment: [Int?], at: Int) -> Bool {
+  vector = @vectors[at]
+  vector.rate < @min_rate and vector.cpu is some(id) and @may_use(at, id) and assignment[at] != id
+}
+
+// Whether a vector would fit its own CPU, if just the settled and quiet ones stayed that do now.
+fn World.could_stay(self, assignment: [Int?], at: Int) -> Bool {
+  id = @vectors[at].cpu else return false
+  var room = @cpus[id].capacity
+  for other, vector in @vectors {
+    if vector.cpu != id or assignment[other] != id { continue }
+    if vector.rate < @min_rate or @is_settled(other) { room -= vector.rate }
+  }
+
+  @vectors[at].rate <= room
 }
 
 // An idle vector stays on a usable CPU, and otherwise goes to a nearest one, if there is any.
