@@ -1,4 +1,4 @@
-// irqplan [--effort N] [FILE]
+// irqplan [--effort N] [--min-rate N] [FILE]
 //
 // Reads a topology, and prints a plan for it. It changes nothing on the machine.
 
@@ -9,7 +9,7 @@ import io
 import irqplan { Effort, default_effort, make_plan }
 import system
 import irqplan/report { report }
-import irqplan/topology { Topology }
+import irqplan/topology { Rate, Topology }
 import irqplan/topology_file
 
 const some_unplaced: u8 = 1
@@ -21,6 +21,7 @@ const output_lost: u8 = 3
 data Options {
   file: cli.FileOrDash?,
   effort: Effort = default_effort,  // search for about N million steps
+  min_rate: Rate = 0,               // leave vectors with a rate below N where they are
 }
 
 Options is cli.Cli { file as "FILE" }
@@ -43,7 +44,7 @@ fn report_error(exit_code: u8, message: Str) -> u8 {
 fn main() -> u8 {
   options = cli.read<Options>("irqplan") catch e { return cli.report(e) }
   topology = read_topology(options.file?.path()) catch e { return report_error(bad_input, "{e}") }
-  plan = make_plan(topology, options.effort)
+  plan = make_plan(topology, options.effort, options.min_rate)
   io.with_stdout(add => add(report(topology, plan))) catch e {
     return report_error(output_lost, "the output is incomplete: {e}")
   }

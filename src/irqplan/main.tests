@@ -474,6 +474,121 @@ test "a bad limit gets no plan, and its line is named" with scenarios {
   })
 }
 
+const with_quiet = two_nodes + """
+  cpu 0 node 0 capacity 100000
+  cpu 1 node 1 capacity 100000
+  cpu 2 node 1 capacity 50000
+  vector rx rate 60000 home 1 cpu 0
+  vector tx rate 1000 home 0 cpu 1
+  vector sata rate 999 home 1 cpu 0
+
+  """
+
+test "a vector below --min-rate stays, and counts in the loads and totals" with scenarios {
+  stdout = """
+    Changes
+    vector   rate  home  from cpu  to cpu  distance
+    rx      60000     1         0       1  21 -> 10
+    tx       1000     0         1       0  21 -> 10
+
+    Load per CPU
+    cpu  node  capacity  before  after
+      0     0    100000   60999   1999
+      1     1    100000    1000  60000
+      2     1     50000       0      0
+
+    3 vectors: 2 moved, 0 unplaced
+    Rate times distance: 1301979 before, 630979 after
+    No plan is better.
+
+    """
+  args = each("--min-rate 1000", "--min-rate 1000 --effort 0")
+  with_tool(() => {
+    expect run_command(args, input: with_quiet) == CommandResult { stdout }
+  })
+}
+
+test "a --min-rate that no vector is below changes nothing" with scenarios {
+  args = each("--min-rate 999", "--min-rate 0")
+  with_tool(() => {
+    outcome = run_command(args, input: with_quiet)
+    expect outcome == run_command("", input: with_quiet)
+    expect outcome.stdout.ends_with(
+      "3 moved, 0 unplaced\nRate times distance: 1301979 before, 619990 after\n{best}\n"
+    )
+  })
+}
+
+test "a busy vector fills the room that a quiet one leaves" with scenarios {
+  expect_plan(
+    with_quiet.replace("rate 60000", "rate 99000"),
+    [
+      "rx 99000 1 0 1 21 -> 10",
+      "1 1 100000 1000 100000",
+      "3 vectors: 1 moved, 0 unplaced",
+      "Rate times distance: 2120979 before, 1031979 after",
+      best,
+    ],
+    args: "--min-rate 1001",
+  )
+}
+
+test "a quiet vector doesn't make way for a busier one, which is then unplaced" with scenarios {
+  expect_plan(
+    with_quiet.replace("rate 60000", "rate 99500"),
+    [
+      "No changes",
+      "rx 99500 1 0 no usable CPU has enough room left (the most is 99000)",
+      "0 0 100000 100499 999 still overloaded, plus 99500 unplaced",
+      "Rate times distance: 41979 before, 41979 after",
+      best,
+    ],
+    args: "--min-rate 1001",
+    exit_code: 1,
+  )
+}
+
+test "a quiet vector on no CPU is placed like any other" with scenarios {
+  expect_plan(
+    with_quiet + "vector usb rate 5 home 0 cpu none",
+    [
+      "usb 5 0 none 0 10",
+      "4 vectors: 1 moved, 0 unplaced",
+      "Rate times distance: 1301979 before, 1302029 after",
+      best,
+    ],
+    args: "--min-rate 9223372036854775807",
+  )
+}
+
+test "an overloaded CPU sheds a busy vector, and not its quiet ones" with scenarios {
+  added = """
+    vector a rate 60000 home 1 cpu 1
+    vector b rate 39500 home 1 cpu 1
+    vector c rate 900 home 1 cpu 1
+    """
+  expect_plan(
+    with_quiet + added,
+    [
+      "b 39500 1 1 2 10 -> 10",
+      "1 1 100000 101400 61900 was overloaded",
+      "6 vectors: 1 moved, 0 unplaced",
+      "Rate times distance: 2305979 before, 2305979 after",
+      best,
+    ],
+    args: "--min-rate 1001",
+  )
+}
+
+test "a bad --min-rate gets no plan, and is named" with scenarios {
+  value = each(" -1", " 1.5", " many", " 9223372036854775808", "")
+  with_tool(() => {
+    outcome = run_command("--min-rate{value}", input: with_quiet)
+    expect outcome.exit_code == 2 and outcome.stdout == ""
+    expect outcome.stderr.starts_with("irqplan: --min-rate ")
+  })
+}
+
 // Runs the command on a world's file, and expects that following its plan keeps the rules, and that
 // every line and the exit code agree with that. Returns the assignment and the last line.
 fn follow_command(world: World, seed: u64, args: Str) -> (List<Int?>, Text) {
@@ -508,5 +623,13 @@ test "the printed plan and the exit code agree with a larger file" (seed: u64) w
   world = random_world(seed, 16, 40, has_limits: each(false, true))
   with_tool(() => {
     _ = follow_command(world, seed, each("--effort 0", "--effort 1"))
+  })
+}
+
+test "the printed plan and the exit code agree with a file that has quiet vectors" (seed: u64)
+    with scenarios {
+  world = random_world(seed, 16, 40, has_limits: each(false, true)).with_min_rate(seed)
+  with_tool(() => {
+    _ = follow_command(world, seed, "--effort {each(0, 1)} --min-rate {world.min_rate}")
   })
 }
