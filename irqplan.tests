@@ -236,6 +236,28 @@ test "quiet vectors that overload a CPU shed only what they have to, and not one
   expect plan.moves == Map.of_pairs([("b", 1)]) and plan.unplaced.is_empty()
 }
 
+test "the quiet vector that leaves a crowded CPU is one that fits elsewhere" {
+  topology = server([(0, 100), (1, 45)], [("a", 70, 1, 0), ("b", 40, 1, 0)])
+  plan = make_plan(topology, min_rate: 100)
+  expect plan.moves == Map.of_pairs([("b", 1)]) and plan.unplaced.is_empty() and plan.is_optimal
+  expect not make_plan(topology, 0, min_rate: 100).is_optimal
+}
+
+test "two quiet vectors don't leave a crowded CPU where one will do, though they'd gain more" {
+  topology = server([(0, 70), (1, 100)], [("a", 50, 1, 0), ("b", 30, 1, 0), ("c", 30, 1, 0)])
+  plan = make_plan(topology, min_rate: 100)
+  expect plan.moves == Map.of_pairs([("a", 1)]) and not plan.is_optimal
+}
+
+test "quiet fixed vectors that overload their CPU lose the least rate, as others do" {
+  var topology = server([(0, 100)], [])
+  for rate in [60, 70] {
+    topology.add_vector("{rate}", Vector { rate, home: 0, cpu: 0, limit: :fixed })
+  }
+
+  expect make_plan(topology, min_rate: 100) == make_plan(topology)
+}
+
 test "fixed vectors that don't fit together have no priority over a CPU's other vectors" {
   var topology = server([(0, 100)], [("other", 50, 1, 0)])
   topology.add_vector("a", Vector { rate: 60, home: 0, cpu: 0, limit: :fixed })

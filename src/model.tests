@@ -1,6 +1,6 @@
 // Compares the planner with the model in world.tests.
 import random
-import ../irqplan { make_plan }
+import ../irqplan { default_effort, make_plan }
 import ./world { Rank, World, random_numbers, random_world }
 import ../topology { Cpu, Vector }
 
@@ -28,6 +28,33 @@ test "with quiet vectors, a plan keeps the rules, and is only called optimal if 
   plan = make_plan(world.to_topology(), 0, world.min_rate)
   expect world.is_allowed(world.assignment(plan))
   expect not plan.is_optimal or world.rank(world.assignment(plan)) == world.best_rank()
+}
+
+// Expects the plan that's preferred to all the others, and that it's called optimal just if it is.
+fn expect_preferred_plan(world: World) {
+  plan = make_plan(world.to_topology(), default_effort, world.min_rate)
+  planned = world.assignment(plan)
+  allowed = world.allowed_assignments()
+  expect allowed.has(planned)
+  expect allowed.map(other => world.preference(other)).min() == world.preference(planned)
+  expect plan.is_optimal == allowed.all(other => world.rank(planned) <= world.rank(other))
+}
+
+test "a small server gets the best plan that leaves its quiet vectors alone" (seed: u64) {
+  expect_preferred_plan(random_world(seed, 4, 6, has_limits: each(false, true)).with_min_rate(seed))
+}
+
+test "a small server whose CPUs are crowded with quiet vectors gets the best choice" (seed: u64) {
+  var world = random_world(seed, 3, 3, has_limits: each(false, true)), rng = random.new(seed)
+  world.min_rate = 8
+  world.cpus.push(Cpu { node: 0, capacity: 9 })
+  world.cpu_numbers.push(100)
+  for _ in 0..3 {
+    home = rng.below(world.distances.size)
+    world.vectors.push(Vector { rate: 2 + rng.below(6), home, cpu: world.cpus.size - 1 })
+  }
+
+  expect_preferred_plan(world)
 }
 
 test "leaving quiet vectors alone harms no CPU and wastes no room, at any effort" (seed: u64) {

@@ -258,10 +258,21 @@ pub fn World.rank(self, assignment: [Int?]) -> Rank {
   (unplaced, unplaced_rate, cost, moves)
 }
 
-// Each number, written in base (CPUs + 1), is one assignment.
+// As a rank, but with the number of quiet vectors that are disturbed ahead of the total.
+pub fn World.preference(self, assignment: [Int?]) -> (Int, Int, Int, Int, Int) {
+  (unplaced, unplaced_rate, cost, moves) = @rank(assignment)
+  disturbed = List.filled_by(@vectors.size, at => at).count(at => @is_disturbed(assignment, at))
+  (unplaced, unplaced_rate, disturbed, cost, moves)
+}
+
 pub fn World.best_rank(self) -> Rank {
+  @allowed_assignments().map(assignment => @rank(assignment)).min() else panic("one is allowed")
+}
+
+// Each number, written in base (CPUs + 1), is one assignment.
+pub fn World.allowed_assignments(self) -> List<List<Int?>> {
   base = @cpus.size + 1
-  var best = (Int.max_value(), 0, 0, 0), assignment = List<Int?>.filled(@vectors.size, none)
+  var allowed = List<List<Int?>>(), assignment = List<Int?>.filled(@vectors.size, none)
   for number in 0..base.pow(@vectors.size) {
     var digits = number
     for edit cpu in assignment {
@@ -269,10 +280,10 @@ pub fn World.best_rank(self) -> Rank {
       digits /= base
     }
 
-    if @is_allowed(assignment) and @rank(assignment) < best { best = @rank(assignment) }
+    if @is_allowed(assignment) { allowed.push(assignment) }
   }
 
-  best
+  allowed
 }
 
 pub fn World.assignment(self, plan: Plan) -> List<Int?> {
