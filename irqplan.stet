@@ -10,7 +10,8 @@ import ./src/placement { Placement, closed_as_in_plan, load_by_names, placement_
 import ./src/quiet
 import ./src/rival {
   closed_cpu_sheds_load, cpu_of, is_best_plan, is_closed_in, is_left_on, is_quiet_on, is_safe,
-  kept_load, leaves_quiet_alone, load_is_own_rates, load_of, own_rate, rate_of,
+  kept_load, leaves_quiet_alone, load_is_own_rates, load_of, own_rate, quiet_only_leaves_if_crowded,
+  rate_of,
 }
 import ./topology { CpuId, Rate, Topology, Vector, load_on }
 
@@ -225,6 +226,7 @@ pub fn make_plan(topology: Topology, effort: Effort = default_effort, min_rate: 
     unplaced_was_overloaded(placement, name)
   }
 
+  proof quiet_only_leaves_if_crowded(topology, min_rate, placement.vectors)
   proof lists_only_lower_home_loads(topology)
   unplaced = list_unplaced(placement)
   proof no_move_is_to_a_closed_cpu(placement, moves, unplaced)
@@ -291,7 +293,7 @@ spec fn is_sensibly_placed(
 
 proof fn well_placed_is_sensible(placement: Placement, min_rate: Int, name: Str) {
   require placement.vectors.has(name), greedy.is_well_placed(placement, name)
-  require not placement.is_draft()
+  require not placement.is_draft(), quiet.holds_only_quiet(placement, min_rate)
   claim is_sensibly_placed(placement.topology, min_rate, placement.vectors, name)
 
   closed_as_in_plan(placement)

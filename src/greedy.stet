@@ -81,6 +81,7 @@ fn best_to_skip(room: Int, rates: [Int]) -> Skipped {
 // on. Returns true if that placed more vectors, and otherwise changes nothing.
 pub fn gather_room(edit placement: Placement) -> Bool {
   claim identical(placement.topology, old placement.topology)
+  claim identical(placement.held, old placement.held)
   claim (old placement).is_draft() or identical(placement, old placement)
 
   cpus = placement.room.keys().sorted_by(id => -placement.room[id])

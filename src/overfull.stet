@@ -46,7 +46,9 @@ pub fn might_fit(bare: Placement) -> Bool {
 // the settled vectors placed.
 pub fn start(bare: Placement, take draft: Placement) -> Placement {
   proved require identical(draft.topology, bare.topology)
+  proved require identical(draft.held, bare.held)
   claim identical(result.topology, bare.topology) and not result.is_draft()
+  claim identical(result.held, bare.held)
 
   var best = copy bare
   greedy.keep_current(edit best)
@@ -80,6 +82,7 @@ pub fn start(bare: Placement, take draft: Placement) -> Placement {
 
 fn pack_without(bare: Placement, left_out: [Text], avoids_moves: Bool) -> Placement {
   claim identical(result.topology, bare.topology)
+  claim identical(result.held, bare.held)
 
   var packed = copy bare
   for name in left_out { _ = packed.leave_out(name) }
@@ -89,7 +92,9 @@ fn pack_without(bare: Placement, left_out: [Text], avoids_moves: Bool) -> Placem
 
 fn keep_if_better(edit best: Placement, take draft: Placement) {
   proved require identical(draft.topology, best.topology)
+  proved require identical(draft.held, best.held)
   claim identical(best.topology, old best.topology)
+  claim identical(best.held, old best.held)
   claim (old best).is_draft() or not best.is_draft()
 
   var finished = draft

@@ -7,7 +7,8 @@
 // A vector can be *held* on its own CPU, and from then on a search treats it as settled.
 import ./lists { Lists }
 import ./rival {
-  arrives_on, is_closed_in, is_left_on, is_safe, keeps_all, load_of, must_stay, total_rank,
+  arrives_on, is_closed_in, is_left_on, is_safe, keeps_all, load_of, must_stay, spare_room,
+  staying_rate, total_rank,
 }
 import ./score { Score }
 import ../topology { CpuId, Rate, Topology, Vector, load_on }
@@ -61,10 +62,8 @@ pub type Placement {
     if @topology.is_settled(vector) { @vectors[name].cpu == vector.cpu }
   }
   // So is a held one.
-  claim every name in @held {
-    @topology.vectors.get(name) is some(vector)
-      and vector.cpu is not none
-      and @vectors[name].cpu == vector.cpu
+  claim every name, vector in @topology.vectors {
+    if @held.has(name) { vector.cpu is not none and @vectors[name].cpu == vector.cpu }
   }
   // No CPU has both an arrival and a vector that's left out.
   claim every id: CpuId {
@@ -84,10 +83,7 @@ pub type Placement {
 // Starts with the settled vectors in their places, and every other vector lifted.
 pub fn Placement.new(topology: Topology) -> Placement {
   claim identical(result.topology, topology)
-  claim result.held.is_empty()
-  claim every id, room in result.room {
-    room == topology.cpus[id].capacity - topology.settled_load(id) and not result.is_closed(id)
-  }
+  claim result.held.is_empty() and result.is_bare()
 
   var room = Map<CpuId, Rate>(), settled = Map<CpuId, Settled>()
   for id, cpu in topology.cpus {
@@ -223,6 +219,11 @@ pub fn Placement.score_of(self, names: [Text]) -> Score {
 // Whether any vector is still lifted. A draft isn't a plan, since such a vector closes no CPU.
 pub fn Placement.is_draft(self) -> Bool { not @lifted.is_empty() }
 
+// Whether every vector is lifted, but for the settled and held ones.
+pub spec fn Placement.is_bare(self) -> Bool {
+  every name, _ in @topology.vectors { @lifted.has(name) != must_stay(@topology, @held, name) }
+}
+
 pub fn Placement.is_closed(self, id: CpuId) -> Bool {
   @left_out.get(id) is some(names) and not names.is_empty()
 }
@@ -252,7 +253,14 @@ pub fn Placement.has_room(self, id: CpuId, vector: Vector) -> Bool {
 // is settled or the CPU can't take it.
 pub fn Placement.move(edit self, name: Str, to: CpuId?) -> Bool {
   require @vectors.has(name)
-  claim identical(@topology, old @topology)
+  claim identical(@topology, old @topology) and identical(@held, old @held)
+  claim if not @is_settled(name) {
+    result
+      == (to is none
+        or to == (old @vectors)[name].cpu
+        or (to is some(id) and (old self).has_room(id, @topology.vectors[name])))
+  }
+
   claim if result { @vectors[name].cpu == to } else { identical(self, old self) }
   claim every other, vector in old @vectors { other == name or @vectors[other] == vector }
   claim (old self).is_draft() or to is none or not @is_draft()
@@ -289,6 +297,16 @@ pub fn Placement.move(edit self, name: Str, to: CpuId?) -> Bool {
 // can't take it.
 pub fn Placement.hold(edit self, name: Str) -> Bool {
   require @lifted.has(name)
+  claim identical(@topology, old @topology)
+  claim result
+    == (@topology.vectors[name].cpu is some(id)
+      and (old self).has_room(id, @topology.vectors[name]))
+  claim every other: Text {
+    @held.has(other) == ((old @held).has(other) or (result and other == name))
+      and @lifted.has(other) == ((old @lifted).has(other) and not (result and other == name))
+  }
+
+  claim every id, room in @room { room <= (old @room)[id] }
 
   own = @topology.vectors[name].cpu
   if own is none or not @move(name, own) { return false }
@@ -338,6 +356,22 @@ pub proof fn load_by_names(placement: Placement, id: CpuId) {
   spec topology = placement.topology
   claim load_of(topology, topology.vectors.keys(), placement.vectors, id)
     == load_on(placement.vectors, id)
+}
+
+// A CPU that has no busy vector but those that must stay has all its spare room.
+pub proof fn bare_room_is_spare(bare: Placement, id: CpuId) {
+  spec topology = bare.topology
+
+  require bare.room.has(id)
+  require every name, vector in topology.vectors {
+    vector.rate == 0 or must_stay(topology, bare.held, name) or bare.lifted.has(name)
+  }
+
+  claim bare.room[id] == spare_room(topology, bare.held, id)
+
+  load_by_names(bare, id)
+  prove load_of(topology, topology.vectors.keys(), bare.vectors, id)
+    == topology.vectors.keys().sum(name => staying_rate(topology, bare.held, name, id))
 }
 
 pub proof fn placement_is_safe(placement: Placement) {

@@ -99,7 +99,9 @@ pub spec fn leaves_quiet_alone(topology: Topology, min_rate: Int, plan: Assignme
 
 // Whether a plan leaves each of these vectors on the CPU that it's on now.
 pub spec fn keeps_all(topology: Topology, held: Set<Text>, plan: Assignment) -> Bool {
-  every name in held { cpu_of(plan, name) == cpu_of(topology.vectors, name) }
+  every name, vector in topology.vectors {
+    if held.has(name) { cpu_of(plan, name) == vector.cpu }
+  }
 }
 
 // Lower is better, and an earlier field outweighs all the later ones.
@@ -194,7 +196,7 @@ pub spec fn spare_room(topology: Topology, held: Set<Text>, id: CpuId) -> Int {
   cpu.capacity - topology.vectors.keys().sum(name => staying_rate(topology, held, name, id))
 }
 
-spec fn staying_rate(topology: Topology, held: Set<Text>, name: Str, id: CpuId) -> Int {
+pub spec fn staying_rate(topology: Topology, held: Set<Text>, name: Str, id: CpuId) -> Int {
   if must_stay(topology, held, name) { own_rate(topology, name, id) } else { 0 }
 }
 

@@ -6,7 +6,7 @@ import ./exact { Group }
 import ./greedy
 import ./groups { Sampler }
 import ./overfull
-import ./placement { Placement, placement_is_safe }
+import ./placement { Placement, bare_room_is_spare, placement_is_safe }
 import ./rival {
   best_for_all, contested, ideal_is_best, is_best_for, is_contested, is_ideal, rank_in, spare_room,
 }
@@ -25,6 +25,7 @@ const steps_to_index_a_vector = 10
 // vectors is better than the one that it leaves.
 pub fn plan(edit placement: Placement, max_steps: Int) -> Bool {
   claim identical(placement.topology, old placement.topology)
+  claim identical(placement.held, old placement.held)
   claim not placement.is_draft()
   claim every name, _ in placement.vectors { greedy.is_well_placed(placement, name) }
   claim if result {
@@ -69,6 +70,7 @@ proof fn well_placed_idle_is_ideal(placement: Placement, name: Str) {
 
 fn optimize(edit placement: Placement, max_steps: Int) -> Bool {
   claim identical(placement.topology, old placement.topology)
+  claim identical(placement.held, old placement.held)
   claim not placement.is_draft()
   claim if result {
     is_best_for(
@@ -103,6 +105,7 @@ fn optimize(edit placement: Placement, max_steps: Int) -> Bool {
 // Returns true if no plan is better than the placement that it leaves.
 fn improve(edit placement: Placement, max_steps: Int) -> Bool {
   claim identical(placement.topology, old placement.topology)
+  claim identical(placement.held, old placement.held)
   claim (old placement).is_draft() or not placement.is_draft()
   claim if result {
     is_best_for(
@@ -146,6 +149,7 @@ fn improve(edit placement: Placement, max_steps: Int) -> Bool {
 // current placement that keeps the rules. Starting afresh does better on a crowded server.
 fn start_greedily(edit placement: Placement) {
   claim identical(placement.topology, old placement.topology)
+  claim identical(placement.held, old placement.held)
 
   var packed = copy placement
   greedy.pack(edit packed, avoids_moves: true)
@@ -159,6 +163,7 @@ fn start_greedily(edit placement: Placement) {
 // Rearranges a small group around each vector that could do better, pass after pass. Returns true
 // if it ends with no such vector, so that no plan is better.
 fn improve_groups(edit placement: Placement, names: [Text], max_steps: Int) -> Bool {
+  proved require names == contested(placement.topology, placement.held)
   claim identical(placement.topology, old placement.topology)
   claim (old placement).is_draft() or not placement.is_draft()
   claim if result {
@@ -199,13 +204,54 @@ fn improve_groups(edit placement: Placement, names: [Text], max_steps: Int) -> B
 
 // The score that each vector could have if only the settled ones were in its way.
 fn ideal_scores(placement: Placement, names: [Text]) -> Map<Text, Score> {
+  proved require names == contested(placement.topology, placement.held)
   claim every name, score in result {
     is_ideal(placement.topology, placement.held, name, score.rank())
   }
 
-  var bare = copy placement
-  for name in names { _ = bare.move(name, none) }
+  bare = with_lifted(placement, names)
   Map.of(names, name => (name, ideal_score(bare, name)))
+}
+
+fn with_lifted(placement: Placement, names: [Text]) -> Placement {
+  proved require names == contested(placement.topology, placement.held)
+  claim identical(result.topology, placement.topology) and identical(result.held, placement.held)
+  claim every id, room in result.room {
+    room == spare_room(result.topology, result.held, id) and not result.is_closed(id)
+  }
+
+  var bare = copy placement
+  for at, name in names {
+    invariant identical(bare.topology, placement.topology) and identical(bare.held, placement.held)
+    invariant every done in names[..at] { bare.lifted.has(done) }
+
+    _ = bare.move(name, none)
+  }
+
+  proof lifting_frees_the_spare_room(bare, names)
+  bare
+}
+
+proof fn lifting_frees_the_spare_room(bare: Placement, names: [Text]) {
+  require names == contested(bare.topology, bare.held),
+    every name in names { bare.lifted.has(name) }
+  claim every id, room in bare.room {
+    room == spare_room(bare.topology, bare.held, id) and not bare.is_closed(id)
+  }
+
+  prove every name, _ in bare.topology.vectors {
+    if is_contested(bare.topology, bare.held, name) { names.has(name) and bare.lifted.has(name) }
+  }
+
+  prove every id, room in bare.room { room == spare_room(bare.topology, bare.held, id) } by {
+    bare_room_is_spare(bare, id)
+  }
+
+  prove every id, _ in bare.room { not bare.is_closed(id) } by {
+    if bare.is_closed(id) {
+      prove is_contested(bare.topology, bare.held, bare.left_out[id].key_at(0))
+    }
+  }
 }
 
 fn ideal_score(bare: Placement, name: Str) -> Score {

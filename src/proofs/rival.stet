@@ -67,6 +67,37 @@ pub proof fn contested_share_the_spare_room(
       + load_of(topology, contested(topology, held), plan, id)
 }
 
+pub proof fn contested_fits_the_spare_room(
+  topology: Topology,
+  held: Set<Text>,
+  plan: Assignment,
+  name: Str,
+  id: CpuId,
+) {
+  require is_safe(topology, plan), keeps_all(topology, held, plan)
+  require topology.vectors.has(name), cpu_of(plan, name) == id
+  claim must_stay(topology, held, name) or rate_of(topology, name) <= spare_room(topology, held, id)
+
+  sum_le_by_one(
+    topology.vectors.keys(),
+    name,
+    other => staying_rate(topology, held, other, id),
+    other => if cpu_of(plan, other) == id { rate_of(topology, other) } else { 0 },
+  )
+}
+
+// One sum is below another by at least what any one item's part of it is.
+pub proof fn sum_le_by_one(names: [Text], one: Str, f: fn(Text) -> Int, g: fn(Text) -> Int) {
+  require names.has(one), every name in names { f(name) <= g(name) }
+  claim names.sum(f) - f(one) <= names.sum(g) - g(one)
+
+  if names.find_where(name => name == one) is some(at) {
+    sum_without(names, at, f)
+    sum_without(names, at, g)
+    sum_le(names.without(at), f, g)
+  }
+}
+
 pub proof fn ideal_is_best(topology: Topology, held: Set<Text>, plan: Assignment) {
   spec names = contested(topology, held)
 
@@ -85,8 +116,7 @@ pub proof fn ideal_is_best(topology: Topology, held: Set<Text>, plan: Assignment
       rank_in(topology, plan, name).is_at_most(rank_in(topology, rival, name))
     } by {
       if cpu_of(rival, name) is some(id) {
-        contested_share_the_spare_room(topology, held, rival, id)
-        prove rate_of(topology, name) <= load_of(topology, names, rival, id)
+        contested_fits_the_spare_room(topology, held, rival, name, id)
       }
     }
 
@@ -124,6 +154,10 @@ pub proof fn best_for_all(
   } by {
     prove every name in others {
       rank_in(topology, plan, name).is_at_most(rank_in(topology, rival, name))
+    } by {
+      if cpu_of(rival, name) is some(id) {
+        contested_fits_the_spare_room(topology, held, rival, name, id)
+      }
     }
 
     total_is_monotone(topology, others, plan, rival)
@@ -190,5 +224,36 @@ pub proof fn closed_cpu_sheds_load(topology: Topology, plan: Assignment, left: S
       name => if name == left { 0 } else { own_rate(topology, name, id) },
       name => own_rate(topology, name, id),
     )
+  }
+}
+
+// A quiet vector that leaves its CPU didn't fit beside all the settled and quiet ones there, which
+// are part of that CPU's load.
+pub proof fn quiet_only_leaves_if_crowded(topology: Topology, min_rate: Int, plan: Assignment) {
+  require leaves_quiet_alone(topology, min_rate, plan)
+  claim every name, vector in topology.vectors {
+    if vector.cpu is some(id)
+        and is_quiet_on(topology, min_rate, name, id)
+        and cpu_of(plan, name) != id {
+      topology.cpus[id].capacity
+        < kept_load(topology, min_rate, topology.vectors, id)
+        <= load_on(topology.vectors, id)
+    }
+  } by {
+    if vector.cpu is some(id) {
+      spec names = topology.vectors.keys()
+      sum_le_by_one(
+        names,
+        name,
+        other => kept_rate(topology, min_rate, plan, other, id),
+        other => kept_rate(topology, min_rate, topology.vectors, other, id),
+      )
+      load_is_own_rates(topology, id)
+      sum_le(
+        names,
+        other => kept_rate(topology, min_rate, topology.vectors, other, id),
+        other => own_rate(topology, other, id),
+      )
+    }
   }
 }
