@@ -222,7 +222,6 @@ fn with_lifted(placement: Placement, names: [Text]) -> Placement {
 
   var bare = copy placement
   for at, name in names {
-    invariant identical(bare.topology, placement.topology) and identical(bare.held, placement.held)
     invariant every done in names[..at] { bare.lifted.has(done) }
 
     _ = bare.move(name, none)

@@ -86,11 +86,6 @@ proof fn staying_load_is_kept(planned: Placement, min_rate: Int, id: CpuId) {
   claim topology.cpus[id].capacity - spare_room(topology, planned.held, id)
     <= kept_load(topology, min_rate, planned.vectors, id)
 
-  prove every name, _ in topology.vectors {
-    staying_rate(topology, planned.held, name, id)
-      <= kept_rate(topology, min_rate, planned.vectors, name, id)
-  }
-
   sum_le(
     topology.vectors.keys(),
     name => staying_rate(topology, planned.held, name, id),
@@ -254,6 +249,7 @@ proof fn both_ways_are_bounded(
     if can_hold(bare, min_rate, first) and cpu_of(rival, first) == cpu_of(topology.vectors, first) {
       prove chooses(holding, min_rate, undecided[1..], rival)
     } else {
+      // Any other rival is among the choices that don't hold it.
       prove chooses(bare, min_rate, undecided[1..], rival)
     }
   }

@@ -239,21 +239,5 @@ pub proof fn quiet_only_leaves_if_crowded(topology: Topology, min_rate: Int, pla
         < kept_load(topology, min_rate, topology.vectors, id)
         <= load_on(topology.vectors, id)
     }
-  } by {
-    if vector.cpu is some(id) {
-      spec names = topology.vectors.keys()
-      sum_le_by_one(
-        names,
-        name,
-        other => kept_rate(topology, min_rate, plan, other, id),
-        other => kept_rate(topology, min_rate, topology.vectors, other, id),
-      )
-      load_is_own_rates(topology, id)
-      sum_le(
-        names,
-        other => kept_rate(topology, min_rate, topology.vectors, other, id),
-        other => own_rate(topology, other, id),
-      )
-    }
   }
 }
