@@ -84,6 +84,9 @@ pub type Placement {
 pub fn Placement.new(topology: Topology) -> Placement {
   claim identical(result.topology, topology)
   claim result.held.is_empty() and result.is_bare()
+  claim every id, room in result.room {
+    room == topology.cpus[id].capacity - topology.settled_load(id) and not result.is_closed(id)
+  }
 
   var room = Map<CpuId, Rate>(), settled = Map<CpuId, Settled>()
   for id, cpu in topology.cpus {
