@@ -18,7 +18,7 @@ A vector's *list* is the CPUs after its `only`, or just its current CPU if it's 
 10. An unplaced vector goes on firing where it is, so if it's busy, that CPU is *closed*: it takes no new busy vector. In rules 5 and 6 it only has room for its own vectors, so long as its assigned load fits, and for idle ones. In the reason `(the most is N)` its room is 0. An unplaced vector that's idle, or has `cpu none`, closes no CPU.
 11. Once a plan's moves are made, with the unplaced vectors still firing where they are, every CPU is within its capacity or no busier than before.
 12. A vector on a usable CPU that's within its capacity now is never unplaced.
-13. At every effort, a quiet vector stays assigned to its CPU, if that's usable for it, and makes way for no vector that's neither settled nor quiet. The one exception is a *crowded* CPU, whose quiet and settled vectors don't fit it together. A quiet vector only leaves that if it doesn't fit beside the settled ones and the quiet ones that stay. So none is moved just to bring it nearer home.
+13. At every effort, a quiet vector stays assigned to its CPU, if that's usable for it, even if a busier one is then unplaced. The one exception is a *crowded* CPU, whose quiet and settled vectors don't fit it together. A quiet vector only leaves that if it doesn't fit beside the settled ones and the quiet ones that stay. So none is moved just to bring it nearer home.
 14. Without `--min-rate`, or with 0, no vector is quiet, and the option changes neither the output nor the speed.
 
 ## Other rules

@@ -50,17 +50,28 @@ Lines may come in any order, and a word that starts with `#` begins a comment. N
 A vector may have one limit, at the end of its line:
 
 - **`only LIST`** keeps it to those CPUs. LIST is one word of CPU numbers and inclusive ranges, in any order, and CPUs that the file doesn't have are ignored. A vector that's outside its list now is moved or unplaced, even at its home node.
-- **`fixed`** keeps it on its current CPU, where it comes before the home vectors. It's unplaced if that's a housekeeping CPU, and may be if that CPU's fixed vectors don't fit it together.
+- **`fixed`** keeps it on its current CPU, where it comes before the home vectors. It's unplaced if that's a housekeeping CPU, and may be if that CPU's fixed vectors don't fit it together, since they then have no priority over its other vectors.
 
 A CPU is *usable* for a vector if it isn't for housekeeping, and the vector's limit, if it has one, allows it.
 
 Nothing marks the end of a file, so **one that's cut short but still valid is planned as it stands.** That can happen if it's cut at the end of a line, or inside a line's last number. If it lost a `housekeeping` line, that CPU may be given vectors, and a vector that lost its limit may be moved anywhere.
 
+## Leaving quiet vectors alone
+
+Every move is a change to a live server, and moving a vector that seldom fires gains little. With `--min-rate N`, a vector whose rate is below N is *quiet*, and at every effort it's left on the CPU that it's on, however far that is from home. N is a whole number from 0, the default, to 9223372036854775807.
+
+A quiet vector still counts in its CPU's load and in both totals. The others are planned around it, even if one of them is then unplaced. It's only placed like any other vector if:
+
+- it has `cpu none`, or is on a housekeeping CPU or outside its list, or
+- its CPU is *crowded*: the quiet vectors there don't fit beside the home and fixed ones that have to stay. Then some of the quiet ones leave, but none that would fit beside those that stay.
+
+If crowded CPUs have only a few quiet vectors between them, every way to choose is tried, as the effort allows. The planner takes the one that leaves out the least, and then disturbs the fewest quiet vectors. Otherwise it keeps those that have no other usable CPU, and then the quietest, and says that the search was limited.
+
 ## How plans are chosen
 
-Of the plans that keep the rules, the best leaves out the fewest vectors, then the least rate, then has the lowest total of rate times distance, and then moves the fewest. An idle vector, whose rate is 0, adds nothing to the total, so it's only moved if it isn't on a usable CPU, and then goes to a nearest one. NOTES.md has the rest of the rules.
+Of the plans that keep the rules and leave quiet vectors alone, the best leaves out the fewest vectors, then the least rate, then has the lowest total of rate times distance, and then moves the fewest. An idle vector, whose rate is 0, adds nothing to the total, so it's only moved if it isn't on a usable CPU, and then goes to a nearest one. NOTES.md has the rest of the rules.
 
-Finding the best plan is NP-hard, so the search is limited, and the last line of the output says whether it's known to have found it. `--effort N` sets the limit, which is 100 by default, though the search also stops once it has long found nothing better. The same file and effort always give the same plan. Planning took about 3 seconds for 512 CPUs and 8,000 vectors, and 14 seconds for 2,048 CPUs and 32,000 vectors. A server that can't take all its vectors took up to twice as long. With limits, 512 CPUs and 8,000 vectors took 2 to 4 seconds, and up to 9 if they didn't all fit. At 2,048 and 32,000, that was 9 and 53 seconds. Beyond that, the time grows with CPUs times vectors.
+Finding the best plan is NP-hard, so the search is limited, and the last line of the output says whether it's known to have found it. `--effort N` sets the limit, which is 100 by default, though the search also stops once it has long found nothing better. The same file and options always give the same plan. Planning took about 3 seconds for 512 CPUs and 8,000 vectors, and 14 seconds for 2,048 CPUs and 32,000 vectors. A server that can't take all its vectors took up to twice as long. With limits, 512 CPUs and 8,000 vectors took 2 to 4 seconds, and up to 9 if they didn't all fit. At 2,048 and 32,000, that was 9 and 53 seconds. With `--min-rate`, 512 CPUs and 8,000 vectors took up to 5 seconds. Beyond that, the time grows with CPUs times vectors.
 
 ## The library
 
@@ -80,11 +91,11 @@ fn main() {
 }
 ```
 
-To limit a vector, give it `limit: :fixed`, or `limit: :only(CpuList.new([CpuRange { first: 2, last: 5 }]))` with those two types from `ops/irqplan/cpu_list`. `topology_file.parse` reads a file's text, and `report.report` words a plan. None of the library does any input or output.
+To limit a vector, give it `limit: :fixed`, or `limit: :only(CpuList.new([CpuRange { first: 2, last: 5 }]))` with those two types from `ops/irqplan/cpu_list`. To leave quiet vectors alone, call `make_plan(topology, min_rate: 1000)`. `topology_file.parse` reads a file's text, and `report.report` words a plan. None of the library does any input or output.
 
 ## What's proved
 
-For every topology, any plan that `make_plan` returns keeps these rules (the claims are in irqplan.stet):
+For every topology, effort and `min_rate`, any plan that `make_plan` returns keeps these rules (the claims are in irqplan.stet):
 
 - No CPU is assigned more load than its capacity.
 - A CPU that a busy unplaced vector is still on gets no new busy vector.
@@ -95,10 +106,11 @@ For every topology, any plan that `make_plan` returns keeps these rules (the cla
 - Fixed vectors that fit their usable CPU together are never unplaced.
 - A vector on a CPU at its home node isn't moved, unless that CPU isn't usable for it, or its home vectors and fixed ones alone overload it. A vector that's outside its list doesn't count among those, and `only` never unsettles another vector.
 - A vector is only unplaced if no usable CPU has room left for it in that plan, and the reason that's given is true. Here and in the next two rules, a closed CPU only has room for its own vectors and idle ones.
-- No vector is on a CPU while a nearer usable one has room left for it, unless its rate is 0 or it has to stay.
+- No vector is on a CPU while a nearer usable one has room left for it, unless its rate is 0, it has to stay, or it's a quiet one that wasn't moved.
 - If a vector is moved while its old CPU is usable and has room left for it, its new CPU is nearer.
 - An idle vector on a usable CPU isn't moved. Any other idle vector goes to a nearest usable CPU, even a full one, if there's a usable CPU at all.
-- If the plan says that no plan is better, then none is, on a server of any size. No other plan that keeps to the capacities, keeps each vector to its usable CPUs, brings no busy vector to a CPU that it closes and leaves alone the vectors that have to stay ranks above it, in the order that's given under "How plans are chosen" (src/rival.stet spells that out). One step of this is checked on every call instead: that an arrangement which the search found has the score that the search gave it.
+- A quiet vector on a CPU that's usable for it stays assigned there, unless it doesn't fit beside just the home and fixed vectors that have to stay and the quiet ones that do. So if those all fit together, they all stay, and none is moved from a usable CPU that's within its capacity now.
+- If the plan says that no plan is better, then none is, on a server of any size. No other plan that keeps to the capacities, keeps each vector to its usable CPUs, brings no busy vector to a CPU that it closes and leaves alone the vectors that have to stay and the quiet ones, as above, ranks above it, in the order that's given under "How plans are chosen" (src/rival.stet spells that out). One step of this is checked on every call instead: that an arrangement which the search found has the score that the search gave it.
 
 It's also proved that `make_plan` can't loop forever, though not how long it takes.
 
@@ -113,9 +125,10 @@ Those rules are about a `Topology`, and topology.stet has the claims that tie on
 
 The proofs begin at a `Topology` and end at a `Plan`.
 
-- **Reading the file, printing the plan and the exit code** are tested. Drawn files, with and without limits, with gaps in their numbers and lines in any order, go through the command, and every printed line is compared with a model. Scripts follow the printed plans for two servers of 512 CPUs and about 8,000 vectors, one of which can't take them all, and for six that have limits.
+- **Reading the file, printing the plan and the exit code** are tested. Drawn files, with and without limits and quiet vectors, with gaps in their numbers and lines in any order, go through the command, and every printed line is compared with a model. Scripts follow the printed plans for two servers of 512 CPUs and about 8,000 vectors, one of which can't take them all, for six that have limits, and for four that have quiet vectors.
 - **That the search finds the best plan, or one near it,** is tested. Drawn servers of up to 4 CPUs and 6 vectors have to get the best plan, and say so. On the large servers, one's total has to be within 0.1% of a lower bound, and the other's number of unplaced vectors within 2%. Crowded servers of up to 5 CPUs and 40 vectors have to leave out the fewest. Drawn servers that are about 90% full have to place every vector if a textbook packing can. So when the search is limited, a vector may be unplaced that some other arrangement would fit. It may also move more than it has to, above all at a low effort, as when two vectors trade places for no gain.
 - **That vectors with limits are made way for** is tested. The drawn servers of up to 4 and 5 CPUs are tried with limits too. Larger ones that are built to fit, at 95% full or more, have to place every vector, and one with overfull lists has to leave out the fewest. Leaving out a vector that's outside its list closes a CPU, which can strand others in turn. So if a server is well over its capacity and most vectors are outside short lists, the plan may leave out most of them, and it isn't known how far that is from the fewest.
+- **Which quiet vectors leave a crowded CPU** is tested. Drawn servers of up to 4 CPUs and 6 vectors have to get the best choice. When there are too many choices to try, a vector may be unplaced that another choice would fit.
 - That a plan is never worse than a current placement that keeps the rules is tested.
-- How long planning takes is tested. Full servers of 1,024 CPUs, whose vectors all wait for each other's room, are timed against an ordinary one, and so are two that have one vector too many, and the six that have limits.
+- How long planning takes is tested. Full servers of 1,024 CPUs, whose vectors all wait for each other's room, are timed against an ordinary one, and so are two that have one vector too many, the six that have limits and the four that have quiet vectors.
 - That planning doesn't panic is tested. The search's own bookkeeping is checked as it runs, so a slip there would stop the program, and couldn't give a plan that breaks a rule above.

@@ -21,3 +21,8 @@ for limit in ':fixed' ':only(CpuList.new([CpuRange { first: 1, last: 5 }]))'; do
   printed=$(stet run src/main.stet)
   [ "$printed" = "" ] || { echo "with $limit, the example printed: $printed"; exit 1; }
 done
+
+# And as a quiet vector.
+sed "s/make_plan(topology)/make_plan(topology, min_rate: 60_001)/" example > src/main.stet
+printed=$(stet run src/main.stet)
+[ "$printed" = "" ] || { echo "with a min_rate, the example printed: $printed"; exit 1; }
