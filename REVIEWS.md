@@ -1,0 +1,68 @@
+# Reviews
+
+## 2027-01-07, after `--min-rate`
+
+One bug was found. Below, `irqplan` is the built command.
+
+### Bug: with `only` lists, a slight shortage on one node leaves nearly every vector unplaced
+
+Each vector is limited to its home node's CPUs, but is now on some CPU anywhere, as before a first tuning. One node is a few percent short of room, and the server has plenty. Leaving out one vector is enough, but the program moves nothing, and gives up on the whole server.
+
+**Input 1** has 32 CPUs and 256 vectors, and is 80% full. Node 7's vectors need 404600 of its 400000, and every other node's fit.
+
+```sh
+awk 'function draw(n) { seed = seed * 16807 % 2147483647; return seed % n }
+BEGIN { seed = 88
+  for (n = 0; n < 8; n++) { printf "node %d distances", n
+    for (m = 0; m < 8; m++) printf " %d", n == m ? 10 : 21; print "" }
+  for (c = 0; c < 32; c++) print "cpu", c, "node", int(c / 4), "capacity 100000"
+  for (i = 0; i < 256; i++) { home = draw(8); rate = 100 + 100 * draw(200)
+    print "vector q" i, "rate", rate, "home", home, "cpu", i % 32, "only", 4 * home "-" 4 * home + 3 }
+}' > one.topology
+irqplan one.topology
+```
+
+- **The right answer** has 1 unplaced. For example, leave out q233, which closes CPU 9, and send the rest home. The program finds that plan itself if q233's line is deleted and CPU 9's capacity is cut to 11800, which is the rate of the one vector that stays there.
+- **It printed** `256 vectors: 0 moved, 223 unplaced`, at efforts 0, 100 and 4294967295. Four CPUs are left `still overloaded`.
+
+**Input 2** has 8 CPUs and 33 vectors, and is 71% full. Node 0's vectors need 104100 of CPU 1's 100000. Each data line is a home node, and then RATE:CPU for each of its vectors.
+
+```sh
+awk 'BEGIN { for (n = 0; n < 4; n++) { printf "node %d distances", n
+    for (m = 0; m < 4; m++) printf " %d", n == m ? 10 : 21; print "" }
+  for (c = 0; c < 8; c++) print "cpu", c, "node", int(c / 2), "capacity 100000"
+  print "housekeeping 0" }
+{ for (i = 2; i <= NF; i++) { split($i, v, ":")
+    print "vector n" $1 "q" i - 1, "rate", v[1], "home", $1, "cpu", v[2], "only", 2 * $1 "-" 2 * $1 + 1 }
+}' > two.topology <<END
+0 35000:3 20000:5 13200:0 10000:4 5000:2 5000:4 5000:4 5000:7 2700:7 1300:3 1100:6 800:0
+1 55000:5 55000:6 45000:7 15000:6 15000:6 10000:5 5000:0
+2 45000:3 35000:7 25000:2 10000:2 5000:1 5000:1 5000:7
+3 15000:3 10000:0 10000:2 10000:3 10000:3 5000:0 5000:1
+END
+irqplan two.topology
+```
+
+- **The right answer** has 1 unplaced. For example, leave out n0q3, which is on the housekeeping CPU, and so closes no usable one. With its line deleted, the program places all the other 32.
+- **It printed** `33 vectors: 0 moved, 33 unplaced`, at efforts 1, 100 and 4294967295. With `--effort 0` it leaves out only 4, so more effort gives a far worse plan. Of 40 shuffles of the file's lines, 20 gave 33 unplaced, and 20 gave 1.
+
+**Why it's a bug.** SPEC.md has the planner place every vector and list those that it couldn't, and NOTES.md ranks plans first by the fewest unplaced. The last line does say that the search was limited, and no safety rule is broken. But no owner would take 223 for 1, and more effort doesn't help. README.md warned of this only for a server that's "well over its capacity".
+
+It isn't rare. Of 450 servers drawn like input 1, with 8, 16 or 32 CPUs, 63 left out more than 15 vectors, and at least three times as many as a simple packing did. It happens with `--min-rate` too.
+
+### For the owner to decide
+
+These are known gaps, or follow from the rules. Each could hurt a user.
+
+1. **On a large server, even two quiet vectors on a crowded CPU are too many choices to try.** Take 512 CPUs of capacity 100000 and 8,148 vectors, about 20% full, with `--min-rate 1000`. CPUs 0 and 1 have home vectors of 99100 and 99500. CPU 0 also has two from another node: `sata`, of rate 900 and `only 0-1`, and `usb`, of rate 500. Moving usb places everything, but the program unplaces sata, and exits with 1. `--effort 200` finds the move. At the default effort, the same happened with 5 quiet vectors on a server of 128 CPUs, and with 14 on one of 3.
+2. **A quiet vector does make way for a busier home vector.** On a CPU of 100000 with a home vector of 99500, a quiet one of 900 from another node is moved off. That's the open question in NOTES.md.
+3. **Only the end of a plan is safe, and not the steps to it.** Two vectors of 90000 that swap CPUs of 100000 put 180000 on one CPU between the two moves. The changes are printed in the file's order, even where another order would avoid an overload.
+4. **A lost `housekeeping` line isn't noticed,** so that CPU is given vectors, with exit code 0. README.md warns of this for a file that's cut short. It also happens if the line has lost its numbers, as when a script's variable is empty, or if it follows a comment that ends with a lone carriage return.
+5. **A tight fit can be missed.** One server of 128 CPUs and 384 vectors, 90% full and built to fit, had 1 unplaced.
+
+### What was tried, and held
+
+- 20,000 drawn servers of up to 4 CPUs and 7 vectors, against a brute force written apart from the program. They had limits, quiet vectors, ties, zeros, the largest rates and distances, shuffled lines, and efforts from 0 to the most. No rule was broken, no total was wrong, and "No plan is better" was always true.
+- 1,000 drawn servers of up to 512 CPUs and 8,192 vectors, 20% to 250% full, with each kind of limit and start. None panicked, or broke the rules on capacity, usable CPUs, closed CPUs, or settled and quiet vectors. The slowest took 13 seconds with four running at once, and had both limits and `--min-rate`.
+- Odd values of `--min-rate`, odd and repeated text, the widest range, a folder, a missing file, a full or closed output, and the program's own output as its input. Apart from item 4, each was read rightly or gave an error.
+- README.md's library example, from a new project, with each limit and with `min_rate`.
