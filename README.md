@@ -65,7 +65,7 @@ A quiet vector still counts in its CPU's load and in both totals. The others are
 - it has `cpu none`, or is on a housekeeping CPU or outside its list, or
 - its CPU is *crowded*: the quiet vectors there don't fit beside the home and fixed ones that have to stay. Then some of the quiet ones leave, but none that would fit beside those that stay.
 
-If crowded CPUs have only a few quiet vectors between them, every way to choose is tried, as the effort allows. The planner takes the one that leaves out the least, and then disturbs the fewest quiet vectors. Otherwise it keeps those that have no other usable CPU, and then the quietest, and says that the search was limited.
+If the effort allows, the planner tries every way to choose which ones leave. It takes the way that leaves out the least, and then disturbs the fewest quiet vectors. The default effort allows that for about a dozen quiet vectors on crowded CPUs on a tiny server, about 4 with 128 CPUs and 2,000 vectors, and not even 2 with 512 and 8,000. Each further one needs twice the effort. Otherwise it keeps those that have no other usable CPU, and then the quietest, and says that the search was limited.
 
 ## How plans are chosen
 
@@ -95,22 +95,34 @@ To limit a vector, give it `limit: :fixed`, or `limit: :only(CpuList.new([CpuRan
 
 ## What's proved
 
-For every topology, effort and `min_rate`, any plan that `make_plan` returns keeps these rules (the claims are in irqplan.stet):
+For every topology, effort and `min_rate`, any plan that `make_plan` returns keeps the rules below (the claims are in irqplan.stet). They say that a plan is safe. Unless it says "No plan is better", they don't say that it's a good one: it may leave out far more vectors than it has to, since each CPU that it closes counts as full.
+
+Loads:
 
 - No CPU is assigned more load than its capacity.
 - A CPU that a busy unplaced vector is still on gets no new busy vector.
-- Once the moves are made, with the unplaced vectors still firing where they are, every CPU is within its capacity or no busier than before.
-- A vector on a CPU that's usable for it, and within its capacity now, is never unplaced.
+- Once all the moves are made, with the unplaced vectors still firing where they are, every CPU is within its capacity or no busier than before. Partway through the moves, one may be overloaded.
+
+Where vectors go:
+
 - Each vector is on exactly one CPU or in the unplaced list, and the list of moves has exactly the vectors that get a new CPU.
-- No vector is on a housekeeping CPU, or on one outside its list, and a fixed vector is never moved.
-- Fixed vectors that fit their usable CPU together are never unplaced.
-- A vector on a CPU at its home node isn't moved, unless that CPU isn't usable for it, or its home vectors and fixed ones alone overload it. A vector that's outside its list doesn't count among those, and `only` never unsettles another vector.
-- A vector is only unplaced if no usable CPU has room left for it in that plan, and the reason that's given is true. Here and in the next two rules, a closed CPU only has room for its own vectors and idle ones.
-- No vector is on a CPU while a nearer usable one has room left for it, unless its rate is 0, it has to stay, or it's a quiet one that wasn't moved.
-- If a vector is moved while its old CPU is usable and has room left for it, its new CPU is nearer.
+- No vector is assigned to a housekeeping CPU, or to one outside its list, and a fixed vector is never moved.
+- A vector is never unplaced if its CPU is usable for it, and is within its capacity now.
 - An idle vector on a usable CPU isn't moved. Any other idle vector goes to a nearest usable CPU, even a full one, if there's a usable CPU at all.
-- A quiet vector on a CPU that's usable for it stays assigned there, unless it doesn't fit beside just the home and fixed vectors that have to stay and the quiet ones that do. So if those all fit together, they all stay, and none is moved from a usable CPU that's within its capacity now.
-- If the plan says that no plan is better, then none is, on a server of any size. No other plan that keeps to the capacities, keeps each vector to its usable CPUs, brings no busy vector to a CPU that it closes and leaves alone the vectors that have to stay and the quiet ones, as above, ranks above it, in the order that's given under "How plans are chosen" (src/rival.stet spells that out). One step of this is checked on every call instead: that an arrangement which the search found has the score that the search gave it.
+
+Which vectors stay:
+
+- A usable CPU's fixed vectors all stay, if they fit it together.
+- So do the vectors that are at their home node on it, if they all fit beside the fixed ones. One that's outside its list doesn't stay, and isn't counted. The fixed and home vectors that these two rules keep are called *settled*.
+- A quiet vector stays on a CPU that's usable for it, unless it doesn't fit beside the settled vectors and the other quiet ones that stay. So it's never moved from a usable CPU that's within its capacity now.
+
+No single move would help. In these three rules, "room" is what the plan leaves free, and a closed CPU only has room for its own vectors and idle ones:
+
+- A vector is only unplaced if no usable CPU has room for it, and the reason that's given is true.
+- No vector is on a CPU while a nearer usable one has room for it, unless it's idle, it's settled, or it's a quiet one that wasn't moved.
+- If a vector is moved while its old CPU is usable and has room for it, its new CPU is nearer.
+
+If a plan says "No plan is better", then none is, on a server of any size. That's by the ranking under "How plans are chosen", among all the plans that keep to the capacities and the usable CPUs, bring no busy vector to a closed CPU, and leave settled and quiet vectors alone as above (src/rival.stet spells that out). One step of this is checked on every call instead of proved: that an arrangement which the search found has the score that the search gave it.
 
 It's also proved that `make_plan` can't loop forever, though not how long it takes.
 
@@ -127,7 +139,7 @@ The proofs begin at a `Topology` and end at a `Plan`.
 
 - **Reading the file, printing the plan and the exit code** are tested. Drawn files, with and without limits and quiet vectors, with gaps in their numbers and lines in any order, go through the command, and every printed line is compared with a model. Scripts follow the printed plans for two servers of 512 CPUs and about 8,000 vectors, one of which can't take them all, for six that have limits, and for four that have quiet vectors.
 - **That the search finds the best plan, or one near it,** is tested. Drawn servers of up to 4 CPUs and 6 vectors have to get the best plan, and say so. On the large servers, one's total has to be within 0.1% of a lower bound, and the other's number of unplaced vectors within 2%. Crowded servers of up to 5 CPUs and 40 vectors have to leave out the fewest. Drawn servers that are about 90% full have to place every vector if a textbook packing can. So when the search is limited, a vector may be unplaced that some other arrangement would fit. It may also move more than it has to, above all at a low effort, as when two vectors trade places for no gain.
-- **That vectors with limits are made way for** is tested. The drawn servers of up to 4 and 5 CPUs are tried with limits too. Larger ones that are built to fit, at 95% full or more, have to place every vector, and one with overfull lists has to leave out the fewest. Leaving out a vector that's outside its list closes a CPU, which can strand others in turn. So if a server is well over its capacity and most vectors are outside short lists, the plan may leave out most of them, and it isn't known how far that is from the fewest.
+- **That vectors with limits are made way for** is tested. The drawn servers of up to 4 and 5 CPUs are tried with limits too. Larger ones that are built to fit, at 95% full or more, have to place every vector, and one with overfull lists has to leave out the fewest. Leaving out a vector that's outside its list closes a CPU, which can strand others in turn. So if many vectors are outside their lists now, and any list is even slightly short of room, **the plan may leave out nearly all of them where leaving out one would do.** That happens on servers with plenty of room overall, and more effort may not help. REVIEWS.md has two examples.
 - **Which quiet vectors leave a crowded CPU** is tested. Drawn servers of up to 4 CPUs and 6 vectors have to get the best choice. When there are too many choices to try, a vector may be unplaced that another choice would fit.
 - That a plan is never worse than a current placement that keeps the rules is tested.
 - How long planning takes is tested. Full servers of 1,024 CPUs, whose vectors all wait for each other's room, are timed against an ordinary one, and so are two that have one vector too many, the six that have limits and the four that have quiet vectors.
