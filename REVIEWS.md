@@ -58,7 +58,7 @@ These are known gaps, or follow from the rules. Each could hurt a user.
 2. **A quiet vector does make way for a busier home vector.** On a CPU of 100000 with a home vector of 99500, a quiet one of 900 from another node is moved off. That's the open question in NOTES.md.
 3. **Only the end of a plan is safe, and not the steps to it.** Two vectors of 90000 that swap CPUs of 100000 put 180000 on one CPU between the two moves. The changes are printed in the file's order, even where another order would avoid an overload.
 4. **A lost `housekeeping` line isn't noticed,** so that CPU is given vectors, with exit code 0. README.md warns of this for a file that's cut short. It also happens if the line has lost its numbers, as when a script's variable is empty, or if it follows a comment that ends with a lone carriage return.
-5. **A tight fit can be missed.** One server of 128 CPUs and 384 vectors, 90% full and built to fit, had 1 unplaced.
+5. **An exact fit can be missed.** Five servers of 128 CPUs and 384 vectors, built to fit with next to no room to spare, each had 1 unplaced. At 99% full, every vector was placed.
 
 ### What was tried, and held
 
