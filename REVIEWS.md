@@ -66,3 +66,67 @@ These are known gaps, or follow from the rules. Each could hurt a user.
 - 1,000 drawn servers of up to 512 CPUs and 8,192 vectors, 20% to 250% full, with each kind of limit and start. None panicked, or broke the rules on capacity, usable CPUs, closed CPUs, or settled and quiet vectors. The slowest took 13 seconds with four running at once, and had both limits and `--min-rate`.
 - Odd values of `--min-rate`, odd and repeated text, the widest range, a folder, a missing file, a full or closed output, and the program's own output as its input. Apart from item 4, each was read rightly or gave an error.
 - README.md's library example, from a new project, with each limit and with `min_rate`.
+
+## 2027-01-07, second review: how good the plan is when everything fits
+
+The review above looked at safety and at unplaced vectors, and its bug is still open. This one looked at the total and the number of moves, on servers too large for a brute force. It found two bugs. In both, no safety rule is broken and the last line says that the search was limited, but the most effort gives the same result.
+
+### Bug 1: one vector on the wrong CPU leads to 179 moves, where moving it back is better
+
+The server has 2 sockets of 2 nodes, 128 CPUs and no limits, and is half full. Every queue's home is node 0, which is full, and so is its neighbor. (The planner fills near CPUs like that itself.) Then one vector is pinned to the next CPU.
+
+```sh
+awk 'function draw(n) { seed = seed * 16807 % 2147483647; return seed % n }
+BEGIN { seed = 5
+  print "node 0 distances 10 12 32 32\nnode 1 distances 12 10 32 32"
+  print "node 2 distances 32 32 10 12\nnode 3 distances 32 32 12 10"
+  for (c = 0; c < 128; c++) print "cpu", c, "node", int(c / 32), "capacity 100000"
+  for (c = 0; c < 64; c++) for (left = 100000; left > 0; left -= rate) {
+    rate = 1 + draw(draw(4) ? 1000 : 30000); if (rate > left) rate = left
+    print "vector q" i++, "rate", rate, "home 0 cpu", c }
+}' > tuned.topology
+irqplan tuned.topology
+sed '/^vector q868 /s/cpu 32/cpu 33/' tuned.topology | irqplan
+```
+
+- **The right answer** to the second command is 1 move, of q868 back to CPU 32, for a total of 70400000. That restores the first file, of which the program says `No changes` and `No plan is better`.
+- **It printed** `1,694 vectors: 179 moved, 0 unplaced`, with a higher total, 70400660, at efforts 100, 1000 and 4294967295. With `--effort 0` it moves 323. With `--min-rate 1000` it moves 6, for 70444460.
+
+**Why it's a bug.** SPEC.md has the planner move "as few vectors as it can", and each move is a change to a live server. The other 178 buy nothing. README.md warns of extra moves, but "above all at a low effort", and its example is one needless swap.
+
+It happens in ordinary use too. I drew servers of 32 and 128 CPUs, 50% or 70% full, with most queues on one node. I followed their plans until there were no changes, pinned one vector elsewhere, and planned again. With 4 nodes, 30 of 315 tries took 5 to 59 moves to reach the same total that 1 move gives. With 2 nodes, none of 320 took more than 1.
+
+### Bug 2: with `only` lists, a hot vector stays far from home if 8 or more small ones would have to make way
+
+The server has 4 CPUs and 41 vectors, and is a third full. The storage queues are kept to node 0's two CPUs, so either is as good for them.
+
+```sh
+awk 'BEGIN { print "node 0 distances 10 21\nnode 1 distances 21 10"
+  for (c = 0; c < 4; c++) print "cpu", c, "node", int(c / 2), "capacity 100000"
+  print "vector eth rate 90000 home 0 cpu 2"
+  for (i = 0; i < 40; i++) print "vector nvme" i, "rate 1000 home 1 cpu", i % 2, "only 0-1"
+}' > hot.topology
+irqplan hot.topology
+```
+
+- **The right answer** moves 10 storage queues from CPU 0 to CPU 1, and eth to CPU 0. The loads are then 100000 and 30000, and the total is 1740000. Given that placement, the program says `No plan is better`.
+- **It printed** `No changes`, and a total of 2730000, which is 57% higher, at efforts 0, 100 and 4294967295. It exits with 0.
+
+**Why it's a bug.** Bringing the busiest vector home is what SPEC.md asks for first, and here there's plenty of room. With 32 storage queues, of which 6 have to move, the program does it. With 36, of which 8 have to, it doesn't. The same layout on 32 CPUs leaves all 8 hot vectors far from home, for 21840000 instead of 13920000. README.md's warnings about limits only speak of unplaced vectors.
+
+### For the owner to decide
+
+These follow from rules in NOTES.md, or are gaps that README.md names. Each could hurt a user.
+
+1. **Idle vectors that have to move can all go to one CPU.** With 300 on the housekeeping CPU and 15 equal CPUs to choose from, all 300 went to CPU 1. If the rates were measured while a device was idle, all its queues share one CPU when it wakes.
+2. **The busiest vector is left out to place two tiny ones.** With one CPU of 100000, and new vectors of 99995, 10 and 10, the plan places a load of 20, and says `No plan is better`. That's the ranking, which counts vectors before their rates.
+3. **More effort can give a worse plan without any limits, too.** One drawn server of 32 CPUs, slightly over its capacity, had 2 unplaced at the default effort, and 1 with `--effort 0`. Nothing tells the user to try a lower effort.
+4. **With lists, a fit can be missed at 95% full.** I built servers of 512 CPUs and 8,192 vectors to fit, with overlapping lists, and with the spare room at the far end of the server from the overloaded CPU. Of 108 that were 95% full, 11 had 1 to 6 unplaced. All 108 that were 80% full were fully placed.
+
+### What was tried, and held
+
+- 100,000 drawn servers of 3 to 16 CPUs and 8 to 80 vectors, at efforts 0 and 1, with limits, quiet vectors, nodes with no CPUs and the largest rates. None panicked.
+- 1,535 drawn servers of up to 64 CPUs and 250 vectors, against an annealing search written apart from the program. It never beat a plan that said "No plan is better". Where both left out the same number and rate, the program's total was over 5% higher on only two, both with lists.
+- 700 drawn servers with no limits, each planned again with its vectors shuffled, with an idle fixed vector added, and after following its plan. The number unplaced differed by at most 2 in the first two ways. None of the 443 that fit had any more moves after following its plan.
+- 1,224 servers of up to 512 CPUs, 64 nodes and 8,192 vectors, among them 8,000 vectors on 4 CPUs, and long runs of overlapping lists. The slowest took 13 seconds, with four running at once.
+- Control characters in names, Windows line ends, signed and hexadecimal numbers, repeated options, and a file given by a link or a named pipe. Each was read rightly or gave an error.
