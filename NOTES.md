@@ -1,7 +1,7 @@
 # Notes
 
 ## Open questions about the spec
-1. `--min-rate` is meant to leave every quiet vector where it is, but what if that would break rule 1, 3 or 4? For now those rules win. So a quiet vector is still moved, or unplaced, if it's on a housekeeping CPU, is outside its list, or doesn't fit beside its CPU's settled vectors and the quiet ones that stay (rule 13).
+None.
 
 ## Rules that must always hold
 A vector's *list* is the CPUs after its `only`, or just its current CPU if it's `fixed`, or else every CPU. A CPU is *usable* for a vector if it's in that list and isn't for housekeeping. Only such a CPU can have room for it. A vector is *quiet* if its rate is below `--min-rate`, and *busy* if its rate isn't 0, so it may be both.
@@ -18,7 +18,7 @@ A vector's *list* is the CPUs after its `only`, or just its current CPU if it's 
 10. An unplaced vector goes on firing where it is, so if it's busy, that CPU is *closed*: it takes no new busy vector. In rules 5 and 6 it only has room for its own vectors, so long as its assigned load fits, and for idle ones. In the reason `(the most is N)` its room is 0. An unplaced vector that's idle, or has `cpu none`, closes no CPU.
 11. Once a plan's moves are made, with the unplaced vectors still firing where they are, every CPU is within its capacity or no busier than before.
 12. A vector on a usable CPU that's within its capacity now is never unplaced.
-13. At every effort, a quiet vector stays assigned to its CPU, if that's usable for it, even if a busier one is then unplaced. The one exception is a *crowded* CPU, whose quiet and settled vectors don't fit it together. A quiet vector only leaves that if it doesn't fit beside the settled ones and the quiet ones that stay. So none is moved just to bring it nearer home.
+13. Capacity, usable CPUs and settled vectors (rules 1, 3 and 4) win over leaving a quiet vector alone. Otherwise, at every effort, it stays assigned to its CPU, if that's usable for it, even if a busier one is then unplaced. The one exception is a *crowded* CPU, whose quiet and settled vectors don't fit it together. A quiet vector only leaves that if it doesn't fit beside the settled ones and the quiet ones that stay. So none is moved just to bring it nearer home.
 14. Without `--min-rate`, or with 0, no vector is quiet, and the option changes neither the output nor the speed.
 
 ## Other rules
