@@ -589,6 +589,31 @@ test "a bad --min-rate gets no plan, and is named" with scenarios {
   })
 }
 
+const with_housekeeping = two_nodes + """
+  cpu 0 node 0 capacity 100000
+  cpu 1 node 1 capacity 100000
+  housekeeping 0
+  vector eth rate 900 home 0 cpu 1
+
+  """
+
+test "a housekeeping line keeps a vector from home, with either kind of line end" with scenarios {
+  expect_plan(with_housekeeping.replace("\n", each("\n", "\r\n")), ["No changes"])
+}
+
+test "a server that has no housekeeping CPU leaves the line out" with scenarios {
+  expect_plan(with_housekeeping.replace("housekeeping 0\n", ""), ["eth 900 0 1 0 21 -> 10"])
+}
+
+test "a damaged housekeeping line gets no plan, and is named" with scenarios {
+  line = each("housekeeping", "housekeeping # none", "# note\rhousekeeping 0")
+  with_tool(() => {
+    outcome = run_command("", input: with_housekeeping.replace("housekeeping 0", line))
+    expect outcome.exit_code == 2 and outcome.stdout == ""
+    expect outcome.stderr.starts_with("irqplan: line 5: ")
+  })
+}
+
 // Runs the command on a world's file, and expects that following its plan keeps the rules, and that
 // every line and the exit code agree with that. Returns the assignment and the last line.
 fn follow_command(world: World, seed: u64, args: Str) -> (List<Int?>, Text) {
