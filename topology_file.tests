@@ -1,4 +1,7 @@
+import random
+import ./src/printout { file_for }
 import ./src/samples { server }
+import ./src/world { random_world }
 
 const whole_file = """
   # Lines may come in any order.
@@ -96,4 +99,37 @@ test "a damaged file is read or refused, and never panics" (position: u16, new_b
   index = Int(position) % bytes.size
   if new_byte is some(byte) { bytes[index] = byte } else { bytes.truncate(index) }
   _ = parse(bytes.utf8_lossy()) catch _ { return }
+}
+
+// A drawn file's lines, of which some have a comment, and some are blank or just a comment.
+fn commented_lines(seed: u64) -> List<Text> {
+  var rng = random.new(seed), lines = List<Text>()
+  for line in file_for(random_world(seed, 4, 4, has_limits: true), seed).lines() {
+    if rng.below(3) == 0 { lines.push(["", " \t", "# a note"][rng.below(3)]) }
+    lines.push(if rng.below(3) == 0 { "{line} # a note" } else { line })
+  }
+
+  lines
+}
+
+test "no line is hidden by a line end that has lost its line feed" (seed: u64) {
+  lines = commented_lines(seed)
+  for at in 1..lines.size {
+    damaged = lines[..at].join("\r\n") + "\r" + lines[at..].join("\r\n")
+    if lines[at].is_blank() {
+      expect parse(damaged) == parse(lines.join("\n"))
+    } else {
+      expect parse(damaged) fails FileError.bad_line(number, _) and number == at
+    }
+  }
+}
+
+test "no line is accepted once it has lost its numbers" (seed: u64) {
+  lines = commented_lines(seed)
+  for at, line in lines {
+    var damaged = copy lines
+    damaged[at] = line.words().filter(word => word.to_u64() is none).join(" ")
+    if line.is_blank() or damaged[at] == line { continue }
+    expect parse(damaged.join("\n")) fails FileError.bad_line(number, _) and number == at + 1
+  }
 }
