@@ -38,14 +38,14 @@ node 0 distances 10 21        # to each node, in rising order of their numbers
 node 1 distances 21 10
 cpu 0 node 0 capacity 100000  # in interrupts per second
 cpu 1 node 1 capacity 100000
-housekeeping 0                # any number of CPUs
+housekeeping 0                # one CPU or more
 vector eth0-rx-0 rate 60000 home 0 cpu 0
 vector nvme0q1 rate 900 home 1 cpu none  # not on any CPU yet
 vector nvme0q2 rate 900 home 1 cpu 1 fixed  # the kernel won't move it
 vector eth0-rx-1 rate 5000 home 0 cpu 0 only 1-5,8
 ```
 
-Lines may come in any order, and a word that starts with `#` begins a comment. Numbers are whole and not negative, and node and CPU numbers may have gaps. A vector's distance is read from its home node's row.
+Lines may come in any order, and a word that starts with `#` begins a comment. Numbers are whole and not negative, and node and CPU numbers may have gaps. A vector's distance is read from its home node's row. A server that has no housekeeping CPU leaves that line out, since one that names no CPU is refused. Windows line ends work, but a carriage return with more than white space after it on its line is refused, even in a comment.
 
 A vector may have one limit, at the end of its line:
 

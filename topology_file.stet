@@ -7,6 +7,7 @@ import ./topology { Cpu, CpuId, Distance, Limit, NodeId, Topology, TopologyError
 pub type FileError = no_nodes | bad_line(line_number: Int, LineError)
 
 pub type LineError =
+  | stray_carriage_return
   | unknown_keyword(Text)
   | wrong_form(Keyword)
   | bad_number(word: Text, largest: Int)
@@ -35,6 +36,7 @@ FileError is Shown {
 LineError is Shown {
   fn text(self) -> Text {
     match self {
+      :stray_carriage_return => "expected the line to end after a carriage return"
       :unknown_keyword(word) => "expected node, cpu, housekeeping or vector, but found `{word}`"
       :wrong_form(keyword) => "expected `{keyword.form}`"
       :bad_number(word, largest) =>
@@ -60,15 +62,22 @@ type Entries {
 pub fn parse(text: Str) -> Topology fails FileError {
   var entries = Entries {}
   for index, line in text.trim_prefix("\u{feff}").lines() {
-    words = line.words().list()
-    comment_at = words.find_where(word => word.starts_with("#")) else words.size
-    entries.read_line(index + 1, words[..comment_at]) catch error {
+    entries.read_line(index + 1, words_of(line)) catch error {
       fail FileError.bad_line(index + 1, error)
     }
   }
 
   if entries.nodes.is_empty() { fail FileError.no_nodes }
   entries.to_topology()
+}
+
+// A line's words, up to any comment.
+fn words_of(line: Str) -> List<Str> {
+  // What follows may look like a line of its own, which a comment would then hide.
+  if line.cut('\r').1 is some(rest) and not rest.is_blank() { fail LineError.stray_carriage_return }
+  var words = line.words().list()
+  if words.find_where(word => word.starts_with("#")) is some(at) { words.truncate(at) }
+  words
 }
 
 fn Entries.read_line(edit self, line_number: Int, words: [Str]) {
@@ -89,7 +98,7 @@ fn Entries.read_line(edit self, line_number: Int, words: [Str]) {
         )
       )
     }
-    ["housekeeping", ..] => for id in words[1..] {
+    ["housekeeping", _, ..] => for id in words[1..] {
       @housekeeping.push((line_number, read_number(id)))
     }
     ["vector", name, "rate", rate, "home", home, "cpu", cpu, ..] => {

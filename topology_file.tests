@@ -41,8 +41,15 @@ test "a line of the wrong form is refused" {
   expect error_for("node 1 10") == "line 3: expected `node NODE distances DISTANCE...`"
   expect error_for("cpu 1 node 0 capacity 5 6")
     == "line 3: expected `cpu CPU node NODE capacity RATE`"
+  expect error_for("housekeeping") == "line 3: expected `housekeeping CPU...`"
   expect error_for("vector a rate 1 home 0")
     == "line 3: expected `vector NAME rate RATE home NODE cpu CPU`"
+}
+
+test "only white space may follow a carriage return" {
+  expect error_for(each("# a\rb", "housekeeping\r0", "housekeeping 0\r# a", "\r \rhousekeeping 0"))
+    == "line 3: expected the line to end after a carriage return"
+  expect error_for(each("# a\r", "housekeeping 0\r \t", "housekeeping 0\r\r\n")) == "no error"
 }
 
 test "a number has to be whole and in range" {
