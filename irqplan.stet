@@ -233,6 +233,12 @@ pub fn make_plan(topology: Topology, effort: Effort = default_effort, min_rate: 
   Plan { vectors: placement.vectors, moves, unplaced, is_optimal: is_best }
 }
 
+// No effort leaves more vectors unplaced than none does.
+pub proof fn effort_never_unplaces_more(topology: Topology, effort: Effort, min_rate: Rate) {
+  claim make_plan(topology, effort, min_rate).unplaced.size
+    <= make_plan(topology, 0, min_rate).unplaced.size
+}
+
 // The load of a CPU's fixed vectors and those that are at home on it, in their lists or not.
 spec fn load_before_lists(topology: Topology, id: CpuId) -> Int {
   cpu = topology.cpus.get(id) else return 0
