@@ -7,6 +7,7 @@ part src/proofs/harm
 
 import ./src/greedy
 import ./src/placement { Placement, closed_as_in_plan, load_by_names, placement_is_safe }
+import ./src/planner
 import ./src/quiet
 import ./src/rival {
   closed_cpu_sheds_load, cpu_of, is_best_plan, is_closed_in, is_left_on, is_quiet_on, is_safe,
@@ -189,10 +190,17 @@ pub fn make_plan(topology: Topology, effort: Effort = default_effort, min_rate: 
   // The plan keeps the rules that its rivals have to, so those don't rule out every plan.
   claim is_safe(topology, result.vectors)
 
+  // It leaves out no more than the plan that takes no effort.
+  claim effort != 0 or quiet.plan_around(topology, min_rate, 0) returns _
+  claim if quiet.plan_around(topology, min_rate, 0) returns quickest {
+    result.unplaced.size <= quickest.placement.unplaced()
+      and (effort != 0 or result.unplaced.size == quickest.placement.unplaced())
+  }
+
   // Planning never goes round in circles.
   claim terminates
 
-  quiet.Found { placement, is_best } = quiet.plan_around(topology, min_rate, effort * 1_000_000)
+  quiet.Found { placement, is_best } = planner.plan(topology, min_rate, effort * 1_000_000)
   proof placement_is_safe(placement)
   prove every name, _ in topology.vectors {
     is_sensibly_placed(topology, min_rate, placement.vectors, name)
@@ -235,8 +243,10 @@ pub fn make_plan(topology: Topology, effort: Effort = default_effort, min_rate: 
 
 // No effort leaves more vectors unplaced than none does.
 pub proof fn effort_never_unplaces_more(topology: Topology, effort: Effort, min_rate: Rate) {
-  claim make_plan(topology, effort, min_rate).unplaced.size
-    <= make_plan(topology, 0, min_rate).unplaced.size
+  claim if make_plan(topology, effort, min_rate) returns plan
+      and make_plan(topology, 0, min_rate) returns quickest {
+    plan.unplaced.size <= quickest.unplaced.size
+  }
 }
 
 // The load of a CPU's fixed vectors and those that are at home on it, in their lists or not.
@@ -387,6 +397,7 @@ fn list_unplaced(placement: Placement) -> Map<Text, Reason> {
   require not placement.is_draft()
   claim every name, _ in result { placement.vectors.has(name) }
   claim every name, planned in placement.vectors { result.has(name) == (planned.cpu is none) }
+  claim result.size == placement.unplaced()
   claim every name, reason in result {
     is_true(reason, placement.topology, placement.vectors, placement.topology.vectors[name])
   }

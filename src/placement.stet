@@ -219,6 +219,13 @@ pub fn Placement.score_of(self, names: [Text]) -> Score {
   total
 }
 
+// How many vectors are on no CPU.
+pub spec fn Placement.unplaced(self) -> Int {
+  claim result >= 0
+
+  total_rank(@topology, @vectors.keys(), @vectors).unplaced
+}
+
 // Whether any vector is still lifted. A draft isn't a plan, since such a vector closes no CPU.
 pub fn Placement.is_draft(self) -> Bool { not @lifted.is_empty() }
 

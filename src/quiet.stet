@@ -192,12 +192,12 @@ fn Choices.try_one(edit self, bare: Placement) -> Bool {
 }
 
 // Lower is better. A gain in distance is no reason to disturb one more quiet vector.
-fn preference(placement: Placement) -> (Int, i128, Int, Score) {
+pub fn preference(placement: Placement) -> (Int, i128, Int, Score) {
   score = score_of(placement)
   (score.unplaced, score.unplaced_rate, -placement.held.size, score)
 }
 
-fn score_of(placement: Placement) -> Score {
+pub fn score_of(placement: Placement) -> Score {
   claim result.rank()
     == total_rank(placement.topology, placement.topology.vectors.keys(), placement.vectors)
 

@@ -1,0 +1,35 @@
+// Makes a plan in more than one way, where the search alone may fall short, and keeps the one
+// that's preferred.
+import ./placement { Placement, placement_is_safe }
+import ./quiet { Found, is_finished, preference, score_of }
+import ./rival { is_best_plan }
+import ../topology { Rate, Topology }
+
+pub fn plan(topology: Topology, min_rate: Rate, max_steps: Int) -> Found {
+  claim identical(result.placement.topology, topology) and is_finished(result.placement, min_rate)
+  claim if result.is_best { is_best_plan(topology, min_rate, result.placement.vectors) }
+  claim max_steps != 0 or quiet.plan_around(topology, min_rate, 0) returns _
+  claim if quiet.plan_around(topology, min_rate, 0) returns quickest {
+    result.placement.unplaced() <= quickest.placement.unplaced()
+      and (max_steps != 0 or result.placement.unplaced() == quickest.placement.unplaced())
+  }
+
+  found = quiet.plan_around(topology, min_rate, max_steps)
+  proof if found.is_best { best_leaves_out_fewest(found.placement, min_rate) }
+  if found.is_best or max_steps == 0 or score_of(found.placement).unplaced == 0 { return found }
+
+  // The choice of what to leave out is greedy, so a better draft can lead to a worse choice.
+  quick = quiet.plan_around(topology, min_rate, 0)
+  if preference(quick.placement) < preference(found.placement) { quick } else { found }
+}
+
+proof fn best_leaves_out_fewest(best: Placement, min_rate: Int) {
+  require is_best_plan(best.topology, min_rate, best.vectors)
+  claim every other: Placement {
+    if identical(other.topology, best.topology) and is_finished(other, min_rate) {
+      best.unplaced() <= other.unplaced()
+    }
+  } by {
+    if not other.is_draft() { placement_is_safe(other) }
+  }
+}
