@@ -36,3 +36,24 @@ test "the default effort leaves out no more vectors than no effort does" {
   server = each(small_untuned_server(), untuned_server(27))
   expect server.plan().unplaced <= server.plan(0).unplaced
 }
+
+test "a list that's slightly too small loses one vector, whatever the order of the lines" {
+  server = untuned_server(each(88, 27, 32, 66, 86))
+  expect server.in_order(each(0..4)).plan().unplaced == 1
+}
+
+test "so does one on a small server" {
+  expect small_untuned_server().in_order(each(0..20)).plan().unplaced == 1
+}
+
+test "lists that are far too small lose about the fewest vectors" {
+  (seed, fewest) = each((8, 27), (9, 31))
+  var server = Server.new(2, 32), draws = Draws { seed }
+  server.lines.push("housekeeping 0 32")
+  for at in 0..128 {
+    home = draws.below(2)
+    server.add(100 + 100 * draws.below(200), home, at % 64, only: (32 * home + 1, 32 * home + 4))
+  }
+
+  expect server.in_order(each(0..4)).plan().unplaced <= fewest + 3
+}
