@@ -57,3 +57,49 @@ test "lists that are far too small lose about the fewest vectors" {
 
   expect server.in_order(each(0..4)).plan().unplaced <= fewest + 3
 }
+
+// Adds up to `load`, in rates of at most `largest`.
+fn rates_for(load: Int, largest: Int, edit draws: Draws) -> List<Int> {
+  var rates = List<Int>(), left = load
+  while left > 0 {
+    rate = min(1 + draws.below(largest), left)
+    rates.push(rate)
+    left -= rate
+  }
+
+  rates
+}
+
+// A server that's built from a plan which leaves out just `extra` vectors. Each of those is on a
+// CPU that the plan has no use for, and every other CPU is 85% to 98% full.
+fn server_with_extra_vectors(seed: Int, extra: Int) -> Server {
+  var draws = Draws { seed }
+  (nodes, width) = (4 + draws.below(5), 2 + draws.below(4))
+  cpu_count = nodes * width
+  var server = Server.new(nodes, width)
+
+  // The lists are the nodes, or else runs of CPUs that overlap. The first is nearly full.
+  step = if draws.below(2) == 0 { width } else { 1 }
+  closed = List.filled_by(extra, _ => width + draws.below(cpu_count - width))
+  for cpu in 0..cpu_count {
+    if closed.has(cpu) { continue }
+    load = if cpu < width { 98_000 } else { 85_000 + draws.below(13_000) }
+    first = min(cpu / step * step, cpu_count - width)
+    for rate in rates_for(load, 20_000, edit draws) {
+      now = (first + width + draws.below(cpu_count - width)) % cpu_count
+      server.add(rate, cpu / width, now, only: (first, first + width - 1))
+    }
+  }
+
+  for cpu in closed {
+    server.add(15_000 + draws.below(5000), 0, cpu, only: (0, width - 1))
+  }
+
+  server
+}
+
+test "a server with lists leaves out no more vectors than the plan that it was built from" {
+  set_time_limit(120s)
+  (seed, extra) = (each(1..=25), each(1..=3))
+  expect server_with_extra_vectors(seed, extra).in_order(seed).plan().unplaced <= extra
+}
