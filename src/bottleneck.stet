@@ -2,9 +2,10 @@
 //
 // Such a server may be short of room on just some CPUs, its *bottleneck*, and then it only helps to
 // leave out a vector that's *confined* to those. That can also do harm, since it closes the
-// vector's own CPU. The room there is wasted, unless the vectors that may stay fill it. And any
-// vector for which it was the last open CPU is *stranded*, and closes another.
-import ./chains
+// vector's own CPU. The room there is wasted, unless the vectors that may stay fill it. Its
+// arrivals *spill* if their lists have no other room for them. And any vector for which it was the
+// last open CPU is *stranded*, and closes another.
+import ./chains { Board }
 import ./greedy
 import ./placement { Placement }
 import ../topology { CpuId }
@@ -43,34 +44,52 @@ pub fn relieve(edit draft: Placement, bare: Placement) {
       last_shortfall = bottleneck.shortfall
       bundles = bottleneck.bundles(draft, bare, owners)
       if bundles.is_empty() { return }
-      leave_out_first(edit draft, owners, bundles, least_count, bottleneck.shortfall)
+      leave_out_first(edit draft, owners, bundles, least_count, bottleneck)
     }
 
     greedy.pack(edit draft, avoids_moves: true)
   }
 }
 
-// Leaves out at least `least_count` bundles, and enough to make up a part of the shortfall.
+// Leaves out at least `least_count` bundles, and enough to make up a part of the shortfall. One
+// that spills makes a new bottleneck, so it's only left out alone, when no other is worth as much.
 fn leave_out_first(
   edit draft: Placement,
   owners: Owners,
   bundles: [Bundle],
   least_count: Int,
-  shortfall: i128,
+  bottleneck: Bottleneck,
 ) {
   claim identical(draft.topology, old draft.topology)
 
   var relief = i128(0), count = 0, stranded = count_stranded(draft, owners)
+  var board = Board.new(draft), spilling = List<Bundle>()
   for bundle in bundles {
-    if count >= least_count and relief * parts_of_shortfall >= shortfall { return }
+    if count >= least_count and relief * parts_of_shortfall >= bottleneck.shortfall { return }
+    if spilling.any(other => other.worth() > bundle.worth()) { break }
+    if spilling.any(other => other.cpu == bundle.cpu) { continue }
 
     // The CPUs that this round has closed may have made this one the last for more vectors.
     if (stranded.get(bundle.cpu) else 0) > bundle.stranded { continue }
     closes_cpu = bundle.cpu is some(id) and draft.room.has(id) and not draft.is_closed(id)
+
+    // Within the bottleneck, the room that closing a CPU costs is in the relief already.
+    if closes_cpu and bundle.cpu is some(id) and not bottleneck.cpus.has(id) {
+      spill = board.try_closing(id)
+      if spill > 0 {
+        spilling.push(Bundle { ..bundle, relief: bundle.relief - spill })
+        continue
+      }
+    }
+
     for name in bundle.names { force_out(edit draft, owners, name) }
     if closes_cpu { stranded = count_stranded(draft, owners) }
     relief += bundle.relief
     count += 1
+  }
+
+  if count == 0 and spilling.max_by(bundle => bundle.worth()) is some(best) {
+    for name in best.names { force_out(edit draft, owners, name) }
   }
 }
 
@@ -158,6 +177,8 @@ type Bundle { cpu: CpuId?, names: List<Text>, relief: i128, stranded: Int = 0 }
 
 fn Bundle.cost(self) -> Int { @names.size + cost_of_stranding * @stranded }
 
+fn Bundle.worth(self) -> i128 { @relief / @cost() }
+
 // The bundles that are worth leaving out, best first. A lifted vector wins a tie, since leaving out
 // another only helps if a chain can use its room.
 fn Bottleneck.bundles(self, draft: Placement, bare: Placement, owners: Owners) -> List<Bundle> {
@@ -180,7 +201,7 @@ fn Bottleneck.bundles(self, draft: Placement, bare: Placement, owners: Owners) -
 
     if best.relief <= 0 { continue }
     best.names = gains[..count].map(((_, name)) => name)
-    average = best.relief / best.cost()
+    average = best.worth()
     bundles.push(best)
     for (gain, name) in gains[count..] {
       bundles.push(Bundle { cpu, names: [name], relief: min(gain, average) })
@@ -188,7 +209,7 @@ fn Bottleneck.bundles(self, draft: Placement, bare: Placement, owners: Owners) -
   }
 
   bundles.sorted_by(
-    bundle => (-bundle.relief / bundle.cost(), not bundle.names.any(name => draft.lifted.has(name)))
+    bundle => (-bundle.worth(), not bundle.names.any(name => draft.lifted.has(name)))
   )
 }
 

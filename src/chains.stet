@@ -69,7 +69,8 @@ fn move_together(edit placement: Placement, names: [Text], cpus: [CpuId]) {
 
 // A search looks at thousands of vectors for each that it places, so it works on this copy of a
 // placement, in which everything goes by its position. A usable CPU's position is its *slot*.
-type Board {
+pub type Board {
+  slots: Map<CpuId, Size>,
   // The busy vectors that aren't settled, quietest first.
   guests: List<Guest>,
   hosts: List<Host>,
@@ -80,7 +81,8 @@ type Board {
   history: List<(Size, Size?)> = [],
 }
 
-type Guest { name: Text, rate: Int, list: Size, slot: Size? = none }
+// `own` is the slot that it started on, if that's usable for it.
+type Guest { name: Text, rate: Int, list: Size, own: Size?, slot: Size? }
 type Host { room: Int, guests: List<Size> = [], is_worth_clearing: Bool = true }
 
 // The highest rate that it's still worth trying to fit on each host, and in each list. What a
@@ -90,7 +92,7 @@ type Hopes { hosts: List<Int>, lists: List<Int> }
 // A guest that needs a place, since the one in the link before would take its own.
 type Link { guest: Size, previous: Size? }
 
-fn Board.new(placement: Placement) -> Board {
+pub fn Board.new(placement: Placement) -> Board {
   var slots = Map<CpuId, Size>()
   for slot, id in placement.room.keys() { slots[id] = slot }
   open: List<List<Size>> = placement.lists.distinct.map(
@@ -110,14 +112,46 @@ fn Board.new(placement: Placement) -> Board {
       list = lists.size - 1
     }
 
+    own: Size? = if vector.cpu is some(id) and vector.allows(id) { slots.get(id) } else { none }
     slot = placement.vectors[name].cpu.map(id => slots[id])
     if slot is some(taken) { hosts[taken].guests.push(guests.size) }
-    guests.push(Guest { name, rate: vector.rate, list, slot })
+    guests.push(Guest { name, rate: vector.rate, list, own, slot })
   }
 
   most = Int.max_value()
   hopes = Hopes { hosts: List.filled(hosts.size, most), lists: List.filled(lists.size, most) }
-  Board { guests, hosts, lists, hopes }
+  Board { slots, guests, hosts, lists, hopes }
+}
+
+// Closes a usable CPU on the board, if its arrivals all find other places. Otherwise it changes
+// nothing, and returns the load of those that don't.
+pub fn Board.try_closing(edit self, id: CpuId) -> Int {
+  slot = @slots[id]
+  (start, hopes) = (@history.size, copy @hopes)
+  arrivals = @hosts[slot].guests.sorted().filter(guest => @guests[guest].own != slot)
+  for guest in arrivals { @move(guest, none) }
+
+  // Its own vectors may come back, which frees room elsewhere.
+  for at in reverse 0..@guests.size {
+    guest = @guests[at]
+    is_away = guest.own == slot and guest.slot is some(now) and now != slot
+    if is_away and guest.rate <= @hosts[slot].room { @move(at, slot) }
+  }
+
+  wasted = replace(edit @hosts[slot].room, 0)
+  @hopes.hosts[slot] = 0
+  var spill = 0
+  for guest in reverse arrivals {
+    if not @place(guest) { spill += @guests[guest].rate }
+  }
+
+  if spill > 0 {
+    @hosts[slot].room = wasted
+    @undo(start)
+    @hopes = hopes
+  }
+
+  spill
 }
 
 // Places a guest by a shortest chain, or returns false and moves nothing.
@@ -202,7 +236,7 @@ fn Board.clear_for(edit self, first: Size) {
     }
 
     if @hosts[slot].room >= 0 { return }
-    for (guest, from) in reverse @history.split_off(start) { @put(guest, from) }
+    @undo(start)
     @hosts[slot].is_worth_clearing = false
   }
 }
@@ -210,6 +244,11 @@ fn Board.clear_for(edit self, first: Size) {
 fn Board.move(edit self, guest: Size, to: Size?) {
   @history.push((guest, @guests[guest].slot))
   @put(guest, to)
+}
+
+// Takes back the moves that were made since the history had this size.
+fn Board.undo(edit self, start: Size) {
+  for (guest, from) in reverse @history.split_off(start) { @put(guest, from) }
 }
 
 fn Board.put(edit self, guest: Size, to: Size?) {
