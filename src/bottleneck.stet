@@ -5,6 +5,7 @@
 // vector's own CPU. The room there is wasted, unless the vectors that may stay fill it. Its
 // arrivals *spill* if their lists have no other room for them. And any vector for which it was the
 // last open CPU is *stranded*, and closes another.
+import random
 import ./chains { Board }
 import ./greedy
 import ./placement { Placement }
@@ -21,8 +22,9 @@ const cost_of_stranding = 4
 type Owners = Map<CpuId?, List<Text>>
 
 // Leaves out vectors until a draft's others all have places, or nothing more would help. `bare` has
-// only the settled vectors placed.
-pub fn relieve(edit draft: Placement, bare: Placement) {
+// only the settled vectors placed. Attempt 0 always makes the choice that looks best, and each
+// other one passes over some of those.
+pub fn relieve(edit draft: Placement, bare: Placement, attempt: u64) {
   claim identical(draft.topology, old draft.topology)
 
   vectors = bare.topology.vectors
@@ -30,7 +32,7 @@ pub fn relieve(edit draft: Placement, bare: Placement) {
     .filter(name => vectors[name].rate > 0 and not bare.is_settled(name))
     .sorted_by(name => -vectors[name].rate)
     .group_by(name => vectors[name].cpu)
-  var least_count = 1, last_shortfall: i128? = none
+  var least_count = 1, last_shortfall: i128? = none, rng = random.new(attempt)
   for _ in 0..max_rounds {
     full = chains.make_way(edit draft)
     bottleneck = Bottleneck.new(full, draft)
@@ -42,13 +44,21 @@ pub fn relieve(edit draft: Placement, bare: Placement) {
       is_stuck = last_shortfall is some(last) and bottleneck.shortfall >= last
       least_count = if is_stuck { min(2 * least_count, vectors.size) } else { 1 }
       last_shortfall = bottleneck.shortfall
-      bundles = bottleneck.bundles(draft, bare, owners)
+      var bundles = bottleneck.bundles(draft, bare, owners)
       if bundles.is_empty() { return }
+      if attempt > 0 { pass_over_some(edit bundles, edit rng) }
       leave_out_first(edit draft, owners, bundles, least_count, bottleneck)
     }
 
     greedy.pack(edit draft, avoids_moves: true)
   }
+}
+
+// Drops the bundles of about half the CPUs, but never all.
+fn pass_over_some(edit bundles: List<Bundle>, edit rng: random.Rng) {
+  cpus = Set.of(bundles.map(bundle => bundle.cpu))
+  kept = Set.of(cpus.keys().filter(_ => rng.below(2) == 0))
+  if not kept.is_empty() { bundles.retain(bundle => kept.has(bundle.cpu)) }
 }
 
 // Leaves out at least `least_count` bundles, and enough to make up a part of the shortfall. One

@@ -6,7 +6,10 @@ import ./chains
 import ./greedy
 import ./placement { Placement }
 import ./rival { arrives_on }
+import ./steps { starting_steps }
 import ../topology { CpuId }
+
+const max_retries = 200
 
 // Leaves out each vector that's too busy for every CPU of its list, even beside just the settled
 // ones. That closes its CPU before anything is moved there.
@@ -44,7 +47,7 @@ pub fn might_fit(bare: Placement) -> Bool {
 
 // Returns the best of a few greedy placements, of which one is made from the draft. `bare` has only
 // the settled vectors placed.
-pub fn start(bare: Placement, take draft: Placement) -> Placement {
+pub fn start(bare: Placement, take draft: Placement, max_steps: Int) -> Placement {
   proved require identical(draft.topology, bare.topology)
   proved require identical(draft.held, bare.held)
   claim identical(result.topology, bare.topology) and not result.is_draft()
@@ -56,9 +59,7 @@ pub fn start(bare: Placement, take draft: Placement) -> Placement {
 
   // The bisection below takes any CPU's room to be as good as another's, which limits make untrue.
   if bare.lists.has_limits() {
-    var relieved = draft
-    bottleneck.relieve(edit relieved, bare)
-    keep_if_better(edit best, relieved)
+    keep_best_relieved(edit best, bare, draft, max_steps)
     return best
   }
 
@@ -78,6 +79,24 @@ pub fn start(bare: Placement, take draft: Placement) -> Placement {
 
   keep_if_better(edit best, pack_without(bare, candidates.first_items(low), avoids_moves: true))
   best
+}
+
+// One wrong choice of a CPU to close can strand many vectors, so this makes as many attempts as the
+// steps allow, unless one vector was enough.
+fn keep_best_relieved(edit best: Placement, bare: Placement, draft: Placement, max_steps: Int) {
+  proved require identical(draft.topology, best.topology)
+  proved require identical(draft.held, best.held)
+  claim identical(best.topology, old best.topology)
+  claim identical(best.held, old best.held)
+  claim (old best).is_draft() or not best.is_draft()
+
+  retries = min(max_steps / (2 * starting_steps(bare.topology) + 1), max_retries)
+  for attempt in 0..retries + 1 {
+    var relieved = copy draft
+    bottleneck.relieve(edit relieved, bare, u64(attempt))
+    keep_if_better(edit best, relieved)
+    if bare.lifted.count(name => best.vectors[name].cpu is none) <= 1 { return }
+  }
 }
 
 fn pack_without(bare: Placement, left_out: [Text], avoids_moves: Bool) -> Placement {

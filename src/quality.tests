@@ -46,6 +46,12 @@ test "so does one on a small server" {
   expect small_untuned_server().in_order(each(0..20)).plan().unplaced == 1
 }
 
+// The fewest that are known are those of a separate search, which was allowed to split vectors.
+test "several lists that are too small lose about the fewest, where one wrong choice can lose all" {
+  (seed, fewest) = each((197, 9), (30, 16), (1, 7), (63, 8))
+  expect untuned_server(seed).in_order(each(0, seed - 1)).plan().unplaced <= fewest + 2
+}
+
 test "lists that are far too small lose about the fewest vectors" {
   (seed, fewest) = each((8, 27), (9, 31))
   var server = Server.new(2, 32), draws = Draws { seed }

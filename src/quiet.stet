@@ -13,11 +13,8 @@ import ./rival {
 }
 import ./score { Score }
 import ./search
+import ./steps { starting_steps }
 import ../topology { CpuId, Rate, Topology }
-
-// What a search costs before it counts any steps, for each vector, and again for each CPU.
-const starting_steps_per_vector = 500
-const starting_steps_per_pair = 10
 
 // `is_best` says that no plan that leaves quiet vectors alone is better.
 pub data Found { placement: Placement, is_best: Bool }
@@ -132,10 +129,6 @@ fn could_stay(bare: Placement, min_rate: Rate) -> List<Text> {
       0 < vector.rate < min_rate and vector.cpu is some(id) and bare.has_room(id, vector)
     })
     .sorted_by(name => (bare.lists.cpus_for(name).size > 1, bare.vectors[name].rate))
-}
-
-fn starting_steps(topology: Topology) -> Int {
-  topology.vectors.size * (starting_steps_per_vector + starting_steps_per_pair * topology.cpus.size)
 }
 
 // The ways to choose that have been tried so far.

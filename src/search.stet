@@ -98,7 +98,7 @@ fn optimize(edit placement: Placement, max_steps: Int) -> Bool {
     if not placement.is_draft() { return is_best }
   }
 
-  placement = overfull.start(bare, placement)
+  placement = overfull.start(bare, placement, max_steps)
   improve(edit placement, max_steps)
 }
 
