@@ -1,5 +1,5 @@
 // How good the plans are for servers that have room, but are too large to search whole.
-import ./servers { Draws, Server }
+import ./servers { Draws, Server, Summary }
 
 // Each vector is limited to its home node's CPUs, but is on any CPU now.
 fn untuned_server(seed: Int) -> Server {
@@ -108,4 +108,30 @@ test "a server with lists leaves out no more vectors than the plan that it was b
   set_time_limit(120s)
   (seed, extra) = (each(1..=25), each(1..=3))
   expect server_with_extra_vectors(seed, extra).in_order(seed).plan().unplaced <= extra
+}
+
+// Two sockets of two nodes. Every vector's home is node 0, and they fill its socket exactly, so no
+// plan has a lower total. `strays` has those that are on some other CPU.
+fn tuned_server(seed: Int, cpus_each: Int, strays: [(Int, Int)]) -> Server {
+  rows: List<Text> = ["10 12 32 32", "12 10 32 32", "32 32 10 12", "32 32 12 10"]
+  var server = Server.with_rows(rows, cpus_each), draws = Draws { seed }
+  stray_cpus = Map.of_pairs(strays)
+  for cpu in 0..2 * cpus_each {
+    var room = 100_000
+    while room > 0 {
+      rate = min(1 + draws.below(if draws.below(4) == 0 { 30_000 } else { 1000 }), room)
+      server.add(rate, 0, stray_cpus.get(server.vector_count) else cpu)
+      room -= rate
+    }
+  }
+
+  server
+}
+
+test "one stray vector on a tuned server takes one move" {
+  set_time_limit(120s)
+  order = each(0..3)
+  expect tuned_server(5, 32, []).in_order(order).plan() == Summary { total: 70_400_000, moves: 0 }
+  expect tuned_server(5, 32, [(868, 33)]).in_order(order).plan()
+    == Summary { total: 70_400_000, moves: 1 }
 }
