@@ -88,10 +88,10 @@ test "planning again after a plan is applied never makes things worse" {
   expect world.is_allowed(again) and world.rank(again) <= world.rank(applied)
 }
 
-test "a plan is never worse than a current placement that overloads no CPU" (seed: u64) {
-  var world = random_world(seed, 20, 40, has_limits: each(false, true)), rng = random.new(seed)
-
-  // Scatter the vectors over the usable CPUs, and leave out any that fit nowhere.
+// A world whose vectors are scattered over usable CPUs that have room. Any that fit nowhere have no
+// CPU.
+fn scattered_world(seed: u64, has_limits: Bool) -> World {
+  var world = random_world(seed, 20, 40, has_limits), rng = random.new(seed)
   var room: List<Int> = world.cpus.map(cpu => cpu.capacity)
   for at in 0..world.vectors.size {
     rate = world.vectors[at].rate
@@ -100,9 +100,59 @@ test "a plan is never worse than a current placement that overloads no CPU" (see
     if cpu is some(id) { room[id] -= rate } else { world.fixed.swap_remove(at) }
   }
 
+  world
+}
+
+test "a plan is never worse than a current placement that overloads no CPU" (seed: u64) {
+  world = scattered_world(seed, has_limits: each(false, true))
   current: List<Int?> = world.vectors.map(vector => vector.cpu)
   planned = world.assignment(make_plan(world.to_topology(), each(0, 1)))
   expect world.is_allowed(planned) and world.rank(planned) <= world.rank(current)
+}
+
+// The best rank that one move gives, of those that leave every vector placed within the rules.
+fn best_rank_after_one_move(world: World) -> Rank? {
+  var ranks = List<Rank>()
+  for at in 0..world.vectors.size {
+    for id in world.usable_cpus(at) {
+      var moved: List<Int?> = world.vectors.map(vector => vector.cpu)
+      moved[at] = id
+      if not moved.has(none) and world.is_allowed(moved) { ranks.push(world.rank(moved)) }
+    }
+  }
+
+  ranks.min()
+}
+
+// On servers this small, any effort would make up for a poor start, so this is tried with none too.
+test "a plan never ranks below a single move that places every vector" {
+  set_time_limit(120s)
+  (has_limits, has_quiet) = (each(false, true), each(false, true))
+  var compared = 0
+  for seed in u64(0)..600 {
+    var world = scattered_world(seed, has_limits), rng = random.new(seed)
+    if has_quiet { world = world.with_min_rate(seed) }
+
+    // Those that fit nowhere are made idle, and then one vector strays, to any CPU or none.
+    for at, edit vector in world.vectors {
+      if vector.cpu is not none { continue }
+      (vector.rate, vector.cpu) = (0, world.cpus.find_where(cpu => not cpu.is_housekeeping))
+      _ = world.lists.swap_remove(at)
+    }
+
+    stray = rng.below(world.vectors.size)
+    cpu = rng.below(world.cpus.size + 1)
+    world.vectors[stray].cpu = if cpu < world.cpus.size { cpu } else { none }
+    world.fixed.swap_remove(stray)
+    best = best_rank_after_one_move(world) else continue
+    compared += 1
+    for effort in [u32(0), if seed % 20 == 0 { default_effort } else { 1 }] {
+      planned = world.assignment(make_plan(world.to_topology(), effort, world.min_rate))
+      expect world.is_allowed(planned) and world.rank(planned) <= best
+    }
+  }
+
+  expect compared >= 400
 }
 
 // The best rank so far for each list of rooms that the CPUs can be left with.

@@ -135,3 +135,13 @@ test "one stray vector on a tuned server takes one move" {
   expect tuned_server(5, 32, [(868, 33)]).in_order(order).plan()
     == Summary { total: 70_400_000, moves: 1 }
 }
+
+test "any tuned server gets its total back, by at most one move for each stray vector" {
+  set_time_limit(120s)
+  seed = each(1..=20)
+  var draws = Draws { seed: 1000 * seed }
+  count = tuned_server(seed, 4, []).vector_count
+  strays = List.filled_by(each(1, 2), _ => (draws.below(count), draws.below(8)))
+  plan = tuned_server(seed, 4, strays).in_order(seed).plan()
+  expect plan.total == 8_800_000 and plan.moves <= strays.size
+}
