@@ -21,6 +21,7 @@ A vector's *list* is the CPUs after its `only`, or just its current CPU if it's 
 13. Capacity, usable CPUs and settled vectors (rules 1, 3 and 4) win over leaving a quiet vector alone. Otherwise, at every effort, it stays assigned to its CPU, if that's usable for it, even if a busier one is then unplaced. The one exception is a *crowded* CPU, whose quiet and settled vectors don't fit it together. A quiet vector only leaves that if it doesn't fit beside the settled ones and the quiet ones that stay. So none is moved just to bring it nearer home.
 14. Without `--min-rate`, or with 0, no vector is quiet, and the option changes neither the output nor the speed.
 15. No effort leaves more vectors unplaced than `--effort 0` does.
+16. If a single move would leave every vector placed within these rules, the plan at the default effort never ranks below that.
 
 ## Other rules
 - The plans that keep those rules are ranked by the fewest unplaced vectors, then the least unplaced rate, then the lowest total of rate times distance, and then the fewest moves. So a vector that isn't settled or quiet is moved for any gain in the total, however small, and makes way for one that has nowhere else to go.

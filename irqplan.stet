@@ -191,8 +191,8 @@ pub fn make_plan(topology: Topology, effort: Effort = default_effort, min_rate: 
   claim is_safe(topology, result.vectors)
 
   // It leaves out no more than the plan that takes no effort.
-  claim effort != 0 or quiet.plan_around(topology, min_rate, 0) returns _
-  claim if quiet.plan_around(topology, min_rate, 0) returns quickest {
+  claim effort != 0 or planner.plan_once(topology, min_rate, 0) returns _
+  claim if planner.plan_once(topology, min_rate, 0) returns quickest {
     result.unplaced.size <= quickest.placement.unplaced()
       and (effort != 0 or result.unplaced.size == quickest.placement.unplaced())
   }

@@ -2,25 +2,40 @@
 // that's preferred.
 import ./placement { Placement, placement_is_safe }
 import ./quiet { Found, is_finished, preference, score_of }
+import ./repair
 import ./rival { is_best_plan }
 import ../topology { Rate, Topology }
 
 pub fn plan(topology: Topology, min_rate: Rate, max_steps: Int) -> Found {
   claim identical(result.placement.topology, topology) and is_finished(result.placement, min_rate)
   claim if result.is_best { is_best_plan(topology, min_rate, result.placement.vectors) }
-  claim max_steps != 0 or quiet.plan_around(topology, min_rate, 0) returns _
-  claim if quiet.plan_around(topology, min_rate, 0) returns quickest {
+  claim max_steps != 0 or plan_once(topology, min_rate, 0) returns _
+  claim if plan_once(topology, min_rate, 0) returns quickest {
     result.placement.unplaced() <= quickest.placement.unplaced()
       and (max_steps != 0 or result.placement.unplaced() == quickest.placement.unplaced())
   }
 
-  found = quiet.plan_around(topology, min_rate, max_steps)
+  found = plan_once(topology, min_rate, max_steps)
   proof if found.is_best { best_leaves_out_fewest(found.placement, min_rate) }
   if found.is_best or max_steps == 0 or score_of(found.placement).unplaced == 0 { return found }
 
   // The choice of what to leave out is greedy, so a better draft can lead to a worse choice.
-  quick = quiet.plan_around(topology, min_rate, 0)
+  quick = plan_once(topology, min_rate, 0)
   if preference(quick.placement) < preference(found.placement) { quick } else { found }
+}
+
+// The searched plan, or else a repair of the current placement, if that's preferred.
+pub fn plan_once(topology: Topology, min_rate: Rate, max_steps: Int) -> Found {
+  claim identical(result.placement.topology, topology) and is_finished(result.placement, min_rate)
+  claim if result.is_best { is_best_plan(topology, min_rate, result.placement.vectors) }
+
+  found = quiet.plan_around(topology, min_rate, max_steps)
+  if found.is_best { return found }
+  bare = Placement.new(topology)
+  moves = repair.moves(bare, min_rate) else return found
+  repaired = quiet.plan_with_moves(bare, min_rate, moves)
+  if preference(found.placement) <= preference(repaired) { return found }
+  Found { placement: repaired, is_best: false }
 }
 
 proof fn best_leaves_out_fewest(best: Placement, min_rate: Int) {

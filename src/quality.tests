@@ -138,10 +138,14 @@ test "one stray vector on a tuned server takes one move" {
 
 test "any tuned server gets its total back, by at most one move for each stray vector" {
   set_time_limit(120s)
-  seed = each(1..=20)
+  seed = each(1..=30)
   var draws = Draws { seed: 1000 * seed }
-  count = tuned_server(seed, 4, []).vector_count
-  strays = List.filled_by(each(1, 2), _ => (draws.below(count), draws.below(8)))
+  cpus = tuned_server(seed, 4, []).topology().vectors.values().map(vector => vector.cpu)
+  strays = List.filled_by(each(1, 2), _ => (draws.below(cpus.size), draws.below(8)))
+
+  // If two strays share a CPU, no one move may mend it, and that's left to the search.
+  touched = Set.of(strays.map(((at, _)) => cpus[at]) + strays.map(((_, cpu)) => some(cpu)))
+  if strays.size > 1 and touched.size < 2 * strays.size { return }
   plan = tuned_server(seed, 4, strays).in_order(seed).plan()
   expect plan.total == 8_800_000 and plan.moves <= strays.size
 }

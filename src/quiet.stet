@@ -77,6 +77,26 @@ pub fn plan_around(topology: Topology, min_rate: Rate, max_steps: Int) -> Found 
   }
 }
 
+// Makes these moves, which have to leave every vector placed and quiet ones alone, and then any
+// single moves that help. `bare` has only the settled vectors placed.
+pub fn plan_with_moves(bare: Placement, min_rate: Rate, moves: Map<Text, CpuId>) -> Placement {
+  proved require bare.is_bare() and bare.held.is_empty()
+  claim identical(result.topology, bare.topology) and is_finished(result, min_rate)
+
+  var placement = copy bare
+  names = could_stay(bare, min_rate).sorted_by(name => moves.has(name))
+  _ = hold_each(edit placement, min_rate, names)
+  spec full = placement
+  for name in placement.lifted.keys() {
+    _ = placement.move(name, moves.get(name) else bare.topology.vectors[name].cpu)
+  }
+
+  if placement.is_draft() { panic("the moves leave room for every vector") }
+  greedy.descend(edit placement)
+  proof full_hold_leaves_quiet_alone(full, min_rate, placement)
+  placement
+}
+
 // Holds each of these quiet vectors in turn, and returns the CPUs that had no room left for one.
 fn hold_each(edit bare: Placement, min_rate: Rate, names: [Text]) -> Set<CpuId?> {
   proved require is_bare_for(bare, min_rate)

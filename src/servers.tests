@@ -1,6 +1,7 @@
 // Builds topology files like those of real servers, and sums up their plans.
 import random
 import ../irqplan { Effort, default_effort, make_plan }
+import ../topology { Topology }
 import ../topology_file
 
 // Each node has the next run of CPUs, and every CPU's capacity is 100000.
@@ -34,11 +35,13 @@ pub fn Server.in_order(self, order: Int) -> Server {
   server
 }
 
+pub fn Server.topology(self) -> Topology { topology_file.parse(@lines.join("\n")) }
+
 // `total` is that of rate times distance, once the plan is followed.
 pub data Summary { unplaced: Int = 0, total: Int, moves: Int }
 
 pub fn Server.plan(self, effort: Effort = default_effort, min_rate: Int = 0) -> Summary {
-  topology = topology_file.parse(@lines.join("\n"))
+  topology = @topology()
   plan = make_plan(topology, effort, min_rate)
   var total = 0
   for _, vector in plan.vectors {

@@ -1,0 +1,89 @@
+// Puts a server right by one move for each thing that's wrong with it, and leaves the rest alone.
+//
+// That's all that a tuned server needs when a vector has strayed. The search can miss it, since it
+// starts by taking the busiest vectors off an overloaded CPU, whether or not they fit elsewhere.
+import ./placement { Placement }
+import ./score { Score }
+import ../topology { CpuId, Rate }
+
+// One of these vectors has to move, and that takes at least so much of another CPU's room.
+type Fault { names: List<Text>, least_rate: i128 }
+
+// The room on each usable CPU, which is below 0 if it's overloaded.
+type Rooms = Map<CpuId, i128>
+
+// `gain` is what it takes off the total.
+type Move { name: Text, to: CpuId, gain: i128 }
+
+// Returns the best move for each overloaded CPU, and for each vector that isn't on a usable one, or
+// none if one move isn't enough for some of them. If nothing is wrong, it returns the move that
+// gains the most, if any does. `bare` has only the settled vectors placed.
+pub fn moves(bare: Placement, min_rate: Rate) -> Map<Text, CpuId>? {
+  vectors = bare.topology.vectors
+  names = bare.lifted.keys()
+  var rooms: Rooms = Map.of(bare.room.keys(), id => (id, i128(bare.room[id])))
+  var faults = List<Fault>(), chosen = Map<Text, CpuId>()
+  for cpu, own in names.group_by(name => usable_own_cpu(bare, name)) {
+    if cpu is some(id) {
+      rooms[id] -= load_of(bare, own)
+      if rooms[id] < 0 { faults.push(overload(bare, min_rate, id, own)) }
+    } else {
+      for name in own {
+        faults.push(Fault { names: [name], least_rate: vectors[name].rate })
+      }
+    }
+  }
+
+  if faults.is_empty() {
+    best = best_move(bare, rooms, names.filter(name => vectors[name].rate >= min_rate))
+    if best is some(move) and move.gain > 0 { chosen[move.name] = move.to }
+  }
+
+  for fault in faults.sorted_by(fault => -fault.least_rate) {
+    move = try best_move(bare, rooms, fault.names)
+    rate = vectors[move.name].rate
+    rooms[move.to] -= rate
+    if usable_own_cpu(bare, move.name) is some(id) { rooms[id] += rate }
+    chosen[move.name] = move.to
+  }
+
+  chosen
+}
+
+fn usable_own_cpu(bare: Placement, name: Str) -> CpuId? {
+  vector = bare.topology.vectors[name]
+  if vector.cpu is some(id) and bare.topology.is_usable_for(vector, id) { id } else { none }
+}
+
+fn load_of(bare: Placement, names: [Text]) -> i128 {
+  names.sum(name => i128(bare.vectors[name].rate))
+}
+
+// The fault of a CPU that these vectors overload. A quiet one may only leave if it's crowded.
+fn overload(bare: Placement, min_rate: Rate, id: CpuId, own: [Text]) -> Fault {
+  excess = load_of(bare, own) - bare.room[id]
+  is_crowded = load_of(bare, own.filter(name => bare.vectors[name].rate < min_rate)) > bare.room[id]
+  least_rate = if is_crowded { excess } else { max(excess, i128(min_rate)) }
+  Fault { names: own.filter(name => bare.vectors[name].rate >= least_rate), least_rate }
+}
+
+// The move of one of these vectors that gains the most. Among equals, it takes the one that leaves
+// the least room.
+fn best_move(bare: Placement, rooms: Rooms, names: [Text]) -> Move? {
+  topology = bare.topology
+  var best: Move? = none, best_rank = (i128(0), i128(0))
+  for name in names {
+    vector = topology.vectors[name]
+    cost_now = Score.of(topology, vector, vector.cpu).cost
+    for id in bare.lists.cpus_for(name) {
+      left = rooms[id] - vector.rate
+      if left < 0 or vector.cpu == id { continue }
+      gain = cost_now - Score.of(topology, vector, id).cost
+      if best is none or (-gain, left) < best_rank {
+        (best, best_rank) = (Move { name, to: id, gain }, (-gain, left))
+      }
+    }
+  }
+
+  best
+}
