@@ -149,3 +149,20 @@ test "any tuned server gets its total back, by at most one move for each stray v
   plan = tuned_server(seed, 4, strays).in_order(seed).plan()
   expect plan.total == 8_800_000 and plan.moves <= strays.size
 }
+
+test "a hot vector goes home, however many small ones have to make way" {
+  (cpus_each, count, rate, expected) = each(
+    (2, 20, 1000, Summary { total: 1_740_000, moves: 11 }),
+    (2, 200, 100, Summary { total: 1_740_000, moves: 101 }),
+    (16, 20, 1000, Summary { total: 13_920_000, moves: 88 }),
+  )
+  var server = Server.new(2, cpus_each)
+  for pair in 0..cpus_each / 2 {
+    server.add(90_000, 0, cpus_each + pair)
+    for at in 0..2 * count {
+      server.add(rate, 1, 2 * pair + at % 2, only: (2 * pair, 2 * pair + 1))
+    }
+  }
+
+  expect server.in_order(each(0..4)).plan() == expected
+}
