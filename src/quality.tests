@@ -166,3 +166,34 @@ test "a hot vector goes home, however many small ones have to make way" {
 
   expect server.in_order(each(0..4)).plan() == expected
 }
+
+// A server that's built from a plan with every vector as near home as its list allows, whose total
+// is returned too. Its hot vectors are then sent to the other node, and its small ones are spread
+// over their lists, which are runs of CPUs that may overlap.
+fn server_with_hot_vectors(seed: Int) -> (Server, Int) {
+  var draws = Draws { seed }
+  (width, largest) = (2 + draws.below(3), 500 + draws.below(3000))
+  cpus_each = width * (1 + draws.below(3))
+  step = if draws.below(2) == 0 { width } else { 1 }
+  var server = Server.new(2, cpus_each), total = 0
+  for cpu in 0..cpus_each {
+    hot = if cpu % width == 0 { 60_000 + draws.below(25_000) } else { 0 }
+    if hot > 0 { server.add(hot, 0, cpus_each + cpu) }
+    first = min(cpu / step * step, cpus_each - width)
+    for rate in rates_for(85_000 - hot, largest, edit draws) {
+      server.add(rate, 1, first + draws.below(width), only: (first, first + width - 1))
+    }
+
+    total += 10 * hot + 21 * (85_000 - hot)
+  }
+
+  (server, total)
+}
+
+test "a server with hot vectors gets the total of the plan that it was built from" {
+  set_time_limit(120s)
+  seed = each(1..=30)
+  (server, total) = server_with_hot_vectors(1000 * seed)
+  plan = server.in_order(seed).plan(10)
+  expect plan.unplaced == 0 and plan.total == total
+}
