@@ -60,6 +60,17 @@ test "small vectors make way for a large one that fits nowhere else" {
   expect plan.moves == Map.of_pairs([("a", 1), ("c", 1)]) and plan.unplaced.is_empty()
 }
 
+test "many small vectors go farther from home for a large one, but only if the total falls" {
+  // Each step to the next node costs 10, so it pays if the small ones that leave add up to less.
+  (capacity, moves) = each((100, 21), (80, 0))
+  var topology = server([(1, capacity), (2, 100)], [("large", 30, 1, 1)])
+  for at in 0..min(capacity, 90) {
+    topology.add_vector("{at}", Vector { rate: 1, home: 0, cpu: 0 })
+  }
+
+  expect make_plan(topology, 1).moves.size == moves
+}
+
 test "if not all fit, the fewest vectors are left out, and then the least rate" {
   vectors: List<(Str, Int, Int, Int?)> = [
     ("a", 100, 0, 0),

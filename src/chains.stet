@@ -1,8 +1,10 @@
 // Finds room for a vector by moving others out of its way: it takes one's place, that one takes
 // another's, and so on, until one finds a CPU that has room.
+part nearer
+
 import ./greedy
 import ./placement { Placement }
-import ../topology { CpuId }
+import ../topology { CpuId, Distance }
 
 // Improves a placement by single moves, and by chains if the server has limits. Without any, a
 // vector can use room wherever it is, so there's little need to make way.
@@ -31,9 +33,23 @@ pub fn make_way(edit placement: Placement) -> Set<CpuId> {
     if is_wanted and not board.place(at) { board.clear_for(at) }
   }
 
-  cpus = placement.room.keys()
+  board.apply(edit placement)
+  var full = Set<CpuId>()
+  for id, slot in board.slots {
+    if board.hopes.hosts[slot] < Int.max_value() { full.add(id) }
+  }
+
+  full
+}
+
+// Makes a board's moves in the placement that it was made from.
+fn Board.apply(self, edit placement: Placement) {
+  claim identical(placement.topology, old placement.topology)
+  claim (old placement).is_draft() or not placement.is_draft()
+
+  cpus = @slots.keys()
   var names = List<Text>(), to = List<CpuId>()
-  for guest in board.guests {
+  for guest in @guests {
     slot = guest.slot else continue
     if placement.vectors[guest.name].cpu == cpus[slot] { continue }
     names.push(guest.name)
@@ -41,12 +57,6 @@ pub fn make_way(edit placement: Placement) -> Set<CpuId> {
   }
 
   move_together(edit placement, names, to)
-  var full = Set<CpuId>()
-  for slot, id in cpus {
-    if board.hopes.hosts[slot] < Int.max_value() { full.add(id) }
-  }
-
-  full
 }
 
 fn move_together(edit placement: Placement, names: [Text], cpus: [CpuId]) {
@@ -77,28 +87,46 @@ pub type Board {
   // The slots that a guest may go to. Many guests share one list.
   lists: List<List<Size>>,
   hopes: Hopes,
+  // The distance matrix, in which nodes go by their columns.
+  distances: List<List<Distance>>,
+  // Whether a chain ends on the nearest slot that has room, and not just the one that it fills
+  // best.
+  minds_distance: Bool,
+  // What the moves so far have added to the total, and the work of finding them.
+  cost: i128 = 0,
+  steps: Int = 0,
   // Each move so far, as a guest and the slot that it left.
   history: List<(Size, Size?)> = [],
 }
 
 // `own` is the slot that it started on, if that's usable for it.
-type Guest { name: Text, rate: Int, list: Size, own: Size?, slot: Size? }
-type Host { room: Int, guests: List<Size> = [], is_worth_clearing: Bool = true }
+type Guest { name: Text, rate: Int, home: Size, list: Size, own: Size?, slot: Size? }
+type Host { node: Size, room: Int, guests: List<Size> = [], is_worth_clearing: Bool = true }
 
 // The highest rate that it's still worth trying to fit on each host, and in each list. What a
 // failed search learns is kept, so a server that's really full is only searched about once.
 type Hopes { hosts: List<Int>, lists: List<Int> }
 
+fn Hopes.new(host_count: Size, list_count: Size) -> Hopes {
+  most = Int.max_value()
+  Hopes { hosts: List.filled(host_count, most), lists: List.filled(list_count, most) }
+}
+
 // A guest that needs a place, since the one in the link before would take its own.
 type Link { guest: Size, previous: Size? }
 
-pub fn Board.new(placement: Placement) -> Board {
+pub fn Board.new(placement: Placement, minds_distance: Bool = false) -> Board {
+  nodes = placement.topology.nodes
   var slots = Map<CpuId, Size>()
   for slot, id in placement.room.keys() { slots[id] = slot }
   open: List<List<Size>> = placement.lists.distinct.map(
     cpus => cpus.filter(id => not placement.is_closed(id)).map(id => slots[id])
   )
-  var hosts = placement.room.values().map(room => Host { room })
+  var hosts = placement.room.map((id, room) => Host {
+    node: nodes[placement.topology.cpus[id].node].column,
+    room,
+  })
+
   var guests = List<Guest>(), lists = copy open
   names = placement.vectors.keys()
     .filter(name => placement.vectors[name].rate > 0 and not placement.is_settled(name))
@@ -115,12 +143,21 @@ pub fn Board.new(placement: Placement) -> Board {
     own: Size? = if vector.cpu is some(id) and vector.allows(id) { slots.get(id) } else { none }
     slot = placement.vectors[name].cpu.map(id => slots[id])
     if slot is some(taken) { hosts[taken].guests.push(guests.size) }
-    guests.push(Guest { name, rate: vector.rate, list, own, slot })
+    home = nodes[vector.home].column
+    guests.push(Guest { name, rate: vector.rate, home, list, own, slot })
   }
 
-  most = Int.max_value()
-  hopes = Hopes { hosts: List.filled(hosts.size, most), lists: List.filled(lists.size, most) }
-  Board { slots, guests, hosts, lists, hopes }
+  hopes = Hopes.new(hosts.size, lists.size)
+  distances = nodes.values().sorted_by(node => node.column).map(node => node.distances)
+  Board { slots, guests, hosts, lists, hopes, distances, minds_distance }
+}
+
+fn Board.distance(self, guest: Size, slot: Size) -> Int {
+  @distances[@guests[guest].home][@hosts[slot].node]
+}
+
+fn Board.cost_at(self, guest: Size, slot: Size?) -> i128 {
+  i128(@guests[guest].rate) * @distance(guest, slot else return 0)
 }
 
 // Closes a usable CPU on the board, if its arrivals all find other places. Otherwise it changes
@@ -159,15 +196,18 @@ fn Board.place(edit self, first: Size) -> Bool {
   var links: List<Link> = [Link { guest: first, previous: none }]
   if @complete(links) { return true }
 
+  @steps += @hosts.size + @lists.size
   var hopes = copy @hopes
   most_room = @hosts.map(host => host.room).max() else return false
   if not lower(edit hopes.lists[@guests[first].list], @guests[first].rate) { return false }
   for at in 0..@guests.size {
     link = links.get(at) else break
     rate = @guests[link.guest].rate
+    @steps += @lists[@guests[link.guest].list].size
     for slot in copy @lists[@guests[link.guest].list] {
       if rate > hopes.hosts[slot] or @passes_through(links, at, slot) { continue }
       hopes.hosts[slot] = rate - 1
+      @steps += @hosts[slot].guests.size
       for guest in copy @hosts[slot].guests {
         evicted = @guests[guest].rate
         if evicted + @hosts[slot].room < rate { continue }
@@ -192,10 +232,16 @@ fn lower(edit hope: Int, rate: Int) -> Bool {
 // Makes the moves of the chain that ends with the last link, if there's room for that one's guest.
 fn Board.complete(edit self, links: [Link]) -> Bool {
   last = links.size - 1
+  @steps += @lists[@guests[links[last].guest].list].size
   guest = @guests[links[last].guest]
   var to = @lists[guest.list]
     .filter(slot => guest.rate <= @hosts[slot].room and not @passes_through(links, last, slot))
-    .min_by(slot => @hosts[slot].room)
+    .min_by(
+      slot => (
+        if @minds_distance { @distance(links[last].guest, slot) } else { 0 },
+        @hosts[slot].room,
+      )
+    )
   if to is none { return false }
   var next: Size? = last
   for _ in links {
@@ -254,6 +300,7 @@ fn Board.undo(edit self, start: Size) {
 fn Board.put(edit self, guest: Size, to: Size?) {
   rate = @guests[guest].rate
   if @guests[guest].slot is some(slot) {
+    @steps += @hosts[slot].guests.size
     @hosts[slot].room += rate
     @hosts[slot].guests.retain(other => other != guest)
   }
@@ -263,5 +310,6 @@ fn Board.put(edit self, guest: Size, to: Size?) {
     @hosts[slot].guests.push(guest)
   }
 
+  @cost += @cost_at(guest, to) - @cost_at(guest, @guests[guest].slot)
   @guests[guest].slot = to
 }

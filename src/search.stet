@@ -17,6 +17,9 @@ const max_whole_vectors = 32
 const max_group_steps = 4_000
 const max_fruitless_passes = 200
 
+// Groups that only tidy up after other moves get one part in this many of a stage's steps.
+const tidying_share = 10
+
 // Work outside the branch and bound is counted too, at about what it costs.
 const steps_to_draw_a_group = 200
 const steps_to_index_a_vector = 10
@@ -132,6 +135,12 @@ fn improve(edit placement: Placement, max_steps: Int) -> Bool {
   if not are_all_ideal and greedy.gather_room(edit placement) {
     greedy.descend(edit placement)
     are_all_ideal = improve_groups(edit placement, names, max_steps)
+  }
+
+  // So does making way for a vector that has more in its way than a group holds.
+  if not are_all_ideal and chains.bring_nearer(edit placement, max_steps) {
+    greedy.descend(edit placement)
+    are_all_ideal = improve_groups(edit placement, names, max_steps / tidying_share)
   }
 
   if are_all_ideal {
