@@ -197,3 +197,36 @@ test "a server with hot vectors gets the total of the plan that it was built fro
   plan = server.in_order(seed).plan(10)
   expect plan.unplaced == 0 and plan.total == total
 }
+
+// CPUs 0 and 1 are all but full of settled vectors. Of the two quiet ones on CPU 0, only usb has
+// anywhere to go.
+fn server_with_crowded_cpu() -> Server {
+  var server = Server.new(2, 256)
+  for cpu in 2..512 {
+    for _ in 0..16 { server.add(1200, cpu / 256, cpu) }
+  }
+
+  server.lines.append([
+    "vector a rate 99100 home 0 cpu 0",
+    "vector b rate 99500 home 0 cpu 1",
+    "vector sata rate 900 home 1 cpu 0 only 0-1",
+    "vector usb rate 500 home 1 cpu 0",
+  ])
+  server
+}
+
+test "the quiet vector that leaves a large server's crowded CPU is one that fits elsewhere" {
+  set_time_limit(120s)
+  expect server_with_crowded_cpu().in_order(each(0..3)).plan(min_rate: 1000)
+    == Summary { total: 99_929_900, moves: 1 }
+}
+
+test "when all vectors are quiet, the overloaded CPUs shed those that fit elsewhere" {
+  var server = Server.new(2, 32), draws = Draws { seed: each(39, 13, 28) }
+  for at in 0..256 {
+    home = draws.below(2)
+    server.add(1 + draws.below(if draws.below(8) == 0 { 100_000 } else { 20_000 }), home, at % 64)
+  }
+
+  expect server.in_order(each(0..10)).plan(min_rate: 1_000_000_000).unplaced == 0
+}
