@@ -230,3 +230,35 @@ test "when all vectors are quiet, the overloaded CPUs shed those that fit elsewh
 
   expect server.in_order(each(0..10)).plan(min_rate: 1_000_000_000).unplaced == 0
 }
+
+// A server that's built from a plan which places every vector. Each even CPU is nearly full of
+// quiet ones, some with short lists, and is crowded by a few more that the plan has on the next
+// CPU. That has little other room, and its own vectors may be too busy to be quiet.
+fn server_with_crowded_cpus(seed: Int, min_rate: Int) -> Server {
+  var draws = Draws { seed }
+  pairs = 6 + draws.below(10)
+  var server = Server.new(2, pairs)
+  for cpu in 0..2 * pairs by 2 {
+    // None is at home, so none is settled.
+    away = 1 - cpu / pairs
+    room = 1000 + draws.below(4000)
+    for rate in rates_for(100_000 - room, min_rate - 1, edit draws) {
+      server.add(rate, away, cpu, only: if draws.below(3) == 0 { (cpu, cpu + 1) } else { none })
+    }
+
+    strays = List.filled_by(1 + draws.below(3), _ => room + 1 + draws.below(2000))
+    for rate in strays { server.add(rate, away, cpu) }
+    for rate in rates_for(92_000 - strays.sum(), 50_000, edit draws) {
+      server.add(rate, 1 - (cpu + 1) / pairs, cpu + 1)
+    }
+  }
+
+  server
+}
+
+test "a server with crowded CPUs places every vector, like the plan that it was built from" {
+  set_time_limit(120s)
+  (seed, min_rate) = (each(1..=25), each(20_000, 60_000))
+  server = server_with_crowded_cpus(1000 * seed, min_rate).in_order(seed)
+  expect server.plan(10, min_rate).unplaced == 0
+}
