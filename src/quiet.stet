@@ -4,6 +4,7 @@
 // vectors don't all fit beside its settled ones. There it holds some, until no more would fit.
 part proofs/quiet
 
+import ./crowding
 import ./greedy
 import ./placement { Placement, bare_room_is_spare }
 import ./rival {
@@ -57,12 +58,20 @@ pub fn plan_around(topology: Topology, min_rate: Rate, max_steps: Int) -> Found 
   // That was one way to choose. All the ways share one more stage's steps, if those are enough.
   undecided = names.filter(name => crowded.has(topology.vectors[name].cpu))
   steps_each = max_steps >> min(undecided.size, 63)
-  if steps_each < starting_steps(topology) { return Found { placement, is_best: false } }
+  can_try_each = steps_each >= starting_steps(topology)
+  if not can_try_each and least.unplaced == 0 { return Found { placement, is_best: false } }
 
   var bare = Placement.new(topology)
   certain = names.filter(name => not crowded.has(topology.vectors[name].cpu))
   if not hold_each(edit bare, min_rate, certain).is_empty() {
     panic("a CPU that isn't crowded holds all its quiet vectors")
+  }
+
+  if not can_try_each {
+    return Found {
+      placement: choose_again(bare, min_rate, undecided, placement, max_steps),
+      is_best: false,
+    }
   }
 
   var choices = Choices { min_rate, steps_each, chosen: placement, least }
@@ -75,6 +84,35 @@ pub fn plan_around(topology: Topology, min_rate: Rate, max_steps: Int) -> Found 
     is_best: is_complete and score_of(choices.chosen) == choices.least,
     placement: choices.chosen,
   }
+}
+
+// Tries one more way to hold some of the undecided vectors, which may leave out less than the first
+// did, and returns the plan that's preferred. Finding it and planning it share one stage's steps.
+fn choose_again(
+  bare: Placement,
+  min_rate: Rate,
+  undecided: [Text],
+  take first: Placement,
+  max_steps: Int,
+) -> Placement {
+  proved require identical(bare.topology, first.topology) and is_bare_for(bare, min_rate)
+  proved require is_finished(first, min_rate)
+  proved require every name in undecided { 0 < rate_of(bare.topology, name) < min_rate }
+  claim identical(result.topology, bare.topology) and is_finished(result, min_rate)
+
+  var holding = copy bare
+  order = crowding.better_order(bare, first, undecided, max_steps / 2)
+  _ = hold_each(edit holding, min_rate, order)
+  if holding.held == first.held { return first }
+  var choices = Choices {
+    min_rate,
+    steps_each: max_steps / 2,
+    least: score_of(first),
+    chosen: first,
+  }
+
+  _ = choices.try_one(holding)
+  choices.chosen
 }
 
 // Makes these moves, which have to leave every vector placed and quiet ones alone, and then any
