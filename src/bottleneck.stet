@@ -15,16 +15,21 @@ import ../topology { CpuId }
 const parts_of_shortfall = 4
 const max_rounds = 100
 
+// A loss that the next few rounds don't make up for only grows.
+const max_rounds_at_a_loss = 20
+
 // A stranded vector counts as this many left out, for those that it may strand in turn.
 const cost_of_stranding = 4
 
 // The busy vectors that aren't settled, busiest first, by the CPU that they started on.
 type Owners = Map<CpuId?, List<Text>>
 
-// Leaves out vectors until a draft's others all have places, or nothing more would help. `bare` has
-// only the settled vectors placed. Attempt 0 always makes the choice that looks best, and each
-// other one passes over some of those.
-pub fn relieve(edit draft: Placement, bare: Placement, attempt: u64) {
+// Leaves out vectors until a draft's others all have places, or nothing more would help, and
+// returns how many rounds that took. `bare` has only the settled vectors placed. Attempt 0 always
+// makes the choice that looks best, and each other one passes over some of those. With
+// `accepts_loss`, it goes on when every choice costs more room than it frees, since the next ones
+// may make up for that.
+pub fn relieve(edit draft: Placement, bare: Placement, attempt: u64, accepts_loss: Bool) -> Size {
   claim identical(draft.topology, old draft.topology)
 
   vectors = bare.topology.vectors
@@ -33,10 +38,11 @@ pub fn relieve(edit draft: Placement, bare: Placement, attempt: u64) {
     .sorted_by(name => -vectors[name].rate)
     .group_by(name => vectors[name].cpu)
   var least_count = 1, last_shortfall: i128? = none, rng = random.new(attempt)
-  for _ in 0..max_rounds {
+  rounds = if accepts_loss { max_rounds_at_a_loss } else { max_rounds }
+  for round in 0..rounds {
     full = chains.make_way(edit draft)
     bottleneck = Bottleneck.new(full, draft)
-    if bottleneck.shortfall == 0 { return }
+    if bottleneck.shortfall == 0 { return round }
     stranded = draft.lifted.keys().filter(name => is_stranded(draft, name))
     for name in stranded { force_out(edit draft, owners, name) }
     if stranded.is_empty() {
@@ -45,13 +51,16 @@ pub fn relieve(edit draft: Placement, bare: Placement, attempt: u64) {
       least_count = if is_stuck { min(2 * least_count, vectors.size) } else { 1 }
       last_shortfall = bottleneck.shortfall
       var bundles = bottleneck.bundles(draft, bare, owners)
-      if bundles.is_empty() { return }
+      if not accepts_loss { bundles.retain(bundle => bundle.relief > 0) }
+      if bundles.is_empty() { return round }
       if attempt > 0 { pass_over_some(edit bundles, edit rng) }
       leave_out_first(edit draft, owners, bundles, least_count, bottleneck)
     }
 
     greedy.pack(edit draft, avoids_moves: true)
   }
+
+  rounds
 }
 
 // Drops the bundles of about half the CPUs, but never all.
@@ -76,6 +85,7 @@ fn leave_out_first(
   var board = Board.new(draft), spilling = List<Bundle>()
   for bundle in bundles {
     if count >= least_count and relief * parts_of_shortfall >= bottleneck.shortfall { return }
+    if count > 0 and bundle.relief <= 0 { return }
     if spilling.any(other => other.worth() > bundle.worth()) { break }
     if spilling.any(other => other.cpu == bundle.cpu) { continue }
 
@@ -189,7 +199,7 @@ fn Bundle.cost(self) -> Int { @names.size + cost_of_stranding * @stranded }
 
 fn Bundle.worth(self) -> i128 { @relief / @cost() }
 
-// The bundles that are worth leaving out, best first. A lifted vector wins a tie, since leaving out
+// The bundles that could be left out, best first. A lifted vector wins a tie, since leaving out
 // another only helps if a chain can use its room.
 fn Bottleneck.bundles(self, draft: Placement, bare: Placement, owners: Owners) -> List<Bundle> {
   stranded = count_stranded(draft, owners)
@@ -209,7 +219,7 @@ fn Bottleneck.bundles(self, draft: Placement, bare: Placement, owners: Owners) -
       }
     }
 
-    if best.relief <= 0 { continue }
+    if count == 0 { continue }
     best.names = gains[..count].map(((_, name)) => name)
     average = best.worth()
     bundles.push(best)

@@ -9,7 +9,10 @@ import ./rival { arrives_on }
 import ./steps { starting_steps }
 import ../topology { CpuId }
 
-const max_retries = 200
+const max_attempts: u64 = 200
+
+// This many rounds of relieving a bottleneck cost about as much as starting a search.
+const rounds_per_start = 10
 
 // Leaves out each vector that's too busy for every CPU of its list, even beside just the settled
 // ones. That closes its CPU before anything is moved there.
@@ -90,12 +93,24 @@ fn keep_best_relieved(edit best: Placement, bare: Placement, draft: Placement, m
   claim identical(best.held, old best.held)
   claim (old best).is_draft() or not best.is_draft()
 
-  retries = min(max_steps / (2 * starting_steps(bare.topology) + 1), max_retries)
-  for attempt in 0..retries + 1 {
+  var steps = 0
+  for attempt in 0..max_attempts {
     var relieved = copy draft
-    bottleneck.relieve(edit relieved, bare, u64(attempt))
+    var rounds = bottleneck.relieve(edit relieved, bare, attempt, accepts_loss: false)
+
+    // At a dead end, either stopping or going on can strand far more vectors than the other.
+    if relieved.is_draft() and max_steps > 0 {
+      keep_if_better(edit best, relieved)
+      rounds += bottleneck.relieve(edit relieved, bare, attempt, accepts_loss: true)
+    }
+
     keep_if_better(edit best, relieved)
     if bare.lifted.count(name => best.vectors[name].cpu is none) <= 1 { return }
+
+    // The next attempt would take about as long as this one.
+    taken = starting_steps(bare.topology) / rounds_per_start * (rounds_per_start + rounds)
+    steps += taken
+    if steps + taken >= max_steps { return }
   }
 }
 

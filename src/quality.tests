@@ -2,11 +2,12 @@
 import ./servers { Draws, Server, Summary }
 
 // Each vector is limited to its home node's CPUs, but is on any CPU now.
-fn untuned_server(seed: Int) -> Server {
-  var server = Server.new(8, 4), draws = Draws { seed }
-  for at in 0..256 {
-    home = draws.below(8)
-    server.add(100 + 100 * draws.below(200), home, at % 32, only: (4 * home, 4 * home + 3))
+fn untuned_server(seed: Int, nodes: Int = 8, width: Int = 4, count: Int = 256) -> Server {
+  var server = Server.new(nodes, width), draws = Draws { seed }
+  for at in 0..count {
+    home = draws.below(nodes)
+    rate = 100 + 100 * draws.below(200)
+    server.add(rate, home, at % (nodes * width), only: (width * home, width * (home + 1) - 1))
   }
 
   server
@@ -50,6 +51,12 @@ test "so does one on a small server" {
 test "several lists that are too small lose about the fewest, where one wrong choice can lose all" {
   (seed, fewest) = each((197, 9), (30, 16), (1, 7), (63, 8))
   expect untuned_server(seed).in_order(each(0, seed - 1)).plan().unplaced <= fewest + 2
+}
+
+test "a CPU is closed at a loss, if leaving out more of its vectors then makes up for that" {
+  var server = untuned_server(63, nodes: 4, width: 2, count: 56)
+  server.lines.push("housekeeping 0")
+  expect server.in_order(each(0..4)).plan().unplaced <= 12
 }
 
 test "lists that are far too small lose about the fewest vectors" {
