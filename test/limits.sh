@@ -132,3 +132,22 @@ server 'for (v = 0; v < 8000; v++) {
   vector(draw(12950), draw(8), draw(512), draw(5) < 3 ? "only " first "-" first + 63 : "")
 }'
 check "overfull server" 100
+
+# Node 0's vectors need 4600 more than it has, and only node 5 could do without one of its CPUs.
+server 'for (n = 0; n < 8; n++) {
+  for (room = n == 0 ? 6404600 : n == 5 ? 6200000 : 6370000; room > 0; room -= rate) {
+    rate = 1 + draw(12800)
+    if (rate > room) rate = room
+    vector(rate, n, draw(512), "only " 64 * n "-" 64 * n + 63)
+  }
+}'
+check "one short node" 1
+
+# Each hot vector can go home if 20 small ones move to the other CPU in their list.
+server 'for (c = 0; c < 256; c += 2) {
+  vector(90000, int(c / 64), 256 + c)
+  for (v = 0; v < 60; v++) vector(1000, 7, c + v % 2, "only " c "-" c + 1)
+}'
+check "hot vectors" 0
+expect_line "7,808 vectors: 2,688 moved, 0 unplaced"
+expect_line "Rate times distance: 403200000 before, 276480000 after"
