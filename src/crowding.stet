@@ -10,7 +10,9 @@ import ../topology { CpuId }
 // It stops once it has tried this many changes for each quiet vector, and found nothing better.
 const fruitless_changes_each = 200
 
-const steps_per_guest = 10
+// A packing's work is counted at about what it costs, beside the steps of a search.
+const steps_per_guest = 2
+const slots_per_step = 8
 
 // `bare` holds the quiet vectors that are certain to stay, and `plan` is what came of holding the
 // undecided ones in the order that they're given.
@@ -27,12 +29,7 @@ pub fn better_order(
   var rng = random.new(0), fruitless = 0
   for _ in 0..max_steps / (best.steps + 1) {
     if fruitless > fruitless_changes_each * order.size { break }
-
-    // One vector goes to the front or the back, and often it's one that found no place.
-    stuck = if rng.below(2) == 0 { rng.choice(best.stuck) } else { none }
-    chosen = stuck else rng.below(order.size)
-    var changed = order.filter(at => at != chosen)
-    changed.insert(if stuck is not none or rng.below(2) == 0 { 0 } else { changed.size }, chosen)
+    changed = sketch.change(order, best.stuck, edit rng)
     packing = sketch.try_order(changed)
     fruitless = if packing.cost < best.cost { 0 } else { fruitless + 1 }
     if packing.cost <= best.cost { (order, best) = (changed, packing) }
@@ -95,10 +92,25 @@ fn Sketch.new(bare: Placement, plan: Placement, undecided: [Text]) -> Sketch {
   Sketch { guests, by_urgency, lists, hosts }
 }
 
+// Sends one guest to the front or the back of an order. Half the time it's a stuck one that goes to
+// the front, perhaps with the busier ones of its CPU, so that quieter ones leave in its place.
+fn Sketch.change(self, order: [Int], stuck: [Int], edit rng: random.Rng) -> List<Int> {
+  if rng.below(2) == 0 and rng.choice(stuck) is some(first) {
+    own = order.filter(at => @guests[at].own == @guests[first].own)
+    least_rate = if rng.below(2) == 0 { rng.choice(own).map(at => @guests[at].rate) } else { none }
+    busier = Set.of(own.filter(at => least_rate is some(least) and @guests[at].rate >= least))
+    return order.sorted_by(at => (at != first, not busier.has(at)))
+  }
+
+  chosen = rng.below(order.size)
+  others = order.filter(at => at != chosen)
+  if rng.below(2) == 0 { [chosen] + others } else { others + [chosen] }
+}
+
 // Keeps the undecided guests that fit, in this order, and packs all the other guests.
 fn Sketch.try_order(self, order: [Int]) -> Packing {
   var hosts = copy @hosts, stays = List.filled(@guests.size, false)
-  var packing = Packing { steps: steps_per_guest * @guests.size + hosts.size }
+  var packing = Packing { steps: steps_per_guest * @guests.size + hosts.size / slots_per_step }
   for at in order {
     guest = @guests[at]
     edit host = hosts[guest.own else panic("an undecided vector is on a usable CPU")]
@@ -109,7 +121,7 @@ fn Sketch.try_order(self, order: [Int]) -> Packing {
   for at in @by_urgency {
     if stays[at] { continue }
     guest = @guests[at]
-    packing.steps += @lists[guest.list].size
+    packing.steps += @lists[guest.list].size / slots_per_step
     slot = tightest(hosts, guest, @lists[guest.list])
     is_sure = slot is some(to) and guest.rate <= hosts[to].room - hosts[to].taken
     if not is_sure and at < order.size { packing.stuck.push(at) }

@@ -75,3 +75,12 @@ expect_line "8,192 vectors: 2,048 moved, 0 unplaced"
 expect_line "Rate times distance: 873062400 before, 422502400 after"
 went_home=$(awk '/^q/ && $2 == 20000 && $3 == int($5 / 64)' plan | wc -l)
 [ "$went_home" -eq 2048 ] || { echo "$name: $went_home busy vectors went home"; exit 1; }
+
+# One CPU in 8 is crowded. Just its two quietest vectors fit elsewhere, and both have to leave.
+server 'for (c = 0; c < 512; c++) {
+  home = (int(c / 64) + 1) % 8
+  for (v = 0; v < 16; v++) vector(c % 8 || v ? 6000 : 9000, home, c)
+  if (c % 8 == 0) for (v = 0; v < 2; v++) vector(2000, home, c)
+}'
+check "crowded" 1000000000 0
+expect_line "8,320 vectors: 128 moved, 0 unplaced"
