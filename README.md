@@ -65,13 +65,26 @@ A quiet vector still counts in its CPU's load and in both totals. The others are
 - it has `cpu none`, or is on a housekeeping CPU or outside its list, or
 - its CPU is *crowded*: the quiet vectors there don't fit beside the home and fixed ones that have to stay. Then some of the quiet ones leave, but none that would fit beside those that stay.
 
-If the effort allows, the planner tries every way to choose which ones leave. It takes the way that leaves out the least, and then disturbs the fewest quiet vectors. The default effort allows that for about a dozen quiet vectors on crowded CPUs on a tiny server, about 4 with 128 CPUs and 2,000 vectors, and not even 2 with 512 and 8,000. Each further one needs twice the effort. Otherwise it keeps those that have no other usable CPU, and then the quietest, and says that the search was limited.
+If the effort allows, the planner tries every way to choose which ones leave. It takes the way that leaves out the least, and then disturbs the fewest quiet vectors. The default effort allows that for about a dozen quiet vectors on crowded CPUs on a tiny server, about 4 with 128 CPUs and 2,000 vectors, and not even 2 with 512 and 8,000. Each further one needs twice the effort. Otherwise it keeps those that have no other usable CPU, and then the quietest. If that leaves a vector unplaced, it looks for a choice whose vectors fit elsewhere, and plans that too. Either way it says that the search was limited.
 
 ## How plans are chosen
 
 Of the plans that keep the rules and leave quiet vectors alone, the best leaves out the fewest vectors, then the least rate, then has the lowest total of rate times distance, and then moves the fewest. An idle vector, whose rate is 0, adds nothing to the total, so it's only moved if it isn't on a usable CPU, and then goes to a nearest one. NOTES.md has the rest of the rules.
 
-Finding the best plan is NP-hard, so the search is limited, and the last line of the output says whether it's known to have found it. `--effort N` sets the limit, which is 100 by default, though the search also stops once it has long found nothing better. The same file and options always give the same plan. Planning took about 3 seconds for 512 CPUs and 8,000 vectors, and 14 seconds for 2,048 CPUs and 32,000 vectors. A server that can't take all its vectors took up to twice as long. With limits, 512 CPUs and 8,000 vectors took 2 to 4 seconds, and up to 9 if they didn't all fit. At 2,048 and 32,000, that was 9 and 53 seconds. With `--min-rate`, 512 CPUs and 8,000 vectors took up to 5 seconds. Beyond that, the time grows with CPUs times vectors.
+Finding the best plan is NP-hard, so the search is limited, and the last line of the output says whether it's known to have found it. `--effort N` sets the limit, which is 100 by default, though the search also stops once it has long found nothing better. The same file and options always give the same plan. However limited the search is:
+
+- No effort leaves more vectors unplaced than `--effort 0` does.
+- If a single move would leave every vector placed within the rules, the plan never ranks below that. So one stray vector on a tuned server takes one move, unless more moves give a lower total.
+
+With 512 CPUs and 8,000 vectors, planning took up to 5 seconds if they all fit, and up to 11 if some didn't, with or without limits and `--min-rate`. The slowest of 130 drawn servers took 19 seconds, and had lists that left nearly every vector unplaced. With 2,048 CPUs and 32,000 vectors, it took 19 seconds, and 60 for a server with limits that couldn't take them all. Beyond that, the time grows with CPUs times vectors.
+
+### Where the search can still fall short
+
+- **Many lists that are short of room at once.** Leaving out a vector that's outside its list closes a CPU, which can strand others in turn. If few CPUs can be spared, as on a server that's 99% full or more, or one with just two CPUs in each list, the plan may leave out a few more than it has to, or even nearly all. That's likelier on a large server, where the default effort allows just one attempt. More effort allows up to 200.
+- **A very tight fit.** With lists that are 95% full or more, or no room to spare at all, a few vectors may be unplaced that another arrangement would fit, and a hot one may stay far from home.
+- **Several stray vectors.** Each usually takes one move. But if two share a CPU, or one has gone to a CPU that had room, or another vector can't be placed at all, the plan may move hundreds where a few would do.
+- **The choice of quiet vectors.** With too many choices to try each, a vector may be unplaced, or one more disturbed, where another choice would avoid that. It's likeliest beside busy vectors that barely fit.
+- **A low effort.** `--effort 0` doesn't make way for a hot vector, makes one attempt at what to leave out, and only changes its choice of quiet vectors if one move for each overloaded CPU places everything.
 
 ## The library
 
@@ -124,6 +137,8 @@ No single move would help. In these three rules, "room" is what the plan leaves 
 
 If a plan says "No plan is better", then none is, on a server of any size. That's by the ranking under "How plans are chosen", among all the plans that keep to the capacities and the usable CPUs, bring no busy vector to a closed CPU, and leave settled and quiet vectors alone as above (src/rival.stet spells that out). One step of this is checked on every call instead of proved: that an arrangement which the search found has the score that the search gave it.
 
+No effort leaves more vectors unplaced than effort 0 does, for the same topology and `min_rate`.
+
 It's also proved that `make_plan` can't loop forever, though not how long it takes.
 
 Those rules are about a `Topology`, and topology.stet has the claims that tie one to what it was built from:
@@ -137,10 +152,11 @@ Those rules are about a `Topology`, and topology.stet has the claims that tie on
 
 The proofs begin at a `Topology` and end at a `Plan`.
 
-- **Reading the file, printing the plan and the exit code** are tested. Drawn files, with and without limits and quiet vectors, with gaps in their numbers and lines in any order, go through the command, and every printed line is compared with a model. Scripts follow the printed plans for two servers of 512 CPUs and about 8,000 vectors, one of which can't take them all, for six that have limits, and for four that have quiet vectors.
+- **Reading the file, printing the plan and the exit code** are tested. Drawn files, with and without limits and quiet vectors, with gaps in their numbers and lines in any order, go through the command, and every printed line is compared with a model. Scripts follow the printed plans for two servers of 512 CPUs and about 8,000 vectors, one of which can't take them all, for eight that have limits, and for five that have quiet vectors. Drawn files in which a line has lost its numbers or its line feed have to be refused.
 - **That the search finds the best plan, or one near it,** is tested. Drawn servers of up to 4 CPUs and 6 vectors have to get the best plan, and say so. On the large servers, one's total has to be within 0.1% of a lower bound, and the other's number of unplaced vectors within 2%. Crowded servers of up to 5 CPUs and 40 vectors have to leave out the fewest. Drawn servers that are about 90% full have to place every vector if a textbook packing can. So when the search is limited, a vector may be unplaced that some other arrangement would fit. It may also move more than it has to, above all at a low effort, as when two vectors trade places for no gain.
-- **That vectors with limits are made way for** is tested. The drawn servers of up to 4 and 5 CPUs are tried with limits too. Larger ones that are built to fit, at 95% full or more, have to place every vector, and one with overfull lists has to leave out the fewest. Leaving out a vector that's outside its list closes a CPU, which can strand others in turn. So if many vectors are outside their lists now, and any list is even slightly short of room, **the plan may leave out nearly all of them where leaving out one would do.** That happens on servers with plenty of room overall, and more effort may not help. REVIEWS.md has two examples.
-- **Which quiet vectors leave a crowded CPU** is tested. Drawn servers of up to 4 CPUs and 6 vectors have to get the best choice. When there are too many choices to try, a vector may be unplaced that another choice would fit.
-- That a plan is never worse than a current placement that keeps the rules is tested.
-- How long planning takes is tested. Full servers of 1,024 CPUs, whose vectors all wait for each other's room, are timed against an ordinary one, and so are two that have one vector too many, the six that have limits and the four that have quiet vectors.
+- **That vectors with limits are made way for** is tested. The drawn servers of up to 4 and 5 CPUs are tried with limits too. Larger ones that are built to fit, at 95% full or more, have to place every vector, and one with overfull lists has to leave out the fewest. Servers that are built from a plan that leaves out 1 to 3 have to leave out no more, with their lines shuffled.
+- **That a hot vector is brought home** is tested. Servers that are built from a known plan, with lists that are 85% full of small vectors, have to reach its total.
+- **Which quiet vectors leave a crowded CPU** is tested. Drawn servers of up to 4 CPUs and 6 vectors have to get the best choice. Larger ones that are built to fit, with too many choices to try each, have to place every vector.
+- **That a plan never ranks below a single move that places every vector** is tested, against every such move on drawn servers of up to 20 CPUs and 40 vectors, with limits and quiet vectors. So is that it's never worse than a current placement that keeps the rules.
+- How long planning takes is tested. Full servers of 1,024 CPUs, whose vectors all wait for each other's room, are timed against an ordinary one, and so are two that have one vector too many, the eight that have limits and the five that have quiet vectors.
 - That planning doesn't panic is tested. The search's own bookkeeping is checked as it runs, so a slip there would stop the program, and couldn't give a plan that breaks a rule above.

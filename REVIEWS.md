@@ -1,5 +1,7 @@
 # Reviews
 
+Each review describes the program as it was then. The three bugs below have since been mended, and so have the first review's item 1, the damaged lines of its item 4, and the second review's item 3. The first review's item 2 is settled in NOTES.md. README.md has the limits that remain.
+
 ## 2027-01-07, after `--min-rate`
 
 One bug was found. Below, `irqplan` is the built command.
