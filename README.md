@@ -82,9 +82,9 @@ With 512 CPUs and 8,000 vectors, planning took up to 5 seconds if they all fit, 
 
 - **Many lists that are short of room at once.** Leaving out a vector that's outside its list closes a CPU, which can strand others in turn. If few CPUs can be spared, as on a server that's 99% full or more, or one with just two CPUs in each list, the plan may leave out a few more than it has to, or even nearly all. That's likelier on a large server, where the default effort allows just one attempt. More effort allows up to 200.
 - **A very tight fit.** With lists that are 95% full or more, or no room to spare at all, a few vectors may be unplaced that another arrangement would fit, and a hot one may stay far from home.
-- **Several stray vectors.** Each usually takes one move. But if two share a CPU, or one has gone to a CPU that had room, or another vector can't be placed at all, the plan may move hundreds where a few would do.
+- **Several stray vectors.** Each usually takes one move. But if two share a CPU, or one has gone to a CPU that had room, the plan may move hundreds where a few would do.
 - **The choice of quiet vectors.** With too many choices to try each, a vector may be unplaced, or one more disturbed, where another choice would avoid that. It's likeliest beside busy vectors that barely fit.
-- **A low effort.** `--effort 0` doesn't make way for a hot vector, makes one attempt at what to leave out, and only changes its choice of quiet vectors if one move for each overloaded CPU places everything.
+- **A low effort.** `--effort 0` doesn't make way for a hot vector, makes one attempt at what to leave out, and only changes its choice of quiet vectors if one move relieves each overloaded CPU.
 
 ## The library
 

@@ -143,6 +143,15 @@ test "one stray vector on a tuned server takes one move" {
     == Summary { total: 70_400_000, moves: 1 }
 }
 
+test "so it does beside a vector that can't be placed at all" {
+  var server = tuned_server(5, 32, [(868, 33)])
+  server.lines.push("housekeeping 127")
+  server.lines.push(
+    each("vector stuck rate 5 home 3 cpu 127 fixed", "vector huge rate 100001 home 0 cpu 64")
+  )
+  expect server.plan(1) == Summary { unplaced: 1, total: 70_400_000, moves: 1 }
+}
+
 test "any tuned server gets its total back, by at most one move for each stray vector" {
   set_time_limit(120s)
   seed = each(1..=30)

@@ -115,9 +115,10 @@ fn choose_again(
   choices.chosen
 }
 
-// Makes these moves, which have to leave every vector placed and quiet ones alone, and then any
-// single moves that help. `bare` has only the settled vectors placed.
-pub fn plan_with_moves(bare: Placement, min_rate: Rate, moves: Map<Text, CpuId>) -> Placement {
+// Makes these moves, which have to keep the rules with every other vector where it is now, and then
+// any single moves that help. A move to none leaves a vector out. `bare` has only the settled
+// vectors placed.
+pub fn plan_with_moves(bare: Placement, min_rate: Rate, moves: Map<Text, CpuId?>) -> Placement {
   proved require bare.is_bare() and bare.held.is_empty()
   claim identical(result.topology, bare.topology) and is_finished(result, min_rate)
 
@@ -126,10 +127,11 @@ pub fn plan_with_moves(bare: Placement, min_rate: Rate, moves: Map<Text, CpuId>)
   _ = hold_each(edit placement, min_rate, names)
   spec full = placement
   for name in placement.lifted.keys() {
-    _ = placement.move(name, moves.get(name) else bare.topology.vectors[name].cpu)
+    to = if moves.has(name) { moves[name] } else { bare.topology.vectors[name].cpu }
+    _ = if to is none { placement.leave_out(name) } else { placement.move(name, to) }
   }
 
-  if placement.is_draft() { panic("the moves leave room for every vector") }
+  if placement.is_draft() { panic("the moves keep the rules") }
   greedy.descend(edit placement)
   proof full_hold_leaves_quiet_alone(full, min_rate, placement)
   placement

@@ -2,6 +2,7 @@
 //
 // That's all that a tuned server needs when a vector has strayed. The search can miss it, since it
 // starts by taking the busiest vectors off an overloaded CPU, whether or not they fit elsewhere.
+import ./overfull
 import ./placement { Placement }
 import ./score { Score }
 import ../topology { CpuId, Rate }
@@ -17,12 +18,19 @@ type Move { name: Text, to: CpuId, gain: i128 }
 
 // Returns the best move for each overloaded CPU, and for each vector that isn't on a usable one, or
 // none if one move isn't enough for some of them. If nothing is wrong, it returns the move that
-// gains the most, if any does. `bare` has only the settled vectors placed.
-pub fn moves(bare: Placement, min_rate: Rate) -> Map<Text, CpuId>? {
+// gains the most, if any does. A vector that no plan could place is moved to none. `start` has only
+// the settled vectors placed.
+pub fn moves(start: Placement, min_rate: Rate) -> Map<Text, CpuId?>? {
+  var bare = copy start
+  overfull.leave_out_hopeless(edit bare)
   vectors = bare.topology.vectors
   names = bare.lifted.keys()
   var rooms: Rooms = Map.of(bare.room.keys(), id => (id, i128(bare.room[id])))
-  var faults = List<Fault>(), chosen = Map<Text, CpuId>()
+  var faults = List<Fault>(), chosen = Map<Text, CpuId?>()
+  for name in start.lifted {
+    if not bare.lifted.has(name) { chosen[name] = none }
+  }
+
   for cpu, own in names.group_by(name => usable_own_cpu(bare, name)) {
     if cpu is some(id) {
       rooms[id] -= load_of(bare, own)
@@ -77,7 +85,7 @@ fn best_move(bare: Placement, rooms: Rooms, names: [Text]) -> Move? {
     cost_now = Score.of(topology, vector, vector.cpu).cost
     for id in bare.lists.cpus_for(name) {
       left = rooms[id] - vector.rate
-      if left < 0 or vector.cpu == id { continue }
+      if left < 0 or vector.cpu == id or (vector.rate > 0 and bare.is_closed(id)) { continue }
       gain = cost_now - Score.of(topology, vector, id).cost
       if best is none or (-gain, left) < best_rank {
         (best, best_rank) = (Move { name, to: id, gain }, (-gain, left))
