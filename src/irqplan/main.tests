@@ -614,6 +614,107 @@ test "a damaged housekeeping line gets no plan, and is named" with scenarios {
   })
 }
 
+const three_cpus = two_nodes + """
+  cpu 0 node 0 capacity 100
+  cpu 1 node 0 capacity 100
+  cpu 2 node 1 capacity 100
+
+  """
+
+test "a file with just nodes gets an empty plan" with scenarios {
+  stdout = """
+    No changes
+
+    Load per CPU
+    cpu  node  capacity  before  after
+
+    0 vectors: 0 moved, 0 unplaced
+    Rate times distance: 0 before, 0 after
+    No plan is better.
+
+    """
+  with_tool(() => {
+    expect run_command("", input: two_nodes) == CommandResult { stdout }
+  })
+}
+
+test "a vector is unplaced if the file has no CPUs" with scenarios {
+  expect_plan(
+    two_nodes + "vector a rate 5 home 0 cpu none",
+    ["a 5 0 none there's no CPU outside housekeeping"],
+    exit_code: 1,
+  )
+}
+
+test "a housekeeping CPU may be named more than once" with scenarios {
+  expect_plan(three_cpus + "housekeeping 0 0\nhousekeeping 1 0\nvector a rate 50 home 0 cpu 1", [
+    "a 50 0 1 2 10 -> 21",
+    "Rate times distance: 500 before, 1050 after",
+  ])
+}
+
+test "a name may be a word of the format, and a number may have leading zeros" with scenarios {
+  vectors = """
+    vector none rate 007 home 00 cpu 02 only 01
+    vector fixed rate 5 home 1 cpu 0 fixed
+    """
+  expect_plan(three_cpus + vectors, [
+    "none 7 0 2 1 21 -> 10",
+    "2 vectors: 1 moved, 0 unplaced",
+    "Rate times distance: 252 before, 175 after",
+  ])
+}
+
+test "totals are printed in full, however large" with scenarios {
+  input = """
+    node 0 distances 10 4294967295
+    node 1 distances 21 10
+    cpu 0 node 0 capacity 9223372036854775807
+    cpu 1 node 1 capacity 9223372036854775807
+    vector a rate 9223372036854775807 home 0 cpu 1
+    """
+  expect_plan(input, [
+    "a 9223372036854775807 0 1 0 4294967295 -> 10",
+    "Rate times distance: 39614081247908796755622232065 before, 92233720368547758070 after",
+  ])
+}
+
+test "a line that can't be read is named before an earlier one that contradicts the others"
+    with scenarios {
+  (rate, problem) = each(
+    ("x", "line 7: expected a whole number from 0 to 9223372036854775807, but found `x`"),
+    ("5", "line 6: there's no CPU 9"),
+  )
+  input = three_cpus + "vector a rate 5 home 0 cpu 9\nvector b rate {rate} home 0 cpu 0"
+  with_tool(() => {
+    expect run_command("", input: input)
+      == CommandResult { exit_code: 2, stderr: "irqplan: {problem}\n" }
+  })
+}
+
+test "even with no effort, the quiet vector that leaves a crowded CPU is one that fits elsewhere"
+    with scenarios {
+  (effort, verdict) = each(("", best), (" --effort 0", limited))
+  added = """
+    housekeeping 1
+    vector a rate 60 home 0 cpu 0
+    vector b rate 30 home 1 cpu 0
+    vector c rate 25 home 1 cpu 0
+    vector d rate 73 home 1 cpu 2
+    """
+  expect_plan(
+    three_cpus + added,
+    [
+      "c 25 1 0 2 21 -> 10",
+      "0 0 100 115 90 was overloaded",
+      "4 vectors: 1 moved, 0 unplaced",
+      "Rate times distance: 2485 before, 2210 after",
+      verdict,
+    ],
+    args: "--min-rate 50{effort}",
+  )
+}
+
 // Runs the command on a world's file, and expects that following its plan keeps the rules, and that
 // every line and the exit code agree with that. Returns the assignment and the last line.
 fn follow_command(world: World, seed: u64, args: Str) -> (List<Int?>, Text) {
