@@ -5,14 +5,14 @@ must be proved
 
 part src/proofs/harm
 
+import ./src/finished { Found }
 import ./src/greedy
+import ./src/holding { holds_only_quiet }
 import ./src/placement { Placement, closed_as_in_plan, load_by_names, placement_is_safe }
 import ./src/planner
-import ./src/quiet
 import ./src/rival {
   closed_cpu_sheds_load, cpu_of, is_best_plan, is_closed_in, is_left_on, is_quiet_on, is_safe,
-  kept_load, leaves_quiet_alone, load_is_own_rates, load_of, own_rate, quiet_only_leaves_if_crowded,
-  rate_of,
+  kept_load, leaves_quiet_alone, load_is_own_rates, own_rate, quiet_only_leaves_if_crowded, rate_of,
 }
 import ./topology { CpuId, Rate, Topology, Vector, load_on }
 
@@ -200,7 +200,7 @@ pub fn make_plan(topology: Topology, effort: Effort = default_effort, min_rate: 
   // Planning never goes round in circles.
   claim terminates
 
-  quiet.Found { placement, is_best } = planner.plan(topology, min_rate, effort * 1_000_000)
+  Found { placement, is_best } = planner.plan(topology, min_rate, effort * 1_000_000)
   proof placement_is_safe(placement)
   prove every name, _ in topology.vectors {
     is_sensibly_placed(topology, min_rate, placement.vectors, name)
@@ -309,7 +309,7 @@ spec fn is_sensibly_placed(
 
 proof fn well_placed_is_sensible(placement: Placement, min_rate: Int, name: Str) {
   require placement.vectors.has(name), greedy.is_well_placed(placement, name)
-  require not placement.is_draft(), quiet.holds_only_quiet(placement, min_rate)
+  require not placement.is_draft(), holds_only_quiet(placement, min_rate)
   claim is_sensibly_placed(placement.topology, min_rate, placement.vectors, name)
 
   closed_as_in_plan(placement)

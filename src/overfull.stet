@@ -133,8 +133,7 @@ fn keep_if_better(edit best: Placement, take draft: Placement) {
 
   var finished = draft
   finish(edit finished)
-  names = best.vectors.keys()
-  if finished.score_of(names) < best.score_of(names) { best = finished }
+  if finished.score() < best.score() { best = finished }
 }
 
 // The lifted vectors that are worth leaving out, by how much load that spares the other CPUs. It's

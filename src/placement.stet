@@ -219,6 +219,12 @@ pub fn Placement.score_of(self, names: [Text]) -> Score {
   total
 }
 
+pub fn Placement.score(self) -> Score {
+  claim result.rank() == total_rank(@topology, @topology.vectors.keys(), @vectors)
+
+  @score_of(@vectors.keys())
+}
+
 // How many vectors are on no CPU.
 pub spec fn Placement.unplaced(self) -> Int {
   claim result >= 0

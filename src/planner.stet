@@ -1,7 +1,8 @@
 // Makes a plan in more than one way, where the search alone may fall short, and keeps the one
 // that's preferred.
+import ./finished { Found, is_finished, preference }
 import ./placement { Placement, placement_is_safe }
-import ./quiet { Found, is_finished, preference, score_of }
+import ./quiet
 import ./repair
 import ./rival { is_best_plan }
 import ../topology { Rate, Topology }
@@ -17,7 +18,7 @@ pub fn plan(topology: Topology, min_rate: Rate, max_steps: Int) -> Found {
 
   found = plan_once(topology, min_rate, max_steps)
   proof if found.is_best { best_leaves_out_fewest(found.placement, min_rate) }
-  if found.is_best or max_steps == 0 or score_of(found.placement).unplaced == 0 { return found }
+  if found.is_best or max_steps == 0 or found.placement.score().unplaced == 0 { return found }
 
   // The choice of what to leave out is greedy, so a better draft can lead to a worse choice.
   quick = plan_once(topology, min_rate, 0)

@@ -165,8 +165,7 @@ fn start_greedily(edit placement: Placement) {
   chains.descend_and_make_way(edit packed)
   greedy.keep_current(edit placement)
   chains.descend_and_make_way(edit placement)
-  names = placement.vectors.keys()
-  if packed.score_of(names) < placement.score_of(names) { placement = packed }
+  if packed.score() < placement.score() { placement = packed }
 }
 
 // Rearranges a small group around each vector that could do better, pass after pass. Returns true

@@ -1,20 +1,5 @@
-// Why quiet vectors are left alone, and why trying each choice of them misses no plan.
+// Why trying each choice of quiet vectors misses no plan.
 part of quiet
-
-// Whether just the settled and held vectors are placed, and all the held ones are quiet.
-spec fn is_bare_for(bare: Placement, min_rate: Int) -> Bool {
-  bare.is_bare() and holds_only_quiet(bare, min_rate)
-}
-
-spec fn can_hold(bare: Placement, min_rate: Int, name: Str) -> Bool {
-  bare.lifted.has(name)
-    and bare.topology.vectors.get(name) is some(vector)
-    and vector.rate > 0
-    and vector.cpu is some(id)
-    and is_quiet_on(bare.topology, min_rate, name, id)
-    and bare.room.get(id) is some(room)
-    and vector.rate <= room
-}
 
 // Whether a rival's choice is to keep the held vectors, perhaps some undecided ones, and no other
 // quiet vector that there's a choice about.
@@ -37,60 +22,6 @@ spec fn is_bound(bare: Placement, min_rate: Int, undecided: [Text], least: Rank)
       least.is_at_most(total_rank(bare.topology, bare.topology.vectors.keys(), rival))
     }
   }
-}
-
-// A quiet vector that isn't held didn't fit beside those that must stay, and those still do.
-proof fn full_hold_leaves_quiet_alone(bare: Placement, min_rate: Int, planned: Placement) {
-  spec topology = bare.topology
-
-  require is_bare_for(bare, min_rate), every name: Text { not can_hold(bare, min_rate, name) }
-  require identical(planned.topology, topology), identical(planned.held, bare.held)
-  require every name, _ in planned.vectors { greedy.is_well_placed(planned, name) }
-
-  claim leaves_quiet_alone(topology, min_rate, planned.vectors)
-
-  prove every name, vector in topology.vectors {
-    if vector.cpu is some(id) and is_quiet_on(topology, min_rate, name, id) {
-      cpu_of(planned.vectors, name) == id
-        or kept_load(topology, min_rate, planned.vectors, id) + vector.rate
-          > topology.cpus[id].capacity
-    }
-  } by {
-    if vector.cpu is some(id) and is_quiet_on(topology, min_rate, name, id) {
-      if vector.rate == 0 {
-        well_placed_idle_stays(planned, name, id)
-      } else {
-        prove not can_hold(bare, min_rate, name)
-        bare_room_is_spare(bare, id)
-        staying_load_is_kept(planned, min_rate, id)
-      }
-    }
-  }
-}
-
-proof fn well_placed_idle_stays(planned: Placement, name: Str, id: CpuId) {
-  require planned.vectors.has(name), greedy.is_well_placed(planned, name)
-
-  spec vector = planned.topology.vectors[name]
-
-  require vector.rate == 0, vector.cpu == id, planned.topology.is_usable_for(vector, id)
-
-  claim planned.vectors[name].cpu == id
-}
-
-proof fn staying_load_is_kept(planned: Placement, min_rate: Int, id: CpuId) {
-  spec topology = planned.topology
-
-  require holds_only_quiet(planned, min_rate), topology.cpus.has(id)
-
-  claim topology.cpus[id].capacity - spare_room(topology, planned.held, id)
-    <= kept_load(topology, min_rate, planned.vectors, id)
-
-  sum_le(
-    topology.vectors.keys(),
-    name => staying_rate(topology, planned.held, name, id),
-    name => kept_rate(topology, min_rate, planned.vectors, name, id),
-  )
 }
 
 // A rival can only keep a vector that has room beside the ones that must stay.
@@ -221,7 +152,7 @@ proof fn unfilled_has_no_rival(bare: Placement, min_rate: Int, name: Str, least:
 // A rival either keeps the first undecided vector, or doesn't.
 proof fn both_ways_are_bounded(
   bare: Placement,
-  holding: Placement,
+  with_held: Placement,
   min_rate: Int,
   undecided: [Text],
   with_first: Rank,
@@ -229,11 +160,11 @@ proof fn both_ways_are_bounded(
 ) {
   spec topology = bare.topology
 
-  require undecided.size > 0, bare.is_bare(), identical(holding.topology, topology)
+  require undecided.size > 0, bare.is_bare(), identical(with_held.topology, topology)
   require least.is_at_most(with_first), is_bound(bare, min_rate, undecided[1..], least)
   require if can_hold(bare, min_rate, undecided[0]) {
-    is_bound(holding, min_rate, undecided[1..], with_first) and every name: Text {
-      holding.held.has(name) == (bare.held.has(name) or name == undecided[0])
+    is_bound(with_held, min_rate, undecided[1..], with_first) and every name: Text {
+      with_held.held.has(name) == (bare.held.has(name) or name == undecided[0])
     }
   }
 
@@ -247,7 +178,7 @@ proof fn both_ways_are_bounded(
   } by {
     kept_could_be_held(bare, min_rate, rival)
     if can_hold(bare, min_rate, first) and cpu_of(rival, first) == cpu_of(topology.vectors, first) {
-      prove chooses(holding, min_rate, undecided[1..], rival)
+      prove chooses(with_held, min_rate, undecided[1..], rival)
     } else {
       // Any other rival is among the choices that don't hold it.
       prove chooses(bare, min_rate, undecided[1..], rival)
