@@ -3,7 +3,7 @@
 import ./finished { Found, is_finished, preference }
 import ./placement { Placement, placement_is_safe }
 import ./quiet
-import ./repair
+import ./repair { try_repair }
 import ./rival { is_best_plan }
 import ../topology { Rate, Topology }
 
@@ -32,9 +32,7 @@ pub fn plan_once(topology: Topology, min_rate: Rate, max_steps: Int) -> Found {
 
   found = quiet.plan_around(topology, min_rate, max_steps)
   if found.is_best { return found }
-  bare = Placement.new(topology)
-  moves = repair.moves(bare, min_rate) else return found
-  repaired = quiet.plan_with_moves(bare, min_rate, moves)
+  repaired = try_repair(topology, min_rate) else return found
   if preference(found.placement) <= preference(repaired) { return found }
   Found { placement: repaired, is_best: false }
 }

@@ -6,7 +6,6 @@ part proofs/quiet
 
 import ./crowding
 import ./finished { Found, is_finished, preference }
-import ./greedy
 import ./holding { can_hold, could_stay, full_hold_leaves_quiet_alone, hold_each, is_bare_for }
 import ./placement { Placement, bare_room_is_spare }
 import ./rival {
@@ -91,28 +90,6 @@ fn choose_again(
 
   _ = choices.try_one(with_held)
   choices.chosen
-}
-
-// Makes these moves, which have to keep the rules with every other vector where it is now, and then
-// any single moves that help. A move to none leaves a vector out. `bare` has only the settled
-// vectors placed.
-pub fn plan_with_moves(bare: Placement, min_rate: Rate, moves: Map<Text, CpuId?>) -> Placement {
-  proved require bare.is_bare() and bare.held.is_empty()
-  claim identical(result.topology, bare.topology) and is_finished(result, min_rate)
-
-  var placement = copy bare
-  names = could_stay(bare, min_rate).sorted_by(name => moves.has(name))
-  _ = hold_each(edit placement, min_rate, names)
-  spec full = placement
-  for name in placement.lifted.keys() {
-    to = if moves.has(name) { moves[name] } else { bare.topology.vectors[name].cpu }
-    _ = if to is none { placement.leave_out(name) } else { placement.move(name, to) }
-  }
-
-  if placement.is_draft() { panic("the moves keep the rules") }
-  greedy.descend(edit placement)
-  proof full_hold_leaves_quiet_alone(full, min_rate, placement)
-  placement
 }
 
 // The ways to choose that have been tried so far.
