@@ -1,6 +1,10 @@
 // Why trying each choice of quiet vectors misses no plan.
 part of quiet
 
+spec fn rank_of(placement: Placement) -> Rank {
+  total_rank(placement.topology, placement.topology.vectors.keys(), placement.vectors)
+}
+
 // Whether a rival's choice is to keep the held vectors, perhaps some undecided ones, and no other
 // quiet vector that there's a choice about.
 spec fn chooses(bare: Placement, min_rate: Int, undecided: [Text], rival: Assignment) -> Bool {
@@ -152,7 +156,7 @@ proof fn unfilled_has_no_rival(bare: Placement, min_rate: Int, name: Str, least:
 // A rival either keeps the first undecided vector, or doesn't.
 proof fn both_ways_are_bounded(
   bare: Placement,
-  with_held: Placement,
+  one_more: Placement,
   min_rate: Int,
   undecided: [Text],
   with_first: Rank,
@@ -160,11 +164,11 @@ proof fn both_ways_are_bounded(
 ) {
   spec topology = bare.topology
 
-  require undecided.size > 0, bare.is_bare(), identical(with_held.topology, topology)
+  require undecided.size > 0, bare.is_bare(), identical(one_more.topology, topology)
   require least.is_at_most(with_first), is_bound(bare, min_rate, undecided[1..], least)
   require if can_hold(bare, min_rate, undecided[0]) {
-    is_bound(with_held, min_rate, undecided[1..], with_first) and every name: Text {
-      with_held.held.has(name) == (bare.held.has(name) or name == undecided[0])
+    is_bound(one_more, min_rate, undecided[1..], with_first) and every name: Text {
+      one_more.held.has(name) == (bare.held.has(name) or name == undecided[0])
     }
   }
 
@@ -178,7 +182,7 @@ proof fn both_ways_are_bounded(
   } by {
     kept_could_be_held(bare, min_rate, rival)
     if can_hold(bare, min_rate, first) and cpu_of(rival, first) == cpu_of(topology.vectors, first) {
-      prove chooses(with_held, min_rate, undecided[1..], rival)
+      prove chooses(one_more, min_rate, undecided[1..], rival)
     } else {
       // Any other rival is among the choices that don't hold it.
       prove chooses(bare, min_rate, undecided[1..], rival)
