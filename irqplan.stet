@@ -191,8 +191,8 @@ pub fn make_plan(topology: Topology, effort: Effort = default_effort, min_rate: 
   claim is_safe(topology, result.vectors)
 
   // It leaves out no more than the plan that takes no effort.
-  claim effort != 0 or planner.plan_once(topology, min_rate, 0) returns _
-  claim if planner.plan_once(topology, min_rate, 0) returns quickest {
+  claim effort != 0 or planner.search_or_repair(topology, min_rate, 0) returns _
+  claim if planner.search_or_repair(topology, min_rate, 0) returns quickest {
     result.unplaced.size <= quickest.placement.unplaced()
       and (effort != 0 or result.unplaced.size == quickest.placement.unplaced())
   }
@@ -200,7 +200,7 @@ pub fn make_plan(topology: Topology, effort: Effort = default_effort, min_rate: 
   // Planning never goes round in circles.
   claim terminates
 
-  Found { placement, is_best } = planner.plan(topology, min_rate, effort * 1_000_000)
+  Found { placement, is_best } = planner.plan_with_fallback(topology, min_rate, effort * 1_000_000)
   proof placement_is_safe(placement)
   prove every name, _ in topology.vectors {
     is_sensibly_placed(topology, min_rate, placement.vectors, name)

@@ -19,7 +19,7 @@ import ../topology { CpuId, Rate, Topology }
 
 // Searches around a first choice of the quiet vectors that stay. If a CPU is crowded there are
 // other choices, and those that it tries share one more stage's steps.
-pub fn plan_around(topology: Topology, min_rate: Rate, max_steps: Int) -> Found {
+pub fn choose_and_search(topology: Topology, min_rate: Rate, max_steps: Int) -> Found {
   claim identical(result.placement.topology, topology) and is_finished(result.placement, min_rate)
   claim if result.is_best { is_best_plan(topology, min_rate, result.placement.vectors) }
 
@@ -28,7 +28,7 @@ pub fn plan_around(topology: Topology, min_rate: Rate, max_steps: Int) -> Found 
   names = could_stay(first, min_rate)
   crowded = hold_each(edit first, min_rate, names)
   spec full = first
-  is_best = search.plan(edit first, max_steps)
+  is_best = search.place_lifted(edit first, max_steps)
   proof full_hold_leaves_quiet_alone(full, min_rate, first)
 
   certain = names.filter(name => not crowded.has(topology.vectors[name].cpu))
@@ -101,7 +101,7 @@ fn try_one_more_choice(
   if second.held == first.held { return first }
 
   spec full = second
-  _ = search.plan(edit second, max_steps / 2)
+  _ = search.place_lifted(edit second, max_steps / 2)
   proof full_hold_leaves_quiet_alone(full, min_rate, second)
   if preference(second) < preference(first) { second } else { first }
 }
@@ -180,7 +180,7 @@ fn Choices.try_one(edit self, bare: Placement) -> Bool {
   }
 
   var placement = copy bare
-  is_best = search.plan(edit placement, @steps_each)
+  is_best = search.place_lifted(edit placement, @steps_each)
   proof full_hold_leaves_quiet_alone(bare, @min_rate, placement)
   @least = min(@least, placement.score())
   if preference(placement) < preference(@chosen) { @chosen = placement }

@@ -26,7 +26,7 @@ const steps_to_index_a_vector = 10
 
 // Places the lifted vectors, or leaves them out. Returns true if no placement that keeps the held
 // vectors is better than the one that it leaves.
-pub fn plan(edit placement: Placement, max_steps: Int) -> Bool {
+pub fn place_lifted(edit placement: Placement, max_steps: Int) -> Bool {
   claim identical(placement.topology, old placement.topology)
   claim identical(placement.held, old placement.held)
   claim not placement.is_draft()
@@ -40,7 +40,7 @@ pub fn plan(edit placement: Placement, max_steps: Int) -> Bool {
     )
   }
 
-  is_best = optimize(edit placement, max_steps)
+  is_best = fit_or_leave_out(edit placement, max_steps)
 
   // A search that ran out of steps may have left an easy gain.
   spec searched = placement.vectors
@@ -71,7 +71,9 @@ proof fn well_placed_idle_is_ideal(placement: Placement, name: Str) {
   }
 }
 
-fn optimize(edit placement: Placement, max_steps: Int) -> Bool {
+// Looks for a place for every lifted vector, or else starts again by choosing which to leave out.
+// Returns true if no plan is better for the contested vectors.
+fn fit_or_leave_out(edit placement: Placement, max_steps: Int) -> Bool {
   claim identical(placement.topology, old placement.topology)
   claim identical(placement.held, old placement.held)
   claim not placement.is_draft()
@@ -90,7 +92,7 @@ fn optimize(edit placement: Placement, max_steps: Int) -> Bool {
   bare = copy placement
   start_greedily(edit placement)
   if overfull.might_fit(bare) {
-    is_best = improve(edit placement, max_steps)
+    is_best = rearrange_contested(edit placement, max_steps)
 
     // With limits, the vectors that found no place may be far from the fewest.
     if is_best or not placement.lists.has_limits() {
@@ -102,11 +104,12 @@ fn optimize(edit placement: Placement, max_steps: Int) -> Bool {
   }
 
   placement = overfull.start(bare, placement, max_steps)
-  improve(edit placement, max_steps)
+  rearrange_contested(edit placement, max_steps)
 }
 
-// Returns true if no plan is better than the placement that it leaves.
-fn improve(edit placement: Placement, max_steps: Int) -> Bool {
+// Improves on a greedy start by moving several vectors at once. Returns true if no plan is better
+// for the contested vectors than the placement that it leaves.
+fn rearrange_contested(edit placement: Placement, max_steps: Int) -> Bool {
   claim identical(placement.topology, old placement.topology)
   claim identical(placement.held, old placement.held)
   claim (old placement).is_draft() or not placement.is_draft()
