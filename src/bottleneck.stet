@@ -21,11 +21,11 @@ const max_rounds_at_a_loss = 20
 // A stranded vector counts as this many left out, for those that it may strand in turn.
 const cost_of_stranding = 4
 
-// The busy vectors that aren't settled, busiest first, by the CPU that they started on.
+// The contested vectors, busiest first, by the CPU that they started on.
 type Owners = Map<CpuId?, List<Text>>
 
 // Leaves out vectors until a draft's others all have places, or nothing more would help, and
-// returns how many rounds that took. `bare` has only the settled vectors placed. Attempt 0 always
+// returns how many rounds that took. `bare` is what the draft was made from. Attempt 0 always
 // makes the choice that looks best, and each other one passes over some of those. With
 // `accepts_loss`, it goes on when every choice costs more room than it frees, since the next ones
 // may make up for that.
@@ -33,10 +33,8 @@ pub fn relieve(edit draft: Placement, bare: Placement, attempt: u64, accepts_los
   claim identical(draft.topology, old draft.topology)
 
   vectors = bare.topology.vectors
-  owners: Owners = vectors.keys()
-    .filter(name => vectors[name].rate > 0 and not bare.is_settled(name))
-    .sorted_by(name => -vectors[name].rate)
-    .group_by(name => vectors[name].cpu)
+  owners: Owners =
+    bare.contested().sorted_by(name => -vectors[name].rate).group_by(name => vectors[name].cpu)
   var least_count = 1, last_shortfall: i128? = none, rng = random.new(attempt)
   rounds = if accepts_loss { max_rounds_at_a_loss } else { max_rounds }
   for round in 0..rounds {
@@ -122,19 +120,15 @@ fn force_out(edit draft: Placement, owners: Owners, name: Str) {
   if cpu is some(id) and draft.room.has(id) {
     for arrival in draft.arrivals[id].keys() { _ = draft.move(arrival, none) }
     for own in owners[cpu] {
-      if draft.vectors[own].cpu is not none and may_stay(draft, own) { _ = draft.move(own, none) }
+      if draft.vectors[own].cpu is not none and draft.usable_own_cpu(own) is not none {
+        _ = draft.move(own, none)
+      }
     }
   }
 
   if not draft.move(name, none) or not draft.leave_out(name) {
-    panic("it isn't settled, and its CPU has no arrivals left")
+    panic("it's contested, and its CPU has no arrivals left")
   }
-}
-
-// Whether a vector's own CPU is usable for it.
-fn may_stay(draft: Placement, name: Str) -> Bool {
-  vector = draft.topology.vectors[name]
-  vector.cpu is some(id) and draft.topology.is_usable_for(vector, id)
 }
 
 fn is_left_out(draft: Placement, name: Str) -> Bool {
@@ -143,7 +137,7 @@ fn is_left_out(draft: Placement, name: Str) -> Bool {
 
 fn is_stranded(draft: Placement, name: Str) -> Bool {
   draft.vectors[name].rate > 0
-    and not may_stay(draft, name)
+    and draft.usable_own_cpu(name) is none
     and draft.lists.cpus_for(name).all(id => draft.is_closed(id))
 }
 
@@ -162,7 +156,9 @@ fn count_stranded(draft: Placement, owners: Owners) -> Map<CpuId?, Int> {
   for _, names in owners {
     for name in names {
       id = last_open[draft.lists.position(name)] else continue
-      if not may_stay(draft, name) and not is_left_out(draft, name) { counts.increment(id) }
+      if draft.usable_own_cpu(name) is none and not is_left_out(draft, name) {
+        counts.increment(id)
+      }
     }
   }
 
@@ -245,7 +241,9 @@ fn Bottleneck.gains_and_waste(
   confined = own.filter(name => @confines(draft, name))
   var excess = i128(0), waste = i128(0)
   if cpu is some(id) and draft.room.has(id) {
-    staying = (if @cpus.has(id) { confined[..] } else { own }).filter(name => may_stay(draft, name))
+    staying = (if @cpus.has(id) { confined[..] } else { own }).filter(
+      name => draft.usable_own_cpu(name) is not none
+    )
     excess = staying.sum(name => i128(draft.vectors[name].rate)) - bare.room[id]
     if not draft.is_closed(id) { waste = max(-excess, 0) }
 
@@ -258,9 +256,9 @@ fn Bottleneck.gains_and_waste(
   // A vector that may stay only spares what its CPU has to shed, so the last to go is the quietest
   // that's enough.
   var gains: List<(i128, Text)> = confined
-    .filter(name => not may_stay(draft, name))
+    .filter(name => draft.usable_own_cpu(name) is none)
     .map(name => (i128(draft.vectors[name].rate), name))
-  candidates = confined.filter(name => may_stay(draft, name))
+  candidates = confined.filter(name => draft.usable_own_cpu(name) is not none)
   for at, name in candidates {
     if excess <= 0 { break }
     if candidates.get(at + 1) is some(next) and draft.vectors[next].rate >= excess { continue }

@@ -66,7 +66,7 @@ fn move_together(edit placement: Placement, names: [Text], cpus: [CpuId]) {
   for name in names {
     invariant (old placement).is_draft() or every lifted in placement.lifted { names.has(lifted) }
 
-    if not placement.move(name, none) { panic("a chain has no settled vector") }
+    if not placement.move(name, none) { panic("a chain has only contested vectors") }
   }
 
   for at, name in names {
@@ -81,7 +81,7 @@ fn move_together(edit placement: Placement, names: [Text], cpus: [CpuId]) {
 // placement, in which everything goes by its position. A usable CPU's position is its *slot*.
 pub type Board {
   slots: Map<CpuId, Size>,
-  // The busy vectors that aren't settled, quietest first.
+  // The contested vectors, quietest first.
   guests: List<Guest>,
   hosts: List<Host>,
   // The slots that a guest may go to. Many guests share one list.
@@ -128,9 +128,7 @@ pub fn Board.new(placement: Placement, minds_distance: Bool = false) -> Board {
   })
 
   var guests = List<Guest>(), lists = copy open
-  names = placement.vectors.keys()
-    .filter(name => placement.vectors[name].rate > 0 and not placement.is_settled(name))
-  for name in names.sorted_by(name => placement.vectors[name].rate) {
+  for name in placement.contested().sorted_by(name => placement.vectors[name].rate) {
     vector = placement.topology.vectors[name]
     var list = placement.lists.position(name)
 
@@ -140,7 +138,7 @@ pub fn Board.new(placement: Placement, minds_distance: Bool = false) -> Board {
       list = lists.size - 1
     }
 
-    own: Size? = if vector.cpu is some(id) and vector.allows(id) { slots.get(id) } else { none }
+    own = placement.usable_own_cpu(name).map(id => slots[id])
     slot = placement.vectors[name].cpu.map(id => slots[id])
     if slot is some(taken) { hosts[taken].guests.push(guests.size) }
     home = nodes[vector.home].column

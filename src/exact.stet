@@ -10,7 +10,7 @@ import ./rival {
 import ./score { Score }
 import ../topology { CpuId, Rate, Topology, Vector }
 
-// Vectors that aren't settled, and usable CPUs that they may be put on. Neither list has repeats.
+// Contested vectors, and usable CPUs that they may be put on. Neither list has repeats.
 pub data Group { names: List<Text>, cpus: List<CpuId> }
 
 // Whether a group has every vector that there's a choice about, and every usable CPU.
@@ -74,7 +74,7 @@ fn apply(edit placement: Placement, names: [Text], cpus: [CpuId?]) {
   for name in names {
     invariant (old placement).is_draft() or every lifted in placement.lifted { names.has(lifted) }
 
-    if not placement.move(name, none) { panic("a group has no settled vector") }
+    if not placement.move(name, none) { panic("a group has only contested vectors") }
   }
 
   for at, name in names {

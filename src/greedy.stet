@@ -94,7 +94,7 @@ pub fn gather_room(edit placement: Placement) -> Bool {
     var packed = copy placement
     for name, vector in placement.vectors {
       if vector.rate > 0 and vector.cpu is some(id) and emptied.has(id) {
-        _ = packed.move(name, none)  // A settled vector stays.
+        _ = packed.move(name, none)  // This refuses one that must stay.
       }
     }
 
@@ -250,7 +250,7 @@ fn better_cpu(placement: Placement, name: Str) -> CpuId? {
       < badness(placement.topology, name, placement.vectors[name].cpu)
   }
 
-  if placement.is_settled(name) { return none }
+  if placement.must_stay(name) { return none }
   topology = placement.topology
   vector = topology.vectors[name]
   now = Score.of(topology, vector, placement.vectors[name].cpu)

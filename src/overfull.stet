@@ -14,8 +14,8 @@ const max_attempts: u64 = 200
 // This many rounds of relieving a bottleneck cost about as much as starting a search.
 const rounds_per_start = 10
 
-// Leaves out each vector that's too busy for every CPU of its list, even beside just the settled
-// ones. That closes its CPU before anything is moved there.
+// Leaves out each vector that's too busy for every CPU of its list, even beside just those that
+// must stay. That closes its CPU before anything is moved there.
 pub fn leave_out_hopeless(edit bare: Placement) {
   claim identical(bare.topology, old bare.topology)
 
@@ -48,8 +48,8 @@ pub fn might_fit(bare: Placement) -> Bool {
   spare >= 0
 }
 
-// Returns the best of a few greedy placements, of which one is made from the draft. `bare` has only
-// the settled vectors placed.
+// Returns the best of a few greedy placements, of which one is made from the draft. `bare` is what
+// that was made from.
 pub fn start(bare: Placement, take draft: Placement, max_steps: Int) -> Placement {
   proved require identical(draft.topology, bare.topology)
   proved require identical(draft.held, bare.held)
@@ -221,7 +221,7 @@ fn evict_for(edit placement: Placement, name: Str, id: CpuId) -> List<Text> {
     }) else panic("the list isn't empty")
 
     arrival = arrivals.remove(at)
-    if not placement.move(arrival, none) { panic("an arrival isn't settled") }
+    if not placement.move(arrival, none) { panic("an arrival is contested") }
     evicted.push(arrival)
   }
 

@@ -4,11 +4,13 @@
 // A vector that's on no CPU is either *lifted*, while it waits for a place, or *left out*. One
 // that's left out goes on firing on its own CPU, which *closes* that CPU to arrivals.
 //
-// A vector can be *held* on its own CPU, and from then on a search treats it as settled.
+// A vector *must stay* on its own CPU if it's settled, as Topology.is_settled defines that, or if
+// the planner has *held* it there. Any other busy vector is *contested*, and a search chooses its
+// place. A *bare* placement has just the vectors that must stay, and a *draft* has any lifted.
 import ./lists { Lists }
 import ./rival {
-  arrives_on, is_closed_in, is_left_on, is_safe, keeps_all, load_of, must_stay, spare_room,
-  staying_rate, total_rank,
+  arrives_on, contested, is_closed_in, is_contested, is_left_on, is_safe, keeps_all, load_of,
+  must_stay, spare_room, staying_rate, total_rank,
 }
 import ./score { Score }
 import ../topology { CpuId, Rate, Topology, Vector, load_on }
@@ -198,11 +200,29 @@ fn stays(topology: Topology, settled: Map<CpuId, Settled>, vector: Vector) -> Bo
 }
 
 // Whether a vector is settled or held.
-pub fn Placement.is_settled(self, name: Str) -> Bool {
+pub fn Placement.must_stay(self, name: Str) -> Bool {
   require @vectors.has(name)
   claim result == must_stay(@topology, @held, name)
 
   stays(@topology, @settled, @topology.vectors[name]) or @held.has(name)
+}
+
+// The busy vectors that needn't stay, in the topology's order.
+pub fn Placement.contested(self) -> List<Text> {
+  claim result == contested(@topology, @held)
+
+  proof filter_same(
+    @vectors.keys(),
+    name => @vectors[name].rate > 0 and not @must_stay(name),
+    name => is_contested(@topology, @held, name),
+  )
+  @vectors.keys().filter(name => @vectors[name].rate > 0 and not @must_stay(name))
+}
+
+// The CPU that a vector started on, if that's usable for it.
+pub fn Placement.usable_own_cpu(self, name: Str) -> CpuId? {
+  vector = @topology.vectors[name]
+  if vector.cpu is some(id) and @topology.is_usable_for(vector, id) { id } else { none }
 }
 
 // The sum of these vectors' scores, where they are now.
@@ -266,11 +286,11 @@ pub fn Placement.has_room(self, id: CpuId, vector: Vector) -> Bool {
 }
 
 // Moves a vector to a CPU, or with none lifts it. Returns false, and changes nothing, if the vector
-// is settled or the CPU can't take it.
+// must stay or the CPU can't take it.
 pub fn Placement.move(edit self, name: Str, to: CpuId?) -> Bool {
   require @vectors.has(name)
   claim identical(@topology, old @topology) and identical(@held, old @held)
-  claim if not @is_settled(name) {
+  claim if not @must_stay(name) {
     result
       == (to is none
         or to == (old @vectors)[name].cpu
@@ -288,7 +308,7 @@ pub fn Placement.move(edit self, name: Str, to: CpuId?) -> Bool {
   vector = @topology.vectors[name]
   from = @vectors[name].cpu
   if to is not none and to == from { return true }
-  if @is_settled(name) { return false }
+  if @must_stay(name) { return false }
   if to is some(id) {
     if not @has_room(id, vector) { return false }
     @room[id] -= vector.rate

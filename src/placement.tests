@@ -2,14 +2,14 @@ import ./samples { server }
 
 test "a vector at home is settled, even if a visitor overloads its CPU" {
   var placement = Placement.new(server([(0, 100), (1, 100)], [("a", 100, 0, 0), ("b", 1, 1, 0)]))
-  expect placement.is_settled("a") and not placement.is_settled("b")
+  expect placement.must_stay("a") and not placement.must_stay("b")
   expect placement.vectors["a"].cpu == 0 and placement.vectors["b"].cpu is none
   expect not placement.move("a", 1) and not placement.move("a", none)
 }
 
 test "vectors that overload their home CPU together aren't settled" {
   placement = Placement.new(server([(0, 100)], [("a", 60, 0, 0), ("b", 41, 0, 0)]))
-  expect not placement.is_settled("a") and not placement.is_settled("b")
+  expect not placement.must_stay("a") and not placement.must_stay("b")
   expect placement.room[0] == 100
 }
 
@@ -54,7 +54,7 @@ test "a held vector stays like a settled one, but is only held where it is, and 
     ("on housekeeping", 1, 0, 2),
   ]
   var placement = Placement.new(server([(0, 100), (1, 100), (0, 100)], vectors, housekeeping: [2]))
-  expect placement.hold("held") and placement.is_settled("held") and placement.room[0] == 40
+  expect placement.hold("held") and placement.must_stay("held") and placement.room[0] == 40
   expect not placement.move("held", 1) and not placement.move("held", none)
 
   before = copy placement

@@ -48,7 +48,7 @@ fn choose_changes(start: Placement, min_rate: Rate) -> Map<Text, Change>? {
     if not bare.lifted.has(name) { changes[name] = :leave_out }
   }
 
-  for cpu, own in names.group_by(name => usable_own_cpu(bare, name)) {
+  for cpu, own in names.group_by(name => bare.usable_own_cpu(name)) {
     if cpu is some(id) {
       rooms[id] -= load_of(bare, own)
       if rooms[id] < 0 { faults.push(overload(bare, min_rate, id, own)) }
@@ -68,7 +68,7 @@ fn choose_changes(start: Placement, min_rate: Rate) -> Map<Text, Change>? {
     move = try best_move(bare, rooms, fault.names)
     rate = vectors[move.name].rate
     rooms[move.to] -= rate
-    if usable_own_cpu(bare, move.name) is some(id) { rooms[id] += rate }
+    if bare.usable_own_cpu(move.name) is some(id) { rooms[id] += rate }
     changes[move.name] = :move_to(move.to)
   }
 
@@ -98,11 +98,6 @@ fn make_changes(bare: Placement, min_rate: Rate, changes: Map<Text, Change>) -> 
   greedy.descend(edit placement)
   proof full_hold_leaves_quiet_alone(full, min_rate, placement)
   placement
-}
-
-fn usable_own_cpu(bare: Placement, name: Str) -> CpuId? {
-  vector = bare.topology.vectors[name]
-  if vector.cpu is some(id) and bare.topology.is_usable_for(vector, id) { id } else { none }
 }
 
 fn load_of(bare: Placement, names: [Text]) -> i128 {

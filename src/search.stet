@@ -48,7 +48,7 @@ pub fn place_lifted(edit placement: Placement, max_steps: Int) -> Bool {
   spec topology = placement.topology
   proof placement_is_safe(placement)
   prove every name, vector in topology.vectors {
-    if vector.rate == 0 and not placement.is_settled(name) {
+    if vector.rate == 0 and not placement.must_stay(name) {
       is_ideal(topology, placement.held, name, rank_in(topology, placement.vectors, name))
     }
   } by {
@@ -66,7 +66,7 @@ proof fn well_placed_idle_is_ideal(placement: Placement, name: Str) {
   require placement.vectors.has(name), greedy.is_well_placed(placement, name)
 
   spec topology = placement.topology
-  claim if topology.vectors[name].rate == 0 and not placement.is_settled(name) {
+  claim if topology.vectors[name].rate == 0 and not placement.must_stay(name) {
     is_ideal(topology, placement.held, name, rank_in(topology, placement.vectors, name))
   }
 }
@@ -123,15 +123,7 @@ fn rearrange_contested(edit placement: Placement, max_steps: Int) -> Bool {
   }
 
   // An idle vector takes no room, so it's already in its best place.
-  names = placement.vectors.keys()
-    .filter(name => placement.vectors[name].rate > 0 and not placement.is_settled(name))
-  prove names == contested(placement.topology, placement.held) by {
-    filter_same(
-      placement.vectors.keys(),
-      name => placement.vectors[name].rate > 0 and not placement.is_settled(name),
-      name => is_contested(placement.topology, placement.held, name),
-    )
-  }
+  names = placement.contested()
 
   // Gathering room moves more vectors than the groups do, so it waits until they've failed.
   var are_all_ideal = improve_groups(edit placement, names, max_steps)
@@ -213,7 +205,7 @@ fn improve_groups(edit placement: Placement, names: [Text], max_steps: Int) -> B
   }
 }
 
-// The score that each vector could have if only the settled ones were in its way.
+// The score that each vector could have if only those that must stay were in its way.
 fn ideal_scores(placement: Placement, names: [Text]) -> Map<Text, Score> {
   proved require names == contested(placement.topology, placement.held)
   claim every name, score in result {

@@ -23,7 +23,7 @@ pub fn Waiting.new(placement: Placement, names: [Text]) -> Waiting {
   cpu_of_node = Map.of(placement.room.keys(), id => (topology.cpus[id].node, id))
   var queues = Map<Wish, List<Text>>(), limited = Map<NodeId, List<Text>>()
   for name in names {
-    if placement.is_settled(name) { continue }
+    if placement.must_stay(name) { continue }
     vector = topology.vectors[name]
     for node, id in cpu_of_node {
       if not would_gain(placement, name, id) { continue }
