@@ -16,7 +16,7 @@ test "a vector isn't moved to a CPU that's no nearer" {
 }
 
 test "a settled vector stays, even if a busier one would gain more from its place" {
-  plan = make_plan(server([(0, 100), (2, 100)], [("small", 10, 0, 0), ("busy", 95, 0, 1)]))
+  plan = make_plan(server([(0, 100), (2, 100)], [("small", 10, 0, 0), ("large", 95, 0, 1)]))
   expect plan.moves.is_empty() and plan.unplaced.is_empty()
 }
 
@@ -81,7 +81,7 @@ test "if not all fit, the fewest vectors are left out, and then the least rate" 
   expect make_plan(server([(0, 100)], vectors)).unplaced.keys() == ["a", "b"]
 }
 
-test "one busy vector is left out, and not two quiet ones, even with no effort" {
+test "one large vector is left out, and not two small ones, even with no effort" {
   // Each of 20 CPUs has 300, and there's an empty one for each, which holds the 100 or two 50s.
   var topology = server(List.filled(40, (0, 100)), [])
   for id in 0..20 {
@@ -110,9 +110,9 @@ test "a crowded server is packed afresh, if leaving vectors in place would stran
   expect plan.unplaced.is_empty()
 }
 
-test "a busy vector is placed, though it takes the room that's left on many CPUs" {
+test "a large vector is placed, though it takes the room that's left on many CPUs" {
   // Each CPU has 10 left. Four 25s fill a CPU, and so do two 30s and two 20s, which frees several.
-  var topology = server(List.filled(64, (0, 100)), [("busy", 90, 1, none)])
+  var topology = server(List.filled(64, (0, 100)), [("large", 90, 1, none)])
   for id in 0..64 {
     for rate in [15, 20, 25, 30] {
       topology.add_vector("{id}: {rate}", Vector { rate, home: 1, cpu: id })
@@ -190,7 +190,7 @@ test "the vector that's left out isn't one whose CPU the others need" {
   expect make_plan(topology, each(0, 1)).unplaced.keys() == ["new"]
 }
 
-test "closing a CPU that no vector may use is no reason to keep a busy one" {
+test "closing a CPU that no vector may use is no reason to keep a large one" {
   // The first CPU holds the rates from 1 to 13.
   var topology = server(List.filled(40, (0, 91)), [])
   for id in 1..40 {

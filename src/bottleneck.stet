@@ -253,7 +253,7 @@ fn Bottleneck.gains_and_waste(
     }
   }
 
-  // A vector that may stay only spares what its CPU has to shed, so the last to go is the quietest
+  // A vector that may stay only spares what its CPU has to shed, so the last to go is the smallest
   // that's enough.
   var gains: List<(i128, Text)> = confined
     .filter(name => draft.usable_own_cpu(name) is none)

@@ -20,7 +20,7 @@ pub fn descend_and_make_way(edit placement: Placement) {
 }
 
 // Gives places to as many as it can of the busy vectors that have none, or in a draft to the lifted
-// ones, quietest first. No vector loses its place, and no CPU is closed. Returns the CPUs that it
+// ones, smallest first. No vector loses its place, and no CPU is closed. Returns the CPUs that it
 // found no way to make room on.
 pub fn make_way(edit placement: Placement) -> Set<CpuId> {
   claim identical(placement.topology, old placement.topology)
@@ -81,7 +81,7 @@ fn move_together(edit placement: Placement, names: [Text], cpus: [CpuId]) {
 // placement, in which everything goes by its position. A usable CPU's position is its *slot*.
 pub type Board {
   slots: Map<CpuId, Size>,
-  // The contested vectors, quietest first.
+  // The contested vectors, smallest first.
   guests: List<Guest>,
   hosts: List<Host>,
   // The slots that a guest may go to. Many guests share one list.

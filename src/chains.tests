@@ -16,19 +16,19 @@ test "room is passed down a chain of any length" {
   expect not placement.is_draft() and placement.vectors["48"].cpu == 49
 }
 
-test "several quiet vectors make way for a busy one, but none moves if that's not enough" {
+test "several small vectors make way for a large one, but none moves if that's not enough" {
   spare = each(59, 60)
   var topology = server([(0, 100), (0, spare)], [])
   for at in 0..10 {
     topology.add_vector("{at}", Vector { rate: 10, home: 1, cpu: 0 })
   }
 
-  topology.add_vector("busy", Vector { rate: 60, home: 1, limit: only(0, 0) })
+  topology.add_vector("large", Vector { rate: 60, home: 1, limit: only(0, 0) })
   var placement = Placement.new(topology)
   for at in 0..10 { expect placement.move("{at}", 0) }
   _ = make_way(edit placement)
   expect placement.room.values() == if spare == 60 { [0, 0] } else { [0, 59] }
-  expect placement.lifted.has("busy") == (spare == 59)
+  expect placement.lifted.has("large") == (spare == 59)
 }
 
 test "making way costs no vector its place, and closes no CPU" (seed: u64) {

@@ -93,7 +93,7 @@ fn Sketch.new(bare: Placement, plan: Placement, undecided: [Text]) -> Sketch {
 }
 
 // Sends one guest to the front or the back of an order. Half the time it's a stuck one that goes to
-// the front, perhaps with the busier ones of its CPU, so that quieter ones leave in its place.
+// the front, perhaps with the busier ones of its CPU, so that smaller ones leave in its place.
 fn Sketch.change(self, order: [Int], stuck: [Int], edit rng: random.Rng) -> List<Int> {
   if rng.below(2) == 0 and rng.choice(stuck) is some(first) {
     own = order.filter(at => @guests[at].own == @guests[first].own)

@@ -56,7 +56,7 @@ fn fill_closed_cpus(edit placement: Placement) {
 }
 
 // One bit for each of a CPU's 8 busiest vectors. Every way to skip some of those is tried, and the
-// quieter ones fill the gap that's left.
+// smaller ones fill the gap that's left.
 type Skipped = u8
 
 fn is_skipped(skipped: Skipped, at: Size) -> Bool { at < 8 and ((skipped >> at) & 1) == 1 }

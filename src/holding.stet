@@ -71,7 +71,7 @@ pub fn hold_each(edit bare: Placement, min_rate: Rate, names: [Text]) -> Set<Cpu
 }
 
 // The lifted quiet vectors that their own CPUs have room for, in the order that they get to stay:
-// any that have no other CPU to go to, and then the quietest, so that few have to leave. An idle
+// any that have no other CPU to go to, and then the smallest, so that few have to leave. An idle
 // vector needs no holding, since it's in nobody's way and gains nothing by moving.
 pub fn could_stay(bare: Placement, min_rate: Rate) -> List<Text> {
   claim every name: Text { result.has(name) == can_hold(bare, min_rate, name) }

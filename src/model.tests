@@ -305,7 +305,7 @@ test "a large server's plan is only called optimal if it is" {
 }
 
 // A server whose CPUs are each about 90% full of a few vectors, mostly from other nodes, with some
-// busy vectors that are new or on a housekeeping CPU.
+// large vectors that are new or on a housekeeping CPU.
 fn evenly_loaded_world(seed: u64) -> World {
   var world = random_world(seed, 1, 1), rng = random.new(seed)
   node_count = world.distances.size

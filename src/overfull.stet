@@ -14,7 +14,7 @@ const max_attempts: u64 = 200
 // This many rounds of relieving a bottleneck cost about as much as starting a search.
 const rounds_per_start = 10
 
-// Leaves out each vector that's too busy for every CPU of its list, even beside just those that
+// Leaves out each vector that's too large for every CPU of its list, even beside just those that
 // must stay. That closes its CPU before anything is moved there.
 pub fn leave_out_hopeless(edit bare: Placement) {
   claim identical(bare.topology, old bare.topology)

@@ -249,7 +249,7 @@ test "when all vectors are quiet, the overloaded CPUs shed those that fit elsewh
 
 // A server that's built from a plan which places every vector. Each even CPU is nearly full of
 // quiet ones, some with short lists, and is crowded by a few more that the plan has on the next
-// CPU. That has little other room, and its own vectors may be too busy to be quiet.
+// CPU. That has little other room, and its own vectors may be too large to be quiet.
 fn server_with_crowded_cpus(seed: Int, min_rate: Int) -> Server {
   var draws = Draws { seed }
   pairs = 6 + draws.below(10)

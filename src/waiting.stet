@@ -6,7 +6,7 @@ import ../topology { CpuId, NodeId }
 // A vector gains from any CPU of a nearer node, or from going back to the CPU that it started on.
 type Wish = node(NodeId) | cpu(CpuId)
 
-// Each queue ends with its quietest vector, so if that one doesn't fit, none does. (A closed CPU's
+// Each queue ends with its smallest vector, so if that one doesn't fit, none does. (A closed CPU's
 // own vectors may, but those are in its own queue too.) It's only good for as long as vectors move
 // to better CPUs, since none joins a queue later.
 pub type Waiting {
@@ -17,7 +17,7 @@ pub type Waiting {
   passed: Map<CpuId, Size> = Map(),
 }
 
-// `names` go from the busiest to the quietest.
+// `names` go from the busiest to the smallest.
 pub fn Waiting.new(placement: Placement, names: [Text]) -> Waiting {
   topology = placement.topology
   cpu_of_node = Map.of(placement.room.keys(), id => (topology.cpus[id].node, id))
@@ -49,8 +49,8 @@ pub fn Waiting.next_for(edit self, placement: Placement, id: CpuId) -> Text? {
     while queue.last() is some(name) and placement.has_room(id, placement.topology.vectors[name]) {
       decreases queue.size
 
-      quietest = queue.remove(queue.size - 1)
-      if would_gain(placement, quietest, id) { return quietest }
+      smallest = queue.remove(queue.size - 1)
+      if would_gain(placement, smallest, id) { return smallest }
     }
   }
 

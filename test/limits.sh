@@ -116,7 +116,7 @@ server 'for (c = 0; c < 512; c++) {
 }'
 check "scattered" 0
 
-# Each node's first 16 CPUs hold its 256 quieter vectors exactly, so its 16 busier ones are the
+# Each node's first 16 CPUs hold its 256 smaller vectors exactly, so its 16 busier ones are the
 # fewest that can be left out. Those that can go anywhere are busier still, and start on those CPUs.
 server 'for (n = 0; n < 8; n++) {
   list = "only " 64 * n "-" 64 * n + 15

@@ -68,15 +68,15 @@ check "all are quiet" 9223372036854775807 0
 server 'for (v = 0; v < 8000; v++) vector(draw(14000), draw(8), draw(512))'
 check "overfull" 10000 1
 
-# Each vector's home is the next node, and just the busy ones go there.
+# Each vector's home is the next node, and just the large ones go there.
 server 'for (v = 0; v < 8192; v++) vector(v % 16 < 4 ? 20000 : 100, (int(v / 1024) + 1) % 8, int(v / 16))'
 check "next node" 1000 0
 expect_line "8,192 vectors: 2,048 moved, 0 unplaced"
 expect_line "Rate times distance: 873062400 before, 422502400 after"
 went_home=$(awk '/^q/ && $2 == 20000 && $3 == int($5 / 64)' plan | wc -l)
-[ "$went_home" -eq 2048 ] || { echo "$name: $went_home busy vectors went home"; exit 1; }
+[ "$went_home" -eq 2048 ] || { echo "$name: $went_home large vectors went home"; exit 1; }
 
-# One CPU in 8 is crowded. Just its two quietest vectors fit elsewhere, and both have to leave.
+# One CPU in 8 is crowded. Just its two smallest vectors fit elsewhere, and both have to leave.
 server 'for (c = 0; c < 512; c++) {
   home = (int(c / 64) + 1) % 8
   for (v = 0; v < 16; v++) vector(c % 8 || v ? 6000 : 9000, home, c)

@@ -109,7 +109,7 @@ test "a reader that goes away ends the tool with 141" with scenarios {
   })
 }
 
-// Each busy vector is on the other's socket, so packing them afresh beats leaving them in place.
+// Each vector is on the other's socket, so packing them afresh beats leaving them in place.
 const two_nodes = "node 0 distances 10 21\nnode 1 distances 21 10\n"
 const crossed_sockets = """
   cpu 0 node 0 capacity 100000
@@ -519,7 +519,7 @@ test "a --min-rate that no vector is below changes nothing" with scenarios {
   })
 }
 
-test "a busy vector fills the room that a quiet one leaves" with scenarios {
+test "a large vector fills the room that a quiet one leaves" with scenarios {
   expect_plan(
     with_quiet.replace("rate 60000", "rate 99000"),
     [
@@ -561,7 +561,7 @@ test "a quiet vector on no CPU is placed like any other" with scenarios {
   )
 }
 
-test "an overloaded CPU sheds a busy vector, and not its quiet ones" with scenarios {
+test "an overloaded CPU sheds a large vector, and not its quiet ones" with scenarios {
   added = """
     vector a rate 60000 home 1 cpu 1
     vector b rate 39500 home 1 cpu 1
