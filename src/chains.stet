@@ -4,6 +4,7 @@ part nearer
 
 import ./greedy
 import ./placement { Placement }
+import ./slots { Slots }
 import ../topology { CpuId, Distance }
 
 // Improves a placement by single moves, and by chains if the server has limits. Without any, a
@@ -35,7 +36,7 @@ pub fn make_way(edit placement: Placement) -> Set<CpuId> {
 
   board.apply(edit placement)
   var full = Set<CpuId>()
-  for id, slot in board.slots {
+  for slot, id in board.slots.cpus {
     if board.hopes.hosts[slot] < Int.max_value() { full.add(id) }
   }
 
@@ -47,7 +48,7 @@ fn Board.apply(self, edit placement: Placement) {
   claim identical(placement.topology, old placement.topology)
   claim (old placement).is_draft() or not placement.is_draft()
 
-  cpus = @slots.keys()
+  cpus = @slots.cpus
   var names = List<Text>(), to = List<CpuId>()
   for guest in @guests {
     slot = guest.slot else continue
@@ -78,9 +79,9 @@ fn move_together(edit placement: Placement, names: [Text], cpus: [CpuId]) {
 }
 
 // A search looks at thousands of vectors for each that it places, so it works on this copy of a
-// placement, in which everything goes by its position. A usable CPU's position is its *slot*.
+// placement, in which everything goes by its position.
 pub type Board {
-  slots: Map<CpuId, Size>,
+  slots: Slots,
   // The contested vectors, smallest first.
   guests: List<Guest>,
   hosts: List<Host>,
@@ -117,10 +118,9 @@ type Link { guest: Size, previous: Size? }
 
 pub fn Board.new(placement: Placement, minds_distance: Bool = false) -> Board {
   nodes = placement.topology.nodes
-  var slots = Map<CpuId, Size>()
-  for slot, id in placement.room.keys() { slots[id] = slot }
+  slots = Slots.new(placement)
   open: List<List<Size>> = placement.lists.distinct.map(
-    cpus => cpus.filter(id => not placement.is_closed(id)).map(id => slots[id])
+    cpus => cpus.filter(id => not placement.is_closed(id)).map(id => slots.slot_of(id))
   )
   var hosts = placement.room.map((id, room) => Host {
     node: nodes[placement.topology.cpus[id].node].column,
@@ -134,12 +134,12 @@ pub fn Board.new(placement: Placement, minds_distance: Bool = false) -> Board {
 
     // A closed CPU is still open to its own vectors.
     if vector.cpu is some(id) and placement.is_closed(id) and vector.allows(id) {
-      lists.push(open[list] + [slots[id]])
+      lists.push(open[list] + [slots.slot_of(id)])
       list = lists.size - 1
     }
 
-    own = placement.usable_own_cpu(name).map(id => slots[id])
-    slot = placement.vectors[name].cpu.map(id => slots[id])
+    own = slots.find(placement.usable_own_cpu(name))
+    slot = slots.find(placement.vectors[name].cpu)
     if slot is some(taken) { hosts[taken].guests.push(guests.size) }
     home = nodes[vector.home].column
     guests.push(Guest { name, rate: vector.rate, home, list, own, slot })
@@ -161,7 +161,7 @@ fn Board.cost_at(self, guest: Size, slot: Size?) -> i128 {
 // Closes a usable CPU on the board, if its arrivals all find other places. Otherwise it changes
 // nothing, and returns the load of those that don't.
 pub fn Board.try_closing(edit self, id: CpuId) -> Int {
-  slot = @slots[id]
+  slot = @slots.slot_of(id)
   (start, hopes) = (@history.size, copy @hopes)
   arrivals = @hosts[slot].guests.sorted().filter(guest => @guests[guest].own != slot)
   for guest in arrivals { @move(guest, none) }

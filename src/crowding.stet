@@ -5,13 +5,13 @@
 // an estimate, so the order is a proposal, and no rule relies on it.
 import random
 import ./placement { Placement }
-import ../topology { CpuId }
+import ./slots { Slots }
 
 // It stops once it has tried this many changes for each quiet vector, and found nothing better.
 const fruitless_changes_each = 200
 
 // A packing's work is counted at about what it costs, beside the steps of a search.
-const steps_per_guest = 2
+const steps_per_piece = 2
 const slots_per_step = 8
 
 // `bare` holds the quiet vectors that are certain to stay, and `plan` is what came of holding the
@@ -38,24 +38,25 @@ pub fn better_order(
   order.map(at => undecided[at])
 }
 
-// The part of a plan that the order affects. A usable CPU goes by its position, which is
-// its *slot*.
+// The part of a plan that the order affects. It's a packing problem, with a piece for each of
+// these vectors and a bin for each slot.
 type Sketch {
   // The undecided vectors, and then the others that the plan left out or put on a crowded CPU.
-  guests: List<Guest>,
-  // The guests' positions, with those that have the fewest slots first, and then the busiest.
+  pieces: List<Piece>,
+  // The pieces' positions, with those that have the fewest slots first, and then the busiest.
   by_urgency: List<Int>,
   lists: List<List<Size>>,
-  hosts: List<Host>,
+  bins: List<Bin>,
 }
 
-type Guest { rate: Int, list: Size, own: Size? }
+// `own` is the slot that it started on, even if that's outside its list.
+type Piece { rate: Int, list: Size, own: Size? }
 
 // `room` is what the vectors that must stay leave. `taken` is the part of it that others have in
 // the plan, which may be able to make way.
-type Host { room: Int, taken: Int = 0, is_closed: Bool = false }
+type Bin { room: Int, taken: Int = 0, is_closed: Bool = false }
 
-// Lower is better, and an earlier field outweighs all the later ones. A guest is in doubt if it
+// Lower is better, and an earlier field outweighs all the later ones. A piece is in doubt if it
 // only fits where others make way.
 data Cost { unplaced: Int = 0, in_doubt: Int = 0, unplaced_rate: i128 = 0, disturbed: Int = 0 }
 
@@ -66,39 +67,38 @@ type Packing { cost: Cost = Cost {}, stuck: List<Int> = [], steps: Int }
 
 fn Sketch.new(bare: Placement, plan: Placement, undecided: [Text]) -> Sketch {
   vectors = bare.topology.vectors
-  var slots = Map<CpuId, Size>()
-  for slot, id in bare.room.keys() { slots[id] = slot }
+  slots = Slots.new(bare)
   crowded = Set.of(undecided.map(name => vectors[name].cpu))
-  var names = Set.of(undecided), hosts = bare.room.values().map(room => Host { room })
+  var names = Set.of(undecided), bins = bare.room.values().map(room => Bin { room })
   for name in bare.lifted {
     if names.has(name) or vectors[name].rate == 0 { continue }
     if plan.vectors[name].cpu is some(id) and not crowded.has(id) {
-      hosts[slots[id]].taken += vectors[name].rate
+      bins[slots.slot_of(id)].taken += vectors[name].rate
     } else {
       names.add(name)
     }
   }
 
-  lists: List<List<Size>> = bare.lists.distinct.map(cpus => cpus.map(id => slots[id]))
-  guests = names.keys().map(name => Guest {
+  lists: List<List<Size>> = bare.lists.distinct.map(cpus => cpus.map(id => slots.slot_of(id)))
+  pieces = names.keys().map(name => Piece {
     rate: vectors[name].rate,
     list: bare.lists.position(name),
-    own: if vectors[name].cpu is some(id) { slots.get(id) } else { none },
+    own: slots.find(vectors[name].cpu),
   })
 
   by_urgency = List
-    .filled_by(guests.size, at => at)
-    .sorted_by(at => (lists[guests[at].list].size, -guests[at].rate))
-  Sketch { guests, by_urgency, lists, hosts }
+    .filled_by(pieces.size, at => at)
+    .sorted_by(at => (lists[pieces[at].list].size, -pieces[at].rate))
+  Sketch { pieces, by_urgency, lists, bins }
 }
 
-// Sends one guest to the front or the back of an order. Half the time it's a stuck one that goes to
+// Sends one piece to the front or the back of an order. Half the time it's a stuck one that goes to
 // the front, perhaps with the busier ones of its CPU, so that smaller ones leave in its place.
 fn Sketch.change(self, order: [Int], stuck: [Int], edit rng: random.Rng) -> List<Int> {
   if rng.below(2) == 0 and rng.choice(stuck) is some(first) {
-    own = order.filter(at => @guests[at].own == @guests[first].own)
-    least_rate = if rng.below(2) == 0 { rng.choice(own).map(at => @guests[at].rate) } else { none }
-    busier = Set.of(own.filter(at => least_rate is some(least) and @guests[at].rate >= least))
+    own = order.filter(at => @pieces[at].own == @pieces[first].own)
+    least_rate = if rng.below(2) == 0 { rng.choice(own).map(at => @pieces[at].rate) } else { none }
+    busier = Set.of(own.filter(at => least_rate is some(least) and @pieces[at].rate >= least))
     return order.sorted_by(at => (at != first, not busier.has(at)))
   }
 
@@ -107,44 +107,44 @@ fn Sketch.change(self, order: [Int], stuck: [Int], edit rng: random.Rng) -> List
   if rng.below(2) == 0 { [chosen] + others } else { others + [chosen] }
 }
 
-// Keeps the undecided guests that fit, in this order, and packs all the other guests.
+// Keeps the undecided pieces that fit, in this order, and packs all the other pieces.
 fn Sketch.try_order(self, order: [Int]) -> Packing {
-  var hosts = copy @hosts, stays = List.filled(@guests.size, false)
-  var packing = Packing { steps: steps_per_guest * @guests.size + hosts.size / slots_per_step }
+  var bins = copy @bins, stays = List.filled(@pieces.size, false)
+  var packing = Packing { steps: steps_per_piece * @pieces.size + bins.size / slots_per_step }
   for at in order {
-    guest = @guests[at]
-    edit host = hosts[guest.own else panic("an undecided vector is on a usable CPU")]
-    stays[at] = guest.rate <= host.room
-    if stays[at] { host.room -= guest.rate } else { packing.cost.disturbed += 1 }
+    piece = @pieces[at]
+    edit bin = bins[piece.own else panic("an undecided vector is on a usable CPU")]
+    stays[at] = piece.rate <= bin.room
+    if stays[at] { bin.room -= piece.rate } else { packing.cost.disturbed += 1 }
   }
 
   for at in @by_urgency {
     if stays[at] { continue }
-    guest = @guests[at]
-    packing.steps += @lists[guest.list].size / slots_per_step
-    slot = tightest(hosts, guest, @lists[guest.list])
-    is_sure = slot is some(to) and guest.rate <= hosts[to].room - hosts[to].taken
+    piece = @pieces[at]
+    packing.steps += @lists[piece.list].size / slots_per_step
+    slot = tightest(bins, piece, @lists[piece.list])
+    is_sure = slot is some(to) and piece.rate <= bins[to].room - bins[to].taken
     if not is_sure and at < order.size { packing.stuck.push(at) }
     if slot is some(to) {
-      hosts[to].room -= guest.rate
+      bins[to].room -= piece.rate
       packing.cost.in_doubt += Int(not is_sure)
     } else {
       packing.cost.unplaced += 1
-      packing.cost.unplaced_rate += guest.rate
-      if guest.own is some(own) { hosts[own].is_closed = true }
+      packing.cost.unplaced_rate += piece.rate
+      if piece.own is some(own) { bins[own].is_closed = true }
     }
   }
 
   packing
 }
 
-// The slot whose free room a guest fills best, or else the one on which the least has to make way.
-fn tightest(hosts: [Host], guest: Guest, list: [Size]) -> Size? {
+// The slot whose free room a piece fills best, or else the one on which the least has to make way.
+fn tightest(bins: [Bin], piece: Piece, list: [Size]) -> Size? {
   var best: Size? = none, best_rank = (true, 0)
   for slot in list {
-    host = hosts[slot]
-    if guest.rate > host.room or (host.is_closed and guest.own != slot) { continue }
-    left = host.room - guest.rate - host.taken
+    bin = bins[slot]
+    if piece.rate > bin.room or (bin.is_closed and piece.own != slot) { continue }
+    left = bin.room - piece.rate - bin.taken
     rank = (left < 0, left.abs())
     if best is none or rank < best_rank { (best, best_rank) = (slot, rank) }
   }
