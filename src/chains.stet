@@ -31,7 +31,7 @@ pub fn make_way(edit placement: Placement) -> Set<CpuId> {
   for at in 0..board.guests.size {
     is_wanted = board.guests[at].slot is none
       and (not placement.is_draft() or placement.lifted.has(board.guests[at].name))
-    if is_wanted and not board.place(at) { board.clear_for(at) }
+    if is_wanted and not board.place(at, :tightest) { board.clear_for(at) }
   }
 
   board.apply(edit placement)
@@ -90,9 +90,6 @@ pub type Board {
   hopes: Hopes,
   // The distance matrix, in which nodes go by their columns.
   distances: List<List<Distance>>,
-  // Whether a chain ends on the nearest slot that has room, and not just the one that it fills
-  // best.
-  minds_distance: Bool,
   // What the moves so far have added to the total, and the work of finding them.
   cost: i128 = 0,
   steps: Int = 0,
@@ -116,7 +113,11 @@ fn Hopes.new(host_count: Size, list_count: Size) -> Hopes {
 // A guest that needs a place, since the one in the link before would take its own.
 type Link { guest: Size, previous: Size? }
 
-pub fn Board.new(placement: Placement, minds_distance: Bool = false) -> Board {
+// Where a chain ends, of the slots that have room for its last guest: on the one that it fills
+// best, or on the nearest, and then the one of those that it fills best.
+type Ending = tightest | nearest
+
+pub fn Board.new(placement: Placement) -> Board {
   nodes = placement.topology.nodes
   slots = Slots.new(placement)
   open: List<List<Size>> = placement.lists.distinct.map(
@@ -147,7 +148,7 @@ pub fn Board.new(placement: Placement, minds_distance: Bool = false) -> Board {
 
   hopes = Hopes.new(hosts.size, lists.size)
   distances = nodes.values().sorted_by(node => node.column).map(node => node.distances)
-  Board { slots, guests, hosts, lists, hopes, distances, minds_distance }
+  Board { slots, guests, hosts, lists, hopes, distances }
 }
 
 fn Board.distance(self, guest: Size, slot: Size) -> Int {
@@ -177,7 +178,7 @@ pub fn Board.try_closing(edit self, id: CpuId) -> Int {
   @hopes.hosts[slot] = 0
   var spill = 0
   for guest in reverse arrivals {
-    if not @place(guest) { spill += @guests[guest].rate }
+    if not @place(guest, :tightest) { spill += @guests[guest].rate }
   }
 
   if spill > 0 {
@@ -190,9 +191,9 @@ pub fn Board.try_closing(edit self, id: CpuId) -> Int {
 }
 
 // Places a guest by a shortest chain, or returns false and moves nothing.
-fn Board.place(edit self, first: Size) -> Bool {
+fn Board.place(edit self, first: Size, ending: Ending) -> Bool {
   var links: List<Link> = [Link { guest: first, previous: none }]
-  if @complete(links) { return true }
+  if @complete(links, ending) { return true }
 
   @steps += @hosts.size + @lists.size
   var hopes = copy @hopes
@@ -211,7 +212,7 @@ fn Board.place(edit self, first: Size) -> Bool {
         if evicted + @hosts[slot].room < rate { continue }
         if not lower(edit hopes.lists[@guests[guest].list], evicted) { continue }
         links.push(Link { guest, previous: at })
-        if evicted <= most_room and @complete(links) { return true }
+        if evicted <= most_room and @complete(links, ending) { return true }
       }
     }
   }
@@ -228,7 +229,7 @@ fn lower(edit hope: Int, rate: Int) -> Bool {
 }
 
 // Makes the moves of the chain that ends with the last link, if there's room for that one's guest.
-fn Board.complete(edit self, links: [Link]) -> Bool {
+fn Board.complete(edit self, links: [Link], ending: Ending) -> Bool {
   last = links.size - 1
   @steps += @lists[@guests[links[last].guest].list].size
   guest = @guests[links[last].guest]
@@ -236,7 +237,7 @@ fn Board.complete(edit self, links: [Link]) -> Bool {
     .filter(slot => guest.rate <= @hosts[slot].room and not @passes_through(links, last, slot))
     .min_by(
       slot => (
-        if @minds_distance { @distance(links[last].guest, slot) } else { 0 },
+        if ending is :nearest { @distance(links[last].guest, slot) } else { 0 },
         @hosts[slot].room,
       )
     )
@@ -270,19 +271,27 @@ fn Board.clear_for(edit self, first: Size) {
   slots = @lists[@guests[first].list].filter(slot => @hosts[slot].is_worth_clearing)
   for slot in slots.sorted_by(slot => -@hosts[slot].room) {
     start = @history.size
-    in_the_way = @hosts[slot].guests.sorted()
+    in_the_way = @hosts[slot].guests.sorted().reversed()
     @move(first, slot)
-    for guest in reverse in_the_way {
-      if @hosts[slot].room >= 0 { break }
-      if @guests[guest].slot != slot { continue }
-      @move(guest, none)
-      if not @place(guest) { @move(guest, slot) }
-    }
-
-    if @hosts[slot].room >= 0 { return }
+    if @evict(slot, in_the_way, :tightest) { return }
     @undo(start)
     @hosts[slot].is_worth_clearing = false
   }
+}
+
+// Moves these guests off an overloaded slot in turn, each by a chain, until the rest fit. Returns
+// false if they still don't, and then the caller has to undo its moves.
+fn Board.evict(edit self, slot: Size, guests: [Size], ending: Ending) -> Bool {
+  for guest in guests {
+    if @hosts[slot].room >= 0 { break }
+
+    // An earlier one's chain may have taken this one along.
+    if @guests[guest].slot != slot { continue }
+    @move(guest, none)
+    if not @place(guest, ending) { @move(guest, slot) }
+  }
+
+  @hosts[slot].room >= 0
 }
 
 fn Board.move(edit self, guest: Size, to: Size?) {

@@ -9,7 +9,7 @@ pub fn bring_nearer(edit placement: Placement, max_steps: Int) -> Bool {
   claim (old placement).is_draft() or not placement.is_draft()
 
   if max_steps == 0 { return false }
-  var board = Board.new(placement, minds_distance: true)
+  var board = Board.new(placement)
   gains = List.filled_by(board.guests.size, guest => (board.most_gain(guest), guest))
   for (gain, guest) in reverse gains.sorted() {
     if gain == 0 or board.steps >= max_steps { break }
@@ -60,13 +60,7 @@ fn Board.push_in(edit self, first: Size, slot: Size) -> Bool {
 
   // Those that lose the least by leaving go first, and then the busiest, so that few have to.
   losses = in_the_way.map(guest => (@detour(guest, slot), -@guests[guest].rate, guest))
-  for (_, _, guest) in losses.sorted() {
-    if @hosts[slot].room >= 0 { break }
-    @move(guest, none)
-    if not @place(guest) { @move(guest, slot) }
-  }
-
-  @hosts[slot].room >= 0
+  @evict(slot, losses.sorted().map(((_, _, guest)) => guest), :nearest)
 }
 
 // How much farther it is to the nearest slot that has room for a guest, and whether there's none,
