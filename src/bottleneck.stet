@@ -6,8 +6,10 @@
 // arrivals *spill* if their lists have no other room for them. And any vector for which it was the
 // last open CPU is *stranded*, and closes another.
 import random
-import ./chains { Board }
+import ./board { Board }
+import ./closing { try_closing }
 import ./greedy
+import ./making_way { make_way }
 import ./placement { Placement }
 import ../topology { CpuId }
 
@@ -38,7 +40,7 @@ pub fn relieve(edit draft: Placement, bare: Placement, attempt: u64, accepts_los
   var least_count = 1, last_shortfall: i128? = none, rng = random.new(attempt)
   rounds = if accepts_loss { max_rounds_at_a_loss } else { max_rounds }
   for round in 0..rounds {
-    full = chains.make_way(edit draft)
+    full = make_way(edit draft)
     bottleneck = Bottleneck.new(full, draft)
     if bottleneck.shortfall == 0 { return round }
     stranded = draft.lifted.keys().filter(name => is_stranded(draft, name))
@@ -93,7 +95,7 @@ fn leave_out_first(
 
     // Within the bottleneck, the room that closing a CPU costs is in the relief already.
     if closes_cpu and bundle.cpu is some(id) and not bottleneck.cpus.has(id) {
-      spill = board.try_closing(id)
+      spill = try_closing(edit board, id)
       if spill > 0 {
         spilling.push(Bundle { ..bundle, relief: bundle.relief - spill })
         continue

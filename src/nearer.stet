@@ -1,5 +1,6 @@
 // Brings a vector nearer home by moving any number of others out of its way.
-part of chains
+import ./board { Board, Hopes }
+import ./placement { Placement }
 
 // Tries once for each vector, starting with those that have the most to gain, until the steps run
 // out. Returns true if that lowered the total, and otherwise changes nothing.
@@ -10,10 +11,10 @@ pub fn bring_nearer(edit placement: Placement, max_steps: Int) -> Bool {
 
   if max_steps == 0 { return false }
   var board = Board.new(placement)
-  gains = List.filled_by(board.guests.size, guest => (board.most_gain(guest), guest))
+  gains = List.filled_by(board.guests.size, guest => (most_gain(board, guest), guest))
   for (gain, guest) in reverse gains.sorted() {
     if gain == 0 or board.steps >= max_steps { break }
-    board.bring_nearer(guest, max_steps)
+    move_nearer(edit board, guest, max_steps)
   }
 
   board.apply(edit placement)
@@ -21,54 +22,56 @@ pub fn bring_nearer(edit placement: Placement, max_steps: Int) -> Bool {
 }
 
 // What a guest that has a place would save on the nearest slot of its list.
-fn Board.most_gain(self, guest: Size) -> i128 {
-  now = @guests[guest].slot else return 0
-  nearest = @lists[@guests[guest].list].min_by(slot => @distance(guest, slot))
-  @cost_at(guest, now) - @cost_at(guest, nearest)
+fn most_gain(board: Board, guest: Size) -> i128 {
+  now = board.guests[guest].slot else return 0
+  nearest = board.slots_for(guest).min_by(slot => board.distance(guest, slot))
+  board.cost_at(guest, now) - board.cost_at(guest, nearest)
 }
 
 // Moves a guest to the nearer slot that lowers the total most, by the fewest moves, if any does.
-fn Board.bring_nearer(edit self, guest: Size, max_steps: Int) {
-  (start, cost_now) = (@history.size, @cost_at(guest, @guests[guest].slot))
-  var best = List<(Size, Size?)>(), best_rank = (@cost, start)
-  for slot in @lists[@guests[guest].list].filter(slot => @cost_at(guest, slot) < cost_now) {
-    if @steps >= max_steps { break }
-    if @push_in(guest, slot) and (@cost, @history.size) < best_rank {
-      best = @history[start..].map(((moved, _)) => (moved, @guests[moved].slot))
-      best_rank = (@cost, @history.size)
+fn move_nearer(edit board: Board, guest: Size, max_steps: Int) {
+  (start, cost_now) = (board.history.size, board.cost_at(guest, board.guests[guest].slot))
+  var best = List<(Size, Size?)>(), best_rank = (board.cost, start)
+  for slot in board.slots_for(guest).filter(slot => board.cost_at(guest, slot) < cost_now) {
+    if board.steps >= max_steps { break }
+    if push_in(edit board, guest, slot) and (board.cost, board.history.size) < best_rank {
+      best = board.history[start..].map(((moved, _)) => (moved, board.guests[moved].slot))
+      best_rank = (board.cost, board.history.size)
     }
 
-    @undo(start)
+    board.undo(start)
   }
 
-  for (moved, to) in best { @move(moved, to) }
+  for (moved, to) in best { board.move(moved, to) }
 }
 
 // Puts a guest on a slot, and moves others off it until it fits. Returns false if it still doesn't,
 // and then the moves have to be undone.
-fn Board.push_in(edit self, first: Size, slot: Size) -> Bool {
-  in_the_way = copy @hosts[slot].guests
-  @steps += 1 + in_the_way.size
-  most_room = @hosts[slot].room + in_the_way.sum(guest => @guests[guest].rate)
-  if most_room < @guests[first].rate { return false }
-  @move(first, slot)
+fn push_in(edit board: Board, first: Size, slot: Size) -> Bool {
+  in_the_way = copy board.hosts[slot].guests
+  board.steps += 1 + in_the_way.size
+  most_room = board.hosts[slot].room + in_the_way.sum(guest => board.guests[guest].rate)
+  if most_room < board.guests[first].rate { return false }
+  board.move(first, slot)
 
   // That frees room, so earlier failures say nothing now. But no chain may take this place back.
-  @hopes = Hopes.new(@hosts.size, @lists.size)
-  @hopes.hosts[slot] = 0
-  @steps += @hosts.size + @lists.size + in_the_way.sum(guest => @lists[@guests[guest].list].size)
+  board.hopes = Hopes.new(board.hosts.size, board.lists.size)
+  board.hopes.rule_out(slot)
+  board.steps += board.hosts.size
+    + board.lists.size
+    + in_the_way.sum(guest => board.slots_for(guest).size)
 
   // Those that lose the least by leaving go first, and then the busiest, so that few have to.
-  losses = in_the_way.map(guest => (@detour(guest, slot), -@guests[guest].rate, guest))
-  @evict(slot, losses.sorted().map(((_, _, guest)) => guest), :nearest)
+  losses = in_the_way.map(guest => (detour(board, guest, slot), -board.guests[guest].rate, guest))
+  board.evict(slot, losses.sorted().map(((_, _, guest)) => guest), :nearest)
 }
 
 // How much farther it is to the nearest slot that has room for a guest, and whether there's none,
 // so that it needs a chain.
-fn Board.detour(self, guest: Size, from: Size) -> (Int, Bool) {
-  nearest = @lists[@guests[guest].list]
-      .filter(slot => @guests[guest].rate <= @hosts[slot].room)
-      .min_by(slot => @distance(guest, slot))
+fn detour(board: Board, guest: Size, from: Size) -> (Int, Bool) {
+  nearest = board.slots_for(guest)
+      .filter(slot => board.guests[guest].rate <= board.hosts[slot].room)
+      .min_by(slot => board.distance(guest, slot))
     else return (0, true)
-  (@distance(guest, nearest) - @distance(guest, from), false)
+  (board.distance(guest, nearest) - board.distance(guest, from), false)
 }

@@ -2,8 +2,8 @@
 part proofs/overfull
 
 import ./bottleneck
-import ./chains
 import ./greedy
+import ./making_way { descend_and_make_way }
 import ./placement { Placement }
 import ./rival { arrives_on }
 import ./steps { starting_steps }
@@ -176,7 +176,7 @@ fn finish(edit placement: Placement) {
     proof fewer_are_loose(before, placement, name)
   }
 
-  chains.descend_and_make_way(edit placement)
+  descend_and_make_way(edit placement)
 }
 
 // Puts a lifted vector back on its own CPU, or else leaves it out there. The arrivals that are in

@@ -1,10 +1,11 @@
 // Looks for the best placement. That's NP-hard, so the search is limited to a number of steps. It
 // doesn't use the clock, so the same topology always gets the same plan.
 import random
-import ./chains
 import ./exact { Group }
 import ./greedy
 import ./groups { Sampler }
+import ./making_way { descend_and_make_way }
+import ./nearer { bring_nearer }
 import ./overfull
 import ./placement { Placement, bare_room_is_spare, placement_is_safe }
 import ./rival {
@@ -133,7 +134,7 @@ fn rearrange_contested(edit placement: Placement, max_steps: Int) -> Bool {
   }
 
   // So does making way for a vector that has more in its way than a group holds.
-  if not are_all_ideal and chains.bring_nearer(edit placement, max_steps) {
+  if not are_all_ideal and bring_nearer(edit placement, max_steps) {
     greedy.descend(edit placement)
     are_all_ideal = improve_groups(edit placement, names, max_steps / tidying_share)
   }
@@ -157,9 +158,9 @@ fn start_greedily(edit placement: Placement) {
 
   var packed = copy placement
   greedy.pack(edit packed, avoids_moves: true)
-  chains.descend_and_make_way(edit packed)
+  descend_and_make_way(edit packed)
   greedy.keep_current(edit placement)
-  chains.descend_and_make_way(edit placement)
+  descend_and_make_way(edit placement)
   if packed.score() < placement.score() { placement = packed }
 }
 

@@ -1,121 +1,58 @@
-// Finds room for a vector by moving others out of its way: it takes one's place, that one takes
-// another's, and so on, until one finds a CPU that has room.
-part nearer
-
-import ./greedy
+// Moves vectors by *chains*: a vector takes another's place, that one takes a third's, and so on,
+// until one finds a CPU that has room. The moves can be taken back, so a caller can try them out.
+//
+// It has three callers. making_way.stet places the vectors that have no CPU, closing.stet sees
+// whether a CPU can be spared, and nearer.stet brings vectors nearer home.
 import ./placement { Placement }
 import ./slots { Slots }
 import ../topology { CpuId, Distance }
 
-// Improves a placement by single moves, and by chains if the server has limits. Without any, a
-// vector can use room wherever it is, so there's little need to make way.
-pub fn descend_and_make_way(edit placement: Placement) {
-  claim identical(placement.topology, old placement.topology)
-  claim (old placement).is_draft() or not placement.is_draft()
-
-  greedy.descend(edit placement)
-  if placement.lists.has_limits() and placement.vectors.any((_, vector) => vector.cpu is none) {
-    _ = make_way(edit placement)
-    greedy.descend(edit placement)
-  }
-}
-
-// Gives places to as many as it can of the busy vectors that have none, or in a draft to the lifted
-// ones, smallest first. No vector loses its place, and no CPU is closed. Returns the CPUs that it
-// found no way to make room on.
-pub fn make_way(edit placement: Placement) -> Set<CpuId> {
-  claim identical(placement.topology, old placement.topology)
-  claim (old placement).is_draft() or not placement.is_draft()
-
-  var board = Board.new(placement)
-  for at in 0..board.guests.size {
-    is_wanted = board.guests[at].slot is none
-      and (not placement.is_draft() or placement.lifted.has(board.guests[at].name))
-    if is_wanted and not board.place(at, :tightest) { board.clear_for(at) }
-  }
-
-  board.apply(edit placement)
-  var full = Set<CpuId>()
-  for slot, id in board.slots.cpus {
-    if board.hopes.hosts[slot] < Int.max_value() { full.add(id) }
-  }
-
-  full
-}
-
-// Makes a board's moves in the placement that it was made from.
-fn Board.apply(self, edit placement: Placement) {
-  claim identical(placement.topology, old placement.topology)
-  claim (old placement).is_draft() or not placement.is_draft()
-
-  cpus = @slots.cpus
-  var names = List<Text>(), to = List<CpuId>()
-  for guest in @guests {
-    slot = guest.slot else continue
-    if placement.vectors[guest.name].cpu == cpus[slot] { continue }
-    names.push(guest.name)
-    to.push(cpus[slot])
-  }
-
-  move_together(edit placement, names, to)
-}
-
-fn move_together(edit placement: Placement, names: [Text], cpus: [CpuId]) {
-  claim identical(placement.topology, old placement.topology)
-  claim (old placement).is_draft() or not placement.is_draft()
-
-  for name in names {
-    invariant (old placement).is_draft() or every lifted in placement.lifted { names.has(lifted) }
-
-    if not placement.move(name, none) { panic("a chain has only contested vectors") }
-  }
-
-  for at, name in names {
-    invariant (old placement).is_draft()
-      or every lifted in placement.lifted { names[at..].has(lifted) }
-
-    if not placement.move(name, cpus[at]) { panic("a chain keeps within each CPU's room") }
-  }
-}
-
 // A search looks at thousands of vectors for each that it places, so it works on this copy of a
 // placement, in which everything goes by its position.
 pub type Board {
-  slots: Slots,
+  pub readonly slots: Slots,
   // The contested vectors, smallest first.
-  guests: List<Guest>,
-  hosts: List<Host>,
+  pub readonly guests: List<Guest>,
+  // There's one for each slot.
+  pub readonly hosts: List<Host>,
   // The slots that a guest may go to. Many guests share one list.
-  lists: List<List<Size>>,
-  hopes: Hopes,
+  pub readonly lists: List<List<Size>>,
+  pub hopes: Hopes,
   // The distance matrix, in which nodes go by their columns.
   distances: List<List<Distance>>,
-  // What the moves so far have added to the total, and the work of finding them.
-  cost: i128 = 0,
-  steps: Int = 0,
+  // What the moves so far have added to the total.
+  pub readonly cost: i128 = 0,
+  // The work of finding them, to which a caller may add its own.
+  pub steps: Int = 0,
   // Each move so far, as a guest and the slot that it left.
-  history: List<(Size, Size?)> = [],
+  pub readonly history: List<(Size, Size?)> = [],
 }
 
 // `own` is the slot that it started on, if that's usable for it.
-type Guest { name: Text, rate: Int, home: Size, list: Size, own: Size?, slot: Size? }
-type Host { node: Size, room: Int, guests: List<Size> = [], is_worth_clearing: Bool = true }
+pub data Guest { name: Text, rate: Int, home: Size, list: Size, own: Size?, slot: Size? }
+pub data Host { node: Size, room: Int, guests: List<Size> = [] }
 
 // The highest rate that it's still worth trying to fit on each host, and in each list. What a
 // failed search learns is kept, so a server that's really full is only searched about once.
-type Hopes { hosts: List<Int>, lists: List<Int> }
+pub type Hopes { hosts: List<Int>, lists: List<Int> }
 
-fn Hopes.new(host_count: Size, list_count: Size) -> Hopes {
+pub fn Hopes.new(host_count: Size, list_count: Size) -> Hopes {
   most = Int.max_value()
   Hopes { hosts: List.filled(host_count, most), lists: List.filled(list_count, most) }
 }
+
+// Stops any chain from taking the place of one of a slot's guests.
+pub fn Hopes.rule_out(edit self, slot: Size) { @hosts[slot] = 0 }
+
+// Whether a search has failed to make room on a slot, or it's been ruled out.
+pub fn Hopes.is_full(self, slot: Size) -> Bool { @hosts[slot] < Int.max_value() }
 
 // A guest that needs a place, since the one in the link before would take its own.
 type Link { guest: Size, previous: Size? }
 
 // Where a chain ends, of the slots that have room for its last guest: on the one that it fills
 // best, or on the nearest, and then the one of those that it fills best.
-type Ending = tightest | nearest
+pub type Ending = tightest | nearest
 
 pub fn Board.new(placement: Placement) -> Board {
   nodes = placement.topology.nodes
@@ -151,47 +88,18 @@ pub fn Board.new(placement: Placement) -> Board {
   Board { slots, guests, hosts, lists, hopes, distances }
 }
 
-fn Board.distance(self, guest: Size, slot: Size) -> Int {
+pub fn Board.slots_for(self, guest: Size) -> [Size] { @lists[@guests[guest].list] }
+
+pub fn Board.distance(self, guest: Size, slot: Size) -> Int {
   @distances[@guests[guest].home][@hosts[slot].node]
 }
 
-fn Board.cost_at(self, guest: Size, slot: Size?) -> i128 {
+pub fn Board.cost_at(self, guest: Size, slot: Size?) -> i128 {
   i128(@guests[guest].rate) * @distance(guest, slot else return 0)
 }
 
-// Closes a usable CPU on the board, if its arrivals all find other places. Otherwise it changes
-// nothing, and returns the load of those that don't.
-pub fn Board.try_closing(edit self, id: CpuId) -> Int {
-  slot = @slots.slot_of(id)
-  (start, hopes) = (@history.size, copy @hopes)
-  arrivals = @hosts[slot].guests.sorted().filter(guest => @guests[guest].own != slot)
-  for guest in arrivals { @move(guest, none) }
-
-  // Its own vectors may come back, which frees room elsewhere.
-  for at in reverse 0..@guests.size {
-    guest = @guests[at]
-    is_away = guest.own == slot and guest.slot is some(now) and now != slot
-    if is_away and guest.rate <= @hosts[slot].room { @move(at, slot) }
-  }
-
-  wasted = replace(edit @hosts[slot].room, 0)
-  @hopes.hosts[slot] = 0
-  var spill = 0
-  for guest in reverse arrivals {
-    if not @place(guest, :tightest) { spill += @guests[guest].rate }
-  }
-
-  if spill > 0 {
-    @hosts[slot].room = wasted
-    @undo(start)
-    @hopes = hopes
-  }
-
-  spill
-}
-
 // Places a guest by a shortest chain, or returns false and moves nothing.
-fn Board.place(edit self, first: Size, ending: Ending) -> Bool {
+pub fn Board.place(edit self, first: Size, ending: Ending) -> Bool {
   var links: List<Link> = [Link { guest: first, previous: none }]
   if @complete(links, ending) { return true }
 
@@ -202,8 +110,8 @@ fn Board.place(edit self, first: Size, ending: Ending) -> Bool {
   for at in 0..@guests.size {
     link = links.get(at) else break
     rate = @guests[link.guest].rate
-    @steps += @lists[@guests[link.guest].list].size
-    for slot in copy @lists[@guests[link.guest].list] {
+    @steps += @slots_for(link.guest).size
+    for slot in copy @slots_for(link.guest) {
       if rate > hopes.hosts[slot] or @passes_through(links, at, slot) { continue }
       hopes.hosts[slot] = rate - 1
       @steps += @hosts[slot].guests.size
@@ -231,7 +139,7 @@ fn lower(edit hope: Int, rate: Int) -> Bool {
 // Makes the moves of the chain that ends with the last link, if there's room for that one's guest.
 fn Board.complete(edit self, links: [Link], ending: Ending) -> Bool {
   last = links.size - 1
-  @steps += @lists[@guests[links[last].guest].list].size
+  @steps += @slots_for(links[last].guest).size
   guest = @guests[links[last].guest]
   var to = @lists[guest.list]
     .filter(slot => guest.rate <= @hosts[slot].room and not @passes_through(links, last, slot))
@@ -266,22 +174,9 @@ fn Board.passes_through(self, links: [Link], last: Size, slot: Size) -> Bool {
   false
 }
 
-// Places a guest that needs more room than any one chain frees, by moving several off one host.
-fn Board.clear_for(edit self, first: Size) {
-  slots = @lists[@guests[first].list].filter(slot => @hosts[slot].is_worth_clearing)
-  for slot in slots.sorted_by(slot => -@hosts[slot].room) {
-    start = @history.size
-    in_the_way = @hosts[slot].guests.sorted().reversed()
-    @move(first, slot)
-    if @evict(slot, in_the_way, :tightest) { return }
-    @undo(start)
-    @hosts[slot].is_worth_clearing = false
-  }
-}
-
 // Moves these guests off an overloaded slot in turn, each by a chain, until the rest fit. Returns
 // false if they still don't, and then the caller has to undo its moves.
-fn Board.evict(edit self, slot: Size, guests: [Size], ending: Ending) -> Bool {
+pub fn Board.evict(edit self, slot: Size, guests: [Size], ending: Ending) -> Bool {
   for guest in guests {
     if @hosts[slot].room >= 0 { break }
 
@@ -294,15 +189,18 @@ fn Board.evict(edit self, slot: Size, guests: [Size], ending: Ending) -> Bool {
   @hosts[slot].room >= 0
 }
 
-fn Board.move(edit self, guest: Size, to: Size?) {
+pub fn Board.move(edit self, guest: Size, to: Size?) {
   @history.push((guest, @guests[guest].slot))
   @put(guest, to)
 }
 
 // Takes back the moves that were made since the history had this size.
-fn Board.undo(edit self, start: Size) {
+pub fn Board.undo(edit self, start: Size) {
   for (guest, from) in reverse @history.split_off(start) { @put(guest, from) }
 }
+
+// Changes a slot's room, as if its CPU had another capacity. `undo` doesn't take that back.
+pub fn Board.set_room(edit self, slot: Size, room: Int) { @hosts[slot].room = room }
 
 fn Board.put(edit self, guest: Size, to: Size?) {
   rate = @guests[guest].rate
@@ -319,4 +217,39 @@ fn Board.put(edit self, guest: Size, to: Size?) {
 
   @cost += @cost_at(guest, to) - @cost_at(guest, @guests[guest].slot)
   @guests[guest].slot = to
+}
+
+// Makes a board's moves in the placement that it was made from.
+pub fn Board.apply(self, edit placement: Placement) {
+  claim identical(placement.topology, old placement.topology)
+  claim (old placement).is_draft() or not placement.is_draft()
+
+  cpus = @slots.cpus
+  var names = List<Text>(), to = List<CpuId>()
+  for guest in @guests {
+    slot = guest.slot else continue
+    if placement.vectors[guest.name].cpu == cpus[slot] { continue }
+    names.push(guest.name)
+    to.push(cpus[slot])
+  }
+
+  move_together(edit placement, names, to)
+}
+
+fn move_together(edit placement: Placement, names: [Text], cpus: [CpuId]) {
+  claim identical(placement.topology, old placement.topology)
+  claim (old placement).is_draft() or not placement.is_draft()
+
+  for name in names {
+    invariant (old placement).is_draft() or every lifted in placement.lifted { names.has(lifted) }
+
+    if not placement.move(name, none) { panic("a chain has only contested vectors") }
+  }
+
+  for at, name in names {
+    invariant (old placement).is_draft()
+      or every lifted in placement.lifted { names[at..].has(lifted) }
+
+    if not placement.move(name, cpus[at]) { panic("a chain keeps within each CPU's room") }
+  }
 }
