@@ -26,19 +26,35 @@ const cost_of_stranding = 4
 // The contested vectors, busiest first, by the CPU that they started on.
 type Owners = Map<CpuId?, List<Text>>
 
-// Leaves out vectors until a draft's others all have places, or nothing more would help, and
-// returns how many rounds that took. `bare` is what the draft was made from. Attempt 0 always
-// makes the choice that looks best, and each other one passes over some of those. With
-// `accepts_loss`, it goes on when every choice costs more room than it frees, since the next ones
-// may make up for that.
-pub fn relieve(edit draft: Placement, bare: Placement, attempt: u64, accepts_loss: Bool) -> Size {
+// Leaves out vectors until a draft's others all have places, or every choice costs more room than
+// it frees, and returns how many rounds that took. `bare` is what the draft was made from. Attempt
+// 0 always makes the choice that looks best, and each other one passes over some of those.
+pub fn relieve(edit draft: Placement, bare: Placement, attempt: u64) -> Size {
+  claim identical(draft.topology, old draft.topology)
+
+  relieve_in_rounds(edit draft, bare, attempt, max_rounds, bundle => bundle.relief > 0)
+}
+
+// Goes on from where `relieve` stopped, and accepts a loss, since later choices may make up for it.
+pub fn relieve_at_a_loss(edit draft: Placement, bare: Placement, attempt: u64) -> Size {
+  claim identical(draft.topology, old draft.topology)
+
+  relieve_in_rounds(edit draft, bare, attempt, max_rounds_at_a_loss, _ => true)
+}
+
+fn relieve_in_rounds(
+  edit draft: Placement,
+  bare: Placement,
+  attempt: u64,
+  rounds: Size,
+  may_leave_out: fn(Bundle) -> Bool,
+) -> Size {
   claim identical(draft.topology, old draft.topology)
 
   vectors = bare.topology.vectors
   owners: Owners =
     bare.contested().sorted_by(name => -vectors[name].rate).group_by(name => vectors[name].cpu)
   var least_count = 1, last_shortfall: i128? = none, rng = random.new(attempt)
-  rounds = if accepts_loss { max_rounds_at_a_loss } else { max_rounds }
   for round in 0..rounds {
     full = make_way(edit draft)
     bottleneck = Bottleneck.new(full, draft)
@@ -51,7 +67,7 @@ pub fn relieve(edit draft: Placement, bare: Placement, attempt: u64, accepts_los
       least_count = if is_stuck { min(2 * least_count, vectors.size) } else { 1 }
       last_shortfall = bottleneck.shortfall
       var bundles = bottleneck.bundles(draft, bare, owners)
-      if not accepts_loss { bundles.retain(bundle => bundle.relief > 0) }
+      bundles.retain(may_leave_out)
       if bundles.is_empty() { return round }
       if attempt > 0 { pass_over_some(edit bundles, edit rng) }
       leave_out_first(edit draft, owners, bundles, least_count, bottleneck)

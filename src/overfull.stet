@@ -48,9 +48,9 @@ pub fn might_fit(bare: Placement) -> Bool {
   spare >= 0
 }
 
-// Returns the best of a few greedy placements, of which one is made from the draft. `bare` is what
-// that was made from.
-pub fn start(bare: Placement, take draft: Placement, max_steps: Int) -> Placement {
+// Returns the best of a few greedy placements. `draft` is what came of trying to place all of
+// `bare`'s lifted vectors.
+pub fn choose_left_out(bare: Placement, take draft: Placement, max_steps: Int) -> Placement {
   proved require identical(draft.topology, bare.topology)
   proved require identical(draft.held, bare.held)
   claim identical(result.topology, bare.topology) and not result.is_draft()
@@ -59,16 +59,25 @@ pub fn start(bare: Placement, take draft: Placement, max_steps: Int) -> Placemen
   var best = copy bare
   greedy.keep_current(edit best)
   finish(edit best)
-
-  // The bisection below takes any CPU's room to be as good as another's, which limits make untrue.
   if bare.lists.has_limits() {
     keep_best_relieved(edit best, bare, draft, max_steps)
-    return best
+  } else {
+    keep_if_better(edit best, draft)
+    keep_best_bisected(edit best, bare)
   }
 
-  keep_if_better(edit best, draft)
+  best
+}
 
-  // Bisect for how few have to be left out before all the others can be packed.
+// For a server with no limits, where any CPU's room is as good as another's. This bisects for how
+// few vectors have to be left out before all the others can be packed.
+fn keep_best_bisected(edit best: Placement, bare: Placement) {
+  proved require identical(bare.topology, best.topology)
+  proved require identical(bare.held, best.held)
+  claim identical(best.topology, old best.topology)
+  claim identical(best.held, old best.held)
+  claim (old best).is_draft() or not best.is_draft()
+
   candidates = by_relief(bare)
   var low = 0, high = candidates.size
   while low <= high {
@@ -81,11 +90,11 @@ pub fn start(bare: Placement, take draft: Placement, max_steps: Int) -> Placemen
   }
 
   keep_if_better(edit best, pack_without(bare, candidates.first_items(low), avoids_moves: true))
-  best
 }
 
-// One wrong choice of a CPU to close can strand many vectors, so this makes as many attempts as the
-// steps allow, unless one vector was enough.
+// For a server with limits, which may be short of room on just some CPUs. One wrong choice of a CPU
+// to close can strand many vectors, so this makes as many attempts as the steps allow, unless one
+// vector was enough.
 fn keep_best_relieved(edit best: Placement, bare: Placement, draft: Placement, max_steps: Int) {
   proved require identical(draft.topology, best.topology)
   proved require identical(draft.held, best.held)
@@ -96,12 +105,14 @@ fn keep_best_relieved(edit best: Placement, bare: Placement, draft: Placement, m
   var steps = 0
   for attempt in 0..max_attempts {
     var relieved = copy draft
-    var rounds = bottleneck.relieve(edit relieved, bare, attempt, accepts_loss: false)
+    var rounds = bottleneck.relieve(edit relieved, bare, attempt)
 
-    // At a dead end, either stopping or going on can strand far more vectors than the other.
+    // At a dead end, either stopping or going on can strand far more vectors than the other, so
+    // both are tried. Effort 0 only stops. It's meant to be quick, and every other effort pays for
+    // it too, as its fallback when a vector is unplaced.
     if relieved.is_draft() and max_steps > 0 {
       keep_if_better(edit best, relieved)
-      rounds += bottleneck.relieve(edit relieved, bare, attempt, accepts_loss: true)
+      rounds += bottleneck.relieve_at_a_loss(edit relieved, bare, attempt)
     }
 
     keep_if_better(edit best, relieved)

@@ -104,7 +104,7 @@ fn fit_or_leave_out(edit placement: Placement, max_steps: Int) -> Bool {
     if not placement.is_draft() { return is_best }
   }
 
-  placement = overfull.start(bare, placement, max_steps)
+  placement = overfull.choose_left_out(bare, placement, max_steps)
   rearrange_contested(edit placement, max_steps)
 }
 
