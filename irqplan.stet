@@ -1,9 +1,12 @@
 // The library's entry point: plans where a topology's vectors should go.
+//
+// Its promises are the claims on `make_plan`, and `effort_never_unplaces_more`. The terms that they
+// use are defined below them, or in src/rival.stet. Their lemmas are in src/proofs/irqplan.stet.
 pub module
 
 must be proved
 
-part src/proofs/harm
+part src/proofs/irqplan
 
 import ./src/finished { Found }
 import ./src/greedy
@@ -44,24 +47,7 @@ pub const default_effort: Effort = 100
 // plan. A vector whose rate is below `min_rate` is *quiet*. It's left where it is, unless that CPU
 // isn't usable for it, or can't hold it beside its settled vectors and its other quiet ones.
 pub fn make_plan(topology: Topology, effort: Effort = default_effort, min_rate: Rate = 0) -> Plan {
-  // No CPU is assigned more load than its capacity.
-  claim every id, cpu in topology.cpus { load_on(result.vectors, id) <= cpu.capacity }
-
-  // Once the moves are made, each CPU is within its capacity or no busier than it was.
-  claim every id, cpu in topology.cpus {
-    load_after(topology, result.moves, id) <= max(cpu.capacity, load_on(topology.vectors, id))
-  }
-
-  // A vector on a CPU that's usable for it, and within its capacity now, is never unplaced.
-  claim every name, vector in topology.vectors {
-    if vector.cpu is some(id)
-        and topology.cpus.get(id) is some(cpu)
-        and not cpu.is_housekeeping
-        and vector.allows(id)
-        and load_on(topology.vectors, id) <= cpu.capacity {
-      not result.unplaced.has(name)
-    }
-  }
+  // --- What the plan lists ---
 
   // Each vector ends up, with its own rate, on exactly one CPU or in the unplaced list.
   claim every name, vector in topology.vectors {
@@ -74,6 +60,40 @@ pub fn make_plan(topology: Topology, effort: Effort = default_effort, min_rate: 
 
   claim every name, _ in result.vectors { topology.vectors.has(name) }
   claim every name, _ in result.unplaced { topology.vectors.has(name) }
+
+  // The moves are exactly the changes.
+  claim every name, vector in topology.vectors {
+    spec planned = result.vectors[name].cpu
+    result.moves.get(name) == if planned == vector.cpu { none } else { planned }
+  }
+
+  claim every name, _ in result.moves { topology.vectors.has(name) }
+
+  // The reason that's given for an unplaced vector is true.
+  claim every name, reason in result.unplaced {
+    is_true(reason, topology, result.vectors, topology.vectors[name])
+  }
+
+  // --- Loads ---
+
+  // No CPU is assigned more load than its capacity.
+  claim every id, cpu in topology.cpus { load_on(result.vectors, id) <= cpu.capacity }
+
+  // A CPU that a busy unplaced vector is still on takes no new busy vector.
+  claim every name, to in result.moves {
+    every left, _ in result.unplaced {
+      topology.vectors[name].rate == 0
+        or topology.vectors[left].rate == 0
+        or topology.vectors[left].cpu != to
+    }
+  }
+
+  // Once the moves are made, each CPU is within its capacity or no busier than it was.
+  claim every id, cpu in topology.cpus {
+    load_after(topology, result.moves, id) <= max(cpu.capacity, load_on(topology.vectors, id))
+  }
+
+  // --- Where vectors may go ---
 
   // A vector only goes to a CPU that exists and isn't kept for housekeeping.
   claim every _, vector in result.vectors {
@@ -90,6 +110,15 @@ pub fn make_plan(topology: Topology, effort: Effort = default_effort, min_rate: 
   // A fixed vector is never moved.
   claim every name, _ in result.moves { not topology.vectors[name].is_fixed() }
 
+  // An idle vector on a usable CPU is never moved, and any other goes to a nearest usable one.
+  claim every name, vector in topology.vectors {
+    if vector.rate == 0 {
+      stays_or_goes_nearest(topology, vector, result.vectors[name].cpu)
+    }
+  }
+
+  // --- Which vectors stay ---
+
   // Fixed vectors that fit their usable CPU together are never unplaced.
   claim every name, vector in topology.vectors {
     if vector.is_fixed()
@@ -97,15 +126,6 @@ pub fn make_plan(topology: Topology, effort: Effort = default_effort, min_rate: 
         and topology.is_usable(id)
         and topology.fixed_load(id) <= topology.cpus[id].capacity {
       not result.unplaced.has(name)
-    }
-  }
-
-  // A CPU that a busy unplaced vector is still on takes no new busy vector.
-  claim every name, to in result.moves {
-    every left, _ in result.unplaced {
-      topology.vectors[name].rate == 0
-        or topology.vectors[left].rate == 0
-        or topology.vectors[left].cpu != to
     }
   }
 
@@ -137,13 +157,6 @@ pub fn make_plan(topology: Topology, effort: Effort = default_effort, min_rate: 
     }
   }
 
-  // An idle vector on a usable CPU is never moved, and any other goes to a nearest usable one.
-  claim every name, vector in topology.vectors {
-    if vector.rate == 0 {
-      stays_or_goes_nearest(topology, vector, result.vectors[name].cpu)
-    }
-  }
-
   // A quiet vector only leaves a usable CPU that it doesn't fit beside the settled vectors and the
   // quiet ones that stay.
   claim leaves_quiet_alone(topology, min_rate, result.vectors)
@@ -166,22 +179,22 @@ pub fn make_plan(topology: Topology, effort: Effort = default_effort, min_rate: 
     }
   }
 
-  // The moves are exactly the changes.
-  claim every name, vector in topology.vectors {
-    spec planned = result.vectors[name].cpu
-    result.moves.get(name) == if planned == vector.cpu { none } else { planned }
-  }
+  // --- How good the plan is ---
 
-  claim every name, _ in result.moves { topology.vectors.has(name) }
+  // A vector on a CPU that's usable for it, and within its capacity now, is never unplaced.
+  claim every name, vector in topology.vectors {
+    if vector.cpu is some(id)
+        and topology.cpus.get(id) is some(cpu)
+        and not cpu.is_housekeeping
+        and vector.allows(id)
+        and load_on(topology.vectors, id) <= cpu.capacity {
+      not result.unplaced.has(name)
+    }
+  }
 
   // No vector is left out, left far from home or moved without need.
   claim every name, _ in topology.vectors {
     is_sensibly_placed(topology, min_rate, result.vectors, name)
-  }
-
-  // The reason that's given for an unplaced vector is true.
-  claim every name, reason in result.unplaced {
-    is_true(reason, topology, result.vectors, topology.vectors[name])
   }
 
   // If it says that no plan is better, none is.
@@ -190,15 +203,20 @@ pub fn make_plan(topology: Topology, effort: Effort = default_effort, min_rate: 
   // The plan keeps the rules that its rivals have to, so those don't rule out every plan.
   claim is_safe(topology, result.vectors)
 
-  // It leaves out no more than the plan that takes no effort.
+  // --- The search ---
+
+  // Planning never goes round in circles.
+  claim terminates
+
+  // The last two promise nothing by themselves. They're there to prove
+  // `effort_never_unplaces_more`, below, by comparing every plan with the planner's quickest. The
+  // second only says something if that call returns and doesn't panic, so the first says that at
+  // effort 0 it did (`returns _`).
   claim effort != 0 or planner.search_or_repair(topology, min_rate, 0) returns _
   claim if planner.search_or_repair(topology, min_rate, 0) returns quickest {
     result.unplaced.size <= quickest.placement.unplaced()
       and (effort != 0 or result.unplaced.size == quickest.placement.unplaced())
   }
-
-  // Planning never goes round in circles.
-  claim terminates
 
   Found { placement, is_best } = planner.plan_with_fallback(topology, min_rate, effort * 1_000_000)
   proof placement_is_safe(placement)
@@ -249,6 +267,8 @@ pub proof fn effort_never_unplaces_more(topology: Topology, effort: Effort, min_
   }
 }
 
+// --- The terms that the claims use ---
+
 // The load of a CPU's fixed vectors and those that are at home on it, in their lists or not.
 spec fn load_before_lists(topology: Topology, id: CpuId) -> Int {
   cpu = topology.cpus.get(id) else return 0
@@ -257,10 +277,6 @@ spec fn load_before_lists(topology: Topology, id: CpuId) -> Int {
       vector => vector.cpu == id and (vector.home == cpu.node or vector.limit is some(:fixed))
     )
     .sum(vector => vector.rate)
-}
-
-proof fn lists_only_lower_home_loads(topology: Topology) {
-  claim every id, _ in topology.cpus { topology.home_load(id) <= load_before_lists(topology, id) }
 }
 
 // What a CPU really carries once these moves are made. Every other vector goes on firing where it
@@ -307,14 +323,6 @@ spec fn is_sensibly_placed(
   }
 }
 
-proof fn well_placed_is_sensible(placement: Placement, min_rate: Int, name: Str) {
-  require placement.vectors.has(name), greedy.is_well_placed(placement, name)
-  require not placement.is_draft(), holds_only_quiet(placement, min_rate)
-  claim is_sensibly_placed(placement.topology, min_rate, placement.vectors, name)
-
-  closed_as_in_plan(placement)
-}
-
 // Whether `to` is the vector's own CPU if that's usable for it, and otherwise is as near as every
 // CPU that is, however full.
 spec fn stays_or_goes_nearest(topology: Topology, vector: Vector, to: CpuId?) -> Bool {
@@ -327,15 +335,6 @@ spec fn stays_or_goes_nearest(topology: Topology, vector: Vector, to: CpuId?) ->
         and topology.is_usable_for(vector, chosen)
         and topology.distance(vector.home, chosen) <= topology.distance(vector.home, id)
     }
-  }
-}
-
-proof fn well_placed_idle_stays_or_goes_nearest(placement: Placement, name: Str) {
-  require placement.vectors.has(name), greedy.is_well_placed(placement, name)
-
-  spec vector = placement.topology.vectors[name]
-  claim if vector.rate == 0 {
-    stays_or_goes_nearest(placement.topology, vector, placement.vectors[name].cpu)
   }
 }
 
@@ -377,6 +376,8 @@ spec fn room_left(topology: Topology, vectors: Map<Text, Vector>, id: CpuId) -> 
   cpu = topology.cpus.get(id) else return 0
   if is_closed_in(topology, vectors, id) { 0 } else { cpu.capacity - load_on(vectors, id) }
 }
+
+// --- From a placement to a plan ---
 
 fn list_moves(placement: Placement) -> Map<Text, CpuId> {
   claim every name, _ in result { placement.vectors.has(name) }

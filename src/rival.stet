@@ -1,5 +1,8 @@
-// What it means that no plan is better. Only claims use this module. It's worded in rates and
-// distances, and not by Score or Placement, so that a mistake in those can't hide here.
+// The terms in which claims judge a plan: when it's safe, when it leaves quiet vectors alone, how
+// it ranks, and when no *rival*, which is any other plan that keeps those rules, is better.
+//
+// Only claims use this module. It's worded in rates and distances, and not by Score or Placement,
+// so that a mistake in those can't hide here.
 part proofs/rival
 
 import ../topology { CpuId, Topology, Vector, load_on }
@@ -12,6 +15,8 @@ pub spec fn cpu_of(plan: Assignment, name: Str) -> CpuId? { plan.get(name)?.cpu 
 pub spec fn rate_of(topology: Topology, name: Str) -> Int {
   if topology.vectors.get(name) is some(vector) { vector.rate } else { 0 }
 }
+
+// --- Safety ---
 
 // The load that a plan puts on a CPU, from just these vectors.
 pub spec fn load_of(topology: Topology, names: [Text], plan: Assignment, id: CpuId) -> Int {
@@ -61,6 +66,8 @@ pub spec fn is_safe(topology: Topology, plan: Assignment) -> Bool {
     })
 }
 
+// --- Leaving quiet vectors alone ---
+
 // Whether a vector is quiet, and on this CPU now, which is usable for it.
 pub spec fn is_quiet_on(topology: Topology, min_rate: Int, name: Str, id: CpuId) -> Bool {
   topology.vectors.get(name) is some(vector)
@@ -97,12 +104,7 @@ pub spec fn leaves_quiet_alone(topology: Topology, min_rate: Int, plan: Assignme
   }
 }
 
-// Whether a plan leaves each of these vectors on the CPU that it's on now.
-pub spec fn keeps_all(topology: Topology, held: Set<Text>, plan: Assignment) -> Bool {
-  every name, vector in topology.vectors {
-    if held.has(name) { cpu_of(plan, name) == vector.cpu }
-  }
-}
+// --- Ranks, and the best plan ---
 
 // Lower is better, and an earlier field outweighs all the later ones.
 pub spec data Rank { unplaced: Int = 0, unplaced_rate: Int = 0, cost: Int = 0, moves: Int = 0 }
@@ -159,6 +161,15 @@ pub spec fn is_best_plan(topology: Topology, min_rate: Int, plan: Assignment) ->
     if is_safe(topology, rival) and leaves_quiet_alone(topology, min_rate, rival) {
       total_rank(topology, names, plan).is_at_most(total_rank(topology, names, rival))
     }
+  }
+}
+
+// --- The same for a search, which has to keep the held vectors ---
+
+// Whether a plan leaves each of these vectors on the CPU that it's on now.
+pub spec fn keeps_all(topology: Topology, held: Set<Text>, plan: Assignment) -> Bool {
+  every name, vector in topology.vectors {
+    if held.has(name) { cpu_of(plan, name) == vector.cpu }
   }
 }
 

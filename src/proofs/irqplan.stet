@@ -1,4 +1,4 @@
-// Why following a plan harms no CPU.
+// Why a finished placement gives a plan that keeps make_plan's claims.
 part of irqplan
 
 // A closed CPU only carries vectors that it had, and any other only carries its assigned load.
@@ -93,5 +93,26 @@ proof fn no_move_is_to_a_closed_cpu(
         and topology.is_usable(id) {
       placement.left_out[id].has(left)
     }
+  }
+}
+
+proof fn lists_only_lower_home_loads(topology: Topology) {
+  claim every id, _ in topology.cpus { topology.home_load(id) <= load_before_lists(topology, id) }
+}
+
+proof fn well_placed_is_sensible(placement: Placement, min_rate: Int, name: Str) {
+  require placement.vectors.has(name), greedy.is_well_placed(placement, name)
+  require not placement.is_draft(), holds_only_quiet(placement, min_rate)
+  claim is_sensibly_placed(placement.topology, min_rate, placement.vectors, name)
+
+  closed_as_in_plan(placement)
+}
+
+proof fn well_placed_idle_stays_or_goes_nearest(placement: Placement, name: Str) {
+  require placement.vectors.has(name), greedy.is_well_placed(placement, name)
+
+  spec vector = placement.topology.vectors[name]
+  claim if vector.rate == 0 {
+    stays_or_goes_nearest(placement.topology, vector, placement.vectors[name].cpu)
   }
 }
