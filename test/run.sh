@@ -1,9 +1,7 @@
 #!/bin/sh
 # Tests the output and exit codes of the built program, $PROGRAM.
 set -eu
-scratch=$(mktemp -d)
-trap 'rm -rf "$scratch"' EXIT
-cd "$scratch"
+. "$(dirname "$0")/helpers/common.sh"
 
 # Runs a command, saves what it prints in the files out and err, and checks its exit code.
 expect_exit() {
