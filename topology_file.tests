@@ -1,6 +1,6 @@
 import random
 import ./src/printout { file_for }
-import ./src/samples { server }
+import ./src/tiny_topology { tiny_topology }
 import ./src/world { random_world }
 
 const whole_file = """
@@ -17,8 +17,11 @@ const whole_file = """
   """
 
 test "a file gives the topology that it describes" {
-  expected =
-    server([(0, 50), (1, 100)], [("eth0#1", 70, 2, 1), ("new", 0, 0, none)], housekeeping: [0])
+  expected = tiny_topology(
+    [(0, 50), (1, 100)],
+    [("eth0#1", 70, 2, 1), ("new", 0, 0, none)],
+    housekeeping: [0],
+  )
   expect parse(whole_file) == expected
   expect parse("\u{feff}" + whole_file.replace("\n", "\r\n")) == expected
 }
@@ -26,8 +29,8 @@ test "a file gives the topology that it describes" {
 test "a file that's cut short, but is still valid, is read as it stands" {
   nodes = "node 0 distances 10 20 30\nnode 1 distances 20 10 20\nnode 2 distances 30 20 10\n"
   file = nodes + "cpu 0 node 0 capacity 500\nhousekeeping 0\n"
-  expect parse(file.trim_suffix("housekeeping 0\n")) == server([(0, 500)], [])
-  expect parse(file.trim_suffix("0\nhousekeeping 0\n")) == server([(0, 50)], [])
+  expect parse(file.trim_suffix("housekeeping 0\n")) == tiny_topology([(0, 500)], [])
+  expect parse(file.trim_suffix("0\nhousekeeping 0\n")) == tiny_topology([(0, 50)], [])
 }
 
 // The message for a file whose third line is this one.

@@ -1,9 +1,9 @@
 import ./placement { Placement }
-import ./samples { only, server }
+import ./tiny_topology { only, tiny_topology }
 import ../topology { Vector }
 
 test "closing a CPU spills what its vectors' lists have no room for, whatever room there is elsewhere" {
-  var topology = server(List.filled(3, (0, 100)), [])
+  var topology = tiny_topology(List.filled(3, (0, 100)), [])
   for rate in [40, 50, 60] {
     topology.add_vector("{rate}", Vector { rate, home: 1, limit: only(0, 1) })
   }

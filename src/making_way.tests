@@ -1,10 +1,10 @@
 import random
-import ./samples { only, server }
+import ./tiny_topology { only, tiny_topology }
 import ./world { random_world }
 import ../topology { Vector }
 
 test "room is passed down a chain of any length" {
-  var topology = server(List.filled(50, (0, 100)), [])
+  var topology = tiny_topology(List.filled(50, (0, 100)), [])
   for id in 0..49 {
     topology.add_vector("{id}", Vector { rate: 100, home: 1, cpu: id, limit: only(id, id + 1) })
   }
@@ -18,7 +18,7 @@ test "room is passed down a chain of any length" {
 
 test "several small vectors make way for a large one, but none moves if that's not enough" {
   spare = each(59, 60)
-  var topology = server([(0, 100), (0, spare)], [])
+  var topology = tiny_topology([(0, 100), (0, spare)], [])
   for at in 0..10 {
     topology.add_vector("{at}", Vector { rate: 10, home: 1, cpu: 0 })
   }

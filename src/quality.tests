@@ -1,9 +1,9 @@
 // How good the plans are for servers that have room, but are too large to search whole.
-import ./servers { Draws, Server, Summary }
+import ./server_file { Draws, ServerFile, Summary }
 
 // Each vector is limited to its home node's CPUs, but is on any CPU now.
-fn untuned_server(seed: Int, nodes: Int = 8, width: Int = 4, count: Int = 256) -> Server {
-  var server = Server.new(nodes, width), draws = Draws { seed }
+fn untuned_server(seed: Int, nodes: Int = 8, width: Int = 4, count: Int = 256) -> ServerFile {
+  var server = ServerFile.new(nodes, width), draws = Draws { seed }
   for at in 0..count {
     home = draws.below(nodes)
     rate = 100 + 100 * draws.below(200)
@@ -14,8 +14,8 @@ fn untuned_server(seed: Int, nodes: Int = 8, width: Int = 4, count: Int = 256) -
 }
 
 // Another such server. Node 0's vectors need 104100 of its one usable CPU.
-fn small_untuned_server() -> Server {
-  var server = Server.new(4, 2)
+fn small_untuned_server() -> ServerFile {
+  var server = ServerFile.new(4, 2)
   server.lines.push("housekeeping 0")
   rates_and_cpus = """
     35000:3 20000:5 13200:0 10000:4 5000:2 5000:4 5000:4 5000:7 2700:7 1300:3 1100:6 800:0
@@ -43,7 +43,7 @@ test "a list that's slightly too small loses one vector, whatever the order of t
   expect server.in_order(each(0..4)).plan().unplaced == 1
 }
 
-test "so does one on a small server" {
+test "a small server's list that's slightly too small loses one vector, in any order of the lines" {
   expect small_untuned_server().in_order(each(0..20)).plan().unplaced == 1
 }
 
@@ -61,7 +61,7 @@ test "a CPU is closed at a loss, if leaving out more of its vectors then makes u
 
 test "lists that are far too small lose about the fewest vectors" {
   (seed, fewest) = each((8, 27), (9, 31))
-  var server = Server.new(2, 32), draws = Draws { seed }
+  var server = ServerFile.new(2, 32), draws = Draws { seed }
   server.lines.push("housekeeping 0 32")
   for at in 0..128 {
     home = draws.below(2)
@@ -85,11 +85,11 @@ fn rates_for(load: Int, largest: Int, edit draws: Draws) -> List<Int> {
 
 // A server that's built from a plan which leaves out just `extra` vectors. Each of those is on a
 // CPU that the plan has no use for, and every other CPU is 85% to 98% full.
-fn server_with_extra_vectors(seed: Int, extra: Int) -> Server {
+fn server_with_extra_vectors(seed: Int, extra: Int) -> ServerFile {
   var draws = Draws { seed }
   (nodes, width) = (4 + draws.below(5), 2 + draws.below(4))
   cpu_count = nodes * width
-  var server = Server.new(nodes, width)
+  var server = ServerFile.new(nodes, width)
 
   // The lists are the nodes, or else runs of CPUs that overlap. The first is nearly full.
   step = if draws.below(2) == 0 { width } else { 1 }
@@ -119,9 +119,9 @@ test "a server with lists leaves out no more vectors than the plan that it was b
 
 // Two sockets of two nodes. Every vector's home is node 0, and they fill its socket exactly, so no
 // plan has a lower total. `strays` has those that are on some other CPU.
-fn tuned_server(seed: Int, cpus_each: Int, strays: [(Int, Int)]) -> Server {
+fn tuned_server(seed: Int, cpus_each: Int, strays: [(Int, Int)]) -> ServerFile {
   rows: List<Text> = ["10 12 32 32", "12 10 32 32", "32 32 10 12", "32 32 12 10"]
-  var server = Server.with_rows(rows, cpus_each), draws = Draws { seed }
+  var server = ServerFile.with_rows(rows, cpus_each), draws = Draws { seed }
   stray_cpus = Map.of_pairs(strays)
   for cpu in 0..2 * cpus_each {
     var room = 100_000
@@ -143,7 +143,7 @@ test "one stray vector on a tuned server takes one move" {
     == Summary { total: 70_400_000, moves: 1 }
 }
 
-test "so it does beside a vector that can't be placed at all" {
+test "one stray vector takes one move, even beside a vector that can't be placed at all" {
   var server = tuned_server(5, 32, [(868, 33)])
   server.lines.push("housekeeping 127")
   server.lines.push(
@@ -172,7 +172,7 @@ test "a hot vector goes home, however many small ones have to make way" {
     (2, 200, 100, Summary { total: 1_740_000, moves: 101 }),
     (16, 20, 1000, Summary { total: 13_920_000, moves: 88 }),
   )
-  var server = Server.new(2, cpus_each)
+  var server = ServerFile.new(2, cpus_each)
   for pair in 0..cpus_each / 2 {
     server.add(90_000, 0, cpus_each + pair)
     for at in 0..2 * count {
@@ -186,12 +186,12 @@ test "a hot vector goes home, however many small ones have to make way" {
 // A server that's built from a plan with every vector as near home as its list allows, whose total
 // is returned too. Its hot vectors are then sent to the other node, and its small ones are spread
 // over their lists, which are runs of CPUs that may overlap.
-fn server_with_hot_vectors(seed: Int) -> (Server, Int) {
+fn server_with_hot_vectors(seed: Int) -> (ServerFile, Int) {
   var draws = Draws { seed }
   (width, largest) = (2 + draws.below(3), 500 + draws.below(3000))
   cpus_each = width * (1 + draws.below(3))
   step = if draws.below(2) == 0 { width } else { 1 }
-  var server = Server.new(2, cpus_each), total = 0
+  var server = ServerFile.new(2, cpus_each), total = 0
   for cpu in 0..cpus_each {
     hot = if cpu % width == 0 { 60_000 + draws.below(25_000) } else { 0 }
     if hot > 0 { server.add(hot, 0, cpus_each + cpu) }
@@ -216,8 +216,8 @@ test "a server with hot vectors gets the total of the plan that it was built fro
 
 // CPUs 0 and 1 are all but full of settled vectors. Of the two quiet ones on CPU 0, only usb has
 // anywhere to go.
-fn server_with_crowded_cpu() -> Server {
-  var server = Server.new(2, 256)
+fn server_with_crowded_cpu() -> ServerFile {
+  var server = ServerFile.new(2, 256)
   for cpu in 2..512 {
     for _ in 0..16 { server.add(1200, cpu / 256, cpu) }
   }
@@ -238,7 +238,7 @@ test "the quiet vector that leaves a large server's crowded CPU is one that fits
 }
 
 test "when all vectors are quiet, the overloaded CPUs shed those that fit elsewhere" {
-  var server = Server.new(2, 32), draws = Draws { seed: each(39, 13, 28) }
+  var server = ServerFile.new(2, 32), draws = Draws { seed: each(39, 13, 28) }
   for at in 0..256 {
     home = draws.below(2)
     server.add(1 + draws.below(if draws.below(8) == 0 { 100_000 } else { 20_000 }), home, at % 64)
@@ -250,10 +250,10 @@ test "when all vectors are quiet, the overloaded CPUs shed those that fit elsewh
 // A server that's built from a plan which places every vector. Each even CPU is nearly full of
 // quiet ones, some with short lists, and is crowded by a few more that the plan has on the next
 // CPU. That has little other room, and its own vectors may be too large to be quiet.
-fn server_with_crowded_cpus(seed: Int, min_rate: Int) -> Server {
+fn server_with_crowded_cpus(seed: Int, min_rate: Int) -> ServerFile {
   var draws = Draws { seed }
   pairs = 6 + draws.below(10)
-  var server = Server.new(2, pairs)
+  var server = ServerFile.new(2, pairs)
   for cpu in 0..2 * pairs by 2 {
     // None is at home, so none is settled.
     away = 1 - cpu / pairs

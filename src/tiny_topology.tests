@@ -1,10 +1,11 @@
-// Topologies for the tests of several modules.
+// Builds a Topology that a test spells out, CPU by CPU. For one that's the size of a real server,
+// see server_file.tests.
 import ../cpu_list { CpuList, CpuRange }
 import ../topology { Cpu, Limit, Topology, Vector }
 
 // Makes three nodes in a line, 10 from themselves and 10 more for each hop. A CPU is a node and a
 // capacity, and is numbered by its position. A vector is a name, a rate, a home and a CPU.
-pub fn server(
+pub fn tiny_topology(
   cpus: [(Int, Int)],
   vectors: [(Str, Int, Int, Int?)],
   housekeeping: [Int] = [],
