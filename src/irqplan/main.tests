@@ -1,14 +1,30 @@
 // These tests run the real main on a simulated machine.
 import server/scenarios { CommandResult, run_command, start_command, write_file }
+import ./fixtures {
+  cpus_on, crossed_sockets, example, four_cpus, idle_on_housekeeping, one_cpu, one_usable_cpu,
+  three_cpus, two_nodes, with_closed_cpu, with_housekeeping, with_limits, with_quiet,
+}
 import ../printout { file_for, follow, lines_for, plain_lines }
 import ../world { World, random_world }
 
-const example: [u8] = embed "../../examples/two-sockets.topology"
-const one_cpu = "node 0 distances 10\ncpu 0 node 0 capacity 5\n"
+const best = "No plan is better."
+const limited = "The search was limited, so a better plan may exist."
 
 fn with_tool(scene: fn()) {
   scenarios.run(main, autostart: false, files: [("one-cpu", one_cpu)], scene)
 }
+
+// Expects this exit code, and each of these lines in the plan, however its columns are spaced.
+fn expect_plan(input: Str, lines: [Str], args: Str = "", exit_code: u8 = 0) {
+  with_tool(() => {
+    outcome = run_command(args, input: input)
+    expect outcome.exit_code == exit_code
+    printed = plain_lines(outcome.stdout)
+    for line in lines { expect printed.has(line) }
+  })
+}
+
+// --- What the command prints ---
 
 test "the example gets changes, loads and an unplaced vector" with scenarios {
   stdout = """
@@ -59,6 +75,31 @@ test "a plan that places everything exits with 0, and may come from standard inp
   })
 }
 
+test "a file with just nodes gets an empty plan" with scenarios {
+  stdout = """
+    No changes
+
+    Load per CPU
+    cpu  node  capacity  before  after
+
+    0 vectors: 0 moved, 0 unplaced
+    Rate times distance: 0 before, 0 after
+    No plan is better.
+
+    """
+  with_tool(() => {
+    expect run_command("", input: two_nodes) == CommandResult { stdout }
+  })
+}
+
+test "a vector is unplaced if the file has no CPUs" with scenarios {
+  expect_plan(
+    two_nodes + "vector a rate 5 home 0 cpu none",
+    ["a 5 0 none there's no CPU outside housekeeping"],
+    exit_code: 1,
+  )
+}
+
 test "a new vector, a hostile name and the other reasons are worded" with scenarios {
   with_tool(() => {
     input = one_cpu + "vector \u{1b}c rate 3 home 0 cpu none\nvector b rate 4 home 0 cpu none\n"
@@ -70,12 +111,18 @@ test "a new vector, a hostile name and the other reasons are worded" with scenar
   })
 }
 
+test "totals are printed in full, however large" with scenarios {
+  nodes = two_nodes.replace("10 21", "10 4294967295")
+  cpus = cpus_on([0, 1], capacity: Int.max_value())
+  input = nodes + cpus + "vector a rate 9223372036854775807 home 0 cpu 1"
+  expect_plan(input, [
+    "a 9223372036854775807 0 1 0 4294967295 -> 10",
+    "Rate times distance: 39614081247908796755622232065 before, 92233720368547758070 after",
+  ])
+}
+
 test "a search that's cut short says so" with scenarios {
-  input = """
-    node 0 distances 10 20
-    node 1 distances 20 10
-    cpu 0 node 0 capacity 5
-    cpu 1 node 1 capacity 5
+  input = "node 0 distances 10 20\nnode 1 distances 20 10\n" + cpus_on([0, 1], capacity: 5) + """
     vector a rate 5 home 0 cpu 1
     vector b rate 4 home 0 cpu none
     """
@@ -86,6 +133,45 @@ test "a search that's cut short says so" with scenarios {
     expect run_command("--effort -1", input: input).exit_code == 2
   })
 }
+
+test "a reader that goes away ends the tool with 141" with scenarios {
+  with_tool(() => {
+    process = start_command("one-cpu")
+    process.close_output()
+    expect process.wait_for_exit(1m) == 141
+  })
+}
+
+// --- Input that it accepts ---
+
+test "a housekeeping line keeps a vector from home, with either kind of line end" with scenarios {
+  expect_plan(with_housekeeping.replace("\n", each("\n", "\r\n")), ["No changes"])
+}
+
+test "a server that has no housekeeping CPU leaves the line out" with scenarios {
+  expect_plan(with_housekeeping.replace("housekeeping 0\n", ""), ["eth 900 0 1 0 21 -> 10"])
+}
+
+test "a housekeeping CPU may be named more than once" with scenarios {
+  expect_plan(three_cpus + "housekeeping 0 0\nhousekeeping 1 0\nvector a rate 50 home 0 cpu 1", [
+    "a 50 0 1 2 10 -> 21",
+    "Rate times distance: 500 before, 1050 after",
+  ])
+}
+
+test "a name may be a word of the format, and a number may have leading zeros" with scenarios {
+  vectors = """
+    vector none rate 007 home 00 cpu 02 only 01
+    vector fixed rate 5 home 1 cpu 0 fixed
+    """
+  expect_plan(three_cpus + vectors, [
+    "none 7 0 2 1 21 -> 10",
+    "2 vectors: 1 moved, 0 unplaced",
+    "Rate times distance: 252 before, 175 after",
+  ])
+}
+
+// --- Input that it refuses ---
 
 test "bad input exits with 2, and prints no plan" with scenarios {
   with_tool(() => {
@@ -101,36 +187,56 @@ test "bad input exits with 2, and prints no plan" with scenarios {
   })
 }
 
-test "a reader that goes away ends the tool with 141" with scenarios {
+test "a line that can't be read is named before an earlier one that contradicts the others"
+    with scenarios {
+  (rate, problem) = each(
+    ("x", "line 7: expected a whole number from 0 to 9223372036854775807, but found `x`"),
+    ("5", "line 6: there's no CPU 9"),
+  )
+  input = three_cpus + "vector a rate 5 home 0 cpu 9\nvector b rate {rate} home 0 cpu 0"
   with_tool(() => {
-    process = start_command("one-cpu")
-    process.close_output()
-    expect process.wait_for_exit(1m) == 141
+    expect run_command("", input: input)
+      == CommandResult { exit_code: 2, stderr: "irqplan: {problem}\n" }
   })
 }
 
-// Each vector is on the other's socket, so packing them afresh beats leaving them in place.
-const two_nodes = "node 0 distances 10 21\nnode 1 distances 21 10\n"
-const crossed_sockets = """
-  cpu 0 node 0 capacity 100000
-  cpu 1 node 0 capacity 100000
-  cpu 2 node 1 capacity 100000
-  housekeeping 0
-  vector eth0-rx rate 90000 home 0 cpu 2
-  vector eth1-rx rate 80000 home 1 cpu 1
-
-  """
-const idle_on_housekeeping = "vector nvme1q0 rate 0 home 1 cpu 0\n"
-
-// Expects this exit code, and each of these lines in the plan, however its columns are spaced.
-fn expect_plan(input: Str, lines: [Str], args: Str = "", exit_code: u8 = 0) {
+test "a damaged housekeeping line gets no plan, and is named" with scenarios {
+  line = each("housekeeping", "housekeeping # none", "# note\rhousekeeping 0")
   with_tool(() => {
-    outcome = run_command(args, input: input)
-    expect outcome.exit_code == exit_code
-    printed = plain_lines(outcome.stdout)
-    for line in lines { expect printed.has(line) }
+    outcome = run_command("", input: with_housekeeping.replace("housekeeping 0", line))
+    expect outcome.exit_code == 2 and outcome.stdout == ""
+    expect outcome.stderr.starts_with("irqplan: line 5: ")
   })
 }
+
+test "a bad limit gets no plan, and its line is named" with scenarios {
+  ending = each(
+    "cpu 2 only",
+    "cpu 2 only 3-2",
+    "cpu 2 only 2,",
+    "cpu 2 only 2-",
+    "cpu 2 only 2 3",
+    "cpu 2 only two",
+    "cpu 2 fixed only 2",
+    "cpu none fixed",
+  )
+  with_tool(() => {
+    outcome = run_command("", input: with_limits.replace("home 1 cpu 2", "home 1 {ending}"))
+    expect outcome.exit_code == 2 and outcome.stdout == ""
+    expect outcome.stderr.starts_with("irqplan: line 10: ")
+  })
+}
+
+test "a bad --min-rate gets no plan, and is named" with scenarios {
+  value = each(" -1", " 1.5", " many", " 9223372036854775808", "")
+  with_tool(() => {
+    outcome = run_command("--min-rate{value}", input: with_quiet)
+    expect outcome.exit_code == 2 and outcome.stdout == ""
+    expect outcome.stderr.starts_with("irqplan: --min-rate ")
+  })
+}
+
+// --- Idle vectors ---
 
 test "an idle vector leaves a housekeeping CPU for the nearest one, at any effort" with scenarios {
   expect_plan(
@@ -193,21 +299,7 @@ test "an idle vector goes to the far socket if only that is usable" with scenari
   )
 }
 
-const best = "No plan is better."
-const limited = "The search was limited, so a better plan may exist."
-
-// CPU 1 has room for eth0-rx, or for both nvme vectors.
-const one_usable_cpu = """
-  node 0 distances 10 21
-  node 1 distances 21 10
-  cpu 0 node 0 capacity 100000
-  cpu 1 node 0 capacity 100000
-  housekeeping 0
-  vector eth0-rx rate 90000 home 1 cpu 1
-  vector nvme0q1 rate 50000 home 0 cpu 0
-  vector nvme0q2 rate 40000 home 0 cpu 0
-
-  """
+// --- Unplaced vectors, and the CPUs that they close ---
 
 test "a vector isn't left out so that others can have its room, at any effort" with scenarios {
   expect_plan(
@@ -253,13 +345,10 @@ test "a vector that's placed elsewhere gives up its room" with scenarios {
   ])
 }
 
-const too_busy =
-  one_usable_cpu.replace("rate 90000", "rate 120000") + "cpu 2 node 1 capacity 100000\n"
-
 test "a CPU with an unplaced vector takes no busy one, though nothing is assigned to it"
     with scenarios {
   expect_plan(
-    too_busy,
+    with_closed_cpu,
     [
       "nvme0q1 50000 0 0 2 10 -> 21",
       "nvme0q2 40000 0 0 2 10 -> 21",
@@ -274,7 +363,7 @@ test "a CPU with an unplaced vector takes no busy one, though nothing is assigne
 
 test "a CPU with an unplaced vector keeps its own, and takes an idle one" with scenarios {
   expect_plan(
-    too_busy + "vector eth0-tx rate 20000 home 0 cpu 1\nvector nvme0q3 rate 0 home 0 cpu 0",
+    with_closed_cpu + "vector eth0-tx rate 20000 home 0 cpu 1\nvector nvme0q3 rate 0 home 0 cpu 0",
     [
       "nvme0q1 50000 0 0 2 10 -> 21",
       "nvme0q2 40000 0 0 2 10 -> 21",
@@ -318,23 +407,7 @@ test "an unplaced vector that's on no CPU affects none" with scenarios {
   )
 }
 
-const four_cpus = """
-  node 0 distances 10 21
-  node 1 distances 21 10
-  cpu 0 node 0 capacity 100000
-  cpu 1 node 0 capacity 100000
-  cpu 2 node 1 capacity 100000
-  cpu 3 node 1 capacity 100000
-  housekeeping 0
-
-  """
-const three_vectors = """
-  vector nvme0q1 rate 60000 home 1 cpu 1 fixed
-  vector eth0-rx rate 50000 home 0 cpu 1 only 1,3
-  vector eth1-rx rate 30000 home 1 cpu 2
-
-  """
-const with_limits = four_cpus + three_vectors
+// --- Limits: `only` and `fixed` ---
 
 test "a home vector makes way for a fixed one, within its list, at any effort" with scenarios {
   expect_plan(
@@ -456,33 +529,7 @@ test "idle vectors keep to their lists, and one that's unplaced closes nothing" 
   )
 }
 
-test "a bad limit gets no plan, and its line is named" with scenarios {
-  ending = each(
-    "cpu 2 only",
-    "cpu 2 only 3-2",
-    "cpu 2 only 2,",
-    "cpu 2 only 2-",
-    "cpu 2 only 2 3",
-    "cpu 2 only two",
-    "cpu 2 fixed only 2",
-    "cpu none fixed",
-  )
-  with_tool(() => {
-    outcome = run_command("", input: with_limits.replace("home 1 cpu 2", "home 1 {ending}"))
-    expect outcome.exit_code == 2 and outcome.stdout == ""
-    expect outcome.stderr.starts_with("irqplan: line 10: ")
-  })
-}
-
-const with_quiet = two_nodes + """
-  cpu 0 node 0 capacity 100000
-  cpu 1 node 1 capacity 100000
-  cpu 2 node 1 capacity 50000
-  vector rx rate 60000 home 1 cpu 0
-  vector tx rate 1000 home 0 cpu 1
-  vector sata rate 999 home 1 cpu 0
-
-  """
+// --- Quiet vectors: `--min-rate` ---
 
 test "a vector below --min-rate stays, and counts in the loads and totals" with scenarios {
   stdout = """
@@ -580,118 +627,6 @@ test "an overloaded CPU sheds a large vector, and not its quiet ones" with scena
   )
 }
 
-test "a bad --min-rate gets no plan, and is named" with scenarios {
-  value = each(" -1", " 1.5", " many", " 9223372036854775808", "")
-  with_tool(() => {
-    outcome = run_command("--min-rate{value}", input: with_quiet)
-    expect outcome.exit_code == 2 and outcome.stdout == ""
-    expect outcome.stderr.starts_with("irqplan: --min-rate ")
-  })
-}
-
-const with_housekeeping = two_nodes + """
-  cpu 0 node 0 capacity 100000
-  cpu 1 node 1 capacity 100000
-  housekeeping 0
-  vector eth rate 900 home 0 cpu 1
-
-  """
-
-test "a housekeeping line keeps a vector from home, with either kind of line end" with scenarios {
-  expect_plan(with_housekeeping.replace("\n", each("\n", "\r\n")), ["No changes"])
-}
-
-test "a server that has no housekeeping CPU leaves the line out" with scenarios {
-  expect_plan(with_housekeeping.replace("housekeeping 0\n", ""), ["eth 900 0 1 0 21 -> 10"])
-}
-
-test "a damaged housekeeping line gets no plan, and is named" with scenarios {
-  line = each("housekeeping", "housekeeping # none", "# note\rhousekeeping 0")
-  with_tool(() => {
-    outcome = run_command("", input: with_housekeeping.replace("housekeeping 0", line))
-    expect outcome.exit_code == 2 and outcome.stdout == ""
-    expect outcome.stderr.starts_with("irqplan: line 5: ")
-  })
-}
-
-const three_cpus = two_nodes + """
-  cpu 0 node 0 capacity 100
-  cpu 1 node 0 capacity 100
-  cpu 2 node 1 capacity 100
-
-  """
-
-test "a file with just nodes gets an empty plan" with scenarios {
-  stdout = """
-    No changes
-
-    Load per CPU
-    cpu  node  capacity  before  after
-
-    0 vectors: 0 moved, 0 unplaced
-    Rate times distance: 0 before, 0 after
-    No plan is better.
-
-    """
-  with_tool(() => {
-    expect run_command("", input: two_nodes) == CommandResult { stdout }
-  })
-}
-
-test "a vector is unplaced if the file has no CPUs" with scenarios {
-  expect_plan(
-    two_nodes + "vector a rate 5 home 0 cpu none",
-    ["a 5 0 none there's no CPU outside housekeeping"],
-    exit_code: 1,
-  )
-}
-
-test "a housekeeping CPU may be named more than once" with scenarios {
-  expect_plan(three_cpus + "housekeeping 0 0\nhousekeeping 1 0\nvector a rate 50 home 0 cpu 1", [
-    "a 50 0 1 2 10 -> 21",
-    "Rate times distance: 500 before, 1050 after",
-  ])
-}
-
-test "a name may be a word of the format, and a number may have leading zeros" with scenarios {
-  vectors = """
-    vector none rate 007 home 00 cpu 02 only 01
-    vector fixed rate 5 home 1 cpu 0 fixed
-    """
-  expect_plan(three_cpus + vectors, [
-    "none 7 0 2 1 21 -> 10",
-    "2 vectors: 1 moved, 0 unplaced",
-    "Rate times distance: 252 before, 175 after",
-  ])
-}
-
-test "totals are printed in full, however large" with scenarios {
-  input = """
-    node 0 distances 10 4294967295
-    node 1 distances 21 10
-    cpu 0 node 0 capacity 9223372036854775807
-    cpu 1 node 1 capacity 9223372036854775807
-    vector a rate 9223372036854775807 home 0 cpu 1
-    """
-  expect_plan(input, [
-    "a 9223372036854775807 0 1 0 4294967295 -> 10",
-    "Rate times distance: 39614081247908796755622232065 before, 92233720368547758070 after",
-  ])
-}
-
-test "a line that can't be read is named before an earlier one that contradicts the others"
-    with scenarios {
-  (rate, problem) = each(
-    ("x", "line 7: expected a whole number from 0 to 9223372036854775807, but found `x`"),
-    ("5", "line 6: there's no CPU 9"),
-  )
-  input = three_cpus + "vector a rate 5 home 0 cpu 9\nvector b rate {rate} home 0 cpu 0"
-  with_tool(() => {
-    expect run_command("", input: input)
-      == CommandResult { exit_code: 2, stderr: "irqplan: {problem}\n" }
-  })
-}
-
 test "even with no effort, the quiet vector that leaves a crowded CPU is one that fits elsewhere"
     with scenarios {
   (effort, verdict) = each(("", best), (" --effort 0", limited))
@@ -714,6 +649,8 @@ test "even with no effort, the quiet vector that leaves a crowded CPU is one tha
     args: "--min-rate 50{effort}",
   )
 }
+
+// --- Drawn files, against the model ---
 
 // Runs the command on a world's file, and expects that following its plan keeps the rules, and that
 // every line and the exit code agree with that. Returns the assignment and the last line.
