@@ -1,5 +1,7 @@
 import ./src/tiny_topology { only, tiny_topology }
 
+// --- Where single vectors go ---
+
 test "an empty server needs nothing" {
   expect make_plan(tiny_topology([], []))
     == Plan { vectors: Map(), moves: Map(), unplaced: Map(), is_optimal: true }
@@ -51,6 +53,8 @@ test "the largest rates don't overflow" {
   )
   expect plan.moves == Map.of_pairs([("a", 0)]) and plan.unplaced.keys() == ["c"]
 }
+
+// --- Moving several vectors, and choosing what to leave out ---
 
 test "two vectors that block each other's home are swapped" {
   plan = make_plan(tiny_topology([(0, 100), (1, 100)], [("a", 90, 0, 1), ("b", 90, 1, 0)]))
@@ -146,6 +150,8 @@ test "on a full server that's too large to search whole, vectors are swapped hom
   expect plan.is_optimal
 }
 
+// --- Limits ---
+
 test "vectors with short lists are packed before those that can go anywhere, even with no effort" {
   // The 45s would fill the first 20 CPUs best, but the 30s need all of those.
   var topology = tiny_topology(List.filled_by(40, id => (0, if id < 20 { 90 } else { 100 })), [])
@@ -218,6 +224,15 @@ test "fixed vectors that overload their CPUs lose the fewest, and then the least
     == Map.of(List.filled_by(20, id => id), id => ("{id}: 25", Reason.fixed_overload))
 }
 
+test "fixed vectors that don't fit together have no priority over a CPU's other vectors" {
+  var topology = tiny_topology([(0, 100)], [("other", 50, 1, 0)])
+  topology.add_vector("a", Vector { rate: 60, home: 0, cpu: 0, limit: :fixed })
+  topology.add_vector("b", Vector { rate: 45, home: 0, cpu: 0, limit: :fixed })
+  expect make_plan(topology, min_rate: each(0, 51)).unplaced.keys() == ["a"]
+}
+
+// --- Quiet vectors ---
+
 test "a vector below the least rate stays, and one at it doesn't" {
   topology = tiny_topology(
     [(0, 100_000), (1, 100_000), (1, 50_000)],
@@ -272,11 +287,4 @@ test "quiet fixed vectors that overload their CPU lose the least rate, as others
   }
 
   expect make_plan(topology, min_rate: 100) == make_plan(topology)
-}
-
-test "fixed vectors that don't fit together have no priority over a CPU's other vectors" {
-  var topology = tiny_topology([(0, 100)], [("other", 50, 1, 0)])
-  topology.add_vector("a", Vector { rate: 60, home: 0, cpu: 0, limit: :fixed })
-  topology.add_vector("b", Vector { rate: 45, home: 0, cpu: 0, limit: :fixed })
-  expect make_plan(topology, min_rate: each(0, 51)).unplaced.keys() == ["a"]
 }

@@ -1,6 +1,20 @@
 // How good the plans are for servers that have room, but are too large to search whole.
 import ./server_file { Draws, ServerFile, Summary }
 
+// Adds up to `load`, in rates of at most `largest`.
+fn rates_for(load: Int, largest: Int, edit draws: Draws) -> List<Int> {
+  var rates = List<Int>(), left = load
+  while left > 0 {
+    rate = min(1 + draws.below(largest), left)
+    rates.push(rate)
+    left -= rate
+  }
+
+  rates
+}
+
+// --- Lists that are short of room ---
+
 // Each vector is limited to its home node's CPUs, but is on any CPU now.
 fn untuned_server(seed: Int, nodes: Int = 8, width: Int = 4, count: Int = 256) -> ServerFile {
   var server = ServerFile.new(nodes, width), draws = Draws { seed }
@@ -71,18 +85,6 @@ test "lists that are far too small lose about the fewest vectors" {
   expect server.in_order(each(0..4)).plan().unplaced <= fewest + 3
 }
 
-// Adds up to `load`, in rates of at most `largest`.
-fn rates_for(load: Int, largest: Int, edit draws: Draws) -> List<Int> {
-  var rates = List<Int>(), left = load
-  while left > 0 {
-    rate = min(1 + draws.below(largest), left)
-    rates.push(rate)
-    left -= rate
-  }
-
-  rates
-}
-
 // A server that's built from a plan which leaves out just `extra` vectors. Each of those is on a
 // CPU that the plan has no use for, and every other CPU is 85% to 98% full.
 fn server_with_extra_vectors(seed: Int, extra: Int) -> ServerFile {
@@ -116,6 +118,8 @@ test "a server with lists leaves out no more vectors than the plan that it was b
   (seed, extra) = (each(1..=25), each(1..=3))
   expect server_with_extra_vectors(seed, extra).in_order(seed).plan().unplaced <= extra
 }
+
+// --- Stray vectors on a tuned server ---
 
 // Two sockets of two nodes. Every vector's home is node 0, and they fill its socket exactly, so no
 // plan has a lower total. `strays` has those that are on some other CPU.
@@ -166,6 +170,8 @@ test "any tuned server gets its total back, by at most one move for each stray v
   expect plan.total == 8_800_000 and plan.moves <= strays.size
 }
 
+// --- Hot vectors that small ones have to make way for ---
+
 test "a hot vector goes home, however many small ones have to make way" {
   (cpus_each, count, rate, expected) = each(
     (2, 20, 1000, Summary { total: 1_740_000, moves: 11 }),
@@ -213,6 +219,8 @@ test "a server with hot vectors gets the total of the plan that it was built fro
   plan = server.in_order(seed).plan(10)
   expect plan.unplaced == 0 and plan.total == total
 }
+
+// --- Quiet vectors on crowded CPUs ---
 
 // CPUs 0 and 1 are all but full of settled vectors. Of the two quiet ones on CPU 0, only usb has
 // anywhere to go.
