@@ -1,6 +1,7 @@
 #!/bin/sh
 # Tests the output and exit codes of the built program, $PROGRAM.
 set -eu
+project=$(cd "$(dirname "$0")/.." && pwd)
 . "$(dirname "$0")/helpers/common.sh"
 
 # Runs a command, saves what it prints in the files out and err, and checks its exit code.
@@ -44,3 +45,11 @@ expect_text err 'no such file or folder'
 expect_exit 0 "$PROGRAM" --help
 expect_text out usage
 expect_text out '--min-rate N'
+
+# README.md's first two blocks are the example's file and its plan.
+readme_block() {
+  awk -v wanted="$1" '/^```/ { fences++; next } fences == 2 * wanted - 1' "$project/README.md"
+}
+readme_block 1 | diff - "$project/examples/two-sockets.topology"
+expect_exit 1 "$PROGRAM" "$project/examples/two-sockets.topology"
+readme_block 2 | diff - out
